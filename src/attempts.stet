@@ -1,0 +1,79 @@
+// Pairs the start and end markers that one stage left in one folder.
+import ./timing { Span, Time }
+
+// One try at a stage. Only a timed one has a duration.
+pub type Attempt = timed(Span) | unended(start: Time) | unstarted(end: Time) | reversed(Reversal)
+
+pub data Reversal { start: Time, end: Time } where end < start
+
+pub fn Attempt.start(self) -> Time? {
+  match self {
+    :timed(span) => span.from
+    :unended(start) => start
+    :reversed(markers) => markers.start
+    :unstarted(_) => none
+  }
+}
+
+pub fn Attempt.end(self) -> Time? {
+  match self {
+    :timed(span) => span.to
+    :unstarted(end) => end
+    :reversed(markers) => markers.end
+    :unended(_) => none
+  }
+}
+
+pub fn Attempt.duration(self) -> Int? {
+  // A duration is never negative, and there's one just when both markers are there and in order.
+  claim if result is some(length) { length >= 0 }
+  claim if @start() is some(start) and @end() is some(end) and start <= end {
+    result is some(length) and length == end - start
+  } else {
+    result is none
+  }
+
+  if self is :timed(span) { span.length() } else { none }
+}
+
+// Pairs markers into attempts, oldest first. Pass each list in order of time.
+pub fn pair(starts: [Time], ends: [Time]) -> List<Attempt> {
+  // No start or end is invented, dropped or used twice.
+  claim result.filter_map(attempt => attempt.start()) == starts
+  claim result.filter_map(attempt => attempt.end()) == ends
+
+  var attempts = List<Attempt>(), starts_used = 0, ends_used = 0
+  while first_attempt(starts[starts_used..], ends[ends_used..]) is some(attempt) {
+    invariant 0 <= starts_used <= starts.size and 0 <= ends_used <= ends.size
+    invariant attempts.filter_map(each => each.start()) == starts[..starts_used]
+    invariant attempts.filter_map(each => each.end()) == ends[..ends_used]
+
+    if attempt.start() is not none { starts_used += 1 }
+    if attempt.end() is not none { ends_used += 1 }
+    attempts.push(attempt)
+  }
+
+  attempts
+}
+
+// An end belongs to the latest start before it. If a retry starts at the very time of an end, that
+// end closes the attempt before.
+fn first_attempt(starts: [Time], ends: [Time]) -> Attempt? {
+  start = starts.first() else return :unstarted(try ends.first())
+  end = ends.first() else return :unended(start)
+  if start <= end {
+    if is_retried_before(starts, end) {
+      :unended(start)
+    } else {
+      :timed(Span { from: start, to: end })
+    }
+  } else if ends.get(1) is some(next_end) and not is_retried_before(starts, next_end) {
+    :unstarted(end)
+  } else {
+    :reversed(Reversal { start, end })
+  }
+}
+
+fn is_retried_before(starts: [Time], end: Time) -> Bool {
+  starts.get(1) is some(retry) and retry < end
+}
