@@ -1,0 +1,118 @@
+// The user's description of a run: its stages, their markers, and what waits for what.
+import ./pattern { Pattern, are_nested }
+
+// Which of another stage's folders to wait for: those that are the same as, above or below one's
+// own, or all of them.
+pub type Scope = nested | all
+
+pub data Dependency { stage: Size, scope: Scope }
+
+pub data Stage {
+  name: Text,
+  folders: Pattern,
+  starts: List<Pattern>,  // These and the ends are relative to each of the folders.
+  ends: List<Pattern>,
+  after: List<Dependency>,
+}
+
+// A stage only waits for earlier ones, so there's no cycle.
+pub data Plan { stages: List<Stage> }
+  where every index, stage in stages { stage.after.all(dependency => dependency.stage < index) }
+
+pub data Mistake { line_number: Int, message: Text }
+
+data Line { number: Int, keyword: Str, value: Str }
+
+fn Line.mistake(self, take message: Text) -> Mistake { Mistake { line_number: @number, message } }
+
+fn Line.pattern(self) -> Pattern {
+  Pattern.parse(@value) else fail @mistake("a pattern must be a relative path, with no '..'")
+}
+
+fn Line.marker_pattern(self) -> Pattern {
+  marker = @pattern()
+  if marker.names.is_empty() { fail @mistake("'{@keyword}' needs the name of a file") }
+  marker
+}
+
+pub fn parse(text: Str) -> Plan {
+  lines = meaningful_lines(text)
+  if lines.is_empty() {
+    fail Mistake { line_number: 1, message: "the plan has no stage" }
+  }
+
+  var stages = List<Stage>(), rest = lines[..]
+  while rest.first() is some(heading) {
+    below = rest[1..]
+    body_size = below.find_where(line => line.keyword == "stage") else below.size
+    stages.push(parse_stage(heading, below[..body_size], stages))
+    rest = below[body_size..]
+  }
+
+  Plan { stages }
+}
+
+fn meaningful_lines(text: Str) -> List<Line> {
+  var lines = List<Line>()
+  for index, whole in text.lines() {
+    keyword = whole.words().first() else continue
+    if keyword.starts_with("#") { continue }
+    lines.push(Line { number: index + 1, keyword, value: whole.trim().trim_prefix(keyword).trim() })
+  }
+
+  lines
+}
+
+fn parse_stage(heading: Line, body: [Line], earlier: [Stage]) -> Stage {
+  name = heading.value
+  if heading.keyword != "stage" or name.words().count() != 1 {
+    fail heading.mistake("expected 'stage NAME'")
+  }
+
+  if earlier.any(stage => stage.name == name) {
+    fail heading.mistake("there's already a stage '{name}'")
+  }
+
+  var stage = Stage { name, folders: parse_folders(body), starts: [], ends: [], after: [] }
+  for line in body {
+    match line.keyword {
+      "in" => {}
+      "start" => stage.starts.push(line.marker_pattern())
+      "end" => stage.ends.push(line.marker_pattern())
+      "after" => stage.after.push_unique(parse_dependency(line, stage.folders, earlier))
+      else => fail line.mistake("expected 'stage', 'in', 'start', 'end' or 'after'")
+    }
+  }
+
+  if stage.starts.is_empty() or stage.ends.is_empty() {
+    fail heading.mistake("stage '{name}' needs a 'start' and an 'end'")
+  }
+
+  stage
+}
+
+fn parse_folders(body: [Line]) -> Pattern {
+  lines = body.filter(line => line.keyword == "in")
+  line = lines.first() else return Pattern { names: ["*"] }
+  if lines.get(1) is some(second) { fail second.mistake("a stage has only one 'in'") }
+  if line.value.is_empty() { fail line.mistake("'in' needs a folder") }
+  line.pattern()
+}
+
+fn parse_dependency(line: Line, folders: Pattern, earlier: [Stage]) -> Dependency {
+  (name, scope) = match line.value.words().list() {
+    [only] => (only, Scope.nested)
+    ["all", second] => (second, Scope.all)
+    else => fail line.mistake("expected 'after STAGE' or 'after all STAGE'")
+  }
+
+  stage = earlier.find_where(each => each.name == name)
+    else fail line.mistake("no stage '{name}' is declared above this one")
+
+  // Otherwise the line might match no folder, and silently declare nothing.
+  if scope is :nested and not are_nested(folders.names, earlier[stage].folders.names) {
+    fail line.mistake("'{name}' runs in unrelated folders, so write 'after all {name}'")
+  }
+
+  Dependency { stage, scope }
+}
