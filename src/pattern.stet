@@ -20,9 +20,12 @@ pub fn Pattern.matches(self, path: [Text]) -> Bool {
   path.size == @names.size and @begins_with(path)
 }
 
-// Whether the path matches, or could lead to one that does.
-pub fn Pattern.begins_with(self, path: [Text]) -> Bool {
-  path.size <= @names.size and every i in 0..path.size { name_matches(@names[i], path[i]) }
+pub fn Pattern.may_match_inside(self, folder: [Text]) -> Bool {
+  folder.size < @names.size and @begins_with(folder)
+}
+
+fn Pattern.begins_with(self, path: [Text]) -> Bool {
+  every i in 0..path.size { name_matches(@names[i], path[i]) }
 }
 
 pub fn Pattern.join(self, below: Pattern) -> Pattern { Pattern { names: @names + below.names } }

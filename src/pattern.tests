@@ -3,7 +3,7 @@ fn parsed(text: Str) -> Pattern { Pattern.parse(text) else panic("the pattern is
 test "a wildcard stays within one name" {
   expect parsed("try-?/*.log").matches(["try-1", "a.log"])
   expect not parsed("*").matches(["a", "b"])
-  expect not parsed("a/*").matches(["a"]) and parsed("a/*").begins_with(["a"])
+  expect not parsed("a/*").matches(["a"]) and parsed("a/*").may_match_inside(["a"])
 }
 
 test "a hidden name needs its dot" {

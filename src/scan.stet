@@ -1,0 +1,118 @@
+// Walks a run's folder once, and reads the times of its markers. It opens no file, follows no
+// link, and only enters the folders that the plan could match.
+import file_trees { WalkAction, WalkEntry }
+import io
+import system
+import ./attempts
+import ./pattern { Pattern }
+import ./plan { Plan, Stage }
+import ./runs { Job, Run }
+import ./timing { Time }
+
+pub data Scan { run: Run, skipped: List<Skipped> }
+
+// Something that may hold or be a marker, but that the survey couldn't use.
+pub data Skipped { path: Text, reason: SkipReason }
+
+pub type SkipReason = link | unreadable(Text)
+
+// A file matches both the start and the end of one stage, so its start would pass for an end.
+pub data AmbiguousMarker { path: Text, stage: Text }
+
+pub fn scan(top: Path, take plan: Plan) -> Scan {
+  var searches = plan.stages.map(stage => Search.new(stage)), skipped = List<Skipped>()
+  file_trees.walk_in(io.Folder.open_to_read(top), entry => {
+    path = system.decode_file_name(entry.relative_path)
+    visit(entry, path.split('/').map(name => Text(name)), edit searches) catch SkipReason(reason) {
+      skipped.push(Skipped { path, reason })
+      :skip
+    }
+  })
+
+  var jobs = List<Job>()
+  for stage, search in searches {
+    for markers in search.found {
+      paired = attempts.pair(markers.starts.sorted(), markers.ends.sorted())
+      jobs.push(Job { stage, folder: markers.folder, attempts: paired })
+    }
+  }
+
+  Scan { run: Run { plan, jobs }, skipped }
+}
+
+fn visit(entry: WalkEntry, path: [Text], edit searches: List<Search>) -> WalkAction {
+  match entry.event {
+    :found(:folder) => {
+      for edit search in searches { search.note_folder(path) }
+      if searches.any(search => search.looks_inside(path)) { return :enter }
+    }
+    :found(kind) => {
+      if searches.any(search => search.is_start(path) or search.is_end(path)) {
+        time = modified_time(entry)
+        for edit search in searches { search.note_file(path, time) }
+      } else if kind is :link and searches.any(search => search.looks_inside(path)) {
+        fail SkipReason.link
+      }
+    }
+    :failed(reason) => fail SkipReason.unreadable("{reason}")
+    :leaving(..) => {}
+  }
+
+  :skip
+}
+
+fn modified_time(entry: WalkEntry) -> Time {
+  found = file_trees.metadata_of(entry) catch e { fail SkipReason.unreadable("{e.reason}") }
+  metadata = found else fail SkipReason.unreadable("it vanished during the survey")
+  Time.of(metadata.modified.moment().ms())
+    else fail SkipReason.unreadable("its time is outside the years 0 to 9999")
+}
+
+data Markers { folder: List<Text>, starts: List<Time> = [], ends: List<Time> = [] }
+
+// The search for one stage's markers. Its patterns all begin at the top of the run.
+data Search {
+  stage: Text,
+  folders: Pattern,
+  starts: List<Pattern>,
+  ends: List<Pattern>,
+  found: List<Markers> = [],
+}
+
+fn Search.new(stage: Stage) -> Search {
+  var search = Search {
+    stage: stage.name,
+    folders: stage.folders,
+    starts: stage.starts.map(marker => stage.folders.join(marker)),
+    ends: stage.ends.map(marker => stage.folders.join(marker)),
+  }
+
+  search.note_folder([])  // The walk doesn't visit the top folder itself.
+  search
+}
+
+fn Search.is_start(self, path: [Text]) -> Bool { @starts.any(marker => marker.matches(path)) }
+
+fn Search.is_end(self, path: [Text]) -> Bool { @ends.any(marker => marker.matches(path)) }
+
+fn Search.looks_inside(self, path: [Text]) -> Bool {
+  @starts.any(marker => marker.may_match_inside(path))
+    or @ends.any(marker => marker.may_match_inside(path))
+}
+
+fn Search.note_folder(edit self, path: [Text]) {
+  if @folders.matches(path) { @found.push(Markers { folder: path }) }
+}
+
+fn Search.note_file(edit self, path: [Text], time: Time) {
+  match (@is_start(path), @is_end(path)) {
+    (true, true) => fail AmbiguousMarker { path: path.join("/"), stage: @stage }
+    (true, false) => @current_task().starts.push(time)
+    (false, true) => @current_task().ends.push(time)
+    (false, false) => {}
+  }
+}
+
+fn Search.current_task(self) -> edit Markers {
+  @found.last() else panic("the walk visits a task's folder just before its contents")
+}

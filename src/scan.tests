@@ -1,0 +1,85 @@
+import file_details
+import system { FakeDisk, FileTime }
+import ./fixtures { timed }
+
+with Fs, Disk, FileInfo, FileControl = FakeDisk.new()
+
+const plan_text = """
+  stage work
+    in tasks/*
+    start try-*/start
+    end done
+  stage merge
+    in .
+    start merge.start
+    end merge.done
+  """
+
+fn stamp(name: Str, time: FileTime) {
+  top: Path = "run"
+  Fs.write_file("run/{name}", [])
+  file_details.set_times(top.inside(name) else panic("the name is relative"), time, time)
+}
+
+fn touch(name: Str, ms: Int) { stamp(name, FileTime.of(Moment.from_ms(ms))) }
+
+fn scanned() -> Scan { scan("run", plan.parse(plan_text)) }
+
+test "each matching folder is a job, with its markers in order of time" {
+  touch("tasks/a/try-9/start", 1)
+  touch("tasks/a/try-10/start", 5)
+  touch("tasks/a/done", 9)
+  touch("tasks/b/input", 2)
+  touch("tasks/b/done/is-a-folder", 2)
+  touch("tasks/.snapshot/done", 3)
+  touch("tasks/readme", 4)
+  touch("merge.done", 20)
+  expect scanned().skipped.is_empty()
+  expect scanned().run.jobs == [
+    Job { stage: 0, folder: ["tasks", "a"], attempts: [:unended(1), timed(5, 9)] },
+    Job { stage: 0, folder: ["tasks", "b"], attempts: [] },
+    Job { stage: 1, folder: [], attempts: [:unstarted(20)] },
+  ]
+}
+
+test "one file can end a stage and start the next" {
+  touch("t/in", 1)
+  touch("t/middle", 2)
+  touch("t/out", 4)
+  two_stages = plan.parse("stage a\nstart in\nend middle\nstage b\nstart middle\nend out")
+  expect scan("run", two_stages).run.jobs.map(job => job.attempts[0]) == [timed(1, 2), timed(2, 4)]
+}
+
+test "one file can't start and end the same stage" {
+  touch("t/job.start", 1)
+  expect scan("run", plan.parse("stage a\nstart job.start\nend job.*")) fails AmbiguousMarker {
+    path: "t/job.start",
+    stage: "a",
+  }
+}
+
+test "a link to a task is reported and not counted twice" {
+  touch("tasks/a/done", 9)
+  file_details.make_symlink("a", "run/tasks/latest")
+  expect scanned().skipped == [Skipped { path: "tasks/latest", reason: :link }]
+  expect scanned().run.jobs.count(job => job.stage == 0) == 1
+}
+
+test "an unreadable folder is reported, unless the plan has no use for it" {
+  for name in ["tasks/a/done", "tasks/b/done", "private/done"] { touch(name, 9) }
+  file_details.chmod("run/tasks/a", 0)
+  file_details.chmod("run/private", 0)
+  expect scanned().skipped == [Skipped { path: "tasks/a", reason: :unreadable("access is denied") }]
+  expect scanned().run.jobs[1].attempts == [:unstarted(9)]
+}
+
+test "a time before 1970 is rounded down like any other" {
+  stamp("merge.done", FileTime.from_nanos(-1))
+  expect scanned().run.jobs[0].attempts == [:unstarted(-1)]
+}
+
+test "a time that no calendar has is reported and not used" {
+  stamp("merge.done", FileTime.from_seconds(each(300_000_000_000, Int.max_value())))
+  expect scanned().run.jobs[0].attempts.is_empty()
+  expect scanned().skipped[0].reason == :unreadable("its time is outside the years 0 to 9999")
+}
