@@ -24,6 +24,23 @@ pub fn Attempt.end(self) -> Time? {
   }
 }
 
+// The start, or the end if that's the only marker.
+pub fn Attempt.opening(self) -> Time { @start() else @closing() }
+
+// The end, or the start if that's the only marker.
+pub fn Attempt.closing(self) -> Time {
+  match self {
+    :timed(span) => span.to
+    :unended(only) | :unstarted(only) => only
+    :reversed(markers) => markers.end
+  }
+}
+
+// From the earlier of its markers to the later.
+pub fn Attempt.extent(self) -> Span {
+  Span { from: min(@opening(), @closing()), to: max(@opening(), @closing()) }
+}
+
 pub fn Attempt.duration(self) -> Int? {
   // A duration is never negative, and there's one just when both markers are there and in order.
   claim if result is some(length) { length >= 0 }

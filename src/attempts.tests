@@ -38,3 +38,10 @@ test "attempts that ran one after another are recovered" (gaps_and_lengths: List
   expect pair(spans.map(span => span.from), spans.map(span => span.to))
     == spans.map(span => Attempt.timed(span))
 }
+
+type Instant = Int where 0 <= it <= 9
+
+test "attempts never overlap, whatever the markers" (starts: List<Instant>, ends: List<Instant>) {
+  paired = pair(starts.map(at => Time(at)).sorted(), ends.map(at => Time(at)).sorted())
+  expect every i in 1..paired.size { paired[i - 1].extent().to <= paired[i].extent().from }
+}

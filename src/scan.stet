@@ -47,14 +47,20 @@ fn visit(entry: WalkEntry, path: [Text], edit searches: List<Search>) -> WalkAct
       if searches.any(search => search.looks_inside(path)) { return :enter }
     }
     :found(kind) => {
-      if searches.any(search => search.is_start(path) or search.is_end(path)) {
+      if searches.any(search => search.is_marker(path)) {
         time = modified_time(entry)
         for edit search in searches { search.note_file(path, time) }
       } else if kind is :link and searches.any(search => search.looks_inside(path)) {
         fail SkipReason.link
       }
     }
-    :failed(reason) => fail SkipReason.unreadable("{reason}")
+    :failed(reason) => {
+      // A folder that can't even be examined is never :found, but others still waited for it.
+      for edit search in searches { search.note_folder(path) }
+      if searches.any(search => search.is_marker(path) or search.looks_inside(path)) {
+        fail SkipReason.unreadable("{reason}")
+      }
+    }
     :leaving(..) => {}
   }
 
@@ -95,12 +101,15 @@ fn Search.is_start(self, path: [Text]) -> Bool { @starts.any(marker => marker.ma
 
 fn Search.is_end(self, path: [Text]) -> Bool { @ends.any(marker => marker.matches(path)) }
 
+fn Search.is_marker(self, path: [Text]) -> Bool { @is_start(path) or @is_end(path) }
+
 fn Search.looks_inside(self, path: [Text]) -> Bool {
   @starts.any(marker => marker.may_match_inside(path))
     or @ends.any(marker => marker.may_match_inside(path))
 }
 
 fn Search.note_folder(edit self, path: [Text]) {
+  if @found.last() is some(latest) and latest.folder == path { return }
   if @folders.matches(path) { @found.push(Markers { folder: path }) }
 }
 

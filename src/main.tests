@@ -1,0 +1,115 @@
+// These tests run the real main on a simulated machine.
+import server/scenarios { CommandResult, main_host, run_command, write_file }
+
+const plan_text = """
+  stage work
+    start start*
+    end done*
+  stage merge
+    in .
+    start merge.start
+    end merge.done
+    after work
+  """
+
+// Each file's time is in minutes after 2020-01-01 00:00.
+fn with_run(markers: [(Str, Int)], scene: fn()) {
+  scenarios.run(main, autostart: false, files: [("plan", plan_text), ("run/notes", "")], () => {
+    for (name, minutes) in markers {
+      main_host().edit_disk(disk => {
+        disk.time = (1_577_836_800 + minutes * 60) * 1_000_000_000
+        disk.write_file("run/{name}", [])
+      })
+    }
+
+    scene()
+  })
+}
+
+// The paragraph of the report that begins with this title.
+fn section(title: Str, options: Str = "") -> Text {
+  ran = run_command("plan run {options}")
+  expect ran.exit_code == 0 and ran.stderr == ""
+  found = ran.stdout.split_text("\n\n").first_where(part => part.starts_with(title))
+  (found else panic("the report has no such section")).trim_end()
+}
+
+const busy_run: [(Str, Int); 9] = [
+  ("a/start", 0),
+  ("a/done", 10),
+  ("b/start.1", 0),
+  ("b/start.2", 20),
+  ("b/done", 30),
+  ("c/start", 5),
+  ("c/done", 60),
+  ("merge.start", 90),
+  ("merge.done", 120),
+]
+
+test "the overview gives the run's extent" with scenarios {
+  with_run(busy_run, () => {
+    expect section("Run") == """
+      Run of 4 tasks over 02:00:00.000
+        from 2020-01-01 00:00:00.000 to 2020-01-01 02:00:00.000. All times are UTC.
+      """
+  })
+}
+
+test "retries are listed" with scenarios {
+  with_run(busy_run, () => {
+    expect section("Retries") == """
+      Retries: 1
+        stage  task  attempts  first to last
+        work   b            2   00:20:00.000
+      """
+  })
+}
+
+test "missing markers are listed" with scenarios {
+  with_run([("a/start", 1), ("b/done", 2)], () => {
+    expect section("Missing") == """
+      Missing markers: 3
+        stage  task  last attempt
+        work   a     no end, started 2020-01-01 00:01:00.000
+        work   b     no start, ended 2020-01-01 00:02:00.000
+        merge  .     no start and no end
+      """
+    expect section("Missing", "--top 1").ends_with("00:01:00.000\n  and 2 more")
+  })
+}
+
+test "a run with no markers exits with 1" with scenarios {
+  with_run([("a/other", 1)], () => {
+    expect run_command("plan run") == CommandResult {
+      exit_code: 1,
+      stdout: "No file matches any marker in the plan.\n\nNot read: none\n",
+    }
+  })
+}
+
+test "a run that's partly unreadable is reported, and exits with 1" with scenarios {
+  with_run(busy_run, () => {
+    write_file("run/a/unused/file", "")
+    main_host().edit_disk(disk => { disk.denied = ["run/c", "run/a/unused"] })
+    ran = run_command("plan run")
+    expect ran.exit_code == 1 and ran.stderr == "timeline: part of the run couldn't be read\n"
+    expect ran.stdout.starts_with("Run of 4 tasks")
+    expect ran.stdout.ends_with("Not read: 1\n  path  why\n  c     access is denied\n")
+  })
+}
+
+fn refusal(message: Str) -> CommandResult {
+  CommandResult { exit_code: 2, stderr: "timeline: {message}\n" }
+}
+
+test "a bad plan or argument exits with 2" with scenarios {
+  with_run(busy_run, () => {
+    expect run_command("gone run") == refusal("\"gone\": no such file or folder")
+    expect run_command("plan gone") == refusal("\"gone\": no such file or folder")
+    expect run_command("plan run --top 0").exit_code == 2
+    write_file("plan", "start x")
+    expect run_command("plan run") == refusal("line 1 of the plan: expected 'stage NAME'")
+    write_file("plan", "stage x\nstart start\nend *")
+    expect run_command("plan run") == refusal("'a/start' both starts and ends stage 'x'")
+  })
+}

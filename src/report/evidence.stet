@@ -1,0 +1,66 @@
+// The sections on what's odd or missing in the run's files.
+import ../attempts { Attempt }
+import ../runs { Job, Run }
+import ../scan { Skipped }
+import ../timing { format_length, format_time }
+import ./layout { listing }
+
+pub fn retries(run: Run, top: Size) -> Text {
+  listing(
+    "Retries",
+    [("stage", :left), ("task", :left), ("attempts", :right), ("first to last", :right)],
+    run.jobs.filter(job => job.attempts.size > 1).sorted_by(job => -time_to_last_attempt(job)),
+    top,
+    job => [
+      run.stage_name(job),
+      job.task_name(),
+      "{job.attempts.size}",
+      format_length(time_to_last_attempt(job)),
+    ],
+  )
+}
+
+fn time_to_last_attempt(job: Job) -> Int {
+  job.attempts[job.attempts.size - 1].opening() - job.attempts[0].opening()
+}
+
+pub fn missing_markers(run: Run, top: Size) -> Text {
+  var gaps = List<(read Job, Text)>()
+  for job in run.jobs {
+    if job.attempts.last() is some(last) and lack(last) is some(words) { gaps.push((job, words)) }
+  }
+
+  // These come last, since they mostly follow from a stage above that died.
+  for job in run.jobs {
+    if job.attempts.is_empty() { gaps.push((job, "no start and no end")) }
+  }
+
+  listing(
+    "Missing markers",
+    [("stage", :left), ("task", :left), ("last attempt", :left)],
+    gaps,
+    top,
+    ((job, words)) => [run.stage_name(job), job.task_name(), words],
+  )
+}
+
+fn lack(attempt: Attempt) -> Text? {
+  match attempt {
+    :unended(start) => "no end, started {format_time(start)}"
+    :unstarted(end) => "no start, ended {format_time(end)}"
+    :timed(_) | :reversed(_) => none
+  }
+}
+
+pub fn skipped_paths(skipped: [Skipped], top: Size) -> Text {
+  listing(
+    "Not read",
+    [("path", :left), ("why", :left)],
+    skipped.sorted_by(each => each.reason is :link),
+    top,
+    each => match each.reason {
+      :link => [each.path, "a link, which isn't followed"]
+      :unreadable(why) => [each.path, why]
+    },
+  )
+}
