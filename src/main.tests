@@ -55,6 +55,22 @@ test "the overview gives the run's extent" with scenarios {
   })
 }
 
+test "stages are summarized, and stragglers named" with scenarios {
+  with_run(busy_run, () => {
+    expect section("Stages") == """
+      Stages
+        stage  tasks  timed        median       longest
+        work       3      3  00:10:00.000  00:55:00.000
+        merge      1      1  00:30:00.000  00:30:00.000
+      """
+    expect section("Stragglers") == """
+      Stragglers: 1
+        stage  task        worked   over median
+        work   c     00:55:00.000  00:45:00.000
+      """
+  })
+}
+
 test "retries are listed" with scenarios {
   with_run(busy_run, () => {
     expect section("Retries") == """
