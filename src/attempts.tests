@@ -1,4 +1,4 @@
-import ./fixtures { reversed, timed }
+import ./fixtures { Instant, reversed, timed }
 
 test "a start and a later end make a timed attempt" {
   expect pair([1], [5]) == [timed(1, 5)]
@@ -38,8 +38,6 @@ test "attempts that ran one after another are recovered" (gaps_and_lengths: List
   expect pair(spans.map(span => span.from), spans.map(span => span.to))
     == spans.map(span => Attempt.timed(span))
 }
-
-type Instant = Int where 0 <= it <= 9
 
 test "attempts never overlap, whatever the markers" (starts: List<Instant>, ends: List<Instant>) {
   paired = pair(starts.map(at => Time(at)).sorted(), ends.map(at => Time(at)).sorted())

@@ -29,3 +29,18 @@ pub fn job_of(stage: Size, task: Str, attempts: [Attempt]) -> Job {
 }
 
 pub fn pipeline_run(jobs: [Job]) -> Run { Run { plan: plan.parse(pipeline), jobs } }
+
+// Generated runs use few times, so that ties, retries and impossible orderings are all common.
+pub type Instant = Int where 0 <= it <= 20
+type FewInstants = List<Instant> where it.size <= 3
+pub data Leftovers { starts: FewInstants, ends: FewInstants }
+
+// The markers of a and b in two tasks, and then those of merge.
+pub fn generated_run(leftovers: [Leftovers; 5]) -> Run {
+  pipeline_run(List.filled_by(5, index => {
+    (stage, task) = [(0, "x"), (0, "y"), (1, "x"), (1, "y"), (2, ".")][index]
+    starts = leftovers[index].starts.map(at => Time(at)).sorted()
+    ends = leftovers[index].ends.map(at => Time(at)).sorted()
+    job_of(stage, task, attempts.pair(starts, ends))
+  }))
+}

@@ -13,9 +13,10 @@ type Count = Size where it >= 1
 
 // Rebuilds how a batch run spent its time, from the times of the files that it left.
 data Options {
-  plan: cli.File,   // the stages, their markers, and what waits for what
-  run: cli.File,    // the folder that the run left
-  top: Count = 10,  // show the first N lines of each list
+  plan: cli.File,    // the stages, their markers, and what waits for what
+  run: cli.File,     // the folder that the run left
+  top: Count = 10,   // show the first N lines of each list
+  rows: Count = 30,  // draw the chart in at most N rows
 }
 
 Options is cli.Cli { plan as "PLAN", run as "RUN" }
@@ -30,7 +31,7 @@ fn main() -> u8 {
     })
   }
 
-  Stdout.write(report.render(scanned, options.top))
+  Stdout.write(report.render(scanned, options.top, options.rows))
   is_partial = scanned.skipped.any(each => each.reason is :unreadable(_))
   if is_partial {
     return io.report(1, "timeline: part of the run couldn't be read")

@@ -55,6 +55,28 @@ test "the overview gives the run's extent" with scenarios {
   })
 }
 
+test "the chart shows the active tasks, and idle stretches are listed" with scenarios {
+  with_run(busy_run, () => {
+    expect section("Tasks active", "--rows 4") == """
+      Tasks active, in rows of 00:30:00.000
+        from                     mean  peak  unsure  # mean, - peak
+        2020-01-01 00:00:00.000   1.5     2       1  ##############################----------
+        2020-01-01 00:30:00.000   1.0     1       0  ####################
+        2020-01-01 01:00:00.000   0.0     0       0
+        2020-01-01 01:30:00.000   1.0     1       0  ####################
+      """
+    expect section("Idle") == """
+      Idle stretches: 1
+        from                           length  unsure tasks
+        2020-01-01 01:00:00.000  00:30:00.000             0
+      """
+  })
+}
+
+test "a run with one marker has no chart" with scenarios {
+  with_run([("a/start", 1)], () => { expect section("Tasks") == "Tasks active: no time passed" })
+}
+
 test "stages are summarized, and stragglers named" with scenarios {
   with_run(busy_run, () => {
     expect section("Stages") == """

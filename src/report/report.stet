@@ -1,18 +1,23 @@
 // Puts the report's sections together.
+import ../activity
 import ../runs { Run }
 import ../scan { Scan }
 import ../stragglers
 import ../timing { Span, format_length, format_time }
 import ./durations
 import ./evidence
+import ./load
 
-pub fn render(scanned: Scan, top: Size) -> Text {
+pub fn render(scanned: Scan, top: Size, rows: Size) -> Text {
   run = scanned.run
   not_read = evidence.skipped_paths(scanned.skipped, top)
   extent = run.extent() else return "No file matches any marker in the plan.\n\n{not_read}"
   stages = stragglers.summarize_stages(run)
+  stretches = activity.stretches(run, extent)
   [
     overview(run, extent),
+    load.chart(stretches, extent, rows),
+    load.idle_stretches(stretches, top),
     durations.stage_table(run, stages),
     durations.slowest(run, stragglers.find(run, stages), top),
     evidence.retries(run, top),

@@ -1,0 +1,62 @@
+import ./fixtures { Leftovers, generated_run, job_of, pipeline_run, reversed, timed }
+
+fn stretches_of(jobs: [Job]) -> List<Stretch> {
+  run = pipeline_run(jobs)
+  stretches(run, run.extent() else panic("the run has markers"))
+}
+
+fn stretch(from: Time, to: Time, active: Size, unsure: Size) -> Stretch {
+  Stretch { span: Span { from, to }, active, unsure }
+}
+
+test "a task with no end is unsure, and never active" {
+  all = stretches_of([job_of(0, "x", [:unended(2)]), job_of(0, "y", [timed(0, 9)])])
+  expect all == [stretch(0, 2, 1, 0), stretch(2, 9, 1, 1)]
+}
+
+test "doubt stops at a neighboring attempt" {
+  all = stretches_of([job_of(0, "x", [:unended(0), timed(2, 3), :unstarted(5), reversed(9, 7)])])
+  expect all.map(each => (Int(each.span.to), Int(each.active), Int(each.unsure)))
+    == [(2, 0, 1), (3, 1, 0), (5, 0, 1), (7, 0, 0), (9, 0, 1)]
+}
+
+test "idle stretches are whole, and the longest comes first" {
+  all = stretches_of([
+    job_of(0, "x", [timed(0, 1), timed(2, 3), timed(8, 9)]),
+    job_of(0, "y", [:unended(5)]),
+  ])
+  expect idle(all) == [stretch(3, 8, 0, 1), stretch(1, 2, 0, 0)]
+}
+
+test "a period's width is round" {
+  expect period_width(168h.ms(), 30) == 6h.ms()
+  expect period_width(168h.ms(), 5) == 48h.ms()
+  expect period_width(0, 30) == 1
+}
+
+fn count_active(run: Run, at: Int) -> Int {
+  ["x", "y", "."].count(task => run.jobs.any(job => {
+    job.task_name() == task
+      and job.attempts.any(attempt => attempt is :timed(span) and span.from <= at < span.to)
+  }))
+}
+
+type Width = Int where 1 <= it <= 8
+
+test "the chart and the idle time match a count at each millisecond" (
+  leftovers: [Leftovers; 5],
+  width: Width,
+) {
+  run = generated_run(leftovers)
+  extent = run.extent() else return
+  counts = List.filled_by(extent.length(), offset => count_active(run, extent.from + offset))
+  all = stretches(run, extent)
+  expect idle(all).sum(each => each.span.length()) == counts.count(count => count == 0)
+
+  rows = periods(all, extent, width)
+  expect rows.size == counts.chunks(width).count()
+  for index, chunk in counts.chunks(width).list() {
+    expect chunk.max() == Int(rows[index].peak)
+    expect rows[index].mean == F64(chunk.sum()) / F64(chunk.size)
+  }
+}
