@@ -103,6 +103,26 @@ test "retries are listed" with scenarios {
   })
 }
 
+const skewed_run: [(Str, Int); 6] = [
+  ("a/start", 0),
+  ("a/done", 60),
+  ("b/start", 9),
+  ("b/done", 8),
+  ("merge.start", 57),
+  ("merge.done", 70),
+]
+
+test "impossible orderings are listed" with scenarios {
+  with_run(skewed_run, () => {
+    expect section("Impossible") == """
+      Impossible orderings: 2
+        stage  task            by  what
+        merge  .     00:03:00.000  is ahead of work (a), which it waits for
+        work   b     00:01:00.000  ends before it starts
+      """
+  })
+}
+
 test "missing markers are listed" with scenarios {
   with_run([("a/start", 1), ("b/done", 2)], () => {
     expect section("Missing") == """

@@ -15,6 +15,9 @@ pub data Stage {
   after: List<Dependency>,
 }
 
+// How far below the top of the run the stage's folders are.
+pub fn Stage.depth(self) -> Size { @folders.names.size }
+
 // A stage only waits for earlier ones, so there's no cycle.
 pub data Plan { stages: List<Stage> }
   where every index, stage in stages { stage.after.all(dependency => dependency.stage < index) }

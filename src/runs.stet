@@ -1,7 +1,8 @@
 // A run's schedule, as rebuilt from its markers.
+import time
 import ./attempts { Attempt }
 import ./plan { Plan }
-import ./timing { Span }
+import ./timing { Span, Time }
 
 // One stage in one task's folder. Its attempts are oldest first, and there may be none.
 pub data Job { stage: Size, folder: List<Text>, attempts: List<Attempt> }
@@ -15,9 +16,14 @@ pub fn Job.extent(self) -> Span? {
   Span { from: (try @attempts.first()).extent().from, to: (try @attempts.last()).extent().to }
 }
 
+// A dependent that opens at `from` or later had to wait for this attempt, which closed at `until`.
+pub data Hold { job: Size, attempt: Size, from: Time, until: Time }
+
 pub data Run { plan: Plan, jobs: List<Job> }
 
 pub fn Run.stage_name(self, job: Job) -> Text { @plan.stages[job.stage].name }
+
+pub fn Run.describe(self, job: Job) -> Text { "{@stage_name(job)} ({job.task_name()})" }
 
 // From the run's earliest marker to its latest.
 pub fn Run.extent(self) -> Span? {
@@ -26,4 +32,19 @@ pub fn Run.extent(self) -> Span? {
     from: try extents.map(span => span.from).min(),
     to: try extents.map(span => span.to).max(),
   }
+}
+
+// The ways in which a job held up its dependents, oldest first. They all had to wait for its first
+// end. A rerun after that only holds those that opened once it was under way.
+pub fn Run.holds(self, job: Size) -> List<Hold> {
+  tried = @jobs[job].attempts
+  first = tried.find_where(attempt => attempt.end() is not none) else 0
+  var holds = List<Hold>()
+  for attempt in first..tried.size {
+    until = tried[attempt].closing()
+    from = if attempt == first { time.min_millis } else { min(tried[attempt].opening() + 1, until) }
+    holds.push(Hold { job, attempt, from, until })
+  }
+
+  holds
 }

@@ -1,5 +1,6 @@
 // The sections on what's odd or missing in the run's files.
 import ../attempts { Attempt }
+import ../clocks { Fault }
 import ../runs { Job, Run }
 import ../scan { Skipped }
 import ../timing { format_length, format_time }
@@ -22,6 +23,25 @@ pub fn retries(run: Run, top: Size) -> Text {
 
 fn time_to_last_attempt(job: Job) -> Int {
   job.attempts[job.attempts.size - 1].opening() - job.attempts[0].opening()
+}
+
+pub fn impossible_orderings(run: Run, faults: [Fault], top: Size) -> Text {
+  listing(
+    "Impossible orderings",
+    [("stage", :left), ("task", :left), ("by", :right), ("what", :left)],
+    faults,
+    top,
+    fault => {
+      job = run.jobs[fault.job]
+      what = match fault.kind {
+        :reversed => "ends before it starts"
+        :early(other) => "is ahead of {run.describe(run.jobs[other])}, which it waits for"
+        :future => "is dated in the future"
+      }
+
+      [run.stage_name(job), job.task_name(), format_length(fault.amount), what]
+    },
+  )
 }
 
 pub fn missing_markers(run: Run, top: Size) -> Text {

@@ -1,5 +1,6 @@
 // Puts the report's sections together.
 import ../activity
+import ../clocks
 import ../runs { Run }
 import ../scan { Scan }
 import ../stragglers
@@ -8,7 +9,7 @@ import ./durations
 import ./evidence
 import ./load
 
-pub fn render(scanned: Scan, top: Size, rows: Size) -> Text {
+pub fn render(scanned: Scan, now: Moment, top: Size, rows: Size) -> Text {
   run = scanned.run
   not_read = evidence.skipped_paths(scanned.skipped, top)
   extent = run.extent() else return "No file matches any marker in the plan.\n\n{not_read}"
@@ -21,6 +22,7 @@ pub fn render(scanned: Scan, top: Size, rows: Size) -> Text {
     durations.stage_table(run, stages),
     durations.slowest(run, stragglers.find(run, stages), top),
     evidence.retries(run, top),
+    evidence.impossible_orderings(run, clocks.faults(run, now), top),
     evidence.missing_markers(run, top),
     not_read,
   ].join("\n")

@@ -1,0 +1,74 @@
+// Finds the orderings that one true clock couldn't have produced.
+import ./plan { Dependency }
+import ./runs { Hold, Run }
+
+pub type FaultKind =
+  | reversed                 // An attempt ends before it starts.
+  | early(dependency: Size)  // An attempt opens before a job that it waits for has closed.
+  | future                   // A marker is later than the survey itself.
+
+pub data Fault { job: Size, kind: FaultKind, amount: Size }
+
+// The largest come first.
+pub fn faults(run: Run, now: Moment) -> List<Fault> {
+  var found = List<Fault>()
+  for index, job in run.jobs {
+    for attempt in job.attempts {
+      :reversed(markers) = attempt else continue
+      found.push(Fault { job: index, kind: :reversed, amount: markers.start - markers.end })
+    }
+
+    if job.extent() is some(extent) and extent.to > now.ms() {
+      found.push(Fault { job: index, kind: :future, amount: extent.to - now.ms() })
+    }
+  }
+
+  for index, stage in run.plan.stages {
+    for dependency in stage.after { found.append(early_attempts(run, index, dependency)) }
+  }
+
+  found.sorted_by(fault => -fault.amount)
+}
+
+// When thousands of jobs each wait for thousands, there are too many pairs to compare. So the holds
+// are grouped by the part of the folder that a dependent has to share.
+fn early_attempts(run: Run, stage: Size, dependency: Dependency) -> List<Fault> {
+  depth = match dependency.scope {
+    :all => 0
+    :nested => min(run.plan.stages[stage].depth(), run.plan.stages[dependency.stage].depth())
+  }
+
+  groups = latest_holds(run, dependency.stage, depth)
+  var found = List<Fault>()
+  for index, job in run.jobs {
+    if job.stage != stage { continue }
+    holds = groups.get(job.folder[..depth]) else continue
+    for attempt in job.attempts {
+      opening = attempt.opening()
+      hold = holds[..holds.partition_point(each => each.from <= opening)].last() else continue
+      if hold.until > opening {
+        found.push(Fault { job: index, kind: :early(hold.job), amount: hold.until - opening })
+      }
+    }
+  }
+
+  found
+}
+
+// Each group is in order of `from`, and keeps only the holds that outlast all those before them.
+fn latest_holds(run: Run, stage: Size, depth: Size) -> Map<List<Text>, List<Hold>> {
+  var holds = List<Hold>()
+  for index, job in run.jobs {
+    if job.stage == stage { holds.append(run.holds(index)) }
+  }
+
+  holds.sort_by_int(hold => hold.from)
+  var groups = Map<List<Text>, List<Hold>>()
+  for hold in holds {
+    edit group = groups.get_or_insert(run.jobs[hold.job].folder[..depth], [])
+    if group.last() is some(latest) and latest.until >= hold.until { continue }
+    group.push(hold)
+  }
+
+  groups
+}

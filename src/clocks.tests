@@ -1,0 +1,57 @@
+import ./attempts { Attempt }
+import ./fixtures { Leftovers, generated_run, job_of, pipeline_run, reversed, timed }
+import ./runs { Job }
+
+const now = Moment.from_ms(1000)
+
+fn faults_of(jobs: [Job]) -> List<Fault> { faults(pipeline_run(jobs), now) }
+
+test "a reversed attempt and a marker in the future are faults" {
+  expect faults_of([job_of(0, "x", [reversed(5, 3)]), job_of(0, "y", [timed(0, 1007)])])
+    == [Fault { job: 1, kind: :future, amount: 7 }, Fault { job: 0, kind: :reversed, amount: 2 }]
+}
+
+test "equal times are no fault" {
+  a = job_of(0, "x", [timed(0, 5), timed(5, 9)])
+  expect faults_of([a, job_of(1, "x", [timed(5, 1000)])]).is_empty()
+}
+
+test "a rerun of a dependency is only a fault if the dependent starts during it" {
+  a = job_of(0, "x", [timed(0, 5), timed(20, 30)])
+  expect faults_of([a, job_of(1, "x", [timed(6, 25)])]).is_empty()
+  expect faults_of([a, job_of(1, "x", [timed(28, 40)])])
+    == [Fault { job: 1, kind: :early(0), amount: 2 }]
+}
+
+test "another task's stage only matters with 'after all'" {
+  var run = pipeline_run([job_of(0, "y", [timed(0, 9)]), job_of(1, "x", [timed(5, 6)])])
+  expect faults(run, now).is_empty()
+  run.plan = plan.parse("stage a\nstart s\nend e\nstage b\nstart s\nend e\nafter all a")
+  expect faults(run, now) == [Fault { job: 1, kind: :early(0), amount: 4 }]
+}
+
+// How long after `at` a dependency was still at work, going by its markers alone.
+fn overrun(tried: [Attempt], at: Int) -> Int {
+  first = tried.filter_map(attempt => attempt.end()).first() else tried.first()?.opening() else at
+  var amount = max(first - at, 0)
+  for attempt in tried {
+    if attempt is :timed(span) and span.from < at { amount = max(amount, span.to - at) }
+  }
+
+  amount
+}
+
+test "early attempts match a comparison of every pair" (leftovers: [Leftovers; 5]) {
+  run = generated_run(leftovers)
+  waits_for: List<List<Int>> = [[], [], [0], [1], [2, 3]]
+  var expected = List<(Int, Int)>()
+  for index, job in run.jobs {
+    for attempt in job.attempts {
+      overruns = waits_for[index].map(other => overrun(run.jobs[other].attempts, attempt.opening()))
+      if overruns.max() is some(amount) and amount > 0 { expected.push((index, amount)) }
+    }
+  }
+
+  early = faults(run, now).filter(fault => fault.kind is :early(_))
+  expect early.map(fault => (Int(fault.job), Int(fault.amount))).sorted() == expected.sorted()
+}
