@@ -1,6 +1,6 @@
 // Finds the orderings that one true clock couldn't have produced.
 import ./plan { Dependency }
-import ./runs { Hold, Run }
+import ./runs { Hold, Run, hold_at }
 
 pub type FaultKind =
   | reversed                 // An attempt ends before it starts.
@@ -45,7 +45,7 @@ fn early_attempts(run: Run, stage: Size, dependency: Dependency) -> List<Fault> 
     holds = groups.get(job.folder[..depth]) else continue
     for attempt in job.attempts {
       opening = attempt.opening()
-      hold = holds[..holds.partition_point(each => each.from <= opening)].last() else continue
+      hold = hold_at(holds, opening) else continue
       if hold.until > opening {
         found.push(Fault { job: index, kind: :early(hold.job), amount: hold.until - opening })
       }

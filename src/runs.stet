@@ -19,6 +19,11 @@ pub fn Job.extent(self) -> Span? {
 // A dependent that opens at `from` or later had to wait for this attempt, which closed at `until`.
 pub data Hold { job: Size, attempt: Size, from: Time, until: Time }
 
+// Of holds that are in order of `from`, the one that applies to an attempt with this opening.
+pub fn hold_at(holds: [Hold], opening: Time) -> Hold? {
+  holds[..holds.partition_point(hold => hold.from <= opening)].last()
+}
+
 pub data Run { plan: Plan, jobs: List<Job> }
 
 pub fn Run.stage_name(self, job: Job) -> Text { @plan.stages[job.stage].name }
@@ -37,6 +42,8 @@ pub fn Run.extent(self) -> Span? {
 // The ways in which a job held up its dependents, oldest first. They all had to wait for its first
 // end. A rerun after that only holds those that opened once it was under way.
 pub fn Run.holds(self, job: Size) -> List<Hold> {
+  claim every hold in result { hold.job == job }
+
   tried = @jobs[job].attempts
   first = tried.find_where(attempt => attempt.end() is not none) else 0
   var holds = List<Hold>()
