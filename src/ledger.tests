@@ -1,0 +1,78 @@
+import ./fixtures { Leftovers, generated_run, job_of, pipeline_run, reversed, timed }
+import ./runs { Job }
+
+// Each entry's stage, reason and span.
+fn entries_of(jobs: [Job]) -> Text {
+  run = pipeline_run(jobs)
+  ledger = account(run, chain.trace_back(run)) else panic("the run has markers")
+  words = ledger.entries.map(entry => {
+    "{run.stage_name(run.jobs[entry.job])} {entry.reason.name} {entry.span.from}-{entry.span.to}"
+  })
+
+  words.join(", ")
+}
+
+test "time between an end and the next start is waiting" {
+  expect entries_of([job_of(0, "x", [timed(0, 2), timed(3, 5)]), job_of(1, "x", [timed(8, 9)])])
+    == "a running 0-2, a retrying 2-3, a running 3-5, b queued 5-8, b running 8-9"
+}
+
+test "time beside a missing marker is unknown" {
+  expect entries_of([job_of(0, "x", [:unended(0), timed(3, 5)]), job_of(1, "x", [:unstarted(9)])])
+    == "a no_end 0-3, a running 3-5, b no_start 5-9"
+  expect entries_of([job_of(0, "x", [:unended(0)]), job_of(1, "x", [timed(8, 9)])])
+    == "a no_end 0-8, b running 8-9"
+}
+
+test "a wait is unknown if another dependency may still have been running" {
+  expect entries_of([
+    job_of(1, "x", [:unended(1)]),
+    job_of(1, "y", [timed(0, 5)]),
+    job_of(2, ".", [timed(8, 9)]),
+  ]) == "b running 0-5, merge no_release 5-8, merge running 8-9"
+}
+
+test "time that the clocks disagree about is unknown, and counts once" {
+  expect entries_of([job_of(0, "x", [timed(0, 10)]), job_of(1, "x", [timed(7, 20)])])
+    == "a running 0-7, a out_of_order 7-10, b running 10-20"
+  expect entries_of([job_of(0, "x", [timed(5, 6)]), job_of(1, "x", [timed(0, 20)])])
+    == "a out_of_order 0-5, a out_of_order 5-6, b running 6-20"
+  expect entries_of([job_of(0, "x", [timed(0, 2)]), job_of(1, "x", [reversed(9, 4)])])
+    == "a running 0-2, b queued 2-4, b out_of_order 4-9"
+}
+
+data Marker { at: Int, is_start: Bool, attempt: (Int, Int), may_wait: Bool }
+
+// What the markers say of one millisecond. They have to agree on where in the chain it falls.
+fn kind_at(markers: [Marker], at: Int) -> Kind {
+  passed = markers.count(marker => marker.at <= at)
+  if markers[..passed].any(marker => marker.at > at) { return :unknown }
+  (before, after) = (markers[passed - 1], markers[passed])
+  if before.attempt == after.attempt { return :working }
+  if not before.is_start and after.is_start and after.may_wait { :waiting } else { :unknown }
+}
+
+test "the totals match a verdict on each millisecond" (leftovers: [Leftovers; 5]) {
+  run = generated_run(leftovers)
+  steps = chain.trace_back(run)
+  var markers = List<Marker>()
+  for step in steps {
+    for index in step.first..=step.last {
+      tried = run.jobs[step.job].attempts[index]
+      may_wait = step.is_released or index > step.first
+      for (time, is_start) in [(tried.start(), true), (tried.end(), false)] {
+        at = time else continue
+        markers.push(Marker { at, is_start, attempt: (step.job, index), may_wait })
+      }
+    }
+  }
+
+  times = markers.map(marker => marker.at).sorted()
+  expect (account(run, steps) is none) == times.is_empty()
+  ledger = account(run, steps) else return
+  expect ledger.span == Span { from: times[0], to: times[times.size - 1] }
+  kinds = List.filled_by(ledger.span.length(), offset => kind_at(markers, times[0] + offset))
+  for kind in Kind.all {
+    expect ledger.total(kind) == kinds.count(each => each == kind)
+  }
+}
