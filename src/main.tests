@@ -79,7 +79,7 @@ test "a run with one marker has no chart" with scenarios {
 
 test "stages are summarized, and stragglers named" with scenarios {
   with_run(busy_run, () => {
-    expect section("Stages") == """
+    expect section("Stages\n") == """
       Stages
         stage  tasks  timed        median       longest
         work       3      3  00:10:00.000  00:55:00.000
@@ -89,6 +89,44 @@ test "stages are summarized, and stragglers named" with scenarios {
       Stragglers: 1
         stage  task        worked   over median
         work   c     00:55:00.000  00:45:00.000
+      """
+  })
+}
+
+test "the chain is printed with its totals" with scenarios {
+  with_run(busy_run, () => {
+    expect section("Chain") == """
+      Chain of waits that determined the finish
+        stage  task  from                           length  spent
+        work   c     2020-01-01 00:05:00.000  00:55:00.000  working
+        merge  .     2020-01-01 01:00:00.000  00:30:00.000  waiting (to start)
+        merge  .     2020-01-01 01:30:00.000  00:30:00.000  working
+      """
+    expect section("Time along") == """
+      Time along the chain
+        spent          length   share
+        working  01:25:00.000   73.9%
+        waiting  00:30:00.000   26.1%
+        unknown  00:00:00.000    0.0%
+        span     01:55:00.000  100.0%
+      """
+    expect section("Stages that held") == """
+      Stages that held up the finish
+        stage  on the chain  share
+        merge  01:00:00.000  52.2%
+        work   00:55:00.000  47.8%
+      """
+  })
+}
+
+test "a chain with loose ends says so" with scenarios {
+  with_run([("a/input", 0), ("merge.start", 5)], () => {
+    expect section("Chain") == """
+      Chain of waits that determined the finish
+        stage  task  from        length  spent
+        merge  .     -     00:00:00.000
+        The chain is cut short: what its first stage waits for left no markers.
+        The last stage left no end, so the true finish is unknown.
       """
   })
 }

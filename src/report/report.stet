@@ -1,6 +1,8 @@
 // Puts the report's sections together.
 import ../activity
+import ../chain
 import ../clocks
+import ../ledger
 import ../runs { Run }
 import ../scan { Scan }
 import ../stragglers
@@ -8,6 +10,7 @@ import ../timing { Span, format_length, format_time }
 import ./durations
 import ./evidence
 import ./load
+import ./waits
 
 pub fn render(scanned: Scan, now: Moment, top: Size, rows: Size) -> Text {
   run = scanned.run
@@ -15,12 +18,17 @@ pub fn render(scanned: Scan, now: Moment, top: Size, rows: Size) -> Text {
   extent = run.extent() else return "No file matches any marker in the plan.\n\n{not_read}"
   stages = stragglers.summarize_stages(run)
   stretches = activity.stretches(run, extent)
+  steps = chain.trace_back(run)
+  accounts = ledger.account(run, steps) else panic("a run with a marker has a chain")
   [
     overview(run, extent),
     load.chart(stretches, extent, rows),
     load.idle_stretches(stretches, top),
     durations.stage_table(run, stages),
     durations.slowest(run, stragglers.find(run, stages), top),
+    waits.chain_table(run, steps, accounts),
+    waits.totals(accounts),
+    waits.stage_shares(run, steps, accounts),
     evidence.retries(run, top),
     evidence.impossible_orderings(run, clocks.faults(run, now), top),
     evidence.missing_markers(run, top),

@@ -1,0 +1,78 @@
+// The sections on the chain of waits that determined the finish.
+import ../chain { Step }
+import ../ledger { Entry, Kind, Ledger }
+import ../runs { Run }
+import ../timing { format_length, format_time }
+import ./layout { grid }
+
+pub fn chain_table(run: Run, steps: [Step], ledger: Ledger) -> Text {
+  body = grid(
+    [("stage", :left), ("task", :left), ("from", :left), ("length", :right), ("spent", :left)],
+    steps.flat_map(step => step_rows(run, step, ledger)),
+  )
+  "Chain of waits that determined the finish\n{body}{caveats(run, steps)}"
+}
+
+fn step_rows(run: Run, step: Step, ledger: Ledger) -> List<List<Text>> {
+  // Without a row, the step's neighbors would look linked to each other.
+  claim result.size > 0
+
+  job = run.jobs[step.job]
+  entries = ledger.entries.filter(entry => entry.job == step.job)
+  if entries.is_empty() {
+    return [[run.stage_name(job), job.task_name(), "-", format_length(0)]]
+  }
+
+  entries.map(entry => [
+    run.stage_name(job),
+    job.task_name(),
+    format_time(entry.span.from),
+    format_length(entry.span.length()),
+    spent_on(entry),
+  ])
+}
+
+fn spent_on(entry: Entry) -> Text {
+  reason = entry.reason
+  if reason.words.is_empty() { reason.kind.name } else { "{reason.kind.name} ({reason.words})" }
+}
+
+fn caveats(run: Run, steps: [Step]) -> Text {
+  var lines = ""
+  first_job = run.jobs[steps[0].job]
+  if not run.plan.stages[first_job.stage].after.is_empty() {
+    lines += "  The chain is cut short: what its first stage waits for left no markers.\n"
+  }
+
+  last = steps[steps.size - 1]
+  if run.jobs[last.job].attempts[last.last].end() is none {
+    lines += "  The last stage left no end, so the true finish is unknown.\n"
+  }
+
+  lines
+}
+
+pub fn totals(ledger: Ledger) -> Text {
+  var rows = Kind.all.map(kind => share_row(kind.name, ledger.total(kind), ledger))
+  rows.push(share_row("span", ledger.span.length(), ledger))
+  "Time along the chain\n" + grid([("spent", :left), ("length", :right), ("share", :right)], rows)
+}
+
+pub fn stage_shares(run: Run, steps: [Step], ledger: Ledger) -> Text {
+  var shares = steps.map(step => {
+    length =
+      ledger.entries.sum(entry => if entry.job == step.job { entry.span.length() } else { 0 })
+    (run.stage_name(run.jobs[step.job]), length)
+  })
+
+  shares.sort_by(((_, length)) => -length)
+  rows = shares.map(((name, length)) => share_row(name, length, ledger))
+  body = grid([("stage", :left), ("on the chain", :right), ("share", :right)], rows)
+  "Stages that held up the finish\n{body}"
+}
+
+fn share_row(name: Str, length: Size, ledger: Ledger) -> List<Text> {
+  whole = ledger.span.length()
+  share = if whole == 0 { "-" } else { "{(100.0 * F64(length) / F64(whole)).to_fixed(1)}%" }
+  [name, format_length(length), share]
+}
