@@ -131,7 +131,7 @@ const round_widths = [
 ]
 
 // The narrowest round width, or whole number of days, that covers `length` in at most `rows` rows.
-pub fn period_width(length: Size, rows: Size) -> Size {
+pub fn period_width(length: Size, rows: Int) -> Size {
   require rows > 0
 
   needed = length.ceil_div(rows)

@@ -9,7 +9,7 @@ import ./scan
 // The survey changes no file.
 claim never uses files except [files.read]
 
-type Count = Size where it >= 1
+type Count = Int where it >= 1
 
 // Rebuilds how a batch run spent its time, from the times of the files that it left.
 data Options {

@@ -73,6 +73,13 @@ test "the chart shows the active tasks, and idle stretches are listed" with scen
   })
 }
 
+test "--top and --rows have no upper limit" with scenarios {
+  with_run([("a/start", 1)], () => {
+    most = Int.max_value()
+    expect section("Missing", "--top {most} --rows {most}").lines().size == 4
+  })
+}
+
 test "a run with one marker has no chart" with scenarios {
   with_run([("a/start", 1)], () => { expect section("Tasks") == "Tasks active: no time passed" })
 }

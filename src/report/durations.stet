@@ -28,7 +28,7 @@ pub fn stage_table(run: Run, stages: [StageSummary]) -> Text {
   )
 }
 
-pub fn slowest(run: Run, found: [Straggler], top: Size) -> Text {
+pub fn slowest(run: Run, found: [Straggler], top: Int) -> Text {
   listing(
     "Stragglers",
     [("stage", :left), ("task", :left), ("worked", :right), ("over median", :right)],

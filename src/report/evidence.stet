@@ -6,7 +6,7 @@ import ../scan { Skipped }
 import ../timing { format_length, format_time }
 import ./layout { listing }
 
-pub fn retries(run: Run, top: Size) -> Text {
+pub fn retries(run: Run, top: Int) -> Text {
   listing(
     "Retries",
     [("stage", :left), ("task", :left), ("attempts", :right), ("first to last", :right)],
@@ -25,7 +25,7 @@ fn time_to_last_attempt(job: Job) -> Int {
   job.attempts[job.attempts.size - 1].opening() - job.attempts[0].opening()
 }
 
-pub fn impossible_orderings(run: Run, faults: [Fault], top: Size) -> Text {
+pub fn impossible_orderings(run: Run, faults: [Fault], top: Int) -> Text {
   listing(
     "Impossible orderings",
     [("stage", :left), ("task", :left), ("by", :right), ("what", :left)],
@@ -44,7 +44,7 @@ pub fn impossible_orderings(run: Run, faults: [Fault], top: Size) -> Text {
   )
 }
 
-pub fn missing_markers(run: Run, top: Size) -> Text {
+pub fn missing_markers(run: Run, top: Int) -> Text {
   var gaps = List<(read Job, Text)>()
   for job in run.jobs {
     if job.attempts.last() is some(last) and lack(last) is some(words) { gaps.push((job, words)) }
@@ -72,7 +72,7 @@ fn lack(attempt: Attempt) -> Text? {
   }
 }
 
-pub fn skipped_paths(skipped: [Skipped], top: Size) -> Text {
+pub fn skipped_paths(skipped: [Skipped], top: Int) -> Text {
   listing(
     "Not read",
     [("path", :left), ("why", :left)],

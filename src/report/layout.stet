@@ -13,7 +13,7 @@ pub fn listing<T>(
   title: Str,
   columns: [(Str, Align)],
   items: [T],
-  top: Size,
+  top: Int,
   row: fn(T) -> List<Text>,
 ) -> Text {
   if items.is_empty() { return "{title}: none\n" }

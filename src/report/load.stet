@@ -5,7 +5,7 @@ import ./layout { grid, listing }
 
 const longest_bar = 40
 
-pub fn chart(stretches: [Stretch], extent: Span, rows: Size) -> Text {
+pub fn chart(stretches: [Stretch], extent: Span, rows: Int) -> Text {
   width = activity.period_width(extent.length(), rows)
   periods = activity.periods(stretches, extent, width)
   highest = periods.map(period => period.peak).max() else return "Tasks active: no time passed\n"
@@ -36,7 +36,7 @@ fn bar(period: Period, highest: Size) -> Text {
   "#".repeat(to_mean).pad_end(to_peak, '-')
 }
 
-pub fn idle_stretches(stretches: [Stretch], top: Size) -> Text {
+pub fn idle_stretches(stretches: [Stretch], top: Int) -> Text {
   idle = activity.idle(stretches)
   listed = listing(
     "Idle stretches",

@@ -12,7 +12,7 @@ import ./evidence
 import ./load
 import ./waits
 
-pub fn render(scanned: Scan, now: Moment, top: Size, rows: Size) -> Text {
+pub fn render(scanned: Scan, now: Moment, top: Int, rows: Int) -> Text {
   run = scanned.run
   not_read = evidence.skipped_paths(scanned.skipped, top)
   extent = run.extent() else return "No file matches any marker in the plan.\n\n{not_read}"
