@@ -58,12 +58,21 @@ pub fn parse(text: Str) -> Plan {
 fn meaningful_lines(text: Str) -> List<Line> {
   var lines = List<Line>()
   for index, whole in text.lines() {
-    keyword = whole.words().first() else continue
-    if keyword.starts_with("#") { continue }
-    lines.push(Line { number: index + 1, keyword, value: whole.trim().trim_prefix(keyword).trim() })
+    line = without_comment(whole).trim()
+    keyword = line.words().first() else continue
+    lines.push(Line { number: index + 1, keyword, value: line.trim_prefix(keyword).trim() })
   }
 
   lines
+}
+
+// As in a shell, a # only begins a comment at the start of a word.
+fn without_comment(line: Str) -> Str {
+  for at, byte in line.bytes {
+    if byte == '#' and (at == 0 or line[at - 1].is_space()) { return line[..at] }
+  }
+
+  line
 }
 
 fn parse_stage(heading: Line, body: [Line], earlier: [Stage]) -> Stage {

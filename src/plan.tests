@@ -30,6 +30,11 @@ test "a plan gives each stage's folders, markers and dependencies" {
   ]
 }
 
+test "a comment isn't part of the name before it" {
+  stage = parse("stage a # one\nstart try#1\t# two\nend e").stages[0]
+  expect stage.name == "a" and stage.starts == [Pattern { names: ["try#1"] }]
+}
+
 fn refusal(text: Str) -> Text {
   _ = parse(text) catch mistake { return "{mistake.line_number}: {mistake.message}" }
   "accepted"
