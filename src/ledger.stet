@@ -52,11 +52,36 @@ fn Ledger.extend(edit self, job: Size, reason: Reason, to: Time) {
 // A marker on the chain, with what the time since the marker before it was spent on.
 data Mark { at: Time, job: Size, reason: Reason }
 
+// One of the job's attempts has a start and an end that enclose this time.
+spec fn is_enclosed(run: Run, job: Int, from: Int, to: Int) -> Bool {
+  found = run.jobs.get(job) else return false
+  any attempt in found.attempts {
+    attempt is :timed(span) and span.from <= from and to <= span.to
+  }
+}
+
 // Returns none for an empty chain.
-pub fn account(run: Run, steps: [Step]) -> Ledger? { settle(marks_along(run, steps)) }
+pub fn account(run: Run, steps: [Step]) -> Ledger? {
+  // Time is only called working if the stage's own start and end enclose it.
+  claim if result is some(ledger) {
+    every entry in ledger.entries {
+      if entry.reason.kind is :working {
+        is_enclosed(run, entry.job, entry.span.from, entry.span.to)
+      }
+    }
+  }
+
+  settle(marks_along(run, steps))
+}
 
 // The chain's markers in the order that they must have been made, whatever their times say.
 fn marks_along(run: Run, steps: [Step]) -> List<Mark> {
+  claim every i in 1..result.size {
+    if result[i].reason is :running {
+      is_enclosed(run, result[i].job, result[i - 1].at, result[i].at)
+    }
+  }
+
   var marks = List<Mark>(), unended_job: Size? = none
   for step in steps {
     var wait: Reason = if step.is_released { :queued } else { :no_release }
@@ -92,10 +117,19 @@ fn marks_along(run: Run, steps: [Step]) -> List<Mark> {
 // Where clocks differ, the marks step back and cover some time twice. That time is counted once, as
 // unknown. So a mark's reason only holds up to the earliest of the marks from there on.
 fn settle(marks: [Mark]) -> Ledger? {
+  claim if result is some(ledger) {
+    every entry in ledger.entries { entry.reason is :out_of_order or leads_to_mark(marks, entry) }
+  }
+
   floors = earliest_from_each(marks)
   start = try floors.first()
   var ledger = Ledger { span: Span { from: start, to: start }, entries: [] }
   for index, mark in marks {
+    invariant ledger.span.to >= if index == 0 { start } else { marks[index - 1].at }
+    invariant every entry in ledger.entries {
+      entry.reason is :out_of_order or leads_to_mark(marks, entry)
+    }
+
     ledger.extend(mark.job, mark.reason, floors[index])
     ledger.extend(mark.job, :out_of_order, mark.at)
   }
@@ -103,7 +137,18 @@ fn settle(marks: [Mark]) -> Ledger? {
   ledger
 }
 
+spec fn leads_to_mark(marks: [Mark], entry: Entry) -> Bool {
+  any i in 1..marks.size {
+    marks[i].job == entry.job
+      and marks[i].reason == entry.reason
+      and marks[i - 1].at <= entry.span.from
+      and entry.span.to <= marks[i].at
+  }
+}
+
 fn earliest_from_each(marks: [Mark]) -> List<Time> {
+  claim result.size == marks.size and every i in 0..marks.size { result[i] <= marks[i].at }
+
   var floors = marks.map(mark => mark.at)
   for index in reverse 1..floors.size { floors[index - 1] = min(floors[index - 1], floors[index]) }
   floors
