@@ -168,6 +168,47 @@ test "impossible orderings are listed" with scenarios {
   })
 }
 
+test "stages fan out to subfolders and back, each within its own task" with scenarios {
+  markers: [(Str, Int); 10] = [
+    ("a/split.done", 1),
+    ("a/1/start", 2),
+    ("a/1/done", 5),
+    ("a/2/start", 0),
+    ("a/2/done", 7),
+    ("a/join.start", 8),
+    ("a/join.done", 30),
+    ("ab/split.done", 3),
+    ("ab/1/start", 4),
+    ("ab/1/done", 20),
+  ]
+  with_run(markers, () => {
+    write_file(
+      "plan",
+      """
+        stage split
+          start split.start
+          end split.done
+        stage part
+          in */*
+          start start
+          end done
+          after split
+        stage join
+          start join.start
+          end join.done
+          after part
+        """,
+    )
+    tasks = section("Chain").lines()[2..].map(line => line.words().list()[1])
+    expect tasks.join(" ") == "a a/2 a a"
+    expect section("Impossible") == """
+      Impossible orderings: 1
+        stage  task            by  what
+        part   a/2   00:01:00.000  is ahead of split (a), which it waits for
+      """
+  })
+}
+
 test "missing markers are listed" with scenarios {
   with_run([("a/start", 1), ("b/done", 2)], () => {
     expect section("Missing") == """
