@@ -18,3 +18,21 @@ SPEC.md is a short brief, so these were decided without the owner.
 4. Working, waiting and unknown time along the chain add up exactly to its span.
 5. Time is only called working if a stage's own start and end enclose it.
 6. The survey never changes the run's files.
+
+## Other rules
+- Times are rounded down to the millisecond. Equal times are never an impossible ordering.
+- Markers are paired by time and not by name: an end closes the latest start before it. So two
+  attempts that ran at once show as attempts with missing markers.
+- A marker dated after the survey is listed as impossible, but is still used. One outside the years
+  0 to 9999 counts as unreadable.
+- Anything but a folder can be a marker. A link counts by its own time, and not by its target's.
+- A link in a folder's place isn't followed. It's listed under "Not read", and the exit code stays 0.
+- One file may end a stage and start another. If it starts and ends the same stage, the plan is
+  refused.
+- Every folder that matches an `in` is a task, even one with no markers, and so is the top for `in .`.
+- A stage waits for its dependency's first end, and for any rerun that's under way when it starts.
+- A dependency with no end competes for the chain by its start, and makes the wait after it unknown.
+- The chain stops where no dependency left a marker, so its span may be shorter than the run's.
+- A tie on the chain goes to the later stage, and then to the first folder by name.
+- The median of an even number of times is the lower of the middle two.
+- "Missing markers" only looks at a stage's last attempt. Earlier ones show as retries.
