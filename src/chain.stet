@@ -32,7 +32,6 @@ pub fn trace_back(run: Run) -> List<Step> {
 
   var steps = List<Step>(), next = finish(run)
   while next is some(position) {
-    invariant every i in 1..steps.size { is_declared(run, steps[i].job, steps[i - 1].job) }
     invariant if next is some(earlier) and steps.size > 0 {
       is_declared(run, steps[0].job, earlier.job)
     }

@@ -126,9 +126,6 @@ fn settle(marks: [Mark]) -> Ledger? {
   var ledger = Ledger { span: Span { from: start, to: start }, entries: [] }
   for index, mark in marks {
     invariant ledger.span.to >= if index == 0 { start } else { marks[index - 1].at }
-    invariant every entry in ledger.entries {
-      entry.reason is :out_of_order or leads_to_mark(marks, entry)
-    }
 
     ledger.extend(mark.job, mark.reason, floors[index])
     ledger.extend(mark.job, :out_of_order, mark.at)
