@@ -81,3 +81,9 @@ test "the chain ends at the last marker, and goes back as far as it can" (
   waits_for: List<List<Int>> = [[], [], [0], [1], [2, 3]]
   expect waits_for[steps[0].job].all(other => run.jobs[other].attempts.is_empty())
 }
+
+test "a tie between tasks goes to the first" {
+  tied: List<Job> = [job_of(1, "x", [timed(0, 5)]), job_of(1, "y", [timed(1, 5)])]
+  expect chain_of(tied) == "b (x) 0-0"
+  expect chain_of(tied + [job_of(2, ".", [timed(6, 7)])]) == "b (x) 0-0, merge (.) 0-0"
+}
