@@ -257,3 +257,119 @@ test "a bad plan or argument exits with 2" with scenarios {
     expect run_command("plan run") == refusal("'a/start' both starts and ends stage 'x'")
   })
 }
+
+// A stage in these folders under samples/, whose markers are named after it.
+fn stage_text(name: Str, folders: Str, after: Str = "") -> Text {
+  lines = "stage {name}\n  in samples/{folders}\n  start {name}.start\n  end {name}.done\n"
+  if after.is_empty() { lines } else { "{lines}  after {after}\n" }
+}
+
+fn survey_without_markers(aligned: Str, called: Str) -> CommandResult {
+  write_file("plan", stage_text("align", aligned) + stage_text("call", called, after: "align"))
+  write_file("run/samples/tumor1/notes.txt", "x\n")
+  run_command("plan run")
+}
+
+test "'after' is accepted if either pattern is narrower, or they overlap" with scenarios {
+  (aligned, called) = each(("*", "tumor*"), ("tumor1/part-*", "*"), ("tumor*", "*-rerun"))
+  with_run([], () => {
+    expect survey_without_markers(aligned, called) == CommandResult {
+      exit_code: 1,
+      stdout: "No file matches any marker in the plan.\n\nNot read: none\n",
+    }
+  })
+}
+
+test "'after' is refused if no two folders could be related" with scenarios {
+  (aligned, called) = each(("tumor*", "normal*"), ("s?", "s??"), ("*", ".old"))
+  with_run([], () => {
+    expect survey_without_markers(aligned, called) == refusal(
+      "line 9 of the plan: 'align' runs in unrelated folders, so write 'after all align'"
+    )
+  })
+}
+
+// The run has no impossible ordering, missing marker or unknown time, and has these totals.
+fn expect_clean_run(working: Str, waiting: Str, span: Str) {
+  expect section("Impossible") == "Impossible orderings: none"
+  expect section("Missing") == "Missing markers: none"
+  expect section("Time along").lines()[2..].map(line => Text(line.words().list()[1]))
+    == [working, waiting, "00:00", span].map(length => "{length}:00.000")
+}
+
+test "a stage that ran in only some tasks waits for its own task" with scenarios {
+  markers: [(Str, Int); 6] = [
+    ("samples/normal1/align.start", 60),
+    ("samples/normal1/align.done", 150),
+    ("samples/tumor1/align.start", 60),
+    ("samples/tumor1/align.done", 120),
+    ("samples/tumor1/call.start", 130),
+    ("samples/tumor1/call.done", 180),
+  ]
+  with_run(markers, () => {
+    write_file("plan", stage_text("align", "*") + stage_text("call", "tumor*", after: "align"))
+    expect section("Chain") == """
+      Chain of waits that determined the finish
+        stage  task            from                           length  spent
+        align  samples/tumor1  2020-01-01 01:00:00.000  01:00:00.000  working
+        call   samples/tumor1  2020-01-01 02:00:00.000  00:10:00.000  waiting (to start)
+        call   samples/tumor1  2020-01-01 02:10:00.000  00:50:00.000  working
+      """
+    expect_clean_run(working: "01:50", waiting: "00:10", span: "02:00")
+  })
+}
+
+test "a task that the awaited stage leaves out has nothing to wait for" with scenarios {
+  markers: [(Str, Int); 6] = [
+    ("samples/tumor1/trim.start", 60),
+    ("samples/tumor1/trim.done", 120),
+    ("samples/tumor1/align.start", 130),
+    ("samples/tumor1/align.done", 180),
+    ("samples/normal1/align.start", 90),
+    ("samples/normal1/align.done", 240),
+  ]
+  with_run(markers, () => {
+    write_file("plan", stage_text("trim", "tumor*") + stage_text("align", "*", after: "trim"))
+    expect section("Chain") == """
+      Chain of waits that determined the finish
+        stage  task             from                           length  spent
+        align  samples/normal1  2020-01-01 01:30:00.000  02:30:00.000  working
+      """
+    expect_clean_run(working: "02:30", waiting: "00:00", span: "02:30")
+  })
+}
+
+test "stages with different patterns fan out to subfolders and back" with scenarios {
+  markers: [(Str, Int); 12] = [
+    ("samples/s1/align.start", 60),
+    ("samples/s1/align.done", 120),
+    ("samples/s2/align.start", 60),
+    ("samples/s2/align.done", 140),
+    ("samples/s1/part-1/chunk.start", 120),
+    ("samples/s1/part-1/chunk.done", 180),
+    ("samples/s1/part-2/chunk.start", 125),
+    ("samples/s1/part-2/chunk.done", 210),
+    ("samples/s2/part-1/chunk.start", 140),
+    ("samples/s2/part-1/chunk.done", 230),
+    ("samples/s1/join.start", 220),
+    ("samples/s1/join.done", 240),
+  ]
+  with_run(markers, () => {
+    write_file(
+      "plan",
+      stage_text("align", "s*")
+        + stage_text("chunk", "*/part-?", after: "align")
+        + stage_text("join", "s1", after: "chunk"),
+    )
+    expect section("Chain") == """
+      Chain of waits that determined the finish
+        stage  task               from                           length  spent
+        align  samples/s1         2020-01-01 01:00:00.000  01:00:00.000  working
+        chunk  samples/s1/part-2  2020-01-01 02:00:00.000  00:05:00.000  waiting (to start)
+        chunk  samples/s1/part-2  2020-01-01 02:05:00.000  01:25:00.000  working
+        join   samples/s1         2020-01-01 03:30:00.000  00:10:00.000  waiting (to start)
+        join   samples/s1         2020-01-01 03:40:00.000  00:20:00.000  working
+      """
+    expect_clean_run(working: "02:45", waiting: "00:15", span: "03:00")
+  })
+}
