@@ -76,3 +76,83 @@ table Word  | text: Str {
 test "any plan is accepted or refused without a panic" (words: List<Word>, noise: Text) {
   _ = refusal(stage_a + words.map(word => word.text).join("") + noise)
 }
+
+fn accepts_after(awaited: Str, waiter: Str) -> Bool {
+  answer =
+    refusal("stage a\nin {awaited}\nstart s\nend e\nstage b\nin {waiter}\nstart s\nend e\nafter a")
+  expect answer == "accepted"
+    or answer == "9: 'a' runs in unrelated folders, so write 'after all a'"
+  answer == "accepted"
+}
+
+// Every name of up to `most` of these characters, apart from . and ..
+fn spellings(characters: Str, most: Int) -> List<Text> {
+  var found = List<Text>(), longest: List<Text> = [""]
+  for _ in 0..most {
+    longest = longest.flat_map(text => characters.char_list().map(next => "{text}{next}"))
+    found += longest
+  }
+
+  found.filter(name => name != "." and name != "..")
+}
+
+// The walk's own matching says which folders a stage runs in. The names have to be long enough to
+// show every overlap. Two stages with the very same `in` are accepted even if it matches nothing.
+fn expect_accepted_if_shared(wildcards: [Text], names: [Text]) {
+  matched = wildcards.map(wildcard => {
+    folders = Pattern { names: [wildcard] }
+    Set.of(names.filter(name => folders.matches([name])))
+  })
+
+  var misjudged = List<Text>()
+  for i, awaited in wildcards {
+    for j, waiter in wildcards {
+      is_shared = i == j or matched[i].has_any(matched[j])
+      if accepts_after(awaited, waiter) != is_shared { misjudged.push("{awaited} and {waiter}") }
+    }
+  }
+
+  expect misjudged.first_items(3) == []
+}
+
+test "'after' is accepted just when a folder could match both, with any dots and escapes" {
+  set_time_limit(120s)
+  expect_accepted_if_shared(spellings(`é.*?\`, 3), spellings(`é.*?\`, 4))
+}
+
+test "'after' is accepted just when a folder could match both, wherever the stars are" {
+  set_time_limit(120s)
+  expect_accepted_if_shared(spellings("ab*?", 4), spellings("ab", 6))
+}
+
+// One character of a folder's name, and how each of two patterns writes it.
+type Writing = literal | question_mark | star | star_before | star_after
+data Letter { is_a: Bool, writings: [Writing; 2] }
+type Name = List<Letter> where it.size > 0
+
+fn pattern_for(folder: [Name], side: Int) -> Text {
+  var pattern = "."
+  for name in folder {
+    pattern += "/"
+    for letter in name {
+      character = if letter.is_a { "a" } else { "b" }
+      pattern += match letter.writings[side] {
+        :literal => character
+        :question_mark => "?"
+        :star => "*"
+        :star_before => "*{character}"
+        :star_after => "{character}*"
+      }
+    }
+  }
+
+  pattern
+}
+
+test "'after' is accepted for any patterns of a folder and of one at or below it" (
+  folder: List<Name>,
+  below: List<Name>,
+) {
+  (upper, lower) = (pattern_for(folder, 0), pattern_for(folder + below, 1))
+  expect accepts_after(upper, lower) and accepts_after(lower, upper)
+}
