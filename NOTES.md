@@ -18,6 +18,9 @@ SPEC.md is a short brief, so these were decided without the owner.
 4. Working, waiting and unknown time along the chain add up exactly to its span.
 5. Time is only called working if a stage's own start and end enclose it.
 6. The survey never changes the run's files.
+7. A plan is refused for unrelated folders only if no folders of the two stages could be related:
+   the same, or one inside the other.
+8. Without `after all`, no task waits for a folder that isn't its own, above it or below it.
 
 ## Other rules
 - Times are rounded down to the millisecond. Equal times are never an impossible ordering.
@@ -30,9 +33,13 @@ SPEC.md is a short brief, so these were decided without the owner.
 - One file may end a stage and start another. If it starts and ends the same stage, the plan is
   refused.
 - Every folder that matches an `in` is a task, even one with no markers, and so is the top for `in .`.
+- `after STAGE` is always accepted if one stage's `in` begins with the very names of the other's, even
+  if no folder can match them.
 - A stage waits for its dependency's first end, and for any rerun that's under way when it starts.
 - A dependency with no end competes for the chain by its start, and makes the wait after it unknown.
 - The chain stops where no dependency left a marker, so its span may be shorter than the run's.
+  It's called cut short if the plan gives its first task something to wait for, even in a subfolder
+  that the run doesn't have.
 - A tie on the chain goes to the later stage, and then to the first folder by name.
 - The median of an even number of times is the lower of the middle two.
 - "Missing markers" only looks at a stage's last attempt. Earlier ones show as retries.

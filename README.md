@@ -49,6 +49,12 @@ argument. If you copy a run first, keep its times, as `cp -a` does.
 A stage can have several `after` lines, which name stages above it in the plan. In a pattern, `*` and
 `?` match within one name but not its leading dot, and `\` makes the next character literal.
 
+Two stages needn't run in the same tasks. `after STAGE` is accepted if a folder that matches one `in`
+could be the same as, above or below one that matches the other, as with `samples/*` and
+`samples/tumor*`. The patterns alone decide this, whatever the run holds. Where the awaited stage's
+`in` can't match a task's folder, or any above or below it, the line gives that task nothing to wait
+for.
+
 ## Reading the report
 
 - A task is **active** between a start and its end. It's **unsure** where a missing or reversed
@@ -64,7 +70,8 @@ A stage can have several `after` lines, which name stages above it in the plan. 
 For every input, where the code returns and doesn't panic:
 - No attempt has a negative duration.
 - Pairing markers into attempts invents no start or end, drops none and uses none twice.
-- Every link in the chain is a dependency in the parsed plan.
+- Every link in the chain is a dependency in the parsed plan. Without `after all`, it joins a task
+  to its own folder, or to one above or below it.
 - The chain's entries cover its span with no gap or overlap, and its working, waiting and unknown
   totals add up exactly to that span.
 - Time on the chain is only called working if that stage's own start and end enclose it.
@@ -76,6 +83,9 @@ paths that you name.
 
 - Against slow models, on generated runs: the counts of active tasks, idle time, starts that are
   ahead of a dependency, the ends of the chain's span, and how much of it is of each kind.
+- Against the folders that the patterns match: which `after` lines are refused (for every pair of
+  short wildcards, and for generated longer ones), that only related folders cause an impossible
+  ordering, and when the chain is called cut short.
 - By examples and simpler properties: reading the plan, finding the markers and their times, which
   end goes with which start, which dependency the chain follows, unsure counts, stragglers and all
   printing.

@@ -373,3 +373,13 @@ test "stages with different patterns fan out to subfolders and back" with scenar
     expect_clean_run(working: "02:45", waiting: "00:15", span: "03:00")
   })
 }
+
+test "the chain is cut short if any one line gives its first stage something to wait for"
+    with scenarios {
+  (line, is_cut_short) = each(("", false), ("after all trim", true), ("after fetch", true))
+  with_run([("samples/normal1/align.start", 1), ("samples/normal1/align.done", 2)], () => {
+    earlier = stage_text("trim", "tumor*") + stage_text("fetch", "*1/part-*")
+    write_file("plan", earlier + stage_text("align", "*", after: "trim") + line)
+    expect section("Chain").contains("cut short") == is_cut_short
+  })
+}

@@ -1,5 +1,5 @@
 // Relative paths with wildcards, which name task folders and markers.
-import glob
+import ./wildcard
 
 // One wildcard for each name in the path. The pattern "." has none.
 pub data Pattern { names: List<Text> }
@@ -24,8 +24,27 @@ pub fn Pattern.may_match_inside(self, folder: [Text]) -> Bool {
   folder.size < @names.size and @begins_with(folder)
 }
 
+// Whether this could match the folder, or one above or below it.
+pub fn Pattern.may_nest_with(self, folder: [Text]) -> Bool {
+  @begins_with(folder.first_items(@names.size))
+}
+
+// Whether some folder that matches this could be the same as, above or below one that matches
+// the other. Patterns that begin with the same text count even if they can't match any folder.
+pub fn Pattern.may_relate_to(self, other: Pattern) -> Bool {
+  if are_nested(@names, other.names) { return true }
+  (upper, lower) = if @names.size <= other.names.size {
+    (@names, other.names)
+  } else {
+    (other.names, @names)
+  }
+
+  (every i in 0..upper.size { wildcard.overlap(upper[i], lower[i]) })
+    and lower[upper.size..].all(name => not wildcard.matches_no_folder(name))
+}
+
 fn Pattern.begins_with(self, path: [Text]) -> Bool {
-  every i in 0..path.size { name_matches(@names[i], path[i]) }
+  every i in 0..path.size { wildcard.matches(@names[i], path[i]) }
 }
 
 pub fn Pattern.join(self, below: Pattern) -> Pattern { Pattern { names: @names + below.names } }
@@ -34,9 +53,4 @@ pub fn Pattern.join(self, below: Pattern) -> Pattern { Pattern { names: @names +
 pub fn are_nested(a: [Text], b: [Text]) -> Bool {
   depth = min(a.size, b.size)
   a[..depth] == b[..depth]
-}
-
-// As in a shell, a wildcard skips hidden names, so that .snapshot isn't taken for a task.
-fn name_matches(wildcard: Str, name: Str) -> Bool {
-  (wildcard.starts_with(".") or not name.starts_with(".")) and glob.matches_wildcard(wildcard, name)
 }

@@ -1,5 +1,5 @@
 // The user's description of a run: its stages, their markers, and what waits for what.
-import ./pattern { Pattern, are_nested }
+import ./pattern { Pattern }
 
 // Which of another stage's folders to wait for: those that are the same as, above or below one's
 // own, or all of them.
@@ -21,6 +21,13 @@ pub fn Stage.depth(self) -> Size { @folders.names.size }
 // A stage only waits for earlier ones, so there's no cycle.
 pub data Plan { stages: List<Stage> }
   where every index, stage in stages { stage.after.all(dependency => dependency.stage < index) }
+
+// Whether the stage has anything to wait for in this folder, going by the plan alone.
+pub fn Plan.waits_in(self, stage: Size, folder: [Text]) -> Bool {
+  @stages[stage].after.any(dependency => {
+    dependency.scope is :all or @stages[dependency.stage].folders.may_nest_with(folder)
+  })
+}
 
 pub data Mistake { line_number: Int, message: Text }
 
@@ -121,8 +128,8 @@ fn parse_dependency(line: Line, folders: Pattern, earlier: [Stage]) -> Dependenc
   stage = earlier.find_where(each => each.name == name)
     else fail line.mistake("no stage '{name}' is declared above this one")
 
-  // Otherwise the line might match no folder, and silently declare nothing.
-  if scope is :nested and not are_nested(folders.names, earlier[stage].folders.names) {
+  // Otherwise the line could match no folder, and would silently declare nothing.
+  if scope is :nested and not folders.may_relate_to(earlier[stage].folders) {
     fail line.mistake("'{name}' runs in unrelated folders, so write 'after all {name}'")
   }
 

@@ -156,3 +156,12 @@ test "'after' is accepted for any patterns of a folder and of one at or below it
   (upper, lower) = (pattern_for(folder, 0), pattern_for(folder + below, 1))
   expect accepts_after(upper, lower) and accepts_after(lower, upper)
 }
+
+test "'after' needs every name in both patterns to be possible" {
+  expect accepts_after("t*/x", "*1/?/y") and not accepts_after("t*/x", "*1/y/y")
+  expect not accepts_after("*", each(`t*/\.old`, `t*/.\.`))
+}
+
+test "'after' is accepted if one pattern begins with the other's text, whatever they match" {
+  expect accepts_after(each(".", "*", `*/\.old`), `*/\.old`)
+}

@@ -40,7 +40,7 @@ fn spent_on(entry: Entry) -> Text {
 fn caveats(run: Run, steps: [Step]) -> Text {
   var lines = ""
   first_job = run.jobs[steps[0].job]
-  if not run.plan.stages[first_job.stage].after.is_empty() {
+  if run.plan.waits_in(first_job.stage, first_job.folder) {
     lines += "  The chain is cut short: what its first stage waits for left no markers.\n"
   }
 

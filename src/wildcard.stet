@@ -1,0 +1,86 @@
+// One name in a pattern: which names it matches, and whether two can match the same one.
+import glob
+
+// As in a shell, a wildcard skips hidden names, so that .snapshot isn't taken for a task.
+pub fn matches(wildcard: Str, name: Str) -> Bool {
+  (wildcard.starts_with(".") or not name.starts_with(".")) and glob.matches_wildcard(wildcard, name)
+}
+
+// Whether some folder's name could match both.
+pub fn overlap(a: Str, b: Str) -> Bool {
+  if matches_no_folder(a) or matches_no_folder(b) { return false }
+  if a.starts_with(".") != b.starts_with(".") { return false }
+  (first, second) = (blocks_of(a), blocks_of(b))
+  if first.size == 1 { return can_fill(first[0], second) }
+  if second.size == 1 { return can_fill(second[0], first) }
+
+  // Each has a star, which can take up the other's middle. So only their ends can clash.
+  starts_agree(first[0], second[0]) and ends_agree(first[first.size - 1], second[second.size - 1])
+}
+
+// An escaped dot doesn't match a hidden name, and no folder is named "..".
+pub fn matches_no_folder(wildcard: Str) -> Bool { wildcard.starts_with(`\.`) or wildcard == `.\.` }
+
+// What one character of a name may be.
+type Slot = literal(Char) | anything | not_dot
+
+// The slots before, between or after a wildcard's stars.
+type Block = List<Slot>
+
+// There's one more block than there are stars.
+fn blocks_of(wildcard: Str) -> List<Block> {
+  var blocks = List<Block>(), block = List<Slot>(), is_escaped = false
+  for at, character in wildcard.char_list() {
+    if is_escaped {
+      block.push(:literal(character))
+      is_escaped = false
+      continue
+    }
+
+    match character {
+      '\\' => is_escaped = true
+      '*' => blocks.push(replace(edit block, []))
+      // A dot here would make the name hidden, or make it "..".
+      '?' if at == 0 or wildcard == ".?" => block.push(:not_dot)
+      '?' => block.push(:anything)
+      else => block.push(:literal(character))
+    }
+  }
+
+  if is_escaped { block.push(:literal('\\')) }
+  blocks.push(block)
+  blocks
+}
+
+// Whether a name with just these slots could match the blocks, with a star between each two.
+fn can_fill(name: [Slot], blocks: [Block]) -> Bool {
+  (head, tail) = (blocks[0], blocks[blocks.size - 1])
+  if blocks.size == 1 { return name.size == head.size and starts_agree(name, head) }
+  if name.size < head.size + tail.size { return false }
+
+  // The earliest place for each block leaves the most room for the others.
+  var rest = name[head.size..name.size - tail.size]
+  for block in blocks[1..blocks.size - 1] {
+    while rest.size >= block.size and not starts_agree(rest, block) { rest = rest[1..] }
+    if rest.size < block.size { return false }
+    rest = rest[block.size..]
+  }
+
+  starts_agree(name, head) and ends_agree(name, tail)
+}
+
+fn starts_agree(a: [Slot], b: [Slot]) -> Bool {
+  every i in 0..min(a.size, b.size) { slots_agree(a[i], b[i]) }
+}
+
+fn ends_agree(a: [Slot], b: [Slot]) -> Bool {
+  starts_agree(a.last_items(b.size), b.last_items(a.size))
+}
+
+fn slots_agree(a: Slot, b: Slot) -> Bool {
+  match (a, b) {
+    (:literal(one), :literal(other)) => one == other
+    (:literal(character), :not_dot) | (:not_dot, :literal(character)) => character != '.'
+    else => true
+  }
+}
