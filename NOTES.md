@@ -1,14 +1,9 @@
 # Notes
 
 ## Open questions
-SPEC.md is a short brief, so these were decided without the owner.
-
-- **Is an end that's older than its start a wrong clock, or a rerun that died?** File times can't
-  tell. It's reported as an impossible ordering, and gets no duration.
-- **Should differing clocks be corrected?** They aren't, since a file doesn't say which machine
-  wrote it. Along the chain, time that the markers disagree about counts as unknown.
-- **How does a retry show?** As a further file that matches a stage's start or end. A retry that
-  overwrote both markers leaves no trace, and its earlier attempts look like waiting.
+- **Should `\.old` match the folder `.old`?** A backslash makes the next character literal, but a
+  hidden name only matches a pattern that begins with a bare dot. So `\.old` matches nothing, and
+  `after` doesn't relate it to `.old`. Changing that would change the reports of accepted plans.
 
 ## Rules that must always hold
 1. No stage is given a negative duration.
@@ -23,6 +18,10 @@ SPEC.md is a short brief, so these were decided without the owner.
 8. Without `after all`, no task waits for a folder that isn't its own, above it or below it.
 
 ## Other rules
+- An end that's older than its start is an impossible ordering, and gets no duration.
+- Clocks aren't corrected. Along the chain, time that the markers disagree about counts as unknown.
+- A retry shows only by a further file that matches a stage's start or end. One that overwrote both
+  markers leaves no trace, and its earlier attempts look like waiting.
 - Times are rounded down to the millisecond. Equal times are never an impossible ordering.
 - Markers are paired by time and not by name: an end closes the latest start before it. So two
   attempts that ran at once show as attempts with missing markers.
