@@ -1,4 +1,5 @@
 import ./fixtures { Leftovers, generated_run, job_of, pipeline_run, reversed, timed }
+import ./sketches { sketches }
 
 fn stretches_of(jobs: [Job]) -> List<Stretch> {
   run = pipeline_run(jobs)
@@ -35,19 +36,16 @@ test "a period's width is round" {
 }
 
 fn count_active(run: Run, at: Int) -> Int {
-  ["x", "y", "."].count(task => run.jobs.any(job => {
-    job.task_name() == task
-      and job.attempts.any(attempt => attempt is :timed(span) and span.from <= at < span.to)
-  }))
+  running = run.jobs.filter(job => {
+    job.attempts.any(attempt => attempt is :timed(span) and span.from <= at < span.to)
+  })
+
+  Set.of(running.map(job => job.task_name())).size
 }
 
 type Width = Int where 1 <= it <= 8
 
-test "the chart and the idle time match a count at each millisecond" (
-  leftovers: [Leftovers; 5],
-  width: Width,
-) {
-  run = generated_run(leftovers)
+fn expect_counts(run: Run, width: Width) {
   extent = run.extent() else return
   counts = List.filled_by(extent.length(), offset => count_active(run, extent.from + offset))
   all = stretches(run, extent)
@@ -59,4 +57,15 @@ test "the chart and the idle time match a count at each millisecond" (
     expect chunk.max() == Int(rows[index].peak)
     expect rows[index].mean == F64(chunk.sum()) / F64(chunk.size)
   }
+}
+
+test "the chart and the idle time match a count at each millisecond" (
+  leftovers: [Leftovers; 5],
+  width: Width,
+) {
+  expect_counts(generated_run(leftovers), width)
+}
+
+test "they match that count with tasks inside tasks" (seed: u64, width: Width) {
+  for sketch in sketches(seed) { expect_counts(sketch.run(), width) }
 }

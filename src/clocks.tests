@@ -1,6 +1,7 @@
 import ./attempts { Attempt }
 import ./fixtures { Leftovers, generated_run, job_of, pipeline_run, reversed, timed }
 import ./runs { Job }
+import ./sketches { sketches }
 
 const now = Moment.from_ms(1000)
 
@@ -54,4 +55,32 @@ test "early attempts match a comparison of every pair" (leftovers: [Leftovers; 5
 
   early = faults(run, now).filter(fault => fault.kind is :early(_))
   expect early.map(fault => (Int(fault.job), Int(fault.amount))).sorted() == expected.sorted()
+}
+
+// For each attempt and each stage that it waits for, the job that kept it waiting the longest.
+test "early attempts match that comparison under any plan, and blame the right job" (seed: u64) {
+  for sketch in sketches(seed) {
+    run = sketch.run()
+    var expected = List<(Int, Int, Int)>()
+    for index, job in run.jobs {
+      for attempt in job.attempts {
+        for stage, others in sketch.waits_for[index].group_by(other => run.jobs[other].stage) {
+          overruns = others.map(other => overrun(run.jobs[other].attempts, attempt.opening()))
+          if overruns.max() is some(amount) and amount > 0 { expected.push((index, stage, amount)) }
+        }
+      }
+    }
+
+    var found = List<(Int, Int, Int)>()
+    for fault in faults(run, now) {
+      :early(other) = fault.kind else continue
+      found.push((fault.job, run.jobs[other].stage, fault.amount))
+      expect sketch.waits_for[fault.job].has(other)
+      expect run.jobs[fault.job].attempts.any(attempt => {
+        overrun(run.jobs[other].attempts, attempt.opening()) == fault.amount
+      })
+    }
+
+    expect found.sorted() == expected.sorted()
+  }
 }

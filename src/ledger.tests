@@ -1,5 +1,6 @@
 import ./fixtures { Leftovers, generated_run, job_of, pipeline_run, reversed, timed }
 import ./runs { Job }
+import ./sketches { sketches }
 
 // Each entry's stage, reason and span.
 fn entries_of(jobs: [Job]) -> Text {
@@ -52,8 +53,7 @@ fn kind_at(markers: [Marker], at: Int) -> Kind {
   if not before.is_start and after.is_start and after.may_wait { :waiting } else { :unknown }
 }
 
-test "the totals match a verdict on each millisecond" (leftovers: [Leftovers; 5]) {
-  run = generated_run(leftovers)
+fn expect_verdicts(run: Run) {
   steps = chain.trace_back(run)
   var markers = List<Marker>()
   for step in steps {
@@ -75,4 +75,27 @@ test "the totals match a verdict on each millisecond" (leftovers: [Leftovers; 5]
   for kind in Kind.all {
     expect ledger.total(kind) == kinds.count(each => each == kind)
   }
+}
+
+test "the totals match a verdict on each millisecond" (leftovers: [Leftovers; 5]) {
+  expect_verdicts(generated_run(leftovers))
+}
+
+test "the totals match those verdicts under any plan" (seed: u64) {
+  for sketch in sketches(seed) { expect_verdicts(sketch.run()) }
+}
+
+test "the sketches reach long chains, and every reason for an entry" {
+  var longest = 0, reasons = List<Reason>()
+  for seed in 0..10 {
+    for sketch in sketches(u64(seed)) {
+      run = sketch.run()
+      steps = chain.trace_back(run)
+      longest = max(longest, steps.size)
+      ledger = account(run, steps) else continue
+      for entry in ledger.entries { reasons.push_unique(entry.reason) }
+    }
+  }
+
+  expect longest == 5 and reasons.size == Reason.all.size
 }
