@@ -1,5 +1,7 @@
-import ./fixtures { Leftovers, generated_run, job_of, pipeline_run, timed }
+import ./fixtures { Leftovers, generated_run, job_of, pipeline_run, pipeline_waits, timed }
 import ./plan
+import ./sketches { sketches }
+import ./slow_chain { expected_steps }
 
 // Each step's job and its range of attempts, with a question mark if it isn't known to be released.
 fn chain_of(jobs: [Job]) -> Text {
@@ -78,12 +80,23 @@ test "the chain ends at the last marker, and goes back as far as it can" (
 
   last = steps[steps.size - 1]
   expect run.jobs[last.job].attempts[last.last].extent().to == latest
-  waits_for: List<List<Int>> = [[], [], [0], [1], [2, 3]]
-  expect waits_for[steps[0].job].all(other => run.jobs[other].attempts.is_empty())
+  expect pipeline_waits[steps[0].job].all(other => run.jobs[other].attempts.is_empty())
 }
 
 test "a tie between tasks goes to the first" {
   tied: List<Job> = [job_of(1, "x", [timed(0, 5)]), job_of(1, "y", [timed(1, 5)])]
   expect chain_of(tied) == "b (x) 0-0"
   expect chain_of(tied + [job_of(2, ".", [timed(6, 7)])]) == "b (x) 0-0, merge (.) 0-0"
+}
+
+test "the chain matches a slow model, however jumbled the markers" (leftovers: [Leftovers; 5]) {
+  run = generated_run(leftovers)
+  expect trace_back(run) == expected_steps(run.jobs, pipeline_waits)
+}
+
+test "the chain matches that model under any plan" (seed: u64) {
+  for sketch in sketches(seed) {
+    run = sketch.run()
+    expect trace_back(run) == expected_steps(run.jobs, sketch.waits_for)
+  }
 }

@@ -1,5 +1,7 @@
 import ./attempts { Attempt }
-import ./fixtures { Leftovers, generated_run, job_of, pipeline_run, reversed, timed }
+import ./fixtures {
+  Leftovers, generated_run, job_of, pipeline_run, pipeline_waits, reversed, timed,
+}
 import ./runs { Job }
 import ./sketches { sketches }
 
@@ -44,11 +46,11 @@ fn overrun(tried: [Attempt], at: Int) -> Int {
 
 test "early attempts match a comparison of every pair" (leftovers: [Leftovers; 5]) {
   run = generated_run(leftovers)
-  waits_for: List<List<Int>> = [[], [], [0], [1], [2, 3]]
   var expected = List<(Int, Int)>()
   for index, job in run.jobs {
     for attempt in job.attempts {
-      overruns = waits_for[index].map(other => overrun(run.jobs[other].attempts, attempt.opening()))
+      overruns =
+        pipeline_waits[index].map(other => overrun(run.jobs[other].attempts, attempt.opening()))
       if overruns.max() is some(amount) and amount > 0 { expected.push((index, amount)) }
     }
   }

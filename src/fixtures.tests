@@ -44,3 +44,6 @@ pub fn generated_run(leftovers: [Leftovers; 5]) -> Run {
     job_of(stage, task, attempts.pair(starts, ends))
   }))
 }
+
+// The positions of the jobs that each job in a generated run waits for.
+pub const pipeline_waits: List<List<Int>> = [[], [], [0], [1], [2, 3]]

@@ -1,6 +1,9 @@
-import ./fixtures { Leftovers, generated_run, job_of, pipeline_run, reversed, timed }
+import ./fixtures {
+  Leftovers, generated_run, job_of, pipeline_run, pipeline_waits, reversed, timed,
+}
 import ./runs { Job }
 import ./sketches { sketches }
+import ./slow_chain { expected_steps }
 
 // Each entry's stage, reason and span.
 fn entries_of(jobs: [Job]) -> Text {
@@ -53,10 +56,9 @@ fn kind_at(markers: [Marker], at: Int) -> Kind {
   if not before.is_start and after.is_start and after.may_wait { :waiting } else { :unknown }
 }
 
-fn expect_verdicts(run: Run) {
-  steps = chain.trace_back(run)
+fn expect_verdicts(run: Run, waits_for: [List<Int>]) {
   var markers = List<Marker>()
-  for step in steps {
+  for step in expected_steps(run.jobs, waits_for) {
     for index in step.first..=step.last {
       tried = run.jobs[step.job].attempts[index]
       may_wait = step.is_released or index > step.first
@@ -68,21 +70,24 @@ fn expect_verdicts(run: Run) {
   }
 
   times = markers.map(marker => marker.at).sorted()
-  expect (account(run, steps) is none) == times.is_empty()
-  ledger = account(run, steps) else return
+  accounts = account(run, chain.trace_back(run))
+  expect (accounts is none) == times.is_empty()
+  ledger = accounts else return
   expect ledger.span == Span { from: times[0], to: times[times.size - 1] }
   kinds = List.filled_by(ledger.span.length(), offset => kind_at(markers, times[0] + offset))
+  expect ledger.entries.flat_map(entry => List.filled(entry.span.length(), entry.reason.kind))
+    == kinds
   for kind in Kind.all {
     expect ledger.total(kind) == kinds.count(each => each == kind)
   }
 }
 
 test "the totals match a verdict on each millisecond" (leftovers: [Leftovers; 5]) {
-  expect_verdicts(generated_run(leftovers))
+  expect_verdicts(generated_run(leftovers), pipeline_waits)
 }
 
 test "the totals match those verdicts under any plan" (seed: u64) {
-  for sketch in sketches(seed) { expect_verdicts(sketch.run()) }
+  for sketch in sketches(seed) { expect_verdicts(sketch.run(), sketch.waits_for) }
 }
 
 test "the sketches reach long chains, and every reason for an entry" {

@@ -1,0 +1,83 @@
+// A slow model of the chain, from the rules in README.md and NOTES.md. It goes back one attempt at
+// a time, and shares no code with chain.stet or with the holds in runs.stet.
+import ./attempts { Attempt }
+import ./chain { Step }
+import ./runs { Job }
+
+// A job's position, and that of one of its attempts.
+data Try { job: Int, attempt: Int }
+
+// `waits_for` has the positions of the jobs that each job waits for.
+pub fn expected_steps(jobs: [Job], waits_for: [List<Int>]) -> List<Step> {
+  var steps = List<Step>(), next = last_marker(jobs)
+  while next is some(last) {
+    (tried, others) = (jobs[last.job].attempts, waits_for[last.job])
+    var first = last.attempt
+    while first > 0 and not is_rerun_to_blame(jobs, others, tried[first - 1], tried[first]) {
+      first -= 1
+    }
+
+    is_released = others.all(other => {
+      awaited(jobs[other].attempts, tried[first]) is some(index)
+        and jobs[other].attempts[index].end() is not none
+    })
+
+    steps.insert(0, Step { job: last.job, first, last: last.attempt, is_released })
+    next = blocker(jobs, others, tried[first])
+  }
+
+  steps
+}
+
+fn markers(attempt: Attempt) -> List<Int> {
+  [attempt.start(), attempt.end()].filter_map(marker => marker.map(at => Int(at)))
+}
+
+fn opened(attempt: Attempt) -> Int { markers(attempt)[0] }
+
+fn closed(attempt: Attempt) -> Int { markers(attempt).reversed()[0] }
+
+// A tie goes to the later stage, and then to the first folder by name.
+fn latest(jobs: [Job], timed: [(Int, Try)]) -> Try? {
+  ranked = timed.sorted_by(((at, each)) => (-at, -jobs[each.job].stage, jobs[each.job].folder))
+  ranked.first()?.1
+}
+
+fn last_marker(jobs: [Job]) -> Try? {
+  var timed = List<(Int, Try)>()
+  for index, job in jobs {
+    at = job.attempts.flat_map(markers).max() else continue
+    timed.push((at, Try { job: index, attempt: job.attempts.size - 1 }))
+  }
+
+  latest(jobs, timed)
+}
+
+// A stage waits for its dependency's first end, and for any rerun that's under way when it starts.
+fn awaited(tried: [Attempt], waiter: Attempt) -> Int? {
+  if tried.is_empty() { return none }
+  first_end = tried.find_where(attempt => attempt.end() is not none) else 0
+  begun = tried.find_last_where(attempt => {
+    opened(attempt) < opened(waiter) or closed(attempt) <= opened(waiter)
+  })
+
+  max(first_end, begun else 0)
+}
+
+// The dependency that ended last. One with no end competes by its start.
+fn blocker(jobs: [Job], others: [Int], waiter: Attempt) -> Try? {
+  var timed = List<(Int, Try)>()
+  for job in others {
+    attempt = awaited(jobs[job].attempts, waiter) else continue
+    timed.push((closed(jobs[job].attempts[attempt]), Try { job, attempt }))
+  }
+
+  latest(jobs, timed)
+}
+
+// The retry waited for a rerun that the attempt before it didn't, and that outlasted that attempt.
+fn is_rerun_to_blame(jobs: [Job], others: [Int], before: Attempt, retry: Attempt) -> Bool {
+  rerun = blocker(jobs, others, retry) else return false
+  tried = jobs[rerun.job].attempts
+  awaited(tried, before) != rerun.attempt and closed(before) <= closed(tried[rerun.attempt])
+}
