@@ -34,6 +34,7 @@
 - Every folder that matches an `in` is a task, even one with no markers, and so is the top for `in .`.
 - `after STAGE` is always accepted if one stage's `in` begins with the very names of the other's, even
   if no folder can match them.
+- Beside `after all STAGE`, a line `after STAGE` adds nothing.
 - A stage waits for its dependency's first end, and for any rerun that's under way when it starts.
 - A dependency with no end competes for the chain by its start, and makes the wait after it unknown.
 - The chain stops where no dependency left a marker, so its span may be shorter than the run's.

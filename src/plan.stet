@@ -18,6 +18,16 @@ pub data Stage {
 // How far below the top of the run the stage's folders are.
 pub fn Stage.depth(self) -> Size { @folders.names.size }
 
+// Keeps one dependency for each stage, or a start that's ahead of it would be listed twice.
+fn Stage.wait_for(edit self, dependency: Dependency) {
+  edit known = @after.first_where(each => each.stage == dependency.stage) else {
+    @after.push(dependency)
+    return
+  }
+
+  if dependency.scope is :all { known.scope = :all }
+}
+
 // A stage only waits for earlier ones, so there's no cycle.
 pub data Plan { stages: List<Stage> }
   where every index, stage in stages { stage.after.all(dependency => dependency.stage < index) }
@@ -98,7 +108,7 @@ fn parse_stage(heading: Line, body: [Line], earlier: [Stage]) -> Stage {
       "in" => {}
       "start" => stage.starts.push(line.marker_pattern())
       "end" => stage.ends.push(line.marker_pattern())
-      "after" => stage.after.push_unique(parse_dependency(line, stage.folders, earlier))
+      "after" => stage.wait_for(parse_dependency(line, stage.folders, earlier))
       else => fail line.mistake("expected 'stage', 'in', 'start', 'end' or 'after'")
     }
   }

@@ -62,6 +62,16 @@ test "a dependency names an earlier stage that it can find" {
   expect parse("{both}after all a").stages[1].after == [Dependency { stage: 0, scope: :all }]
 }
 
+test "a stage that's awaited twice counts once, and 'after all' wins" {
+  (lines, scope) = each(
+    ("after a\nafter a", Scope.nested),
+    ("after a\nafter all a", Scope.all),
+    ("after all a\nafter a", Scope.all),
+  )
+  stages = parse("{stage_a}stage b\nin x/*\nstart s\nend e\n{lines}").stages
+  expect stages[1].after == [Dependency { stage: 0, scope }]
+}
+
 table Word  | text: Str {
   stage     | "\nstage "
   in_folder | "\nin "

@@ -54,7 +54,9 @@ fn make_sketch(edit rng: Rng) -> Sketch {
       if rng.chance(0.6) and may_wait(place, places[earlier]) {
         sketch.plan_text += "after s{earlier}\n"
         nested.push(earlier)
-      } else if rng.chance(0.4) {
+      }
+
+      if rng.chance(0.25) {
         sketch.plan_text += "after all s{earlier}\n"
         everywhere.push(earlier)
       }
