@@ -1,6 +1,7 @@
 import file_details
 import system { FakeDisk, FileTime }
 import ./fixtures { timed }
+import ./sketches { sketches }
 
 with Fs, Disk, FileInfo, FileControl = FakeDisk.new()
 
@@ -73,6 +74,14 @@ test "an unreadable folder is reported, unless the plan has no use for it" {
   expect scanned().run.jobs[1].attempts == [:unstarted(9)]
 }
 
+test "a marker whose time can't be read is reported and not used" {
+  touch("tasks/a/done", 9)
+  file_details.chmod("run/tasks/a", 0o400)
+  expect scanned().run.jobs[0].attempts.is_empty()
+  expect scanned().skipped
+    == [Skipped { path: "tasks/a/done", reason: :unreadable("access is denied") }]
+}
+
 test "a time before 1970 is rounded down like any other" {
   stamp("merge.done", FileTime.from_nanos(-1))
   expect scanned().run.jobs[0].attempts == [:unstarted(-1)]
@@ -82,4 +91,25 @@ test "a time that no calendar has is reported and not used" {
   stamp("merge.done", FileTime.from_seconds(each(300_000_000_000, Int.max_value())))
   expect scanned().run.jobs[0].attempts.is_empty()
   expect scanned().skipped[0].reason == :unreadable("its time is outside the years 0 to 9999")
+}
+
+test "under any plan, each marker is found once, in its own stage and task" (seed: u64) {
+  for index, sketch in sketches(seed)[..3] {
+    for folder in sketch.folders {
+      prefix = if folder.path == "." { "{index}" } else { "{index}/{folder.path}" }
+      touch("{prefix}/input", 99)
+
+      // The names run against the times, which alone decide the order.
+      for number, at in folder.starts.reversed() {
+        touch("{prefix}/s{folder.stage}.start.{number}", at)
+      }
+
+      for number, at in folder.ends.reversed() {
+        touch("{prefix}/s{folder.stage}.end.{number}", at)
+      }
+    }
+
+    found = scan("run/{index}", plan.parse(sketch.plan_text))
+    expect found.run == sketch.run() and found.skipped.is_empty()
+  }
 }
