@@ -25,10 +25,16 @@ pub fn Attempt.end(self) -> Time? {
 }
 
 // The start, or the end if that's the only marker.
-pub fn Attempt.opening(self) -> Time { @start() else @closing() }
+pub fn Attempt.opening(self) -> Time {
+  claim result == (@start() else @end())
+
+  @start() else @closing()
+}
 
 // The end, or the start if that's the only marker.
 pub fn Attempt.closing(self) -> Time {
+  claim result == (@end() else @start())
+
   match self {
     :timed(span) => span.to
     :unended(only) | :unstarted(only) => only
@@ -38,6 +44,12 @@ pub fn Attempt.closing(self) -> Time {
 
 // From the earlier of its markers to the later.
 pub fn Attempt.extent(self) -> Span {
+  claim every at: Time {
+    if @start() == at or @end() == at { result.from <= at <= result.to }
+  }
+
+  claim [result.from, result.to].all(at => @start() == at or @end() == at)
+
   Span { from: min(@opening(), @closing()), to: max(@opening(), @closing()) }
 }
 

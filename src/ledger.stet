@@ -1,4 +1,7 @@
 // Accounts for every millisecond along the chain as working, waiting or unknown.
+part proofs/ledger
+
+import ./attempts { Attempt }
 import ./chain { Step }
 import ./runs { Run }
 import ./timing { Span, Time }
@@ -60,8 +63,51 @@ spec fn is_enclosed(run: Run, job: Int, from: Int, to: Int) -> Bool {
   }
 }
 
+// One of the chain's attempts. `is_cleared` says that nothing it waited for is missing an end.
+spec data Leg { attempt: Attempt, is_cleared: Bool }
+
+// The attempts that the steps name, in the chain's order.
+spec fn legs_along(run: Run, steps: [Step]) -> [Leg] {
+  step = steps.last() else return []
+  legs_along(run, steps[..steps.size - 1]) + legs_of(run, step)
+}
+
+spec fn legs_of(run: Run, step: Step) -> [Leg] {
+  job = run.jobs.get(step.job) else return []
+  if not (step.first <= step.last + 1 <= job.attempts.size) { return [] }
+  range_list(step.first, step.last + 1).map(index => Leg {
+    attempt: job.attempts[index],
+    is_cleared: step.is_released or index > step.first,
+  })
+}
+
+// This is the time from the earliest of the legs' markers to the latest.
+spec fn is_extent_of(legs: [Leg], span: Span) -> Bool {
+  (every leg in legs {
+    span.from <= leg.attempt.extent().from and leg.attempt.extent().to <= span.to
+  })
+    and (any leg in legs { leg.attempt.extent().from == span.from })
+    and (any leg in legs { leg.attempt.extent().to == span.to })
+}
+
+// This time lies between one leg's end and the start of the leg `next`, which was free to start.
+// All the legs before that one were over, and none of the others had begun.
+spec fn is_gap(legs: [Leg], next: Int, span: Span) -> Bool {
+  1 <= next < legs.size
+    and legs[next - 1].attempt.end() is not none
+    and legs[next].attempt.start() is not none
+    and legs[next].is_cleared
+    and (every i in 0..next { legs[i].attempt.extent().to <= span.from })
+    and (every i in next..legs.size { span.to <= legs[i].attempt.extent().from })
+}
+
 // Returns none for an empty chain.
 pub fn account(run: Run, steps: [Step]) -> Ledger? {
+  spec legs = legs_along(run, steps)
+
+  // The span goes from the earliest of the chain's own markers to the latest.
+  claim if result is some(ledger) { is_extent_of(legs, ledger.span) } else { legs.size == 0 }
+
   // Time is only called working if the stage's own start and end enclose it.
   claim if result is some(ledger) {
     every entry in ledger.entries {
@@ -71,11 +117,28 @@ pub fn account(run: Run, steps: [Step]) -> Ledger? {
     }
   }
 
-  settle(marks_along(run, steps))
+  // Time is only called waiting if none of the chain's attempts was running.
+  claim if result is some(ledger) {
+    every entry in ledger.entries {
+      if entry.reason.kind is :waiting {
+        any next in 1..legs.size { is_gap(legs, next, entry.span) }
+      }
+    }
+  }
+
+  marks = marks_along(run, steps)
+  accounts = settle(marks)
+  if accounts is some(ledger) {
+    proof marks_speak_for_legs(marks, legs, ledger)
+  }
+
+  accounts
 }
 
-// The chain's markers in the order that they must have been made, whatever their times say.
+// The chain's markers in the order that they must have been made, whatever their times say. An
+// attempt's only marker comes twice, with no time between.
 fn marks_along(run: Run, steps: [Step]) -> List<Mark> {
+  claim are_marks_of(result, legs_along(run, steps))
   claim every i in 1..result.size {
     if result[i].reason is :running {
       is_enclosed(run, result[i].job, result[i - 1].at, result[i].at)
@@ -83,9 +146,18 @@ fn marks_along(run: Run, steps: [Step]) -> List<Mark> {
   }
 
   var marks = List<Mark>(), unended_job: Size? = none
-  for step in steps {
+  spec var legs: [Leg] = []
+  for done, step in steps {
+    invariant legs == legs_along(run, steps[..done]) and are_marks_of(marks, legs)
+    invariant unended_job is not none
+      or legs.size == 0
+      or legs[legs.size - 1].attempt.end() is not none
+
     var wait: Reason = if step.is_released { :queued } else { :no_release }
-    for attempt in run.jobs[step.job].attempts[step.first..step.last + 1] {
+    for index, attempt in run.jobs[step.job].attempts[step.first..step.last + 1] {
+      invariant are_marks_of(marks, legs)
+      invariant wait is not :running and (wait is :no_release or step.is_released or index > 0)
+
       at = attempt.opening()
       marks.push(
         if unended_job is some(job) {
@@ -99,13 +171,13 @@ fn marks_along(run: Run, steps: [Step]) -> List<Mark> {
         }
       )
 
-      match attempt {
-        :timed(span) => marks.push(Mark { at: span.to, job: step.job, reason: :running })
-        :reversed(markers) =>
-          marks.push(Mark { at: markers.end, job: step.job, reason: :out_of_order })
-        :unended(_) | :unstarted(_) => {}
-      }
+      marks.push(Mark {
+        at: attempt.closing(),
+        job: step.job,
+        reason: if attempt is :timed(_) { :running } else { :out_of_order },
+      })
 
+      spec legs = legs + [legs_of(run, step)[index]]
       unended_job = if attempt is :unended(_) { step.job } else { none }
       wait = :retrying
     }
@@ -117,6 +189,7 @@ fn marks_along(run: Run, steps: [Step]) -> List<Mark> {
 // Where clocks differ, the marks step back and cover some time twice. That time is counted once, as
 // unknown. So a mark's reason only holds up to the earliest of the marks from there on.
 fn settle(marks: [Mark]) -> Ledger? {
+  claim if result is some(ledger) { is_range_of(marks, ledger.span) } else { marks.is_empty() }
   claim if result is some(ledger) {
     every entry in ledger.entries { entry.reason is :out_of_order or leads_to_mark(marks, entry) }
   }
@@ -125,7 +198,7 @@ fn settle(marks: [Mark]) -> Ledger? {
   start = try floors.first()
   var ledger = Ledger { span: Span { from: start, to: start }, entries: [] }
   for index, mark in marks {
-    invariant ledger.span.to >= if index == 0 { start } else { marks[index - 1].at }
+    invariant ledger.span.from == start and every i in 0..index { marks[i].at <= ledger.span.to }
 
     ledger.extend(mark.job, mark.reason, floors[index])
     ledger.extend(mark.job, :out_of_order, mark.at)
@@ -134,19 +207,26 @@ fn settle(marks: [Mark]) -> Ledger? {
   ledger
 }
 
-spec fn leads_to_mark(marks: [Mark], entry: Entry) -> Bool {
-  any i in 1..marks.size {
-    marks[i].job == entry.job
-      and marks[i].reason == entry.reason
-      and marks[i - 1].at <= entry.span.from
-      and entry.span.to <= marks[i].at
-  }
-}
-
 fn earliest_from_each(marks: [Mark]) -> List<Time> {
-  claim result.size == marks.size and every i in 0..marks.size { result[i] <= marks[i].at }
+  claim result.size == marks.size
+  claim every i in 0..marks.size {
+    every later in i..marks.size { result[i] <= marks[later].at }
+  }
+
+  claim marks.is_empty() or any mark in marks { mark.at == result[0] }
 
   var floors = marks.map(mark => mark.at)
-  for index in reverse 1..floors.size { floors[index - 1] = min(floors[index - 1], floors[index]) }
+  for index in reverse 1..floors.size {
+    invariant every i in max(index - 1, 0)..marks.size {
+      every later in i..marks.size { floors[i] <= marks[later].at }
+    }
+
+    invariant every floor in floors {
+      any mark in marks { mark.at == floor }
+    }
+
+    floors[index - 1] = min(floors[index - 1], floors[index])
+  }
+
   floors
 }

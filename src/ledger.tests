@@ -21,6 +21,12 @@ test "time between an end and the next start is waiting" {
     == "a running 0-2, a retrying 2-3, a running 3-5, b queued 5-8, b running 8-9"
 }
 
+test "an attempt that a rerun made pointless is off the chain, even while the chain waits" {
+  a = job_of(0, "x", [timed(0, 5), timed(20, 30)])
+  expect entries_of([a, job_of(1, "x", [timed(6, 9), timed(40, 50)])])
+    == "a running 0-5, a retrying 5-20, a running 20-30, b queued 30-40, b running 40-50"
+}
+
 test "time beside a missing marker is unknown" {
   expect entries_of([job_of(0, "x", [:unended(0), timed(3, 5)]), job_of(1, "x", [:unstarted(9)])])
     == "a no_end 0-3, a running 3-5, b no_start 5-9"

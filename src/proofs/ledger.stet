@@ -1,0 +1,66 @@
+// How the ledger's claims about marks carry over to the attempts that the marks came from.
+part of ledger
+
+// Each leg has two marks, and time is only spent waiting before the first of them.
+spec fn are_marks_of(marks: [Mark], legs: [Leg]) -> Bool {
+  marks.size == 2 * legs.size and every i, leg in legs {
+    marks[2 * i].at == leg.attempt.opening()
+      and marks[2 * i + 1].at == leg.attempt.closing()
+      and marks[2 * i + 1].reason.kind is not :waiting
+      and if marks[2 * i].reason.kind is :waiting {
+        leg.is_cleared
+          and leg.attempt.start() is not none
+          and (i == 0 or legs[i - 1].attempt.end() is not none)
+      }
+  }
+}
+
+spec fn is_range_of(marks: [Mark], span: Span) -> Bool {
+  (every mark in marks { span.from <= mark.at <= span.to })
+    and (any mark in marks { mark.at == span.from })
+    and (any mark in marks { mark.at == span.to })
+}
+
+spec fn leads_to_mark(marks: [Mark], entry: Entry) -> Bool {
+  any i in 1..marks.size {
+    marks[i].job == entry.job and marks[i].reason == entry.reason and divides(marks, i, entry.span)
+  }
+}
+
+// This time is after all the marks before `next`, and before all the others.
+spec fn divides(marks: [Mark], next: Int, span: Span) -> Bool {
+  every i, mark in marks {
+    if i < next { mark.at <= span.from } else { span.to <= mark.at }
+  }
+}
+
+proof fn marks_speak_for_legs(marks: [Mark], legs: [Leg], ledger: Ledger) {
+  require are_marks_of(marks, legs), is_range_of(marks, ledger.span)
+  require every entry in ledger.entries {
+    entry.reason is :out_of_order or leads_to_mark(marks, entry)
+  }
+
+  claim is_extent_of(legs, ledger.span)
+  claim every entry in ledger.entries {
+    if entry.reason.kind is :waiting {
+      any next in 1..legs.size { is_gap(legs, next, entry.span) }
+    }
+  } by {
+    gap_between_marks(marks, legs, entry)
+  }
+
+  if marks.find_where(mark => mark.at == ledger.span.to) is some(i) {
+    prove legs[i / 2].attempt.extent().to == ledger.span.to
+  }
+}
+
+proof fn gap_between_marks(marks: [Mark], legs: [Leg], entry: Entry) {
+  require are_marks_of(marks, legs), leads_to_mark(marks, entry), entry.reason.kind is :waiting
+  claim any next in 1..legs.size { is_gap(legs, next, entry.span) }
+
+  prove every i in 1..marks.size {
+    if marks[i].reason == entry.reason and divides(marks, i, entry.span) {
+      is_gap(legs, i / 2, entry.span)
+    }
+  }
+}
