@@ -1,6 +1,6 @@
 // Follows the run's last marker back through whatever each job waited for last.
 import ./pattern { are_nested }
-import ./runs { Hold, Job, Run, hold_at }
+import ./runs { Hold, Job, Run, hold_at, is_declared }
 import ./timing { Time }
 
 // A job on the chain. Its attempts from `first` to `last` are the ones that delayed the finish.
@@ -12,18 +12,6 @@ pub data Step {
 }
 
 data Position { job: Size, attempt: Size }
-
-// The plan says that the job `later` waits for the job `earlier`.
-spec fn is_declared(run: Run, later: Int, earlier: Int) -> Bool {
-  waiter = run.jobs.get(later) else return false
-  awaited = run.jobs.get(earlier) else return false
-  stage = run.plan.stages.get(waiter.stage) else return false
-  depth = min(waiter.folder.size, awaited.folder.size)
-  is_nested = every i in 0..depth { waiter.folder[i] == awaited.folder[i] }
-  any dependency in stage.after {
-    dependency.stage == awaited.stage and (dependency.scope is :all or is_nested)
-  }
-}
 
 // Returns the chain from its beginning. It's empty if the run has no markers.
 pub fn trace_back(run: Run) -> List<Step> {

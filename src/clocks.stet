@@ -1,6 +1,6 @@
 // Finds the orderings that one true clock couldn't have produced.
 import ./plan { Dependency }
-import ./runs { Hold, Run, hold_at }
+import ./runs { Hold, Run, hold_at, is_declared }
 
 pub type FaultKind =
   | reversed                 // An attempt ends before it starts.
@@ -11,6 +11,11 @@ pub data Fault { job: Size, kind: FaultKind, amount: Size }
 
 // The largest come first.
 pub fn faults(run: Run, now: Moment) -> List<Fault> {
+  // A job is only said to be ahead of one that the plan has it wait for.
+  claim every fault in result {
+    if fault.kind is :early(other) { is_declared(run, fault.job, other) }
+  }
+
   var found = List<Fault>()
   for index, job in run.jobs {
     for attempt in job.attempts {
@@ -33,6 +38,11 @@ pub fn faults(run: Run, now: Moment) -> List<Fault> {
 // When thousands of jobs each wait for thousands, there are too many pairs to compare. So the holds
 // are grouped by the part of the folder that a dependent has to share.
 fn early_attempts(run: Run, stage: Size, dependency: Dependency) -> List<Fault> {
+  proved require stage < run.plan.stages.size and run.plan.stages[stage].after.has(dependency)
+  claim every fault in result {
+    fault.kind is :early(other) and is_declared(run, fault.job, other)
+  }
+
   depth = match dependency.scope {
     :all => 0
     :nested => min(run.plan.stages[stage].depth(), run.plan.stages[dependency.stage].depth())
@@ -57,18 +67,36 @@ fn early_attempts(run: Run, stage: Size, dependency: Dependency) -> List<Fault> 
 
 // Each group is in order of `from`, and keeps only the holds that outlast all those before them.
 fn latest_holds(run: Run, stage: Size, depth: Size) -> Map<List<Text>, List<Hold>> {
+  claim are_grouped(run, stage, depth, result)
+
   var holds = List<Hold>()
   for index, job in run.jobs {
+    invariant every hold in holds { run.jobs.get(hold.job)?.stage == stage }
+
     if job.stage == stage { holds.append(run.holds(index)) }
   }
 
   holds.sort_by_int(hold => hold.from)
   var groups = Map<List<Text>, List<Hold>>()
   for hold in holds {
+    invariant are_grouped(run, stage, depth, groups)
+
     edit group = groups.get_or_insert(run.jobs[hold.job].folder[..depth], [])
     if group.last() is some(latest) and latest.until >= hold.until { continue }
     group.push(hold)
   }
 
   groups
+}
+
+// Each group has only holds of this stage, from folders that begin with the group's key.
+spec fn are_grouped(run: Run, stage: Int, depth: Int, groups: Map<List<Text>, List<Hold>>) -> Bool {
+  every key, group in groups {
+    every hold in group {
+      run.jobs.get(hold.job) is some(job)
+        and job.stage == stage
+        and key.size == depth
+        and key.is_prefix_of(job.folder)
+    }
+  }
 }

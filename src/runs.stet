@@ -24,7 +24,21 @@ pub fn hold_at(holds: [Hold], opening: Time) -> Hold? {
   holds[..holds.partition_point(hold => hold.from <= opening)].last()
 }
 
+// A job's folder is as deep as its stage's `in`.
 pub data Run { plan: Plan, jobs: List<Job> }
+  where jobs.all(job => plan.stages.get(job.stage)?.depth() == job.folder.size)
+
+// The plan says that the job `later` waits for the job `earlier`.
+pub spec fn is_declared(run: Run, later: Int, earlier: Int) -> Bool {
+  waiter = run.jobs.get(later) else return false
+  awaited = run.jobs.get(earlier) else return false
+  stage = run.plan.stages.get(waiter.stage) else return false
+  depth = min(waiter.folder.size, awaited.folder.size)
+  is_nested = every i in 0..depth { waiter.folder[i] == awaited.folder[i] }
+  any dependency in stage.after {
+    dependency.stage == awaited.stage and (dependency.scope is :all or is_nested)
+  }
+}
 
 pub fn Run.stage_name(self, job: Job) -> Text { @plan.stages[job.stage].name }
 
