@@ -65,17 +65,43 @@ pub fn Attempt.duration(self) -> Int? {
   if self is :timed(span) { span.length() } else { none }
 }
 
+// No attempt has a marker that's earlier than one of the attempt before it.
+pub fn are_in_order(attempts: [Attempt]) -> Bool {
+  every i in 1..attempts.size { attempts[i - 1].extent().to <= attempts[i].extent().from }
+}
+
+pub proof fn stay_in_order(attempts: [Attempt]) {
+  require are_in_order(attempts)
+  claim every later in 0..attempts.size {
+    every earlier in 0..later {
+      attempts[earlier].extent().to <= attempts[later].extent().from
+    }
+  }
+
+  if attempts.size > 0 { stay_in_order(attempts[..attempts.size - 1]) }
+}
+
 // Pairs markers into attempts, oldest first. Pass each list in order of time.
 pub fn pair(starts: [Time], ends: [Time]) -> List<Attempt> {
   // No start or end is invented, dropped or used twice.
   claim result.filter_map(attempt => attempt.start()) == starts
   claim result.filter_map(attempt => attempt.end()) == ends
 
+  // Attempts never overlap, so no start or end falls between a pair.
+  claim if starts.is_sorted() and ends.is_sorted() { are_in_order(result) }
+
   var attempts = List<Attempt>(), starts_used = 0, ends_used = 0
   while first_attempt(starts[starts_used..], ends[ends_used..]) is some(attempt) {
     invariant 0 <= starts_used <= starts.size and 0 <= ends_used <= ends.size
     invariant attempts.filter_map(each => each.start()) == starts[..starts_used]
     invariant attempts.filter_map(each => each.end()) == ends[..ends_used]
+    invariant if starts.is_sorted() and ends.is_sorted() {
+      are_in_order(attempts)
+        and if attempts.last() is some(last) {
+          (every at in starts[starts_used..] { last.extent().to <= at })
+            and every at in ends[ends_used..] { last.extent().to <= at }
+        }
+    }
 
     if attempt.start() is not none { starts_used += 1 }
     if attempt.end() is not none { ends_used += 1 }

@@ -1,11 +1,12 @@
 // A run's schedule, as rebuilt from its markers.
 import time
-import ./attempts { Attempt }
+import ./attempts { Attempt, are_in_order, stay_in_order }
 import ./plan { Plan }
 import ./timing { Span, Time }
 
 // One stage in one task's folder. Its attempts are oldest first, and there may be none.
 pub data Job { stage: Size, folder: List<Text>, attempts: List<Attempt> }
+  where are_in_order(attempts)
 
 pub fn Job.task_name(self) -> Text {
   if @folder.is_empty() { "." } else { @folder.join("/") }
@@ -13,6 +14,17 @@ pub fn Job.task_name(self) -> Text {
 
 // From the job's earliest marker to its latest.
 pub fn Job.extent(self) -> Span? {
+  claim if result is some(span) {
+    (every each in @attempts {
+      span.from <= each.extent().from and each.extent().to <= span.to
+    })
+      and (any each in @attempts { each.extent().from == span.from })
+      and (any each in @attempts { each.extent().to == span.to })
+  } else {
+    @attempts.is_empty()
+  }
+
+  proof stay_in_order(@attempts)
   Span { from: (try @attempts.first()).extent().from, to: (try @attempts.last()).extent().to }
 }
 
