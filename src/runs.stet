@@ -28,6 +28,19 @@ pub fn Job.extent(self) -> Span? {
   Span { from: (try @attempts.first()).extent().from, to: (try @attempts.last()).extent().to }
 }
 
+// A dependent that opened at `opening` had to wait for this attempt. It's the first that ended, or
+// a rerun that was under way or over by then.
+pub spec fn Job.is_awaited(self, index: Int, opening: Int) -> Bool {
+  attempt = @attempts.get(index) else return false
+  first = @attempts.find_where(each => each.end() is not none) else 0
+  index == first or index > first and (attempt.opening() < opening or attempt.closing() <= opening)
+}
+
+pub spec fn Job.is_last_awaited(self, index: Int, opening: Int) -> Bool {
+  @is_awaited(index, opening)
+    and every later in index + 1..@attempts.size { not @is_awaited(later, opening) }
+}
+
 // A dependent that opens at `from` or later had to wait for this attempt, which closed at `until`.
 pub data Hold { job: Size, attempt: Size, from: Time, until: Time }
 
@@ -58,6 +71,16 @@ pub fn Run.describe(self, job: Job) -> Text { "{@stage_name(job)} ({job.task_nam
 
 // From the run's earliest marker to its latest.
 pub fn Run.extent(self) -> Span? {
+  claim if result is some(span) {
+    (every job in @jobs {
+      if job.extent() is some(own) { span.from <= own.from and own.to <= span.to }
+    })
+      and (any job in @jobs { job.extent()?.from == span.from })
+      and (any job in @jobs { job.extent()?.to == span.to })
+  } else {
+    every job in @jobs { job.attempts.is_empty() }
+  }
+
   extents = @jobs.filter_map(job => job.extent())
   Span {
     from: try extents.map(span => span.from).min(),
@@ -69,15 +92,52 @@ pub fn Run.extent(self) -> Span? {
 // end. A rerun after that only holds those that opened once it was under way.
 pub fn Run.holds(self, job: Size) -> List<Hold> {
   claim every hold in result { hold.job == job }
+  claim are_holds_of(@jobs[job], result)
 
   tried = @jobs[job].attempts
   first = tried.find_where(attempt => attempt.end() is not none) else 0
   var holds = List<Hold>()
   for attempt in first..tried.size {
+    invariant holds.size == attempt - first
+
     until = tried[attempt].closing()
     from = if attempt == first { time.min_millis } else { min(tried[attempt].opening() + 1, until) }
     holds.push(Hold { job, attempt, from, until })
   }
 
   holds
+}
+
+// There's a hold for each attempt from the first that ended.
+spec fn are_holds_of(job: Job, holds: [Hold]) -> Bool {
+  first = job.attempts.find_where(each => each.end() is not none) else 0
+  holds.size == job.attempts.size - first
+    and every i, hold in holds { hold.attempt == first + i and is_hold_of(job, hold) }
+}
+
+spec fn is_hold_of(job: Job, hold: Hold) -> Bool {
+  job.attempts.get(hold.attempt)?.closing() == hold.until and every opening: Time {
+    (hold.from <= opening) == job.is_awaited(hold.attempt, opening)
+  }
+}
+
+// This is the job's last awaited attempt, and no awaited one closed later. It's none if there's
+// none.
+pub spec fn is_last_hold(run: Run, job: Int, found: Hold?, opening: Int) -> Bool {
+  awaited = run.jobs.get(job) else return false
+  hold = found else return awaited.attempts.is_empty()
+  hold.job == job
+    and awaited.is_last_awaited(hold.attempt, opening)
+    and awaited.attempts[hold.attempt].closing() == hold.until
+    and every index, attempt in awaited.attempts {
+      if awaited.is_awaited(index, opening) { attempt.closing() <= hold.until }
+    }
+}
+
+pub proof fn hold_at_is_last(run: Run, job: Size, holds: [Hold], opening: Time) {
+  require job < run.jobs.size and are_holds_of(run.jobs[job], holds)
+  require every hold in holds { hold.job == job }
+  claim is_last_hold(run, job, hold_at(holds, opening), opening)
+
+  stay_in_order(run.jobs[job].attempts)
 }

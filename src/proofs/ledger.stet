@@ -48,10 +48,6 @@ proof fn marks_speak_for_legs(marks: [Mark], legs: [Leg], ledger: Ledger) {
   } by {
     gap_between_marks(marks, legs, entry)
   }
-
-  if marks.find_where(mark => mark.at == ledger.span.to) is some(i) {
-    prove legs[i / 2].attempt.extent().to == ledger.span.to
-  }
 }
 
 proof fn gap_between_marks(marks: [Mark], legs: [Leg], entry: Entry) {
