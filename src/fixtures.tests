@@ -47,3 +47,14 @@ pub fn generated_run(leftovers: [Leftovers; 5]) -> Run {
 
 // The positions of the jobs that each job in a generated run waits for.
 pub const pipeline_waits: List<List<Int>> = [[], [], [0], [1], [2, 3]]
+
+// Every name of up to `most` of these characters, apart from . and ..
+pub fn spellings(characters: Str, most: Int) -> List<Text> {
+  var found = List<Text>(), longest: List<Text> = [""]
+  for _ in 0..most {
+    longest = longest.flat_map(text => characters.char_list().map(next => "{text}{next}"))
+    found += longest
+  }
+
+  found.filter(name => name != "." and name != "..")
+}

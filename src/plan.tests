@@ -1,3 +1,5 @@
+import ./fixtures { spellings }
+
 test "a plan gives each stage's folders, markers and dependencies" {
   text = """
     # A comment
@@ -93,17 +95,6 @@ fn accepts_after(awaited: Str, waiter: Str) -> Bool {
   expect answer == "accepted"
     or answer == "9: 'a' runs in unrelated folders, so write 'after all a'"
   answer == "accepted"
-}
-
-// Every name of up to `most` of these characters, apart from . and ..
-fn spellings(characters: Str, most: Int) -> List<Text> {
-  var found = List<Text>(), longest: List<Text> = [""]
-  for _ in 0..most {
-    longest = longest.flat_map(text => characters.char_list().map(next => "{text}{next}"))
-    found += longest
-  }
-
-  found.filter(name => name != "." and name != "..")
 }
 
 // The walk's own matching says which folders a stage runs in. The names have to be long enough to

@@ -1,8 +1,33 @@
 // One name in a pattern: which names it matches, and whether two can match the same one.
+part proofs/wildcard
+
 import glob
+
+// What a wildcard means, as README.md gives it. A backslash at the very end stands for itself.
+spec fn spells(wildcard: [Char], name: [Char]) -> Bool {
+  first = wildcard.first() else return name.size == 0
+  if first == '*' {
+    return any taken in 0..=name.size { spells(wildcard[1..], name[taken..]) }
+  }
+
+  width = if first == '\\' and wildcard.size > 1 { 2 } else { 1 }
+  name.size > 0
+    and (first == '?' or name[0] == wildcard[width - 1])
+    and spells(wildcard[width..], name[1..])
+}
+
+pub spec fn describes(wildcard: Str, name: Str) -> Bool {
+  (wildcard.starts_with(".") or not name.starts_with("."))
+    and spells(wildcard.char_list(), name.char_list())
+}
 
 // As in a shell, a wildcard skips hidden names, so that .snapshot isn't taken for a task.
 pub fn matches(wildcard: Str, name: Str) -> Bool {
+  // The library only specifies `?` for ASCII, so other text is left to wildcard.tests.
+  claim if wildcard.is_ascii() and name.is_ascii() { result == describes(wildcard, name) } by {
+    ascii_is_bytewise(wildcard, name)
+  }
+
   (wildcard.starts_with(".") or not name.starts_with(".")) and glob.matches_wildcard(wildcard, name)
 }
 
