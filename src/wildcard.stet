@@ -1,5 +1,5 @@
 // One name in a pattern: which names it matches, and whether two can match the same one.
-part proofs/wildcard
+part proofs/wildcard, proofs/overlap
 
 import glob
 
@@ -33,6 +33,13 @@ pub fn matches(wildcard: Str, name: Str) -> Bool {
 
 // Whether some folder's name could match both.
 pub fn overlap(a: Str, b: Str) -> Bool {
+  // No shared name is overlooked.
+  claim every name: Text {
+    if name != ".." and describes(a, name) and describes(b, name) { result }
+  } by {
+    shared_name_fits(a, b, name)
+  }
+
   if matches_no_folder(a) or matches_no_folder(b) { return false }
   if a.starts_with(".") != b.starts_with(".") { return false }
   (first, second) = (blocks_of(a), blocks_of(b))
@@ -44,7 +51,15 @@ pub fn overlap(a: Str, b: Str) -> Bool {
 }
 
 // An escaped dot doesn't match a hidden name, and no folder is named "..".
-pub fn matches_no_folder(wildcard: Str) -> Bool { wildcard.starts_with(`\.`) or wildcard == `.\.` }
+pub fn matches_no_folder(wildcard: Str) -> Bool {
+  claim every name: Text {
+    if name != ".." and describes(wildcard, name) { not result }
+  } by {
+    escaped_dot_is_no_folder(wildcard, name)
+  }
+
+  wildcard.starts_with(`\.`) or wildcard == `.\.`
+}
 
 // What one character of a name may be.
 type Slot = literal(Char) | anything | not_dot
@@ -54,8 +69,16 @@ type Block = List<Slot>
 
 // There's one more block than there are stars.
 fn blocks_of(wildcard: Str) -> List<Block> {
+  spec characters = wildcard.char_list()
+  claim result == blocks_from(characters, 0, [])
+
+  proof dots_are_characters(wildcard)
   var blocks = List<Block>(), block = List<Slot>(), is_escaped = false
   for at, character in wildcard.char_list() {
+    invariant if is_escaped { at > 0 and characters[at - 1] == '\\' }
+    invariant blocks + blocks_from(characters, if is_escaped { at - 1 } else { at }, block)
+      == blocks_from(characters, 0, [])
+
     if is_escaped {
       block.push(:literal(character))
       is_escaped = false
@@ -79,14 +102,25 @@ fn blocks_of(wildcard: Str) -> List<Block> {
 
 // Whether a name with just these slots could match the blocks, with a star between each two.
 fn can_fill(name: [Slot], blocks: [Block]) -> Bool {
+  claim if fits(blocks, name, 0) { result }
+
   (head, tail) = (blocks[0], blocks[blocks.size - 1])
   if blocks.size == 1 { return name.size == head.size and starts_agree(name, head) }
   if name.size < head.size + tail.size { return false }
 
   // The earliest place for each block leaves the most room for the others.
   var rest = name[head.size..name.size - tail.size]
-  for block in blocks[1..blocks.size - 1] {
-    while rest.size >= block.size and not starts_agree(rest, block) { rest = rest[1..] }
+  spec end = name.size - tail.size
+  for placed, block in blocks[1..blocks.size - 1] {
+    invariant rest.size <= end and rest == name[end - rest.size..end]
+
+    while rest.size >= block.size and not starts_agree(rest, block) {
+      invariant rest.size <= end and rest == name[end - rest.size..end]
+      invariant if fits(blocks, name, 0) { fits_later(blocks[placed + 1..], name, end - rest.size) }
+
+      rest = rest[1..]
+    }
+
     if rest.size < block.size { return false }
     rest = rest[block.size..]
   }
