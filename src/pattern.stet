@@ -16,7 +16,13 @@ pub fn Pattern.parse(text: Str) -> Pattern? {
   Pattern { names }
 }
 
+spec fn Pattern.describes(self, path: [Text]) -> Bool {
+  path.size == @names.size and every i in 0..path.size { wildcard.describes(@names[i], path[i]) }
+}
+
 pub fn Pattern.matches(self, path: [Text]) -> Bool {
+  claim if (@names + path).all(name => name.is_ascii()) { result == @describes(path) }
+
   path.size == @names.size and @begins_with(path)
 }
 
@@ -29,9 +35,24 @@ pub fn Pattern.may_nest_with(self, folder: [Text]) -> Bool {
   @begins_with(folder.first_items(@names.size))
 }
 
+// The two patterns describe these folders, which are the same, or one inside the other.
+pub spec fn are_related_by(a: Pattern, b: Pattern, in_a: [Text], in_b: [Text]) -> Bool {
+  a.describes(in_a)
+    and b.describes(in_b)
+    and not in_a.has("..")
+    and not in_b.has("..")
+    and every i in 0..min(in_a.size, in_b.size) { in_a[i] == in_b[i] }
+}
+
 // Whether some folder that matches this could be the same as, above or below one that matches
 // the other. Patterns that begin with the same text count even if they can't match any folder.
 pub fn Pattern.may_relate_to(self, other: Pattern) -> Bool {
+  claim every own: List<Text> {
+    every others: List<Text> {
+      if are_related_by(self, other, own, others) { result }
+    }
+  }
+
   if are_nested(@names, other.names) { return true }
   (upper, lower) = if @names.size <= other.names.size {
     (@names, other.names)

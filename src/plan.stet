@@ -1,5 +1,5 @@
 // The user's description of a run: its stages, their markers, and what waits for what.
-import ./pattern { Pattern }
+import ./pattern { Pattern, are_related_by }
 
 // Which of another stage's folders to wait for: those that are the same as, above or below one's
 // own, or all of them.
@@ -129,6 +129,28 @@ fn parse_folders(body: [Line]) -> Pattern {
 }
 
 fn parse_dependency(line: Line, folders: Pattern, earlier: [Stage]) -> Dependency {
+  spec words = line.value.words().list()
+
+  // `after STAGE` is never refused if some folders of the two stages could be related.
+  claim if words is [name] and earlier.first_where(each => each.name == name) is some(awaited) {
+    every own: List<Text> {
+      every others: List<Text> {
+        if are_related_by(folders, awaited.folders, own, others) { succeeds }
+      }
+    }
+  }
+
+  // `after all STAGE` is never refused for its folders.
+  claim if words is ["all", name] and earlier.any(each => each.name == name) { succeeds }
+
+  // The dependency is the one that the line declares.
+  claim if succeeds {
+    earlier.get(result.stage) is some(awaited) and match result.scope {
+      :nested => words is [name] and name == awaited.name
+      :all => words is ["all", name] and name == awaited.name
+    }
+  }
+
   (name, scope) = match line.value.words().list() {
     [only] => (only, Scope.nested)
     ["all", second] => (second, Scope.all)
