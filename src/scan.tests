@@ -43,6 +43,13 @@ test "each matching folder is a job, with its markers in order of time" {
   ]
 }
 
+test "every 'start' and 'end' line counts, and a file that matches two counts once" {
+  for at, name in ["begun", "done", "second/begun", "failed/why"] { touch("t/{name}", at) }
+  lines = "start begun\nstart b*\nstart second/begun\nend done\nend failed/why"
+  expect scan("run", plan.parse("stage a\n{lines}")).run.jobs
+    == [Job { stage: 0, folder: ["t"], attempts: [timed(0, 1), timed(2, 3)] }]
+}
+
 test "one file can end a stage and start the next" {
   touch("t/in", 1)
   touch("t/middle", 2)
@@ -72,6 +79,14 @@ test "an unreadable folder is reported, unless the plan has no use for it" {
   file_details.chmod("run/private", 0)
   expect scanned().skipped == [Skipped { path: "tasks/a", reason: :unreadable("access is denied") }]
   expect scanned().run.jobs[1].attempts == [:unstarted(9)]
+}
+
+test "an unreadable task counts once, and a folder with a marker's name isn't entered" {
+  for name in ["tasks/a/done/inside", "tasks/b/done"] { touch(name, 9) }
+  file_details.chmod("run/tasks/a/done", 0)
+  file_details.chmod("run/tasks/b", 0)
+  expect scanned().skipped.map(each => each.path) == ["tasks/b"]
+  expect scanned().run.jobs.map(job => job.task_name()) == ["tasks/a", "tasks/b", "."]
 }
 
 test "a marker whose time can't be read is reported and not used" {
