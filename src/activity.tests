@@ -43,6 +43,19 @@ fn count_active(run: Run, at: Int) -> Int {
   Set.of(running.map(job => job.task_name())).size
 }
 
+// A lone marker leaves the time open up to the job's next marker, or back to the one before.
+fn may_be_running(job: Job, at: Int) -> Bool {
+  spans = job.attempts.map(attempt => attempt.extent())
+  spans.any(span => span.from <= at < span.to)
+    or job.attempts.last_where(attempt => attempt.extent().from <= at) is some(:unended(_))
+    or job.attempts.first_where(attempt => attempt.extent().to > at) is some(:unstarted(_))
+}
+
+fn count_unsure(run: Run, at: Int) -> Int {
+  possible = run.jobs.filter(job => may_be_running(job, at))
+  Set.of(possible.map(job => job.task_name())).size - count_active(run, at)
+}
+
 type Width = Int where 1 <= it <= 8
 
 fn expect_counts(run: Run, width: Width) {
@@ -51,7 +64,14 @@ fn expect_counts(run: Run, width: Width) {
   all = stretches(run, extent)
   expect idle(all).sum(each => each.span.length()) == counts.count(count => count == 0)
 
+  unsure = List.filled_by(extent.length(), offset => count_unsure(run, extent.from + offset))
+  for each in idle(all) {
+    expect unsure[each.span.from - extent.from..each.span.to - extent.from].max()
+      == Int(each.unsure)
+  }
+
   rows = periods(all, extent, width)
+  expect rows.map(row => Int(row.unsure)) == unsure.chunks(width).filter_map(chunk => chunk.max())
   expect rows.size == counts.chunks(width).count()
   for index, chunk in counts.chunks(width).list() {
     expect chunk.max() == Int(rows[index].peak)

@@ -148,6 +148,42 @@ test "retries are listed" with scenarios {
   })
 }
 
+test "the longest retries come first, and only a last attempt can be missing a marker"
+    with scenarios {
+  markers: [(Str, Int); 9] = [
+    ("a/start.1", 0),
+    ("a/start.2", 5),
+    ("a/done", 6),
+    ("b/start.1", 8),
+    ("b/done.1", 10),
+    ("b/start.2", 15),
+    ("b/done.2", 15),
+    ("merge.start", 15),
+    ("merge.done", 20),
+  ]
+  with_run(markers, () => {
+    expect section("Retries") == """
+      Retries: 2
+        stage  task  attempts  first to last
+        work   b            2   00:07:00.000
+        work   a            2   00:05:00.000
+      """
+    expect section("Missing") == "Missing markers: none"
+  })
+}
+
+test "several idle stretches are added up" with scenarios {
+  with_run([("a/done", 0), ("b/start", 2), ("b/done", 3), ("merge.start", 8)], () => {
+    expect section("Idle") == """
+      Idle stretches: 2
+        from                           length  unsure tasks
+        2020-01-01 00:03:00.000  00:05:00.000             0
+        2020-01-01 00:00:00.000  00:02:00.000             0
+        00:07:00.000 in all
+      """
+  })
+}
+
 const skewed_run: [(Str, Int); 6] = [
   ("a/start", 0),
   ("a/done", 60),
