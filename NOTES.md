@@ -4,6 +4,10 @@
 - **Should `\.old` match the folder `.old`?** A backslash makes the next character literal, but a
   hidden name only matches a pattern that begins with a bare dot. So `\.old` matches nothing, and
   `after` doesn't relate it to `.old`. Changing that would change the reports of accepted plans.
+- **Is it waiting if a stage of the chain was running an attempt that's off the chain?** Say `a` ran
+  from 0 to 5 and again from 20 to 30, and `b` ran after it from 6 to 9 and from 40 to 50. The chain
+  has only `b`'s second attempt, so 5 to 20 is all "waiting (for a retry)" of `a`. That's kept, since
+  `b`'s first attempt didn't delay the finish, and rule 9 is worded to match.
 
 ## Rules that must always hold
 1. No stage is given a negative duration.
@@ -16,6 +20,9 @@
 7. A plan is refused for unrelated folders only if no folders of the two stages could be related:
    the same, or one inside the other.
 8. Without `after all`, no task waits for a folder that isn't its own, above it or below it.
+9. Time is only called waiting between an end and the next start, when none of the chain's attempts
+   was running.
+10. The chain's span goes from the earliest marker of its attempts to the run's last marker.
 
 ## Other rules
 - An end that's older than its start is an impossible ordering, and gets no duration.
@@ -36,6 +43,8 @@
   if no folder can match them.
 - Beside `after all STAGE`, a line `after STAGE` adds nothing.
 - A stage waits for its dependency's first end, and for any rerun that's under way when it starts.
+- A stage's earlier attempts are on the chain, unless they were over before a dependency's rerun was.
+  Then the chain leaves them out and follows that rerun.
 - A dependency with no end competes for the chain by its start, and makes the wait after it unknown.
 - The chain stops where no dependency left a marker, so its span may be shorter than the run's.
   It's called cut short if the plan gives its first task something to wait for, even in a subfolder

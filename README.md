@@ -69,25 +69,43 @@ for.
 
 For every input, where the code returns and doesn't panic:
 - No attempt has a negative duration.
-- Pairing markers into attempts invents no start or end, drops none and uses none twice.
-- Every link in the chain is a dependency in the parsed plan. Without `after all`, it joins a task
-  to its own folder, or to one above or below it.
-- The chain's entries cover its span with no gap or overlap, and its working, waiting and unknown
-  totals add up exactly to that span.
+- Pairing markers into attempts invents no start or end, drops none and uses none twice. Given them
+  in order of time, it makes no attempts that overlap. Finding and sorting them is only tested.
+- Every link in the chain is a dependency in the parsed plan, and a task is only said to be ahead of
+  such a dependency. Without `after all`, that's in the task's own folder, or in one above or below.
+- The chain ends at the run's last marker. It goes back each time to the awaited attempt that ended
+  last, and stops only where no dependency left a marker. A stage awaits its dependency's first end,
+  and any rerun that was under way or over when it began. An attempt with no end counts by its start.
+- The chain's span goes from the earliest marker of the attempts on it to the latest. Its entries
+  cover that span with no gap or overlap, and its working, waiting and unknown totals add up to it.
 - Time on the chain is only called working if that stage's own start and end enclose it.
+- It's only called waiting if it lies between one attempt's end and the next one's start, after every
+  marker of the chain's earlier attempts and before every marker of its later ones. Waiting for a
+  stage's first attempt on the chain also takes an end from each dependency. This says nothing of
+  attempts that are off the chain, and which of a stage's retries are on it is only tested.
+- `after STAGE` is never refused if some folders of the two stages could be related, going by what
+  this page says a pattern means. That the walk matches folders in that way is proved for ASCII
+  patterns and names, and tested for others. The line gives the very dependency that it names.
 
-The compiler also checks that the program can only read files, and the runtime keeps it to the two
-paths that you name.
+The proofs end before anything is printed. The compiler also checks that the program can only read
+files, and the runtime keeps it to the two paths that you name.
+
+Two things that the proofs rely on are checked on every run, after the walk: each task's attempts are
+in order, and its folder is as deep as its stage's `in`.
 
 ## What's only tested
 
-- Against slow models, on generated runs: the counts of active tasks, idle time, starts that are
-  ahead of a dependency, the ends of the chain's span, and how much of it is of each kind.
-- Against the folders that the patterns match: which `after` lines are refused (for every pair of
-  short wildcards, and for generated longer ones), that only related folders cause an impossible
-  ordering, and when the chain is called cut short.
-- By examples and simpler properties: reading the plan, finding the markers and their times, which
-  end goes with which start, which dependency the chain follows, unsure counts, stragglers and all
-  printing.
+Generated runs have up to five stages, with `after all`, several dependencies, deeper folders,
+narrower patterns, retries, and missing or misdated markers.
+
+- Against slow models, on those runs: the whole chain with its ties and retries, the kind of each
+  millisecond on it (so that known time isn't called unknown), the counts of active and unsure tasks,
+  idle time, and which starts are ahead of a dependency and by how much.
+- On those runs too: that the walk finds each marker once, and that the printed chain agrees with
+  the markers, the printed totals and the stages' shares.
+- Against the folders that the patterns match: that `after` is refused if no folders could be related
+  (for every pair of short wildcards), and when the chain is called cut short.
+- By examples and simpler properties: the rest of reading the plan, markers' times, which of several
+  possible pairings is chosen, reversed and future markers, stragglers and the rest of the printing.
 - On real files: a run of 20,000 tasks, links, pipes and hostile names. By hand, 200,000 tasks took
   4.5 s and 220 MB, with their folders in the cache.
