@@ -115,7 +115,6 @@ fn can_fill(name: [Slot], blocks: [Block]) -> Bool {
     invariant rest.size <= end and rest == name[end - rest.size..end]
 
     while rest.size >= block.size and not starts_agree(rest, block) {
-      invariant rest.size <= end and rest == name[end - rest.size..end]
       invariant if fits(blocks, name, 0) { fits_later(blocks[placed + 1..], name, end - rest.size) }
 
       rest = rest[1..]
