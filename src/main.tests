@@ -419,3 +419,24 @@ test "the chain is cut short if any one line gives its first stage something to 
     expect section("Chain").contains("cut short") == is_cut_short
   })
 }
+
+test "a wait is unknown if the folders of something it waited for are gone" with scenarios {
+  markers: [(Str, Int); 4] = [
+    ("samples/s1/split.start", 0),
+    ("samples/s1/split.done", 5),
+    ("samples/s1/join.start", 100),
+    ("samples/s1/join.done", 110),
+  ]
+  with_run(markers, () => {
+    earlier = stage_text("split", "*") + stage_text("chunk", "*/part-*", after: "split")
+    line = each("after chunk", "after all chunk")
+    write_file("plan", earlier + stage_text("join", "*", after: "split") + line)
+    expect section("Chain") == """
+      Chain of waits that determined the finish
+        stage  task        from                           length  spent
+        split  samples/s1  2020-01-01 00:00:00.000  00:05:00.000  working
+        join   samples/s1  2020-01-01 00:05:00.000  01:35:00.000  unknown (a dependency has no end)
+        join   samples/s1  2020-01-01 01:40:00.000  00:10:00.000  working
+      """
+  })
+}
