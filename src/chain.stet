@@ -44,13 +44,26 @@ spec fn has_ended(job: Job, opening: Int) -> Bool {
   }
 }
 
+// Each stage that the plan has this job wait for has a folder in which it could have left an end.
+spec fn has_awaited_folders(run: Run, waiter: Int) -> Bool {
+  job = run.jobs.get(waiter) else return false
+  every dependency in run.plan.stages[job.stage].after {
+    if run.plan.applies_in(dependency, job.folder) {
+      any other, awaited in run.jobs {
+        awaited.stage == dependency.stage and is_declared(run, waiter, other)
+      }
+    }
+  }
+}
+
 // The step names some of its job's attempts, and is released just if each dependency left an end.
 spec fn is_sound(run: Run, step: Step) -> Bool {
   job = run.jobs.get(step.job) else return false
   step.first <= step.last < job.attempts.size
-    and step.is_released == every other, awaited in run.jobs {
-      if is_declared(run, step.job, other) { has_ended(awaited, opening_of(run, step)) }
-    }
+    and step.is_released
+      == (has_awaited_folders(run, step.job) and every other, awaited in run.jobs {
+        if is_declared(run, step.job, other) { has_ended(awaited, opening_of(run, step)) }
+      })
 }
 
 // This is a job's last attempt, and the run has no later marker.

@@ -96,6 +96,23 @@ test "the totals match those verdicts under any plan" (seed: u64) {
   for sketch in sketches(seed) { expect_verdicts(sketch.run(), sketch.waits_for) }
 }
 
+fn totals_of(run: Run) -> List<Size> {
+  ledger = account(run, chain.trace_back(run)) else return []
+  Kind.all.map(kind => ledger.total(kind))
+}
+
+test "the totals are the same whether a stage lost its markers or its folders too" (seed: u64) {
+  for sketch in sketches(seed) {
+    run = sketch.run()
+    for lost in 0..run.plan.stages.size {
+      emptied =
+        run.jobs.map(job => if job.stage == lost { Job { ..job, attempts: [] } } else { job })
+      removed = run.jobs.filter(job => job.stage != lost)
+      expect totals_of(Run { ..run, jobs: removed }) == totals_of(Run { ..run, jobs: emptied })
+    }
+  }
+}
+
 test "the sketches reach long chains, and every reason for an entry" {
   var longest = 0, reasons = List<Reason>()
   for seed in 0..10 {

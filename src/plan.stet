@@ -34,9 +34,12 @@ pub data Plan { stages: List<Stage> }
 
 // Whether the stage has anything to wait for in this folder, going by the plan alone.
 pub fn Plan.waits_in(self, stage: Size, folder: [Text]) -> Bool {
-  @stages[stage].after.any(dependency => {
-    dependency.scope is :all or @stages[dependency.stage].folders.may_nest_with(folder)
-  })
+  @stages[stage].after.any(dependency => @applies_in(dependency, folder))
+}
+
+// Whether the dependency gives this folder something to wait for, whatever the run holds.
+pub fn Plan.applies_in(self, dependency: Dependency, folder: [Text]) -> Bool {
+  dependency.scope is :all or @stages[dependency.stage].folders.may_nest_with(folder)
 }
 
 pub data Mistake { line_number: Int, message: Text }
