@@ -46,6 +46,7 @@
 - A stage's earlier attempts are on the chain, unless they were over before a dependency's rerun was.
   Then the chain leaves them out and follows that rerun.
 - A dependency with no end competes for the chain by its start, and makes the wait after it unknown.
+  So is the wait for a stage that has no folder where the plan says that it could have one.
 - The chain stops where no dependency left a marker, so its span may be shorter than the run's.
   It's called cut short if the plan gives its first task something to wait for, even in a subfolder
   that the run doesn't have.

@@ -153,7 +153,13 @@ fn step_back(run: Run, position: Position) -> (Step, Position?) {
     hold_at_is_last(run, other, holds[i], opening)
   }
 
-  is_released = holds.all(each => {
+  // A stage whose folders are gone left no end either.
+  has_folders = run.plan.stages[job.stage].after.all(dependency => {
+    not run.plan.applies_in(dependency, job.folder)
+      or others.any(other => run.jobs[other].stage == dependency.stage)
+  })
+
+  is_released = has_folders and holds.all(each => {
     hold_at(each, opening) is some(hold)
       and run.jobs[hold.job].attempts[hold.attempt].end() is not none
   })

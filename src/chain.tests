@@ -52,10 +52,11 @@ test "the chain doesn't jump over a stage with no markers" {
 
 test "a dependency with no end leaves the release in doubt" {
   expect chain_of([
+    job_of(0, "y", [timed(0, 0)]),
     job_of(1, "x", [:unended(1)]),
     job_of(1, "y", [timed(0, 5)]),
     job_of(2, ".", [timed(8, 9)]),
-  ]) == "b (y) 0-0, merge (.) 0-0?"
+  ]) == "a (y) 0-0, b (y) 0-0, merge (.) 0-0?"
 }
 
 test "'after all' lets the chain cross to another task" {
@@ -84,9 +85,13 @@ test "the chain ends at the last marker, and goes back as far as it can" (
 }
 
 test "a tie between tasks goes to the first" {
-  tied: List<Job> = [job_of(1, "x", [timed(0, 5)]), job_of(1, "y", [timed(1, 5)])]
-  expect chain_of(tied) == "b (x) 0-0"
-  expect chain_of(tied + [job_of(2, ".", [timed(6, 7)])]) == "b (x) 0-0, merge (.) 0-0"
+  tied: List<Job> = [
+    job_of(0, "x", [timed(0, 0)]),
+    job_of(1, "x", [timed(0, 5)]),
+    job_of(1, "y", [timed(1, 5)]),
+  ]
+  expect chain_of(tied) == "a (x) 0-0, b (x) 0-0"
+  expect chain_of(tied + [job_of(2, ".", [timed(6, 7)])]) == "a (x) 0-0, b (x) 0-0, merge (.) 0-0"
 }
 
 test "the chain matches a slow model, however jumbled the markers" (leftovers: [Leftovers; 5]) {
@@ -97,6 +102,6 @@ test "the chain matches a slow model, however jumbled the markers" (leftovers: [
 test "the chain matches that model under any plan" (seed: u64) {
   for sketch in sketches(seed) {
     run = sketch.run()
-    expect trace_back(run) == expected_steps(run.jobs, sketch.waits_for)
+    expect trace_back(run) == expected_steps(run.jobs, sketch.waits_for, sketch.stranded)
   }
 }

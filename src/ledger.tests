@@ -62,9 +62,9 @@ fn kind_at(markers: [Marker], at: Int) -> Kind {
   if not before.is_start and after.is_start and after.may_wait { :waiting } else { :unknown }
 }
 
-fn expect_verdicts(run: Run, waits_for: [List<Int>]) {
+fn expect_verdicts(run: Run, waits_for: [List<Int>], stranded: [Int] = []) {
   var markers = List<Marker>()
-  for step in expected_steps(run.jobs, waits_for) {
+  for step in expected_steps(run.jobs, waits_for, stranded) {
     for index in step.first..=step.last {
       tried = run.jobs[step.job].attempts[index]
       may_wait = step.is_released or index > step.first
@@ -93,7 +93,9 @@ test "the totals match a verdict on each millisecond" (leftovers: [Leftovers; 5]
 }
 
 test "the totals match those verdicts under any plan" (seed: u64) {
-  for sketch in sketches(seed) { expect_verdicts(sketch.run(), sketch.waits_for) }
+  for sketch in sketches(seed) {
+    expect_verdicts(sketch.run(), sketch.waits_for, sketch.stranded)
+  }
 }
 
 fn totals_of(run: Run) -> List<Size> {

@@ -22,8 +22,12 @@ pub table Place | pattern: Str | folders: Str {
 // One stage in one folder, and the times of its markers in order.
 pub data Folder { stage: Size, path: Text, starts: List<Time>, ends: List<Time> }
 
-// `waits_for` has the positions of the folders that each folder waits for.
-pub data Sketch { plan_text: Text, folders: List<Folder>, waits_for: List<List<Int>> }
+pub data Sketch {
+  plan_text: Text = "",
+  folders: List<Folder> = [],
+  waits_for: List<List<Int>> = [],  // The positions of the folders that each folder waits for.
+  stranded: List<Int> = [],         // The positions of those that wait for one that isn't there.
+}
 
 pub fn Sketch.run(self) -> Run {
   jobs = @folders.map(folder => Job {
@@ -45,7 +49,7 @@ pub fn sketches(seed: u64) -> List<Sketch> {
 fn make_sketch(edit rng: Rng) -> Sketch {
   places = List.filled_by(rng.between(2, 5), _ => Place.all[rng.below(Place.all.size)])
   pace = Pace { delay: [0, 3, 8][rng.below(3)], loss: [0.0, 0.05, 0.3][rng.below(3)] }
-  var sketch = Sketch { plan_text: "", folders: [], waits_for: [] }
+  var sketch = Sketch {}
   for stage, place in places {
     sketch.plan_text += "stage s{stage}\nin {place.pattern}\n"
     sketch.plan_text += "start s{stage}.start.*\nend s{stage}.end.*\n"
@@ -71,6 +75,10 @@ fn make_sketch(edit rng: Rng) -> Sketch {
         }
       }
 
+      // Only t12 lacks the subfolders that a deeper `in` could match.
+      waits_below =
+        nested.any(other => places[other].pattern.has('/') and not everywhere.has(other))
+      if path == "t12" and waits_below { sketch.stranded.push(sketch.folders.size) }
       sketch.waits_for.push(awaited)
       sketch.folders.push(make_folder(edit rng, stage, path, pace))
     }

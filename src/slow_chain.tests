@@ -7,8 +7,9 @@ import ./runs { Job }
 // A job's position, and that of one of its attempts.
 data Try { job: Int, attempt: Int }
 
-// `waits_for` has the positions of the jobs that each job waits for.
-pub fn expected_steps(jobs: [Job], waits_for: [List<Int>]) -> List<Step> {
+// `waits_for` has the positions of the jobs that each job waits for, and `stranded` those of the
+// jobs that wait for a folder that isn't there.
+pub fn expected_steps(jobs: [Job], waits_for: [List<Int>], stranded: [Int] = []) -> List<Step> {
   var steps = List<Step>(), next = last_marker(jobs)
   while next is some(last) {
     (tried, others) = (jobs[last.job].attempts, waits_for[last.job])
@@ -17,7 +18,7 @@ pub fn expected_steps(jobs: [Job], waits_for: [List<Int>]) -> List<Step> {
       first -= 1
     }
 
-    is_released = others.all(other => {
+    is_released = not stranded.has(last.job) and others.all(other => {
       awaited(jobs[other].attempts, tried[first]) is some(index)
         and jobs[other].attempts[index].end() is not none
     })
