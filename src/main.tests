@@ -440,3 +440,21 @@ test "a wait is unknown if the folders of something it waited for are gone" with
       """
   })
 }
+
+test "time isn't surely idle while an awaited stage with no markers may have run" with scenarios {
+  markers: [(Str, Int); 5] = [
+    ("a/start", 0),
+    ("a/done", 5),
+    ("b/input", 0),
+    ("merge.start", 100),
+    ("merge.done", 110),
+  ]
+  with_run(markers, () => {
+    expect section("Chain").contains("01:35:00.000  unknown (a dependency has no end)")
+    expect section("Idle") == """
+      Idle stretches: 1
+        from                           length  unsure tasks
+        2020-01-01 00:05:00.000  01:35:00.000             1
+      """
+  })
+}
