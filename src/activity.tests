@@ -89,3 +89,36 @@ test "the chart and the idle time match a count at each millisecond" (
 test "they match that count with tasks inside tasks" (seed: u64, width: Width) {
   for sketch in sketches(seed) { expect_counts(sketch.run(), width) }
 }
+
+// When the first of those that wait for this job began, if any did.
+fn first_waiter(run: Run, waits_for: [List<Int>], job: Int) -> Time? {
+  var openings = List<Time>()
+  for index, waiter in run.jobs {
+    if waits_for[index].has(job) {
+      openings += waiter.attempts.map(attempt => attempt.opening())
+    }
+  }
+
+  openings.min()
+}
+
+test "work that a stage waited for is never surely idle time once its markers are lost" (
+  seed: u64,
+) {
+  for sketch in sketches(seed)[..5] {
+    whole = sketch.run()
+    for lost, job in whole.jobs {
+      needed = first_waiter(whole, sketch.waits_for, lost) else continue
+      var jobs = whole.jobs
+      jobs[lost] = Job { ..job, attempts: [] }
+      run = Run { ..whole, jobs }
+      for each in stretches(run, run.extent() else panic("the waiter has a marker")) {
+        was_working = timed_spans(job).any(span => {
+          max(span.from, each.span.from) < min(min(span.to, needed), each.span.to)
+        })
+
+        if was_working { expect each.active + each.unsure > 0 }
+      }
+    }
+  }
+}
