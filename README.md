@@ -58,7 +58,9 @@ for.
 ## Reading the report
 
 - A task is **active** between a start and its end. It's **unsure** where a missing or reversed
-  marker leaves open whether it was running. The run is **idle** when no task is active.
+  marker leaves open whether it was running. A stage that left no marker at all is unsure until one
+  that waits for it begins, and is taken not to have run if none did. The run is **idle** when no
+  task is active.
 - A stage is **timed** in a task if its last attempt has a start and an end, in order. It's a
   **straggler** if its timed attempts add up to over 1.5 times the stage's median.
 - The **chain** goes back from the run's last marker, each time to the dependency that ended last.

@@ -13,13 +13,14 @@ data Change { at: Time, active: Int = 0, possible: Int = 0 }
 
 // Divides the run's extent wherever a count may change.
 pub fn stretches(run: Run, extent: Span) -> List<Stretch> {
+  deadlines = deadlines_in(run)
   var changes: List<Change> = [Change { at: extent.to }]
   for _, jobs in run.jobs.group_by(job => job.folder) {
     for span in merged(jobs.flat_map(timed_spans)) {
       changes.extend([Change { at: span.from, active: 1 }, Change { at: span.to, active: -1 }])
     }
 
-    for span in merged(jobs.flat_map(job => possible_spans(job, extent))) {
+    for span in merged(jobs.flat_map(job => possible_spans(job, extent, deadlines))) {
       changes.extend([Change { at: span.from, possible: 1 }, Change { at: span.to, possible: -1 }])
     }
   }
@@ -44,9 +45,43 @@ fn timed_spans(job: Job) -> List<Span> {
   job.attempts.filter_map(attempt => if attempt is :timed(span) { span } else { none })
 }
 
+// For a stage and a folder, the first opening of a job that waits for that stage in all its folders
+// at or below that one.
+type Deadlines = Map<(Size, List<Text>), Time>
+
+fn deadlines_in(run: Run) -> Deadlines {
+  var deadlines = Deadlines()
+  for job in run.jobs {
+    opening = job.attempts.first()?.opening() else continue
+    for dependency in run.plan.stages[job.stage].after {
+      shared = copy job.folder[..run.plan.shared_depth(job.stage, dependency)]
+      edit deadline = deadlines.get_or_insert((dependency.stage, shared), opening)
+      deadline = min(deadline, opening)
+    }
+  }
+
+  deadlines
+}
+
+// When the first job that waits for this one opened, if any did.
+fn deadline_of(job: Job, deadlines: Deadlines) -> Time? {
+  var found = List<Time>()
+  for depth in 0..=job.folder.size {
+    if deadlines.get((job.stage, copy job.folder[..depth])) is some(at) { found.push(at) }
+  }
+
+  found.min()
+}
+
 // When the job could have been running. Where a marker is missing, that reaches as far as the
-// neighboring attempt, or else the edge of the run.
-fn possible_spans(job: Job, extent: Span) -> List<Span> {
+// neighboring attempt, or else the edge of the run. A job with no markers is taken not to have run,
+// unless one that waits for it did.
+fn possible_spans(job: Job, extent: Span, deadlines: Deadlines) -> List<Span> {
+  if job.attempts.is_empty() {
+    deadline = deadline_of(job, deadlines) else return []
+    return [Span { from: extent.from, to: deadline }]
+  }
+
   List.filled_by(job.attempts.size, index => match job.attempts[index] {
     :timed(_) | :reversed(_) => job.attempts[index].extent()
     :unended(start) => Span {

@@ -1,4 +1,6 @@
-import ./fixtures { Leftovers, generated_run, job_of, pipeline_run, reversed, timed }
+import ./fixtures {
+  Leftovers, generated_run, job_of, pipeline_run, pipeline_waits, reversed, timed,
+}
 import ./sketches { sketches }
 
 fn stretches_of(jobs: [Job]) -> List<Stretch> {
@@ -51,20 +53,40 @@ fn may_be_running(job: Job, at: Int) -> Bool {
     or job.attempts.first_where(attempt => attempt.extent().to > at) is some(:unstarted(_))
 }
 
-fn count_unsure(run: Run, at: Int) -> Int {
-  possible = run.jobs.filter(job => may_be_running(job, at))
-  Set.of(possible.map(job => job.task_name())).size - count_active(run, at)
+// When the first of those that wait for this job began, if any did.
+fn first_waiter(run: Run, waits_for: [List<Int>], job: Int) -> Time? {
+  var openings = List<Time>()
+  for index, waiter in run.jobs {
+    if waits_for[index].has(job) {
+      openings += waiter.attempts.map(attempt => attempt.opening())
+    }
+  }
+
+  openings.min()
+}
+
+// `needed` has each job's first waiter. A job with no markers leaves the time before that open.
+fn count_unsure(run: Run, needed: [Time?], at: Int) -> Int {
+  var possible = Set<Text>()
+  for index, job in run.jobs {
+    is_unseen = job.attempts.is_empty() and needed[index] is some(opening) and at < opening
+    if is_unseen or may_be_running(job, at) { possible.add(job.task_name()) }
+  }
+
+  possible.size - count_active(run, at)
 }
 
 type Width = Int where 1 <= it <= 8
 
-fn expect_counts(run: Run, width: Width) {
+fn expect_counts(run: Run, waits_for: [List<Int>], width: Width) {
   extent = run.extent() else return
   counts = List.filled_by(extent.length(), offset => count_active(run, extent.from + offset))
   all = stretches(run, extent)
   expect idle(all).sum(each => each.span.length()) == counts.count(count => count == 0)
 
-  unsure = List.filled_by(extent.length(), offset => count_unsure(run, extent.from + offset))
+  needed = List.filled_by(run.jobs.size, job => first_waiter(run, waits_for, job))
+  unsure =
+    List.filled_by(extent.length(), offset => count_unsure(run, needed, extent.from + offset))
   for each in idle(all) {
     expect unsure[each.span.from - extent.from..each.span.to - extent.from].max()
       == Int(each.unsure)
@@ -83,23 +105,11 @@ test "the chart and the idle time match a count at each millisecond" (
   leftovers: [Leftovers; 5],
   width: Width,
 ) {
-  expect_counts(generated_run(leftovers), width)
+  expect_counts(generated_run(leftovers), pipeline_waits, width)
 }
 
 test "they match that count with tasks inside tasks" (seed: u64, width: Width) {
-  for sketch in sketches(seed) { expect_counts(sketch.run(), width) }
-}
-
-// When the first of those that wait for this job began, if any did.
-fn first_waiter(run: Run, waits_for: [List<Int>], job: Int) -> Time? {
-  var openings = List<Time>()
-  for index, waiter in run.jobs {
-    if waits_for[index].has(job) {
-      openings += waiter.attempts.map(attempt => attempt.opening())
-    }
-  }
-
-  openings.min()
+  for sketch in sketches(seed) { expect_counts(sketch.run(), sketch.waits_for, width) }
 }
 
 test "work that a stage waited for is never surely idle time once its markers are lost" (

@@ -43,11 +43,7 @@ fn early_attempts(run: Run, stage: Size, dependency: Dependency) -> List<Fault> 
     fault.kind is :early(other) and is_declared(run, fault.job, other)
   }
 
-  depth = match dependency.scope {
-    :all => 0
-    :nested => min(run.plan.stages[stage].depth(), run.plan.stages[dependency.stage].depth())
-  }
-
+  depth = run.plan.shared_depth(stage, dependency)
   groups = latest_holds(run, dependency.stage, depth)
   var found = List<Fault>()
   for index, job in run.jobs {

@@ -42,6 +42,14 @@ pub fn Plan.applies_in(self, dependency: Dependency, folder: [Text]) -> Bool {
   dependency.scope is :all or @stages[dependency.stage].folders.may_nest_with(folder)
 }
 
+// How many leading names a folder of this stage shares with each folder that it waits for.
+pub fn Plan.shared_depth(self, stage: Size, dependency: Dependency) -> Size {
+  match dependency.scope {
+    :all => 0
+    :nested => min(@stages[stage].depth(), @stages[dependency.stage].depth())
+  }
+}
+
 pub data Mistake { line_number: Int, message: Text }
 
 data Line { number: Int, keyword: Str, value: Str }
