@@ -73,6 +73,14 @@ test "a link to a task is reported and not counted twice" {
   expect scanned().run.jobs.count(job => job.stage == 0) == 1
 }
 
+test "a link that's a marker is still reported if it stands for other tasks' folder" {
+  touch("store/a/done", 9)
+  file_details.make_symlink("store", "run/tasks")
+  found = scan("run", plan.parse("{plan_text}\nstage fetch\nin .\nstart fetch.start\nend tasks"))
+  expect found.skipped == [Skipped { path: "tasks", reason: :link }]
+  expect found.run.jobs.last()?.attempts is some([:unstarted(_)])
+}
+
 test "an unreadable folder is reported, unless the plan has no use for it" {
   for name in ["tasks/a/done", "tasks/b/done", "private/done"] { touch(name, 9) }
   file_details.chmod("run/tasks/a", 0)
