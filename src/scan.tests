@@ -136,3 +136,22 @@ test "under any plan, each marker is found once, in its own stage and task" (see
     expect found.run == sketch.run() and found.skipped.is_empty()
   }
 }
+
+test "under any plan, a link on the way to a marker is reported, whatever else it matches" (
+  seed: u64,
+) {
+  sketch = sketches(seed)[0]
+  top: Path = "run"
+  for index, folder in sketch.folders.filter(each => each.path != ".") {
+    names = folder.path.split('/').list()
+    for depth in 1..=names.size {
+      (run, link) = ("{index}-{depth}", names[..depth].join("/"))
+      touch("{run}/{names[..depth - 1].map(name => "{name}/").join("")}input", 0)
+      file_details.make_symlink("elsewhere", top.inside("{run}/{link}") else panic("it's relative"))
+      for marker in ["start other", "start {link}", "end {link}", "end *", "end */*"] {
+        stages = plan.parse("{sketch.plan_text}stage extra\nin .\nstart s\nend e\n{marker}")
+        expect scan("run/{run}", stages).skipped == [Skipped { path: link, reason: :link }]
+      }
+    }
+  }
+}
