@@ -35,7 +35,8 @@
 - A marker dated after the survey is listed as impossible, but is still used. One outside the years
   0 to 9999 counts as unreadable.
 - Anything but a folder can be a marker. A link counts by its own time, and not by its target's.
-- A link in a folder's place isn't followed. It's listed under "Not read", and the exit code stays 0.
+- A link in a folder's place isn't followed. It's listed under "Not read", even if it's also a
+  marker, and the exit code stays 0.
 - One file may end a stage and start another. If it starts and ends the same stage, the plan is
   refused.
 - Every folder that matches an `in` is a task, even one with no markers, and so is the top for `in .`.

@@ -50,7 +50,10 @@ fn visit(entry: WalkEntry, path: [Text], edit searches: List<Search>) -> WalkAct
       if searches.any(search => search.is_marker(path)) {
         time = modified_time(entry)
         for edit search in searches { search.note_file(path, time) }
-      } else if kind is :link and searches.any(search => search.looks_inside(path)) {
+      }
+
+      // A link may be one stage's marker, and still hide the markers of another.
+      if kind is :link and searches.any(search => search.looks_inside(path)) {
         fail SkipReason.link
       }
     }
