@@ -50,6 +50,18 @@ test "every 'start' and 'end' line counts, and a file that matches two counts on
     == [Job { stage: 0, folder: ["t"], attempts: [timed(0, 1), timed(2, 3)] }]
 }
 
+test "a backslash makes a leading dot, a slash or a space literal too" {
+  (written, name) = each(
+    (`\.command\.begin`, ".command.begin"),
+    (`logs\/begun`, "logs/begun"),
+    (`try\ #1`, "try #1"),
+    (`begun\ `, "begun "),
+  )
+  touch("t/{name}", 1)
+  expect scan("run", plan.parse("stage a\nstart {written}\nend e")).run.jobs[0].attempts
+    == [:unended(1)]
+}
+
 test "one file can end a stage and start the next" {
   touch("t/in", 1)
   touch("t/middle", 2)
