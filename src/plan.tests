@@ -166,3 +166,42 @@ test "'after' needs every name in both patterns to be possible" {
 test "'after' is accepted if one pattern begins with the other's text, whatever they match" {
   expect accepts_after(each(".", "*", `*/\.old`), `*/\.old`)
 }
+
+// One character of a name, which a pattern writes with a backslash if it has to or `is_escaped`.
+data Spelled { choice: u8, is_escaped: Bool }
+type SpelledName = List<Spelled> where 1 <= it.size <= 4
+
+const awkward: List<Char> = ['.', ' ', '#', '\\', '*', '?', 'a', 'é']
+
+fn Spelled.character(self) -> Char { awkward[Int(@choice) % awkward.size] }
+
+// The name, and a pattern that should match it alone.
+fn spell(letters: SpelledName) -> (Text, Text) {
+  var name = "", written = ""
+  for letter in letters {
+    character = letter.character()
+    is_special = character is ' ' | '\\' | '*' | '?' or character == '#' and name.is_empty()
+    written += if is_special or letter.is_escaped { "\\{character}" } else { "{character}" }
+    name.push_char(character)
+  }
+
+  (name, written)
+}
+
+test "any path can be named, whichever of its characters are escaped" (
+  folder: SpelledName,
+  file: SpelledName,
+  is_slash_escaped: Bool,
+) {
+  ((folder_name, in_folder), (file_name, of_file)) = (spell(folder), spell(file))
+  path = [folder_name, file_name]
+  if path.has(".") or path.has("..") { return }  // No file has these names.
+  written = [in_folder, of_file].join(if is_slash_escaped { `\/` } else { "/" })
+  tail = each("", "  ", " # a comment")
+  stage = parse("stage a\nin {written}{tail}\nstart {written}{tail}\nend {written}{tail}").stages[0]
+  for found in [stage.folders, stage.starts[0], stage.ends[0]] {
+    expect found.matches(path) and not found.matches([folder_name, "{file_name}a"])
+  }
+
+  expect accepts_after(written, if folder_name.starts_with(".") { ".*" } else { "*" })
+}
