@@ -1,9 +1,6 @@
 # Notes
 
 ## Open questions
-- **Should `\.old` match the folder `.old`?** A backslash makes the next character literal, but a
-  hidden name only matches a pattern that begins with a bare dot. So `\.old` matches nothing, and
-  `after` doesn't relate it to `.old`. Changing that would change the reports of accepted plans.
 - **Is it waiting if a stage of the chain was running an attempt that's off the chain?** Say `a` ran
   from 0 to 5 and again from 20 to 30, and `b` ran after it from 6 to 9 and from 40 to 50. The chain
   has only `b`'s second attempt, so 5 to 20 is all "waiting (for a retry)" of `a`. That's kept, since
@@ -40,8 +37,6 @@
 - One file may end a stage and start another. If it starts and ends the same stage, the plan is
   refused.
 - Every folder that matches an `in` is a task, even one with no markers, and so is the top for `in .`.
-- `after STAGE` is always accepted if one stage's `in` begins with the very names of the other's, even
-  if no folder can match them.
 - Beside `after all STAGE`, a line `after STAGE` adds nothing.
 - A stage waits for its dependency's first end, and for any rerun that's under way when it starts.
 - A stage's earlier attempts are on the chain, unless they were over before a dependency's rerun was.

@@ -5,7 +5,8 @@ import ./wildcard
 pub data Pattern { names: List<Text> }
 
 // Returns none for a path that's absolute or leads upward.
-pub fn Pattern.parse(text: Str) -> Pattern? {
+pub fn Pattern.parse(written: Str) -> Pattern? {
+  text = with_bare_dots_and_slashes(written)
   if text.starts_with("/") { return none }
   var names = List<Text>()
   for name in text.split('/') {
@@ -14,6 +15,11 @@ pub fn Pattern.parse(text: Str) -> Pattern? {
   }
 
   Pattern { names }
+}
+
+// These are literal anyway, and the rules for paths and hidden names only look for them bare.
+fn with_bare_dots_and_slashes(text: Str) -> Text {
+  text.split_text(`\\`).map(part => part.replace(`\.`, ".").replace(`\/`, "/")).join(`\\`)
 }
 
 spec fn Pattern.describes(self, path: [Text]) -> Bool {
@@ -45,7 +51,7 @@ pub spec fn are_related_by(a: Pattern, b: Pattern, in_a: [Text], in_b: [Text]) -
 }
 
 // Whether some folder that matches this could be the same as, above or below one that matches
-// the other. Patterns that begin with the same text count even if they can't match any folder.
+// the other.
 pub fn Pattern.may_relate_to(self, other: Pattern) -> Bool {
   claim every own: List<Text> {
     every others: List<Text> {
@@ -53,15 +59,7 @@ pub fn Pattern.may_relate_to(self, other: Pattern) -> Bool {
     }
   }
 
-  if are_nested(@names, other.names) { return true }
-  (upper, lower) = if @names.size <= other.names.size {
-    (@names, other.names)
-  } else {
-    (other.names, @names)
-  }
-
-  (every i in 0..upper.size { wildcard.overlap(upper[i], lower[i]) })
-    and lower[upper.size..].all(name => not wildcard.matches_no_folder(name))
+  every i in 0..min(@names.size, other.names.size) { wildcard.overlap(@names[i], other.names[i]) }
 }
 
 fn Pattern.begins_with(self, path: [Text]) -> Bool {

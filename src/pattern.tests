@@ -12,8 +12,8 @@ test "a hidden name needs its dot" {
 }
 
 test "a pattern can't leave its folder" {
-  expect Pattern.parse(each("/a", "..", "a/../b")) is none
-  expect parsed(".").matches([])
+  expect Pattern.parse(each("/a", "..", "a/../b", `\/a`, `\..`, `t*/.\.`)) is none
+  expect parsed(each(".", `\.`)).matches([])
   expect parsed("./a//b/") == parsed("a/b")
 }
 

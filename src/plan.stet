@@ -86,21 +86,25 @@ pub fn parse(text: Str) -> Plan {
 fn meaningful_lines(text: Str) -> List<Line> {
   var lines = List<Line>()
   for index, whole in text.lines() {
-    line = without_comment(whole).trim()
+    line = without_comment(whole).trim_start()
     keyword = line.words().first() else continue
-    lines.push(Line { number: index + 1, keyword, value: line.trim_prefix(keyword).trim() })
+    lines.push(Line { number: index + 1, keyword, value: line.trim_prefix(keyword).trim_start() })
   }
 
   lines
 }
 
-// As in a shell, a # only begins a comment at the start of a word.
+// Drops the comment and the spaces before it. As in a shell, a # only begins a comment at the start
+// of a word, and an escaped space is part of a word.
 fn without_comment(line: Str) -> Str {
+  var end = 0, is_escaped = false
   for at, byte in line.bytes {
-    if byte == '#' and (at == 0 or line[at - 1].is_space()) { return line[..at] }
+    if byte == '#' and (at == 0 or end < at) { break }
+    if is_escaped or not byte.is_space() { end = at + 1 }
+    is_escaped = byte == '\\' and not is_escaped
   }
 
-  line
+  line[..end]
 }
 
 fn parse_stage(heading: Line, body: [Line], earlier: [Stage]) -> Stage {

@@ -98,17 +98,17 @@ fn accepts_after(awaited: Str, waiter: Str) -> Bool {
 }
 
 // The walk's own matching says which folders a stage runs in. The names have to be long enough to
-// show every overlap. Two stages with the very same `in` are accepted even if it matches nothing.
+// show every overlap.
 fn expect_accepted_if_shared(wildcards: [Text], names: [Text]) {
   matched = wildcards.map(wildcard => {
-    folders = Pattern { names: [wildcard] }
+    folders = Pattern.parse(wildcard) else panic("a wildcard is a pattern")
     Set.of(names.filter(name => folders.matches([name])))
   })
 
   var misjudged = List<Text>()
   for i, awaited in wildcards {
     for j, waiter in wildcards {
-      is_shared = i == j or matched[i].has_any(matched[j])
+      is_shared = matched[i].has_any(matched[j])
       if accepts_after(awaited, waiter) != is_shared { misjudged.push("{awaited} and {waiter}") }
     }
   }
@@ -118,7 +118,10 @@ fn expect_accepted_if_shared(wildcards: [Text], names: [Text]) {
 
 test "'after' is accepted just when a folder could match both, with any dots and escapes" {
   set_time_limit(120s)
-  expect_accepted_if_shared(spellings(`é.*?\`, 3), spellings(`é.*?\`, 4))
+
+  // These three spell . and .., which pattern.tests covers.
+  wildcards = spellings(`é.*?\`, 3).filter(each => each is not `\.` | `\..` | `.\.`)
+  expect_accepted_if_shared(wildcards, spellings(`é.*?\`, 4))
 }
 
 test "'after' is accepted just when a folder could match both, wherever the stars are" {
@@ -160,11 +163,11 @@ test "'after' is accepted for any patterns of a folder and of one at or below it
 
 test "'after' needs every name in both patterns to be possible" {
   expect accepts_after("t*/x", "*1/?/y") and not accepts_after("t*/x", "*1/y/y")
-  expect not accepts_after("*", each(`t*/\.old`, `t*/.\.`))
 }
 
-test "'after' is accepted if one pattern begins with the other's text, whatever they match" {
-  expect accepts_after(each(".", "*", `*/\.old`), `*/\.old`)
+test "'after' takes an escaped dot for a dot" {
+  expect accepts_after(each(".", "*", `*/\.old`, "t*/.old"), `*/\.old`)
+  expect not accepts_after("*/*", `*/\.old`)
 }
 
 // One character of a name, which a pattern writes with a backslash if it has to or `is_escaped`.

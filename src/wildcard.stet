@@ -1,4 +1,5 @@
-// One name in a pattern: which names it matches, and whether two can match the same one.
+// One name in a pattern: which names it matches, and whether two can match the same one. No dot in
+// it is escaped, since `Pattern.parse` takes those backslashes out.
 part proofs/wildcard, proofs/overlap
 
 import glob
@@ -40,7 +41,6 @@ pub fn overlap(a: Str, b: Str) -> Bool {
     shared_name_fits(a, b, name)
   }
 
-  if matches_no_folder(a) or matches_no_folder(b) { return false }
   if a.starts_with(".") != b.starts_with(".") { return false }
   (first, second) = (blocks_of(a), blocks_of(b))
   if first.size == 1 { return can_fill(first[0], second) }
@@ -48,17 +48,6 @@ pub fn overlap(a: Str, b: Str) -> Bool {
 
   // Each has a star, which can take up the other's middle. So only their ends can clash.
   starts_agree(first[0], second[0]) and ends_agree(first[first.size - 1], second[second.size - 1])
-}
-
-// An escaped dot doesn't match a hidden name, and no folder is named "..".
-pub fn matches_no_folder(wildcard: Str) -> Bool {
-  claim every name: Text {
-    if name != ".." and describes(wildcard, name) { not result }
-  } by {
-    escaped_dot_is_no_folder(wildcard, name)
-  }
-
-  wildcard.starts_with(`\.`) or wildcard == `.\.`
 }
 
 // What one character of a name may be.

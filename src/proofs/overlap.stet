@@ -126,21 +126,12 @@ proof fn shared_name_fits(a: Str, b: Str, name: Str) {
   if second.size == 1 { looser_name_fits(first, name.char_list(), second[0], 0) }
 }
 
-proof fn escaped_dot_is_no_folder(wildcard: Str, name: Str) {
-  require name != ".." and describes(wildcard, name)
-  claim not wildcard.starts_with(`\.`) and wildcard != `.\.`
-
-  dots_are_characters(name)
-}
-
 // The code looks for these in a text's bytes, and the specs in its characters.
 proof fn dots_are_characters(text: Str) {
   spec characters = text.char_list()
   claim text.starts_with(".") == (characters.first() == '.')
   claim (text == ".?") == (characters == ['.', '?'])
   claim (text == "..") == (characters == ['.', '.'])
-  claim if text == `.\.` { characters == ['.', '\\', '.'] }
-  claim if text.starts_with(`\.`) { characters.get(0) == '\\' and characters.get(1) == '.' }
 
   if text.size > 0 and text[0] < 128 { ascii_comes_first(text.bytes[1..]) }
 }
