@@ -1,6 +1,21 @@
 # Notes
 
 ## Open questions
+- **Should markers be paired by their folder, as in `try-*/started`?** They're paired by time. Say
+  try-1 starts at 0 and dies, and try-2 starts at 100 but a slow clock dates its end at 98. The
+  report has 98 minutes of work, a retry with no end, and no impossible ordering. Pairing by folder
+  would get that right, and attempts that ran at once too, but not names such as `align.start.2`.
+- **Should a link or an unreadable folder make a wait unknown?** If `samples/s2` is a link to another
+  disk, or the folder above some tasks can't be read, those tasks aren't seen. The chain then goes
+  through the others, and calls the time that the unseen ones ran "waiting". Only "Not read" warns of
+  it, and for a link the exit code is 0. Calling it unknown would also blank out the waits of any run
+  that has a harmless link such as `latest`.
+- **Should a marker with a wild date be left out?** It's used. One in the future is listed as
+  impossible, but becomes the finish that the chain explains. A start in 1970 isn't listed unless it's
+  ahead of a dependency, and stretches the chart over decades.
+- **Should an early start be spotted across a stage with no markers?** If `c` waits for `b` and `b` for
+  `a`, and `b` left nothing, `c` may start before `a` ends and not be listed. Only a stage's own
+  `after` lines are checked.
 - **Is it waiting if a stage of the chain was running an attempt that's off the chain?** Say `a` ran
   from 0 to 5 and again from 20 to 30, and `b` ran after it from 6 to 9 and from 40 to 50. The chain
   has only `b`'s second attempt, so 5 to 20 is all "waiting (for a retry)" of `a`. That's kept, since
@@ -34,6 +49,7 @@
 - Anything but a folder can be a marker. A link counts by its own time, and not by its target's.
 - A link in a folder's place isn't followed. It's listed under "Not read", even if it's also a
   marker, and the exit code stays 0.
+- In a pattern, brackets and braces are ordinary characters, and `**` is the same as `*`.
 - One file may end a stage and start another. If it starts and ends the same stage, the plan is
   refused.
 - Every folder that matches an `in` is a task, even one with no markers, and so is the top for `in .`.

@@ -83,14 +83,19 @@ For every input, where the code returns and doesn't panic:
 - Time on the chain is only called working if that stage's own start and end enclose it.
 - It's only called waiting if it lies between one attempt's end and the next one's start, after every
   marker of the chain's earlier attempts and before every marker of its later ones. Waiting for a
-  stage's first attempt on the chain also takes an end from each dependency. This says nothing of
-  attempts that are off the chain, and which of a stage's retries are on it is only tested.
-- `after STAGE` is never refused if some folders of the two stages could be related, going by what
-  this page says a pattern means. That the walk matches folders in that way is proved for ASCII
-  patterns and names, and tested for others. The line gives the very dependency that it names.
+  stage's first attempt on the chain also takes at least one folder of each stage that it waits for,
+  and an end in all of them. This says nothing of attempts that are off the chain, and which of a
+  stage's retries are on it is only tested.
+- `after STAGE` is never refused if some folders of the two stages could be related, and it's read as
+  a dependency on the very stage that it names.
+- An ASCII name matches an ASCII pattern just as this page says, once the pattern has been read.
 
-The proofs end before anything is printed. The compiler also checks that the program can only read
-files, and the runtime keeps it to the two paths that you name.
+The proofs begin with the parsed plan and the tasks that the walk found, and end before anything is
+printed. So they say nothing of a task whose folder is gone, or is behind something that's listed
+under "Not read". The chain can call the time that such a task ran waiting.
+
+The compiler also checks that the program can only read files, and the runtime keeps it to the two
+paths that you name.
 
 Two things that the proofs rely on are checked on every run, after the walk: each task's attempts are
 in order, and its folder is as deep as its stage's `in`.
@@ -103,10 +108,13 @@ narrower patterns, retries, and missing or misdated markers.
 - Against slow models, on those runs: the whole chain with its ties and retries, the kind of each
   millisecond on it (so that known time isn't called unknown), the counts of active and unsure tasks,
   idle time, and which starts are ahead of a dependency and by how much.
-- On those runs too: that the walk finds each marker once, and that the printed chain agrees with
-  the markers, the printed totals and the stages' shares.
+- On those runs too: that the walk finds each marker once and lists each link that's in its way, that
+  awaited work isn't shown as surely idle if its markers are lost, and that the printed chain agrees
+  with the markers, the printed totals and the stages' shares.
 - Against the folders that the patterns match: that `after` is refused if no folders could be related
-  (for every pair of short wildcards), and when the chain is called cut short.
+  (for every pair of short wildcards), which tasks it gives something to wait for, and when the chain
+  is called cut short.
+- On generated names: that any path can be written with backslashes, and matching beyond ASCII.
 - By examples and simpler properties: the rest of reading the plan, markers' times, which of several
   possible pairings is chosen, reversed and future markers, stragglers and the rest of the printing.
 - On real files: a run of 20,000 tasks, links, pipes and hostile names. By hand, 200,000 tasks took
