@@ -1,4 +1,5 @@
 // These tests run the real main on a simulated machine.
+import file_details
 import server/scenarios { CommandResult, main_host, run_command, write_file }
 
 const plan_text = """
@@ -329,8 +330,12 @@ test "'after' is refused if no two folders could be related" with scenarios {
 fn expect_clean_run(working: Str, waiting: Str, span: Str) {
   expect section("Impossible") == "Impossible orderings: none"
   expect section("Missing") == "Missing markers: none"
+  expect_totals(working, waiting, "00:00", span)
+}
+
+fn expect_totals(working: Str, waiting: Str, unknown: Str, span: Str) {
   expect section("Time along").lines()[2..].map(line => Text(line.words().list()[1]))
-    == [working, waiting, "00:00", span].map(length => "{length}:00.000")
+    == [working, waiting, unknown, span].map(length => "{length}:00.000")
 }
 
 test "a stage that ran in only some tasks waits for its own task" with scenarios {
@@ -456,5 +461,104 @@ test "time isn't surely idle while an awaited stage with no markers may have run
         from                           length  unsure tasks
         2020-01-01 00:05:00.000  01:35:00.000             1
       """
+  })
+}
+
+// A time on 2024-03-04, as `with_run` takes it.
+fn at(hours: Int, minutes: Int = 0) -> Int { (1524 * 24 + hours) * 60 + minutes }
+
+fn make_link(path: Path) {
+  main_host().edit_disk(disk => {
+    with Fs, Disk, FileInfo, FileControl = edit disk {
+      file_details.make_symlink("/elsewhere", path)
+    }
+  })
+}
+
+// Each row of the chain, without its time of day.
+fn chain_rows() -> List<Text> {
+  section("Chain").lines()[2..].map(line => {
+    words = line.words().list()
+    (words[..2].list() + words[4..].list()).join(" ")
+  })
+}
+
+const merge_stage = "stage merge\nin .\nstart merge.start\nend merge.done\nafter align\n"
+
+// The markers of align in samples/s1 and samples/s2, and then those of merge.
+fn two_samples() -> List<(Str, Int)> {
+  [
+    ("samples/s1/align.start", at(8)),
+    ("samples/s1/align.done", at(9)),
+    ("samples/s2/align.start", at(8)),
+    ("samples/s2/align.done", at(14)),
+    ("merge.start", at(14, 5)),
+    ("merge.done", at(14, 30)),
+  ]
+}
+
+fn with_samples(markers: [(Str, Int)], scene: fn()) {
+  with_run(markers, () => {
+    write_file("plan", stage_text("align", "*") + merge_stage)
+    scene()
+  })
+}
+
+test "a link that no pattern matches changes nothing" with scenarios {
+  with_samples(two_samples(), () => {
+    make_link("run/latest")
+    expect chain_rows() == [
+      "align samples/s2 06:00:00.000 working",
+      "merge . 00:05:00.000 waiting (to start)",
+      "merge . 00:25:00.000 working",
+    ]
+    expect_clean_run(working: "06:25", waiting: "00:05", span: "06:30")
+    expect section("Not read") == "Not read: none"
+  })
+}
+
+test "a link in a task's place is a task with no markers" with scenarios {
+  with_samples(two_samples().filter(((name, _)) => not name.contains("s2")), () => {
+    make_link("run/samples/s2")
+    expect chain_rows() == [
+      "align samples/s1 01:00:00.000 working",
+      "merge . 05:05:00.000 unknown (a dependency has no end)",
+      "merge . 00:25:00.000 working",
+    ]
+    expect_totals(working: "01:25", waiting: "00:00", unknown: "05:05", span: "06:30")
+    expect section("Run").starts_with("Run of 3 tasks")
+    expect section("Idle").ends_with("\n  2024-03-04 09:00:00.000  05:05:00.000             1")
+    expect section("Missing").ends_with("\n  align  samples/s2  no start and no end")
+    expect section("Not read").ends_with("\n  samples/s2  a link, which isn't followed")
+  })
+}
+
+test "a link above tasks only makes a wait unknown if it could hide what was awaited"
+    with scenarios {
+  markers: [(Str, Int); 6] = [
+    ("batches/b1/s1/align.start", at(8)),
+    ("batches/b1/s1/align.done", at(9)),
+    ("batches/b1/pack.start", at(9, 10)),
+    ("batches/b1/pack.done", at(9, 30)),
+    ("merge.start", at(14, 5)),
+    ("merge.done", at(14, 30)),
+  ]
+  align = "stage align\nin batches/*/s*\nstart align.start\nend align.done\n"
+  pack = "stage pack\nin batches/*\nstart pack.start\nend pack.done\nafter align\n"
+  with_run(markers, () => {
+    make_link("run/batches/b2")
+    write_file("plan", align + pack + merge_stage + "after pack")
+    expect chain_rows() == [
+      "align batches/b1/s1 01:00:00.000 working",
+      "pack batches/b1 00:10:00.000 waiting (to start)",
+      "pack batches/b1 00:20:00.000 working",
+      "merge . 04:35:00.000 unknown (a dependency has no end)",
+      "merge . 00:25:00.000 working",
+    ]
+    expect_totals(working: "01:45", waiting: "00:10", unknown: "04:35", span: "06:30")
+
+    write_file("plan", align + merge_stage)
+    expect_totals(working: "01:25", waiting: "00:00", unknown: "05:05", span: "06:30")
+    expect section("Run").starts_with("Run of 2 tasks")
   })
 }
