@@ -1,7 +1,9 @@
 import file_details
 import system { FakeDisk, FileTime }
+import ./chain
 import ./fixtures { timed }
-import ./sketches { sketches }
+import ./sketches { Folder, sketches }
+import ./slow_chain { expected_steps }
 
 with Fs, Disk, FileInfo, FileControl = FakeDisk.new()
 
@@ -128,22 +130,24 @@ test "a time that no calendar has is reported and not used" {
   expect scanned().skipped[0].reason == :unreadable("its time is outside the years 0 to 9999")
 }
 
-test "under any plan, each marker is found once, in its own stage and task" (seed: u64) {
-  for index, sketch in sketches(seed)[..3] {
-    for folder in sketch.folders {
-      prefix = if folder.path == "." { "{index}" } else { "{index}/{folder.path}" }
-      touch("{prefix}/input", 99)
+// Leaves a sketch's files in the folder `below` the top.
+fn write_folders(below: Str, folders: [Folder]) {
+  for folder in folders {
+    prefix = if folder.path == "." { "{below}" } else { "{below}/{folder.path}" }
+    touch("{prefix}/input", 99)
 
-      // The names run against the times, which alone decide the order.
-      for number, at in folder.starts.reversed() {
-        touch("{prefix}/s{folder.stage}.start.{number}", at)
-      }
-
-      for number, at in folder.ends.reversed() {
-        touch("{prefix}/s{folder.stage}.end.{number}", at)
-      }
+    // The names run against the times, which alone decide the order.
+    for number, at in folder.starts.reversed() {
+      touch("{prefix}/s{folder.stage}.start.{number}", at)
     }
 
+    for number, at in folder.ends.reversed() { touch("{prefix}/s{folder.stage}.end.{number}", at) }
+  }
+}
+
+test "under any plan, each marker is found once, in its own stage and task" (seed: u64) {
+  for index, sketch in sketches(seed)[..3] {
+    write_folders("{index}", sketch.folders)
     found = scan("run/{index}", plan.parse(sketch.plan_text))
     expect found.run == sketch.run() and found.skipped.is_empty()
   }
@@ -165,5 +169,39 @@ test "under any plan, a link on the way to a marker is reported, whatever else i
         expect scan("run/{run}", stages).skipped == [Skipped { path: link, reason: :link }]
       }
     }
+  }
+}
+
+type Obstacle = link | unreadable_folder
+
+fn obstruct(name: Str, obstacle: Obstacle) {
+  top: Path = "run"
+  path = top.inside(name) else panic("the name is relative")
+  touch("{name.cut_last('/').0}/input", 0)
+  match obstacle {
+    :link => file_details.make_symlink("elsewhere", path)
+    :unreadable_folder => {
+      touch("{name}/input", 0)
+      file_details.chmod(path, 0)
+    }
+  }
+}
+
+// Each of these has a subfolder for every `in` that could match one, so what it could hide is just
+// what it does hide.
+const hiding_places: List<Text> = ["n1", "t1", "n1/p", "t1/p", "t1/q", "n1/p/x", "t1/p/y"]
+
+test "under any plan, a wait is in doubt just if something that it awaited is out of sight" (
+  seed: u64,
+  obstacle: Obstacle,
+) {
+  for index, sketch in sketches(seed)[..hiding_places.size] {
+    path = hiding_places[index]
+    seen = sketch.hiding(path)
+    write_folders("{index}", seen.folders.filter(folder => folder.path != path))
+    obstruct("{index}/{path}", obstacle)
+    run = scan("run/{index}", plan.parse(sketch.plan_text)).run
+    expect chain.trace_back(run) == expected_steps(seen.run().jobs, seen.waits_for, seen.stranded)
+    expect run.jobs == seen.run().jobs
   }
 }

@@ -39,6 +39,24 @@ pub fn Sketch.run(self) -> Run {
   Run { plan: plan.parse(@plan_text), jobs }
 }
 
+// What's left to see of the run once nothing inside the folder `path` can be read.
+pub fn Sketch.hiding(self, path: Str) -> Sketch {
+  is_behind = @folders.map(folder => folder.path.starts_with("{path}/"))
+  var seen = Sketch { plan_text: @plan_text }
+  for index, folder in @folders {
+    if is_behind[index] { continue }
+    if @stranded.has(index) or @waits_for[index].any(other => is_behind[other]) {
+      seen.stranded.push(seen.folders.size)
+    }
+
+    awaited = @waits_for[index].filter(other => not is_behind[other])
+    seen.waits_for.push(awaited.map(other => is_behind[..other].count(is_gone => not is_gone)))
+    seen.folders.push(if folder.path == path { Folder { ..folder, starts: [], ends: [] } } else { folder })
+  }
+
+  seen
+}
+
 // Stet's own lists are mostly too short or too noisy to make a long chain, so these come from a
 // seed.
 pub fn sketches(seed: u64) -> List<Sketch> {
