@@ -5,11 +5,9 @@
   try-1 starts at 0 and dies, and try-2 starts at 100 but a slow clock dates its end at 98. The
   report has 98 minutes of work, a retry with no end, and no impossible ordering. Pairing by folder
   would get that right, and attempts that ran at once too, but not names such as `align.start.2`.
-- **Should a link or an unreadable folder make a wait unknown?** If `samples/s2` is a link to another
-  disk, or the folder above some tasks can't be read, those tasks aren't seen. The chain then goes
-  through the others, and calls the time that the unseen ones ran "waiting". Only "Not read" warns of
-  it, and for a link the exit code is 0. Calling it unknown would also blank out the waits of any run
-  that has a harmless link such as `latest`.
+- **Should a link or an unreadable folder inside a task make a wait unknown too?** Only one in a
+  task's place or above it does. If `s1/try-1` ended and `s1/try-2` is a link, the task counts as
+  over when try-1 ended, and the time that try-2 ran can be called "waiting". "Not read" lists it.
 - **Should a marker with a wild date be left out?** It's used. One in the future is listed as
   impossible, but becomes the finish that the chain explains. A start in 1970 isn't listed unless it's
   ahead of a dependency, and stretches the chart over decades.
@@ -35,6 +33,8 @@
 9. Time is only called waiting between an end and the next start, when none of the chain's attempts
    was running.
 10. The chain's span goes from the earliest marker of its attempts to the run's last marker.
+11. A wait to start is never called waiting if a link or an unreadable folder could hide a task that
+    it waits for.
 
 ## Other rules
 - An end that's older than its start is an impossible ordering, and gets no duration.
@@ -48,7 +48,8 @@
   0 to 9999 counts as unreadable.
 - Anything but a folder can be a marker. A link counts by its own time, and not by its target's.
 - A link in a folder's place isn't followed. It's listed under "Not read", even if it's also a
-  marker, and the exit code stays 0.
+  marker, and the exit code stays 0. Its target isn't looked at, so a link to a file counts too.
+- A wait for something behind a link or an unreadable folder shows as "a dependency has no end".
 - In a pattern, brackets and braces are ordinary characters, and `**` is the same as `*`.
 - One file may end a stage and start another. If it starts and ends the same stage, the plan is
   refused.

@@ -66,6 +66,11 @@ for.
 - The **chain** goes back from the run's last marker, each time to the dependency that ended last.
   Its time is **working** from a start to its end, **waiting** from an end to the next start, and
   **unknown** where a marker is missing or the markers are out of order.
+- **Links** aren't followed, and are listed under "Not read". A link or an unreadable folder that
+  matches a stage's `in` is a task with no markers. One that's higher up adds no task, not even an
+  unsure one, but a wait to start is unknown if it could be for a task behind it. So a harmless link
+  such as `samples/latest` makes waits unknown too. A narrower `in`, such as `samples/s*`, avoids
+  that.
 
 ## What's proved
 
@@ -86,13 +91,15 @@ For every input, where the code returns and doesn't panic:
   stage's first attempt on the chain also takes at least one folder of each stage that it waits for,
   and an end in all of them. This says nothing of attempts that are off the chain, and which of a
   stage's retries are on it is only tested.
+- That first wait is never called waiting if a link or an unreadable folder that the walk met is at
+  or above any folder that it could be for.
 - `after STAGE` is never refused if some folders of the two stages could be related, and it's read as
   a dependency on the very stage that it names.
 - An ASCII name matches an ASCII pattern just as this page says, once the pattern has been read.
 
 The proofs begin with the parsed plan and the tasks that the walk found, and end before anything is
-printed. So they say nothing of a task whose folder is gone, or is behind something that's listed
-under "Not read". The chain can call the time that such a task ran waiting.
+printed. So they say nothing of a task whose folder is gone, or of markers behind a link or an
+unreadable folder inside a task. The chain can call the time that such work took waiting.
 
 The compiler also checks that the program can only read files, and the runtime keeps it to the two
 paths that you name.
@@ -111,6 +118,8 @@ narrower patterns, retries, and missing or misdated markers.
 - On those runs too: that the walk finds each marker once and lists each link that's in its way, that
   awaited work isn't shown as surely idle if its markers are lost, and that the printed chain agrees
   with the markers, the printed totals and the stages' shares.
+- On those runs with a link or an unreadable folder at any depth: which tasks are left, and that
+  just the waits for something behind it become unknown.
 - Against the folders that the patterns match: that `after` is refused if no folders could be related
   (for every pair of short wildcards), which tasks it gives something to wait for, and when the chain
   is called cut short.

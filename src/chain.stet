@@ -56,14 +56,34 @@ spec fn has_awaited_folders(run: Run, waiter: Int) -> Bool {
   }
 }
 
-// The step names some of its job's attempts, and is released just if each dependency left an end.
+// No link or unreadable folder is at or above a folder in which this job would wait for a task,
+// whether or not the run has that folder.
+spec fn awaits_nothing_hidden(run: Run, job: Job) -> Bool {
+  every folder: List<Text> {
+    every obstacle in run.obstacles {
+      every dependency in run.plan.stages[job.stage].after {
+        if obstacle.is_prefix_of(folder)
+            and run.plan.stages[dependency.stage].folders.matches(folder) {
+          dependency.scope is not :all
+            and any i in 0..min(job.folder.size, folder.size) { job.folder[i] != folder[i] }
+        }
+      }
+    }
+  }
+}
+
+// The step names some of its job's attempts. It's released just if each dependency left an end, and
+// none may be out of sight.
 spec fn is_sound(run: Run, step: Step) -> Bool {
   job = run.jobs.get(step.job) else return false
   step.first <= step.last < job.attempts.size
+    and (not step.is_released or awaits_nothing_hidden(run, job))
     and step.is_released
-      == (has_awaited_folders(run, step.job) and every other, awaited in run.jobs {
-        if is_declared(run, step.job, other) { has_ended(awaited, opening_of(run, step)) }
-      })
+      == (has_awaited_folders(run, step.job)
+        and not may_await_hidden(run, job)
+        and every other, awaited in run.jobs {
+          if is_declared(run, step.job, other) { has_ended(awaited, opening_of(run, step)) }
+        })
 }
 
 // This is a job's last attempt, and the run has no later marker.
@@ -91,7 +111,7 @@ pub fn trace_back(run: Run) -> List<Step> {
     is_blocker(run, result[i], result[i - 1].job, result[i - 1].last)
   }
 
-  // A wait only counts as released if all that it waited for left an end, and then it always does.
+  // A wait counts as released just if all that it waited for is in sight, and left an end.
   claim every step in result { is_sound(run, step) }
 
   var steps = List<Step>(), next = finish(run)
@@ -159,7 +179,7 @@ fn step_back(run: Run, position: Position) -> (Step, Position?) {
       or others.any(other => run.jobs[other].stage == dependency.stage)
   })
 
-  is_released = has_folders and holds.all(each => {
+  is_released = has_folders and not may_await_hidden(run, job) and holds.all(each => {
     hold_at(each, opening) is some(hold)
       and run.jobs[hold.job].attempts[hold.attempt].end() is not none
   })
@@ -169,6 +189,18 @@ fn step_back(run: Run, position: Position) -> (Step, Position?) {
     step,
     latest_hold(run, holds, opening).map(hold => Position { job: hold.job, attempt: hold.attempt }),
   )
+}
+
+// Whether a link or an unreadable folder could hide a task that this job waits for.
+fn may_await_hidden(run: Run, job: Job) -> Bool {
+  claim result or awaits_nothing_hidden(run, job)
+
+  run.plan.stages[job.stage].after.any(dependency => {
+    run.obstacles.any(obstacle => {
+      run.plan.stages[dependency.stage].folders.may_match_at_or_inside(obstacle)
+        and (dependency.scope is :all or are_nested(job.folder, obstacle))
+    })
+  })
 }
 
 fn dependencies(run: Run, waiter: Size) -> List<Size> {

@@ -36,6 +36,10 @@ pub fn Pattern.may_match_inside(self, folder: [Text]) -> Bool {
   folder.size < @names.size and @begins_with(folder)
 }
 
+pub fn Pattern.may_match_at_or_inside(self, folder: [Text]) -> Bool {
+  folder.size <= @names.size and @begins_with(folder)
+}
+
 // Whether this could match the folder, or one above or below it.
 pub fn Pattern.may_nest_with(self, folder: [Text]) -> Bool {
   @begins_with(folder.first_items(@names.size))

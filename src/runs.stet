@@ -50,8 +50,11 @@ pub fn hold_at(holds: [Hold], opening: Time) -> Hold? {
 }
 
 // A job's folder is as deep as its stage's `in`.
-pub data Run { plan: Plan, jobs: List<Job> }
-  where jobs.all(job => plan.stages.get(job.stage)?.depth() == job.folder.size)
+pub data Run {
+  plan: Plan,
+  jobs: List<Job>,
+  obstacles: List<List<Text>> = [],  // The links and unreadable folders that the walk stopped at.
+} where jobs.all(job => plan.stages.get(job.stage)?.depth() == job.folder.size)
 
 // The plan says that the job `later` waits for the job `earlier`.
 pub spec fn is_declared(run: Run, later: Int, earlier: Int) -> Bool {

@@ -21,9 +21,17 @@ pub data AmbiguousMarker { path: Text, stage: Text }
 
 pub fn scan(top: Path, take plan: Plan) -> Scan {
   var searches = plan.stages.map(stage => Search.new(stage)), skipped = List<Skipped>()
+  var obstacles = List<List<Text>>()
   file_trees.walk_in(io.Folder.open_to_read(top), entry => {
     path = system.decode_file_name(entry.relative_path)
-    visit(entry, path.split('/').map(name => Text(name)), edit searches) catch SkipReason(reason) {
+    names = path.split('/').map(name => Text(name))
+    if entry.event is :found(:link) | :failed(_) {
+      // It may stand for a task's folder, or for one above some, that others waited for.
+      for edit search in searches { search.note_folder(names) }
+      if searches.any(search => search.looks_inside(names)) { obstacles.push(names) }
+    }
+
+    visit(entry, names, edit searches) catch SkipReason(reason) {
       skipped.push(Skipped { path, reason })
       :skip
     }
@@ -37,7 +45,7 @@ pub fn scan(top: Path, take plan: Plan) -> Scan {
     }
   }
 
-  Scan { run: Run { plan, jobs }, skipped }
+  Scan { run: Run { plan, jobs, obstacles }, skipped }
 }
 
 fn visit(entry: WalkEntry, path: [Text], edit searches: List<Search>) -> WalkAction {
@@ -58,8 +66,6 @@ fn visit(entry: WalkEntry, path: [Text], edit searches: List<Search>) -> WalkAct
       }
     }
     :failed(reason) => {
-      // A folder that can't even be examined is never :found, but others still waited for it.
-      for edit search in searches { search.note_folder(path) }
       if searches.any(search => search.is_marker(path) or search.looks_inside(path)) {
         fail SkipReason.unreadable("{reason}")
       }

@@ -80,11 +80,14 @@ test "one file can't start and end the same stage" {
   }
 }
 
-test "a link to a task is reported and not counted twice" {
+test "a link to a task is reported, and is a task whose markers aren't counted twice" {
   touch("tasks/a/done", 9)
   file_details.make_symlink("a", "run/tasks/latest")
   expect scanned().skipped == [Skipped { path: "tasks/latest", reason: :link }]
-  expect scanned().run.jobs.count(job => job.stage == 0) == 1
+  expect scanned().run.jobs.filter(job => job.stage == 0) == [
+    Job { stage: 0, folder: ["tasks", "a"], attempts: [:unstarted(9)] },
+    Job { stage: 0, folder: ["tasks", "latest"], attempts: [] },
+  ]
 }
 
 test "a link that's a marker is still reported if it stands for other tasks' folder" {
@@ -93,6 +96,7 @@ test "a link that's a marker is still reported if it stands for other tasks' fol
   found = scan("run", plan.parse("{plan_text}\nstage fetch\nin .\nstart fetch.start\nend tasks"))
   expect found.skipped == [Skipped { path: "tasks", reason: :link }]
   expect found.run.jobs.last()?.attempts is some([:unstarted(_)])
+  expect found.run.obstacles == [["tasks"]]
 }
 
 test "an unreadable folder is reported, unless the plan has no use for it" {
@@ -117,6 +121,7 @@ test "a marker whose time can't be read is reported and not used" {
   expect scanned().run.jobs[0].attempts.is_empty()
   expect scanned().skipped
     == [Skipped { path: "tasks/a/done", reason: :unreadable("access is denied") }]
+  expect scanned().run.obstacles.is_empty()
 }
 
 test "a time before 1970 is rounded down like any other" {

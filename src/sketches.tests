@@ -51,7 +51,9 @@ pub fn Sketch.hiding(self, path: Str) -> Sketch {
 
     awaited = @waits_for[index].filter(other => not is_behind[other])
     seen.waits_for.push(awaited.map(other => is_behind[..other].count(is_gone => not is_gone)))
-    seen.folders.push(if folder.path == path { Folder { ..folder, starts: [], ends: [] } } else { folder })
+    seen.folders.push(
+      if folder.path == path { Folder { ..folder, starts: [], ends: [] } } else { folder }
+    )
   }
 
   seen

@@ -17,8 +17,9 @@ snapshot > before
 "$PROGRAM" plan run > report
 snapshot | cmp - before
 
-grep -q '^  work  *4  *3  00:00:10.250  00:01:00.000$' report
+grep -q '^  work  *5  *3  00:00:10.250  00:01:00.000$' report
 grep -q "^  loop  a link, which isn't followed$" report
+grep -q '^  work  *loop  *no start and no end$' report
 grep -q '^  work  *bad.*2J  *no end, started 1970-01-01 00:16:40.000$' report
 if grep -q "$(printf '\033')" report; then echo "an escape reached the terminal"; exit 1; fi
 
