@@ -1,9 +1,12 @@
 import file_details
+import random { Rng }
 import system { FakeDisk, FileTime }
 import ./chain
 import ./fixtures { timed }
+import ./report/report
 import ./sketches { Folder, sketches }
 import ./slow_chain { expected_steps }
+import ./timing { format_length, format_time }
 
 with Fs, Disk, FileInfo, FileControl = FakeDisk.new()
 
@@ -208,5 +211,62 @@ test "under any plan, a wait is in doubt just if something that it awaited is ou
     run = scan("run/{index}", plan.parse(sketch.plan_text)).run
     expect chain.trace_back(run) == expected_steps(seen.run().jobs, seen.waits_for, seen.stranded)
     expect run.jobs == seen.run().jobs
+  }
+}
+
+const year = 365 * 86_400_000
+
+// Sketches last a few milliseconds, so a move by one year lands just inside, on or past the limit.
+fn misdated(edit rng: Rng, times: [Time], chance: F64) -> List<Time> {
+  times
+    .map(
+      at => Time(at + year * if rng.chance(chance) { [-54, -1, 1, 13][rng.below(4)] } else { 0 })
+    )
+    .sorted()
+}
+
+// The rows under "Impossible orderings" in sorted order, and the report's other sections.
+fn split_report(found: Scan) -> (List<Text>, List<Text>) {
+  sections = report.render(found, Moment.from_ms(1000), 1000, 5).split_text("\n\n").list()
+  lines = sections.first_where(part => part.starts_with("Impossible"))?.lines() else []
+  rows = lines[min(2, lines.size)..].map(line => line.words().list().join(" "))
+  (
+    rows.sorted(),
+    sections.filter(part => not part.starts_with("Impossible")).map(part => Text(part)),
+  )
+}
+
+test "under any plan, each wild marker is listed, and the rest of the report is as without it" (
+  seed: u64,
+) {
+  var rng = random.new(seed)
+  for index, chance in [0.02, 0.2, 0.7] {
+    var sketch = copy sketches(seed)[index]
+    for edit folder in sketch.folders {
+      folder.starts = misdated(edit rng, folder.starts, chance)
+      folder.ends = misdated(edit rng, folder.ends, chance)
+    }
+
+    write_folders("{index}", sketch.folders)
+    all = sketch.folders.flat_map(folder => folder.starts + folder.ends)
+    median = all.filter(at => 2 * all.count(other => other <= at) >= all.size).min() else continue
+    var wild_rows = List<Text>()
+    for edit folder in sketch.folders {
+      for (side, times) in [("start", folder.starts), ("end", folder.ends)] {
+        for at in times.filter(each => (each - median).abs() > year) {
+          wild_rows.push(
+            "s{folder.stage} {folder.path} {format_length((at - median).abs())} {side} dated"
+              + " {format_time(at)} is far from the median, and was left out"
+          )
+        }
+      }
+
+      folder.starts.retain(at => median - year <= at <= median + year)
+      folder.ends.retain(at => median - year <= at <= median + year)
+    }
+
+    (rows, others) = split_report(Scan { run: sketch.run(), skipped: [] })
+    expect split_report(scan("run/{index}", plan.parse(sketch.plan_text)))
+      == ((rows + wild_rows).sorted(), others)
   }
 }
