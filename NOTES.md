@@ -8,9 +8,10 @@
 - **Should a link or an unreadable folder inside a task make a wait unknown too?** Only one in a
   task's place or above it does. If `s1/try-1` ended and `s1/try-2` is a link, the task counts as
   over when try-1 ended, and the time that try-2 ran can be called "waiting". "Not read" lists it.
-- **Should a marker with a wild date be left out?** It's used. One in the future is listed as
-  impossible, but becomes the finish that the chain explains. A start in 1970 isn't listed unless it's
-  ahead of a dependency, and stretches the chart over decades.
+- **Should the median be taken again once wild markers are left out?** It's taken once, of all
+  markers. Deleting the left-out files can move it, so if the rest span over 365 days, a survey after
+  that may leave out more. Taking it again would make rule 12 hold there too, but would leave out
+  markers that are within 365 days of the first median.
 - **Should an early start be spotted across a stage with no markers?** If `c` waits for `b` and `b` for
   `a`, and `b` left nothing, `c` may start before `a` ends and not be listed. Only a stage's own
   `after` lines are checked.
@@ -21,8 +22,8 @@
 
 ## Rules that must always hold
 1. No stage is given a negative duration.
-2. No stage is given an invented end: each start and end is the time of a file, and no marker is
-   dropped or used twice.
+2. No stage is given an invented end: each start and end is the time of a file. Every marker is used
+   once or listed as left out.
 3. Every link in the reported chain is a dependency that I declared.
 4. Working, waiting and unknown time along the chain add up exactly to its span.
 5. Time is only called working if a stage's own start and end enclose it.
@@ -35,6 +36,7 @@
 10. The chain's span goes from the earliest marker of its attempts to the run's last marker.
 11. A wait to start is never called waiting if a link or an unreadable folder could hide a task that
     it waits for.
+12. Apart from their listing, the report is what it would be without the left-out markers.
 
 ## Other rules
 - An end that's older than its start is an impossible ordering, and gets no duration.
@@ -44,8 +46,11 @@
 - Times are rounded down to the millisecond. Equal times are never an impossible ordering.
 - Markers are paired by time and not by name: an end closes the latest start before it. So two
   attempts that ran at once show as attempts with missing markers.
-- A marker dated after the survey is listed as impossible, but is still used. One outside the years
-  0 to 9999 counts as unreadable.
+- A marker dated after the survey is listed as impossible, but is still used unless it's wild. One
+  outside the years 0 to 9999 counts as unreadable.
+- A file counts toward the median once for each stage that it marks, and if it's wild, it's listed
+  once for each. That leaves the exit code as it is.
+- A link that's left out as a marker still counts as a link, since it may hide a task.
 - Anything but a folder can be a marker. A link counts by its own time, and not by its target's.
 - A link in a folder's place isn't followed. It's listed under "Not read", even if it's also a
   marker, and the exit code stays 0. Its target isn't looked at, so a link to a file counts too.

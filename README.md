@@ -71,13 +71,18 @@ for.
   unsure one, but a wait to start is unknown if it could be for a task behind it. So a harmless link
   such as `samples/latest` makes waits unknown too. A narrower `in`, such as `samples/s*`, avoids
   that.
+- A marker is **left out** if it's more than 365 days before or after the median time of all markers.
+  It's listed under "Impossible orderings" with that distance, and the rest of the report treats it
+  as missing. This is a guess, which fails if half of the markers or more are wild.
 
 ## What's proved
 
 For every input, where the code returns and doesn't panic:
 - No attempt has a negative duration.
-- Pairing markers into attempts invents no start or end, drops none and uses none twice. Given them
-  in order of time, it makes no attempts that overlap. Finding and sorting them is only tested.
+- Each of a task's markers is used in just one attempt, or else left out. No start or end is
+  invented, and no two of a stage's attempts in a task overlap. Finding the markers is only tested.
+- Just the markers that are over 365 days from the median are left out. Gathering the times for that
+  median, and printing the list, are only tested.
 - Every link in the chain is a dependency in the parsed plan, and a task is only said to be ahead of
   such a dependency. Without `after all`, that's in the task's own folder, or in one above or below.
 - The chain ends at the run's last marker. It goes back each time to the awaited attempt that ended
@@ -120,6 +125,8 @@ narrower patterns, retries, and missing or misdated markers.
   with the markers, the printed totals and the stages' shares.
 - On those runs with a link or an unreadable folder at any depth: which tasks are left, and that
   just the waits for something behind it become unknown.
+- On those runs with wild dates: that each is listed, and that the rest of the report is the same as
+  without it.
 - Against the folders that the patterns match: that `after` is refused if no folders could be related
   (for every pair of short wildcards), which tasks it gives something to wait for, and when the chain
   is called cut short.

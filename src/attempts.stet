@@ -1,5 +1,11 @@
 // Pairs the start and end markers that one stage left in one folder.
+part proofs/attempts
+
 import ./timing { Span, Time }
+
+pub type Side = start | end
+
+pub data Marker { side: Side, at: Time }
 
 // One try at a stage. Only a timed one has a duration.
 pub type Attempt = timed(Span) | unended(start: Time) | unstarted(end: Time) | reversed(Reversal)
@@ -79,6 +85,38 @@ pub proof fn stay_in_order(attempts: [Attempt]) {
   }
 
   if attempts.size > 0 { stay_in_order(attempts[..attempts.size - 1]) }
+}
+
+pub spec fn count_found(markers: [Marker], side: Side, at: Time) -> Int {
+  markers.count(marker => marker.side == side and marker.at == at)
+}
+
+pub spec fn count_used(attempts: [Attempt], side: Side, at: Time) -> Int {
+  attempts.count(attempt => (if side is :start { attempt.start() } else { attempt.end() }) == at)
+}
+
+// Pairs markers that come in any order.
+pub fn pair_by_time(markers: [Marker]) -> List<Attempt> {
+  claim every side: Side {
+    every at: Time {
+      count_used(result, side, at) == count_found(markers, side, at)
+    }
+  } by {
+    used_are_listed(result, at)
+  }
+
+  claim are_in_order(result)
+
+  pair(times_of(markers, :start), times_of(markers, :end))
+}
+
+fn times_of(markers: [Marker], side: Side) -> List<Time> {
+  claim result.is_sorted()
+  claim every at: Time {
+    result.count(each => each == at) == count_found(markers, side, at)
+  }
+
+  markers.filter(marker => marker.side == side).map(marker => marker.at).sorted()
 }
 
 // Pairs markers into attempts, oldest first. Pass each list in order of time.

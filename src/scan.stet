@@ -3,13 +3,14 @@
 import file_trees { WalkAction, WalkEntry }
 import io
 import system
-import ./attempts
+import ./attempts { Marker }
 import ./pattern { Pattern }
 import ./plan { Plan, Stage }
 import ./runs { Job, Run }
 import ./timing { Time }
+import ./wild { WildMarker }
 
-pub data Scan { run: Run, skipped: List<Skipped> }
+pub data Scan { run: Run, skipped: List<Skipped>, left_out: List<WildMarker> = [] }
 
 // Something that may hold or be a marker, but that the survey couldn't use.
 pub data Skipped { path: Text, reason: SkipReason }
@@ -37,15 +38,20 @@ pub fn scan(top: Path, take plan: Plan) -> Scan {
     }
   })
 
-  var jobs = List<Job>()
+  times = searches.flat_map(
+    search => search.found.flat_map(task => task.markers.map(marker => marker.at))
+  )
+  median = wild.median(times) else 0  // If there's none, there's no marker to measure from it.
+  var jobs = List<Job>(), left_out = List<WildMarker>()
   for stage, search in searches {
-    for markers in search.found {
-      paired = attempts.pair(markers.starts.sorted(), markers.ends.sorted())
-      jobs.push(Job { stage, folder: markers.folder, attempts: paired })
+    for task in search.found {
+      (paired, wild_markers) = wild.sift(jobs.size, task.markers, median)
+      jobs.push(Job { stage, folder: task.folder, attempts: paired })
+      left_out.append(wild_markers)
     }
   }
 
-  Scan { run: Run { plan, jobs, obstacles }, skipped }
+  Scan { run: Run { plan, jobs, obstacles }, skipped, left_out }
 }
 
 fn visit(entry: WalkEntry, path: [Text], edit searches: List<Search>) -> WalkAction {
@@ -83,7 +89,7 @@ fn modified_time(entry: WalkEntry) -> Time {
     else fail SkipReason.unreadable("its time is outside the years 0 to 9999")
 }
 
-data Markers { folder: List<Text>, starts: List<Time> = [], ends: List<Time> = [] }
+data Task { folder: List<Text>, markers: List<Marker> = [] }
 
 // The search for one stage's markers. Its patterns all begin at the top of the run.
 data Search {
@@ -91,7 +97,7 @@ data Search {
   folders: Pattern,
   starts: List<Pattern>,
   ends: List<Pattern>,
-  found: List<Markers> = [],
+  found: List<Task> = [],
 }
 
 fn Search.new(stage: Stage) -> Search {
@@ -119,18 +125,18 @@ fn Search.looks_inside(self, path: [Text]) -> Bool {
 
 fn Search.note_folder(edit self, path: [Text]) {
   if @found.last() is some(latest) and latest.folder == path { return }
-  if @folders.matches(path) { @found.push(Markers { folder: path }) }
+  if @folders.matches(path) { @found.push(Task { folder: path }) }
 }
 
 fn Search.note_file(edit self, path: [Text], time: Time) {
   match (@is_start(path), @is_end(path)) {
     (true, true) => fail AmbiguousMarker { path: path.join("/"), stage: @stage }
-    (true, false) => @current_task().starts.push(time)
-    (false, true) => @current_task().ends.push(time)
+    (true, false) => @current_task().markers.push(Marker { side: :start, at: time })
+    (false, true) => @current_task().markers.push(Marker { side: :end, at: time })
     (false, false) => {}
   }
 }
 
-fn Search.current_task(self) -> edit Markers {
+fn Search.current_task(self) -> edit Task {
   @found.last() else panic("the walk visits a task's folder just before its contents")
 }

@@ -270,3 +270,34 @@ test "under any plan, each wild marker is listed, and the rest of the report is 
       == ((rows + wild_rows).sorted(), others)
   }
 }
+
+// Stage a ends with the file that stage b starts with.
+fn scan_two_stages(first: Int, middle: Int, last: Int) -> Scan {
+  for (name, ms) in [("t/in", first), ("t/middle", middle), ("t/out", last)] { touch(name, ms) }
+  scan("run", plan.parse("stage a\nstart in\nend middle\nstage b\nstart middle\nend out"))
+}
+
+test "a marker is kept at exactly 365 days from the median, and no further" {
+  expect scan_two_stages(-year, 0, year).left_out.is_empty()
+  expect scan_two_stages(-year - 1, 0, year + 1).left_out == [
+    WildMarker { job: 0, side: :start, at: -year - 1, distance: year + 1 },
+    WildMarker { job: 1, side: :end, at: year + 1, distance: year + 1 },
+  ]
+}
+
+test "a file counts once for each stage that it marks, toward the median and in the listing" {
+  expect scan_two_stages(0, 2 * year, 1).left_out.map(marker => (Int(marker.job), marker.side))
+    == [(0, :end), (1, :start)]
+
+  // Counted once, the middle file would be the wild one here too.
+  expect scan_two_stages(2 * year, 0, 2 * year + 1).left_out
+      .map(marker => (Int(marker.job), marker.side))
+    == [(0, :start), (1, :end)]
+}
+
+test "a link that's left out as a marker still stands in a folder's place" {
+  for name in ["merge.start", "merge.done"] { touch(name, 0) }
+  file_details.make_symlink("store", "run/tasks")
+  found = scan("run", plan.parse("{plan_text}\nstage fetch\nin .\nstart fetch.start\nend tasks"))
+  expect found.left_out.size == 1 and found.run.obstacles == [["tasks"]]
+}

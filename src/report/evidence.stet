@@ -37,6 +37,8 @@ pub fn impossible_orderings(run: Run, faults: [Fault], top: Int) -> Text {
         :reversed => "ends before it starts"
         :early(other) => "is ahead of {run.describe(run.jobs[other])}, which it waits for"
         :future => "is dated in the future"
+        :wild(side, at) =>
+          "{side.name} dated {format_time(at)} is far from the median, and was left out"
       }
 
       [run.stage_name(job), job.task_name(), format_length(fault.amount), what]

@@ -1,0 +1,51 @@
+// Leaves out the markers that are dated too far from the rest of the run to be believed.
+import ./attempts { Attempt, Marker, Side, count_found, count_used }
+import ./timing { Time }
+
+const max_distance = 365 * 24h.ms()
+
+pub data WildMarker { job: Size, side: Side, at: Time, distance: Size }
+
+// Of two middle times this takes the lower.
+pub fn median(times: [Time]) -> Time? {
+  claim if result is some(middle) {
+    2 * times.count(at => at < middle) < times.size <= 2 * times.count(at => at <= middle)
+  } else {
+    times.is_empty()
+  }
+
+  times.sorted().get((times.size - 1) / 2)
+}
+
+// Makes one job's attempts from its markers, and returns the wild ones beside them.
+pub fn sift(job: Size, markers: [Marker], middle: Time) -> (List<Attempt>, List<WildMarker>) {
+  // Every marker is used once or left out.
+  claim every side: Side {
+    every at: Time {
+      count_used(result.0, side, at) + result.1.count(wild => wild.side == side and wild.at == at)
+        == count_found(markers, side, at)
+    }
+  }
+
+  // Just those that are over 365 days from the median are left out.
+  claim every side: Side {
+    every at: Time {
+      if count_used(result.0, side, at) > 0 { (at - middle).abs() <= 365 * 86_400_000 }
+    }
+  }
+
+  claim every wild in result.1 {
+    wild.job == job
+      and wild.distance == (wild.at - middle).abs()
+      and wild.distance > 365 * 86_400_000
+  }
+
+  kept = markers.filter(marker => not is_wild(marker, middle))
+  left_out = markers.filter(marker => is_wild(marker, middle)).map(marker => {
+    WildMarker { job, side: marker.side, at: marker.at, distance: (marker.at - middle).abs() }
+  })
+
+  (attempts.pair_by_time(kept), left_out)
+}
+
+fn is_wild(marker: Marker, middle: Time) -> Bool { (marker.at - middle).abs() > max_distance }
