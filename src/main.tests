@@ -603,3 +603,66 @@ test "a future marker that's within a year of the median is used and listed" wit
     expect section("Impossible").ends_with("is dated in the future")
   })
 }
+
+fn with_tries(end: Str, markers: [(Str, Int)], scene: fn()) {
+  with_run(markers, () => {
+    write_file("plan", "stage fit\nin s1\nstart try-*/started\nend {end}")
+    scene()
+  })
+}
+
+fn two_starts_and(end: Str, minutes: Int) -> List<(Str, Int)> {
+  [("s1/try-1/started", at(8)), ("s1/try-2/started", at(9, 40)), (end, minutes)]
+}
+
+test "a dead try isn't given the end of a retry whose clock was slow" with scenarios {
+  with_tries("try-*/done", two_starts_and("s1/try-2/done", at(9, 38)), () => {
+    expect_totals(working: "00:00", waiting: "00:00", unknown: "01:40", span: "01:40")
+    expect section("Retries").ends_with("\n  fit    s1           2   01:40:00.000")
+    expect section("Impossible") == """
+      Impossible orderings: 1
+        stage  task            by  what
+        fit    s1    00:02:00.000  ends before it starts
+      """
+    expect section("Missing") == "Missing markers: none"
+  })
+}
+
+test "a dead retry isn't given the end of the try before it" with scenarios {
+  with_tries("try-*/done", two_starts_and("s1/try-1/done", at(10)), () => {
+    expect_totals(working: "00:00", waiting: "00:00", unknown: "02:00", span: "02:00")
+  })
+}
+
+test "markers are paired by time if their patterns share no folder" with scenarios {
+  with_tries("done", two_starts_and("s1/done", at(10)), () => {
+    expect_totals(working: "00:20", waiting: "00:00", unknown: "01:40", span: "02:00")
+  })
+}
+
+test "a file in a try is only a marker if its whole path matches" with scenarios {
+  (lines, files) = each(
+    ("start try-*/started\nend try-*/done", "try-1/log.txt started other/done"),
+    ("start try-*/started\nend done", "try-1/done"),
+    (
+      "start try-*/log/started\nstart try-*/begun\nend try-*/out/done",
+      "try-1/log/done try-2/out/started",
+    ),
+  )
+  with_run([], () => {
+    write_file("plan", "stage fit\nin s*\n{lines}")
+    for file in files.words() { write_file("run/s1/{file}", "x\n") }
+    expect run_command("plan run") == CommandResult {
+      exit_code: 1,
+      stdout: "No file matches any marker in the plan.\n\nNot read: none\n",
+    }
+  })
+}
+
+test "a file in a try can't both start and end it" with scenarios {
+  with_run([("s1/try-1/fit.done", 0)], () => {
+    write_file("plan", "stage fit\nin s*\nstart try-*/fit.*\nend try-*/*.done")
+    expect run_command("plan run")
+      == refusal("'s1/try-1/fit.done' both starts and ends stage 'fit'")
+  })
+}
