@@ -1,6 +1,7 @@
 import file_details
 import random { Rng }
 import system { FakeDisk, FileTime }
+import ./attempts { Attempt, pair }
 import ./chain
 import ./fixtures { timed }
 import ./report/report
@@ -300,4 +301,81 @@ test "a link that's left out as a marker still stands in a folder's place" {
   file_details.make_symlink("store", "run/tasks")
   found = scan("run", plan.parse("{plan_text}\nstage fetch\nin .\nstart fetch.start\nend tasks"))
   expect found.left_out.size == 1 and found.run.obstacles == [["tasks"]]
+}
+
+// A stage's lines, and where its markers go. # stands for a try's number.
+table Layout | lines: Str                             | start: Str | end: Str    | has_tries: Bool {
+  plain      | "start t*/s*\nend t*/e*"               | "t#/s"     | "t#/e"      | true
+  outer      | "start */t/s*\nend ./*/t/e*"           | "#/t/s"    | "#/t/e"     | true
+  inner      | "start t/*/s*\nend t/*/out/e*"         | "t/#/s"    | "t/#/out/e" | true
+  forked     | "start t*/a/s*\nend t*/b/e*\nend t*/x" | "t#/a/s"   | "t#/b/e"    | true
+  unalike    | "start t*/s*\nend t?/e*"               | "t#/s"     | "t#/e"      | false
+  one_folder | "start t/*/s*\nend t/?/e*"             | "t/#/s"    | "t/#/e"     | false
+  stray_line | "start t*/s*\nend t*/e*\nend x"        | "t#/s"     | "t#/e"      | false
+  file_names | "start s*\nend e*"                     | "s#-"      | "e#-"       | false
+}
+
+data Try { starts: List<Time>, ends: List<Time> }
+
+// Tries begin `gap` apart. Their markers are close together, and often missing or out of order.
+fn make_tries(edit rng: Rng, gap: Int) -> List<Try> {
+  List.filled_by(rng.between(1, 4), _ => {
+    from = gap * rng.below(6)
+    starts = List.filled_by([0, 1, 1, 1, 2][rng.below(5)], _ => Time(from + rng.below(4)))
+    ends = List.filled_by([0, 1, 1, 1, 2][rng.below(5)], _ => Time(from + rng.below(5)))
+    Try { starts: starts.sorted(), ends: ends.sorted() }
+  })
+}
+
+fn overlap(a: Try, b: Try) -> Bool { is_partly_before(a, b) and is_partly_before(b, a) }
+
+fn is_partly_before(a: Try, b: Try) -> Bool {
+  (a.starts + a.ends).any(own => (b.starts + b.ends).any(other => own < other))
+}
+
+fn copies(among: [Attempt], attempt: Attempt) -> Int { among.count(each => each == attempt) }
+
+fn expect_paired_by_try(found: [Attempt], tries: [Try]) {
+  // What has both markers was one try's own attempt.
+  own = tries.flat_map(each => pair(each.starts, each.ends))
+  for attempt in found.filter(each => each.start() is not none and each.end() is not none) {
+    expect copies(found, attempt) <= copies(own, attempt)
+  }
+
+  // A try that overlaps no other keeps all of its own attempts.
+  apart = tries.filter(a => tries.count(b => overlap(a, b)) == Int(overlap(a, a)))
+  kept = apart.flat_map(each => pair(each.starts, each.ends))
+  for attempt in kept { expect copies(found, attempt) >= copies(kept, attempt) }
+}
+
+test "markers are paired within each try if the patterns share folders, and else by time" (
+  seed: u64,
+) {
+  var rng = random.new(seed)
+  for layout in Layout.all {
+    tasks = [1, 4, 4, 9].map(gap => make_tries(edit rng, gap))
+    for task, tries in tasks {
+      folder = "{layout.name}/{task}"
+      touch("{folder}/input", 0)
+      for number, each in tries {
+        for (name, times) in [(layout.start, each.starts), (layout.end, each.ends)] {
+          for index, at in times { touch("{folder}/{name.replace("#", "{number}")}{index}", at) }
+        }
+      }
+    }
+
+    jobs = scan("run/{layout.name}", plan.parse("stage a\n{layout.lines}")).run.jobs
+    for task, tries in tasks {
+      found = jobs[task].attempts
+      starts = tries.flat_map(each => each.starts).sorted()
+      ends = tries.flat_map(each => each.ends).sorted()
+      expect found.filter_map(attempt => attempt.start()) == starts
+      expect found.filter_map(attempt => attempt.end()) == ends
+      if layout.has_tries {
+        expect_paired_by_try(found, tries)
+      } else {
+        expect found == pair(starts, ends)
+      }
+    }
+  }
 }
