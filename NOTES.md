@@ -1,10 +1,6 @@
 # Notes
 
 ## Open questions
-- **Should markers be paired by their folder, as in `try-*/started`?** They're paired by time. Say
-  try-1 starts at 0 and dies, and try-2 starts at 100 but a slow clock dates its end at 98. The
-  report has 98 minutes of work, a retry with no end, and no impossible ordering. Pairing by folder
-  would get that right, and attempts that ran at once too, but not names such as `align.start.2`.
 - **Should a link or an unreadable folder inside a task make a wait unknown too?** Only one in a
   task's place or above it does. If `s1/try-1` ended and `s1/try-2` is a link, the task counts as
   over when try-1 ended, and the time that try-2 ran can be called "waiting". "Not read" lists it.
@@ -37,6 +33,7 @@
 11. A wait to start is never called waiting if a link or an unreadable folder could hide a task that
     it waits for.
 12. Apart from their listing, the report is what it would be without the left-out markers.
+13. No attempt has its start from one try and its end from another.
 
 ## Other rules
 - An end that's older than its start is an impossible ordering, and gets no duration.
@@ -44,8 +41,12 @@
 - A retry shows only by a further file that matches a stage's start or end. One that overwrote both
   markers leaves no trace, and its earlier attempts look like waiting.
 - Times are rounded down to the millisecond. Equal times are never an impossible ordering.
-- Markers are paired by time and not by name: an end closes the latest start before it. So two
-  attempts that ran at once show as attempts with missing markers.
+- Within a try, or in a stage with no tries, markers are paired by time and not by name: an end
+  closes the latest start before it. So two attempts that ran at once show as attempts with missing
+  markers.
+- An attempt shows as two with missing markers if another try has a marker strictly between its own,
+  or if an earlier try by name has an attempt with the same two times. Tries may touch.
+- Patterns count as written alike in spite of `./`, a doubled slash, or an escaped dot or slash.
 - A marker dated after the survey is listed as impossible, but is still used unless it's wild. One
   outside the years 0 to 9999 counts as unreadable.
 - A file counts toward the median once for each stage that it marks, and if it's wild, it's listed

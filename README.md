@@ -55,6 +55,12 @@ could be the same as, above or below one that matches the other, as with `sample
 `in` can't match a task's folder, or any above or below it, the line gives that task nothing to wait
 for.
 
+If all of a stage's `start` and `end` patterns begin with the same folders, written alike, as
+`try-*/started` and `try-*/done` do, each folder that matches that part is a **try**. Markers are
+paired by time within each try, and never across two. Any other stage is paired by time alone. Tries
+that overlap in time may show as attempts with missing markers, and a gap between an end and a start
+among those can be called waiting.
+
 ## Reading the report
 
 - A task is **active** between a start and its end. It's **unsure** where a missing or reversed
@@ -81,6 +87,8 @@ For every input, where the code returns and doesn't panic:
 - No attempt has a negative duration.
 - Each of a task's markers is used in just one attempt, or else left out. No start or end is
   invented, and no two of a stage's attempts in a task overlap. Finding the markers is only tested.
+- No attempt has its start from one try and its end from another. Telling which try a file is in, and
+  that a try which overlaps no other keeps its own pairs, are only tested.
 - Just the markers that are over 365 days from the median are left out. Gathering the times for that
   median, and printing the list, are only tested.
 - Every link in the chain is a dependency in the parsed plan, and a task is only said to be ahead of
@@ -130,6 +138,7 @@ narrower patterns, retries, and missing or misdated markers.
 - Against the folders that the patterns match: that `after` is refused if no folders could be related
   (for every pair of short wildcards), which tasks it gives something to wait for, and when the chain
   is called cut short.
+- On generated tries, in several layouts: which stages have tries, and how their markers are paired.
 - On generated names: that any path can be written with backslashes, and matching beyond ASCII.
 - By examples and simpler properties: the rest of reading the plan, markers' times, which of several
   possible pairings is chosen, reversed and future markers, stragglers and the rest of the printing.

@@ -5,9 +5,10 @@ import ./timing { Span, Time }
 
 pub type Side = start | end
 
-pub data Marker { side: Side, at: Time }
+// `try_folder` is the path from the task's folder to the marker's try.
+pub data Marker { side: Side, at: Time, try_folder: List<Text> }
 
-// One try at a stage. Only a timed one has a duration.
+// One go at a stage. Only a timed one has a duration.
 pub type Attempt = timed(Span) | unended(start: Time) | unstarted(end: Time) | reversed(Reversal)
 
 pub data Reversal { start: Time, end: Time } where end < start

@@ -18,6 +18,13 @@ pub data Stage {
 // How far below the top of the run the stage's folders are.
 pub fn Stage.depth(self) -> Size { @folders.names.size }
 
+// How far below a task's folder its tries are: the number of folders that all of the stage's marker
+// patterns begin with. If there are none, the task's own folder is its only try.
+pub fn Stage.try_depth(self) -> Size {
+  folders = (@starts + @ends).map(marker => copy marker.names[..marker.names.size - 1])
+  folders.map(each => each.common_prefix(folders[0]).size).min() else panic("a stage has markers")
+}
+
 // Keeps one dependency for each stage, or a start that's ahead of it would be listed twice.
 fn Stage.wait_for(edit self, dependency: Dependency) {
   edit known = @after.first_where(each => each.stage == dependency.stage) else {

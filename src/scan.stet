@@ -3,7 +3,7 @@
 import file_trees { WalkAction, WalkEntry }
 import io
 import system
-import ./attempts { Marker }
+import ./attempts { Marker, Side }
 import ./pattern { Pattern }
 import ./plan { Plan, Stage }
 import ./runs { Job, Run }
@@ -97,6 +97,7 @@ data Search {
   folders: Pattern,
   starts: List<Pattern>,
   ends: List<Pattern>,
+  try_depth: Size,
   found: List<Task> = [],
 }
 
@@ -106,6 +107,7 @@ fn Search.new(stage: Stage) -> Search {
     folders: stage.folders,
     starts: stage.starts.map(marker => stage.folders.join(marker)),
     ends: stage.ends.map(marker => stage.folders.join(marker)),
+    try_depth: stage.try_depth(),
   }
 
   search.note_folder([])  // The walk doesn't visit the top folder itself.
@@ -129,12 +131,15 @@ fn Search.note_folder(edit self, path: [Text]) {
 }
 
 fn Search.note_file(edit self, path: [Text], time: Time) {
-  match (@is_start(path), @is_end(path)) {
+  side: Side = match (@is_start(path), @is_end(path)) {
     (true, true) => fail AmbiguousMarker { path: path.join("/"), stage: @stage }
-    (true, false) => @current_task().markers.push(Marker { side: :start, at: time })
-    (false, true) => @current_task().markers.push(Marker { side: :end, at: time })
-    (false, false) => {}
+    (true, false) => :start
+    (false, true) => :end
+    (false, false) => return
   }
+
+  try_folder = copy path[@folders.names.size..][..@try_depth]
+  @current_task().markers.push(Marker { side, at: time, try_folder })
 }
 
 fn Search.current_task(self) -> edit Task {

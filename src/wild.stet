@@ -1,6 +1,7 @@
 // Leaves out the markers that are dated too far from the rest of the run to be believed.
-import ./attempts { Attempt, Marker, Side, count_found, count_used }
+import ./attempts { Attempt, Marker, Side, are_in_order, count_found, count_used }
 import ./timing { Time }
+import ./tries
 
 const max_distance = 365 * 24h.ms()
 
@@ -40,12 +41,15 @@ pub fn sift(job: Size, markers: [Marker], middle: Time) -> (List<Attempt>, List<
       and wild.distance > 365 * 86_400_000
   }
 
+  claim are_in_order(result.0)
+    and every attempt in result.0 { tries.is_from_one_try(markers, attempt) }
+
   kept = markers.filter(marker => not is_wild(marker, middle))
   left_out = markers.filter(marker => is_wild(marker, middle)).map(marker => {
     WildMarker { job, side: marker.side, at: marker.at, distance: (marker.at - middle).abs() }
   })
 
-  (attempts.pair_by_time(kept), left_out)
+  (tries.pair(kept), left_out)
 }
 
 fn is_wild(marker: Marker, middle: Time) -> Bool { (marker.at - middle).abs() > max_distance }
