@@ -1,8 +1,9 @@
 // Helpers that several modules' tests share.
-import ./attempts { Attempt, Reversal }
+import ./attempts { Attempt, Marker, Reversal, Side }
 import ./plan
 import ./runs { Job, Run }
 import ./timing { Span, Time }
+import ./tries
 
 pub fn timed(from: Time, to: Time) -> Attempt { :timed(Span { from, to }) }
 
@@ -33,15 +34,26 @@ pub fn pipeline_run(jobs: [Job]) -> Run { Run { plan: plan.parse(pipeline), jobs
 // Generated runs use few times, so that ties, retries and impossible orderings are all common.
 pub type Instant = Int where 0 <= it <= 20
 type FewInstants = List<Instant> where it.size <= 3
-pub data Leftovers { starts: FewInstants, ends: FewInstants }
+
+// `is_retry` says which of the starts, and then which of the ends, are in a second try's folder.
+pub data Leftovers { starts: FewInstants, ends: FewInstants, is_retry: [Bool; 6] }
+
+fn Leftovers.markers(self) -> List<Marker> {
+  var markers = List<Marker>()
+  for (side, times) in [(Side.start, @starts), (Side.end, @ends)] {
+    for at in times {
+      markers.push(Marker { side, at, try_folder: ["{@is_retry[markers.size]}"] })
+    }
+  }
+
+  markers.sorted_by(marker => marker.try_folder)
+}
 
 // The markers of a and b in two tasks, and then those of merge.
 pub fn generated_run(leftovers: [Leftovers; 5]) -> Run {
   pipeline_run(List.filled_by(5, index => {
     (stage, task) = [(0, "x"), (0, "y"), (1, "x"), (1, "y"), (2, ".")][index]
-    starts = leftovers[index].starts.map(at => Time(at)).sorted()
-    ends = leftovers[index].ends.map(at => Time(at)).sorted()
-    job_of(stage, task, attempts.pair(starts, ends))
+    job_of(stage, task, tries.pair(leftovers[index].markers()))
   }))
 }
 
