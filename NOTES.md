@@ -8,13 +8,6 @@
   markers. Deleting the left-out files can move it, so if the rest span over 365 days, a survey after
   that may leave out more. Taking it again would make rule 12 hold there too, but would leave out
   markers that are within 365 days of the first median.
-- **Should an early start be spotted across a stage with no markers?** If `c` waits for `b` and `b` for
-  `a`, and `b` left nothing, `c` may start before `a` ends and not be listed. Only a stage's own
-  `after` lines are checked.
-- **Is it waiting if a stage of the chain was running an attempt that's off the chain?** Say `a` ran
-  from 0 to 5 and again from 20 to 30, and `b` ran after it from 6 to 9 and from 40 to 50. The chain
-  has only `b`'s second attempt, so 5 to 20 is all "waiting (for a retry)" of `a`. That's kept, since
-  `b`'s first attempt didn't delay the finish, and rule 9 is worded to match.
 
 ## Rules that must always hold
 1. No stage is given a negative duration.
@@ -64,6 +57,7 @@
 - A stage waits for its dependency's first end, and for any rerun that's under way when it starts.
 - A stage's earlier attempts are on the chain, unless they were over before a dependency's rerun was.
   Then the chain leaves them out and follows that rerun.
+- Time stays waiting while an attempt that's off the chain runs, even one of a stage on the chain.
 - A dependency with no end competes for the chain by its start, and makes the wait after it unknown.
   So is the wait for a stage that has no folder where the plan says that it could have one.
 - The chain stops where no dependency left a marker, so its span may be shorter than the run's.

@@ -72,6 +72,8 @@ among those can be called waiting.
 - The **chain** goes back from the run's last marker, each time to the dependency that ended last.
   Its time is **working** from a start to its end, **waiting** from an end to the next start, and
   **unknown** where a marker is missing or the markers are out of order.
+- An **early start** is checked only against a stage's own `after` lines. If `c` waits for `b`, and
+  `b` for `a`, then `c` isn't listed for starting before `a` ends, even if `b` left no markers.
 - **Links** aren't followed, and are listed under "Not read". A link or an unreadable folder that
   matches a stage's `in` is a task with no markers. One that's higher up adds no task, not even an
   unsure one, but a wait to start is unknown if it could be for a task behind it. So a harmless link

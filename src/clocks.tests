@@ -33,6 +33,11 @@ test "another task's stage only matters with 'after all'" {
   expect faults(run, now) == [Fault { job: 1, kind: :early(0), amount: 4 }]
 }
 
+test "an early start is only checked against a stage's own 'after' lines" {
+  a = job_of(0, "x", [timed(0, 9)])
+  expect faults_of([a, job_of(1, "x", []), job_of(2, ".", [timed(5, 6)])]).is_empty()
+}
+
 // How long after `at` a dependency was still at work, going by its markers alone.
 fn overrun(tried: [Attempt], at: Int) -> Int {
   first = tried.filter_map(attempt => attempt.end()).first() else tried.first()?.opening() else at
