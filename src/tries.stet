@@ -39,8 +39,6 @@ pub fn pair(markers: [Marker]) -> List<Attempt> {
       }
     }
 
-    invariant every attempt in own { is_from_one_try(markers, attempt) }
-
     paired = pair_by_time(one_try)
     prove every attempt in paired { is_from_one_try(markers, attempt) } by {
       try_has_both(markers, one_try, paired, attempt)

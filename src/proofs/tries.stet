@@ -22,6 +22,8 @@ proof fn try_has_both(markers: [Marker], one_try: [Marker], paired: [Attempt], a
   start = attempt.start() else return
   end = attempt.end() else return
   prove count_used(paired, :start, start) > 0 and count_used(paired, :end, end) > 0
+
+  // Both markers are in `one_try`, so they share its folder.
   prove any marker in one_try { marker.side is :start and marker.at == start }
   prove any marker in one_try { marker.side is :end and marker.at == end }
 }
