@@ -38,7 +38,7 @@
   closes the latest start before it. So two attempts that ran at once show as attempts with missing
   markers.
 - An attempt shows as two with missing markers if another try has a marker strictly between its own,
-  or if an earlier try by name has an attempt with the same two times. Tries may touch.
+  or if an earlier try by name has an attempt over the same stretch of time. Tries may touch.
 - Patterns count as written alike in spite of `./`, a doubled slash, or an escaped dot or slash.
 - A marker dated after the survey is listed as impossible, but is still used unless it's wild. One
   outside the years 0 to 9999 counts as unreadable.

@@ -58,8 +58,8 @@ for.
 If all of a stage's `start` and `end` patterns begin with the same folders, written alike, as
 `try-*/started` and `try-*/done` do, each folder that matches that part is a **try**. Markers are
 paired by time within each try, and never across two. Any other stage is paired by time alone. Tries
-that overlap in time may show as attempts with missing markers, and a gap between an end and a start
-among those can be called waiting.
+that overlap in time may show as attempts with missing markers. Among those, an end that's older than
+its start isn't listed, and a gap between an end and a start can be called waiting.
 
 ## Reading the report
 
@@ -107,7 +107,7 @@ For every input, where the code returns and doesn't panic:
   and an end in all of them. This says nothing of attempts that are off the chain, and which of a
   stage's retries are on it is only tested.
 - That first wait is never called waiting if a link or an unreadable folder that the walk met is at
-  or above any folder that it could be for.
+  or above any folder that it could be for. That the walk notes each of those is only tested.
 - `after STAGE` is never refused if some folders of the two stages could be related, and it's read as
   a dependency on the very stage that it names.
 - An ASCII name matches an ASCII pattern just as this page says, once the pattern has been read.
@@ -145,4 +145,4 @@ narrower patterns, retries, and missing or misdated markers.
 - By examples and simpler properties: the rest of reading the plan, markers' times, which of several
   possible pairings is chosen, reversed and future markers, stragglers and the rest of the printing.
 - On real files: a run of 20,000 tasks, links, pipes and hostile names. By hand, 200,000 tasks took
-  4.5 s and 220 MB, with their folders in the cache.
+  3.2 s and 250 MB, with their folders in the cache, and 100,000 tries in one task took 1.1 s.
