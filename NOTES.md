@@ -1,13 +1,12 @@
 # Notes
 
 ## Open questions
-- **Should a link or an unreadable folder inside a task make a wait unknown too?** Only one in a
-  task's place or above it does. If `s1/try-1` ended and `s1/try-2` is a link, the task counts as
-  over when try-1 ended, and the time that try-2 ran can be called "waiting". "Not read" lists it.
-- **Should the median be taken again once wild markers are left out?** It's taken once, of all
-  markers. Deleting the left-out files can move it, so if the rest span over 365 days, a survey after
-  that may leave out more. Taking it again would make rule 12 hold there too, but would leave out
-  markers that are within 365 days of the first median.
+- **Should a task that only wild markers name still be listed?** By rule 12 it isn't: it shows under
+  "Impossible orderings" and nowhere else. So a stage that waits for many tasks doesn't wait for that
+  one, and the time that it ran can be called waiting.
+- **Should a link or an unreadable folder put a task's own waits in doubt?** It only does so for the
+  tasks that wait for it. If `s1/try-2` is a link, the time from try-1's end to try-3's start is still
+  "waiting (for a retry)". "Not read" lists the link.
 
 ## Rules that must always hold
 1. No stage is given a negative duration.
@@ -19,14 +18,20 @@
 6. The survey never changes the run's files.
 7. A plan is refused for unrelated folders only if no folders of the two stages could be related:
    the same, or one inside the other.
-8. Without `after all`, no task waits for a folder that isn't its own, above it or below it.
+8. Without `after all`, no task waits for a folder that isn't its own, above it or below it, unless
+   both stages have labels.
 9. Time is only called waiting between an end and the next start, when none of the chain's attempts
    was running.
 10. The chain's span goes from the earliest marker of its attempts to the run's last marker.
 11. A wait to start is never called waiting if a link or an unreadable folder could hide a task that
-    it waits for.
-12. Apart from their listing, the report is what it would be without the left-out markers.
+    it waits for, or a marker of one.
+12. Apart from their listing, the report is what it would be without the left-out markers, so long as
+    deleting them would leave out no more. The median is taken once, of all markers.
 13. No attempt has its start from one try and its end from another.
+14. Without `after all`, no task waits for one that has a different text for a label that they share.
+15. A start and an end from different tasks are never one attempt.
+16. A run that can be read in full gives the same report whether its stages are all
+    `in samples/{sample}`, or each has those same folders under its own name, as in `align/{sample}`.
 
 ## Other rules
 - An end that's older than its start is an impossible ordering, and gets no duration.
@@ -49,10 +54,18 @@
 - A link in a folder's place isn't followed. It's listed under "Not read", even if it's also a
   marker, and the exit code stays 0. Its target isn't looked at, so a link to a file counts too.
 - A wait for something behind a link or an unreadable folder shows as "a dependency has no end".
-- In a pattern, brackets and braces are ordinary characters, and `**` is the same as `*`.
+- In a pattern, brackets are ordinary characters, and `**` is the same as `*`.
+- A label's name is case-sensitive. At the start of a name it never matches a dot, even if its text
+  from earlier in the path begins with one.
+- A stage with labels needs an `in` line, since the default is `*`.
+- A label that only some starts and ends have is refused at the first line that lacks it.
+- When a plan is checked for unrelated folders, each use of a label counts as any text.
+- A task with labels is never the same as one without, even in the same folder.
+- A marker whose time can't be read still names its task, which then lacks that marker.
 - One file may end a stage and start another. If it starts and ends the same stage, the plan is
-  refused.
-- Every folder that matches an `in` is a task, even one with no markers, and so is the top for `in .`.
+  refused, even if that's for two different tasks.
+- Unless a stage's markers name its tasks, every folder that matches its `in` is a task, even one with
+  no markers, and so is the top for `in .`.
 - Beside `after all STAGE`, a line `after STAGE` adds nothing.
 - A stage waits for its dependency's first end, and for any rerun that's under way when it starts.
 - A stage's earlier attempts are on the chain, unless they were over before a dependency's rerun was.
@@ -63,6 +76,7 @@
 - The chain stops where no dependency left a marker, so its span may be shorter than the run's.
   It's called cut short if the plan gives its first task something to wait for, even in a subfolder
   that the run doesn't have.
-- A tie on the chain goes to the later stage, and then to the first folder by name.
+- A tie on the chain goes to the later stage, and then to the first folder by name, or the first
+  task by its labels' texts. Both are compared byte by byte.
 - The median of an even number of times is the lower of the middle two.
 - "Missing markers" only looks at a stage's last attempt. Earlier ones show as retries.
