@@ -1,5 +1,6 @@
 // Follows the run's last marker back through whatever each job waited for last.
 import ./pattern { are_nested }
+import ./plan { Stage }
 import ./runs { Hold, Job, Run, hold_at, hold_at_is_last, is_declared, is_last_hold }
 import ./timing { Time }
 
@@ -56,16 +57,27 @@ spec fn has_awaited_folders(run: Run, waiter: Int) -> Bool {
   }
 }
 
-// No link or unreadable folder is at or above a folder in which this job would wait for a task,
-// whether or not the run has that folder.
+// The obstacle is at or above this task's folder, or on the way to a file in it that would be one
+// of its markers.
+spec fn hides(obstacle: [Text], stage: Stage, folder: [Text], file: [Text]) -> Bool {
+  stage.folders.matches(folder)
+    and (obstacle.is_prefix_of(folder)
+      or obstacle.is_prefix_of(folder + file)
+        and obstacle.size < folder.size + file.size
+        and any marker in stage.starts + stage.ends { marker.matches(file) })
+}
+
+// No link or unreadable folder hides a task that this job would wait for, or a marker of one,
+// whether or not the run has that task.
 spec fn awaits_nothing_hidden(run: Run, job: Job) -> Bool {
   every folder: List<Text> {
-    every obstacle in run.obstacles {
-      every dependency in run.plan.stages[job.stage].after {
-        if obstacle.is_prefix_of(folder)
-            and run.plan.stages[dependency.stage].folders.matches(folder) {
-          dependency.scope is not :all
-            and any i in 0..min(job.folder.size, folder.size) { job.folder[i] != folder[i] }
+    every file: List<Text> {
+      every obstacle in run.obstacles {
+        every dependency in run.plan.stages[job.stage].after {
+          if hides(obstacle, run.plan.stages[dependency.stage], folder, file) {
+            dependency.scope is not :all
+              and any i in 0..min(job.folder.size, folder.size) { job.folder[i] != folder[i] }
+          }
         }
       }
     }
@@ -191,14 +203,17 @@ fn step_back(run: Run, position: Position) -> (Step, Position?) {
   )
 }
 
-// Whether a link or an unreadable folder could hide a task that this job waits for.
+// Whether a link or an unreadable folder could hide a task that this job waits for, or a marker of
+// one.
 fn may_await_hidden(run: Run, job: Job) -> Bool {
   claim result or awaits_nothing_hidden(run, job)
 
   run.plan.stages[job.stage].after.any(dependency => {
+    awaited = run.plan.stages[dependency.stage]
     run.obstacles.any(obstacle => {
-      run.plan.stages[dependency.stage].folders.may_match_at_or_inside(obstacle)
-        and (dependency.scope is :all or are_nested(job.folder, obstacle))
+      awaited.may_hide_behind(obstacle)
+        and (dependency.scope is :all
+          or are_nested(job.folder, obstacle.first_items(awaited.depth())))
     })
   })
 }

@@ -666,3 +666,18 @@ test "a file in a try can't both start and end it" with scenarios {
       == refusal("'s1/try-1/fit.done' both starts and ends stage 'fit'")
   })
 }
+
+test "a link inside an awaited task makes the wait unknown" with scenarios {
+  markers: [(Str, Int); 4] = [
+    ("s1/try-1/started", at(8)),
+    ("s1/try-1/done", at(9)),
+    ("started", at(14, 5)),
+    ("done", at(14, 30)),
+  ]
+  fit = "stage fit\nin s*\nstart try-*/started\nend try-*/done\n"
+  with_run(markers, () => {
+    write_file("plan", fit + "stage merge\nin .\nstart started\nend done\nafter fit")
+    make_link("run/s1/try-2")
+    expect_totals(working: "01:25", waiting: "00:00", unknown: "05:05", span: "06:30")
+  })
+}

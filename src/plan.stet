@@ -25,6 +25,14 @@ pub fn Stage.try_depth(self) -> Size {
   folders.map(each => each.common_prefix(folders[0]).size).min() else panic("a stage has markers")
 }
 
+// Whether a link or an unreadable folder at this path could hide one of the stage's tasks, or a
+// marker of one.
+pub fn Stage.may_hide_behind(self, obstacle: [Text]) -> Bool {
+  if obstacle.size <= @depth() { return @folders.may_match_at_or_inside(obstacle) }
+  @folders.matches(obstacle[..@depth()])
+    and (@starts + @ends).any(marker => marker.may_match_inside(obstacle[@depth()..]))
+}
+
 // Keeps one dependency for each stage, or a start that's ahead of it would be listed twice.
 fn Stage.wait_for(edit self, dependency: Dependency) {
   edit known = @after.first_where(each => each.stage == dependency.stage) else {

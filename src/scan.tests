@@ -215,6 +215,40 @@ test "under any plan, a wait is in doubt just if something that it awaited is ou
   }
 }
 
+test "an obstacle inside a task puts a wait in doubt just if it could hide an awaited marker" {
+  // The last stage has a use for each of these paths, so the walk notes them all.
+  stages = """
+    stage fit
+      start try-*/started
+      end try-*/out/done
+    stage plot
+      in */plots
+      start started
+      end done
+      after fit
+    stage other
+      start */*/*/started
+      end */*/*/done
+    """
+  (path, is_released) = each(
+    ("s1/try-2", false),
+    ("s1/try-2/out", false),
+    ("s1/try-2/logs", true),
+    ("s1/try-2/out/done", true),
+    ("s1/inputs", true),
+    ("s2/try-2", true),
+  )
+  for at, name in ["try-1/started", "try-1/out/done", "plots/started", "plots/done"] {
+    touch("s1/{name}", at)
+  }
+
+  obstruct(path, each(Obstacle.all))
+  run = scan("run", plan.parse(stages)).run
+  plot = chain.trace_back(run).last() else panic("the run has markers")
+  expect run.obstacles.size == 1 and run.stage_name(run.jobs[plot.job]) == "plot"
+  expect plot.is_released == is_released
+}
+
 const year = 365 * 86_400_000
 
 // Sketches last a few milliseconds, so a move by one year lands just inside, on or past the limit.
