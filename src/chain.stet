@@ -64,7 +64,9 @@ spec fn hides(obstacle: [Text], stage: Stage, folder: [Text], file: [Text]) -> B
     and (obstacle.is_prefix_of(folder)
       or obstacle.is_prefix_of(folder + file)
         and obstacle.size < folder.size + file.size
-        and any marker in stage.starts + stage.ends { marker.matches(file) })
+        and any marker in stage.starts + stage.ends {
+          stage.folders.join(marker).matches(folder + file)
+        })
 }
 
 // No link or unreadable folder hides a task that this job would wait for, or a marker of one,

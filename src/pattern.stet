@@ -1,17 +1,18 @@
-// Relative paths with wildcards, which name task folders and markers.
+// Relative paths with wildcards and labels, which name task folders and markers.
+import ./labels { Label, NamePattern }
 import ./wildcard
 
-// One wildcard for each name in the path. The pattern "." has none.
-pub data Pattern { names: List<Text> }
+// The pattern "." has no names.
+pub data Pattern { names: List<NamePattern> }
 
 // Returns none for a path that's absolute or leads upward.
 pub fn Pattern.parse(written: Str) -> Pattern? {
   text = with_bare_dots_and_slashes(written)
   if text.starts_with("/") { return none }
-  var names = List<Text>()
+  var names = List<NamePattern>()
   for name in text.split('/') {
     if name == ".." { return none }
-    if name != "" and name != "." { names.push(name) }
+    if name != "" and name != "." { names.push(NamePattern.parse(name)) }
   }
 
   Pattern { names }
@@ -22,12 +23,23 @@ fn with_bare_dots_and_slashes(text: Str) -> Text {
   text.split_text(`\\`).map(part => part.replace(`\.`, ".").replace(`\/`, "/")).join(`\\`)
 }
 
+// In order, and once for each use.
+pub fn Pattern.labels(self) -> List<Text> { @names.flat_map(name => name.labels) }
+
+// The path matches, if any text is allowed for each use of a label.
 spec fn Pattern.describes(self, path: [Text]) -> Bool {
-  path.size == @names.size and every i in 0..path.size { wildcard.describes(@names[i], path[i]) }
+  path.size == @names.size
+    and every i in 0..path.size { wildcard.describes(@names[i].wildcard, path[i]) }
 }
 
 pub fn Pattern.matches(self, path: [Text]) -> Bool {
-  claim if (@names + path).all(name => name.is_ascii()) { result == @describes(path) }
+  claim if @names.all(name => name.wildcard.is_ascii()) and path.all(name => name.is_ascii()) {
+    if @names.all(name => name.labels.is_empty()) {
+      result == @describes(path)
+    } else {
+      not result or @describes(path)
+    }
+  }
 
   path.size == @names.size and @begins_with(path)
 }
@@ -63,11 +75,22 @@ pub fn Pattern.may_relate_to(self, other: Pattern) -> Bool {
     }
   }
 
-  every i in 0..min(@names.size, other.names.size) { wildcard.overlap(@names[i], other.names[i]) }
+  every i in 0..min(@names.size, other.names.size) {
+    wildcard.overlap(@names[i].wildcard, other.names[i].wildcard)
+  }
 }
 
-fn Pattern.begins_with(self, path: [Text]) -> Bool {
-  every i in 0..path.size { wildcard.matches(@names[i], path[i]) }
+fn Pattern.begins_with(self, path: [Text]) -> Bool { @read(path) is not none }
+
+// The labels that a path gives, if it matches the pattern as far as it goes. Each name is split
+// once, whatever comes after it.
+pub fn Pattern.read(self, path: [Text]) -> List<Label>? {
+  require path.size <= @names.size
+
+  if any i in 0..path.size { not wildcard.matches(@names[i].wildcard, path[i]) } { return none }
+  var found = List<Label>()
+  for at, name in path { found = try @names[at].read(name, found) }
+  found
 }
 
 pub fn Pattern.join(self, below: Pattern) -> Pattern { Pattern { names: @names + below.names } }

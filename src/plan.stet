@@ -1,4 +1,5 @@
 // The user's description of a run: its stages, their markers, and what waits for what.
+import ./labels { NamePattern }
 import ./pattern { Pattern, are_related_by }
 
 // Which of another stage's folders to wait for: those that are the same as, above or below one's
@@ -29,8 +30,7 @@ pub fn Stage.try_depth(self) -> Size {
 // marker of one.
 pub fn Stage.may_hide_behind(self, obstacle: [Text]) -> Bool {
   if obstacle.size <= @depth() { return @folders.may_match_at_or_inside(obstacle) }
-  @folders.matches(obstacle[..@depth()])
-    and (@starts + @ends).any(marker => marker.may_match_inside(obstacle[@depth()..]))
+  (@starts + @ends).any(marker => @folders.join(marker).may_match_inside(obstacle))
 }
 
 // Keeps one dependency for each stage, or a start that's ahead of it would be listed twice.
@@ -152,7 +152,7 @@ fn parse_stage(heading: Line, body: [Line], earlier: [Stage]) -> Stage {
 
 fn parse_folders(body: [Line]) -> Pattern {
   lines = body.filter(line => line.keyword == "in")
-  line = lines.first() else return Pattern { names: ["*"] }
+  line = lines.first() else return Pattern { names: [NamePattern.parse("*")] }
   if lines.get(1) is some(second) { fail second.mistake("a stage has only one 'in'") }
   if line.value.is_empty() { fail line.mistake("'in' needs a folder") }
   line.pattern()

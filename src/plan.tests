@@ -1,5 +1,9 @@
 import ./fixtures { spellings }
 
+fn path_of(names: [Str]) -> Pattern {
+  Pattern { names: names.map(name => NamePattern.parse(name)) }
+}
+
 test "a plan gives each stage's folders, markers and dependencies" {
   text = """
     # A comment
@@ -17,16 +21,16 @@ test "a plan gives each stage's folders, markers and dependencies" {
   expect parse(each(text, text.replace("\n", "\r\n"))).stages == [
     Stage {
       name: "align",
-      folders: Pattern { names: ["*"] },
-      starts: [Pattern { names: ["align.start*"] }],
-      ends: [Pattern { names: ["align.done"] }, Pattern { names: ["failed run.txt"] }],
+      folders: path_of(["*"]),
+      starts: [path_of(["align.start*"])],
+      ends: [path_of(["align.done"]), path_of(["failed run.txt"])],
       after: [],
     },
     Stage {
       name: "merge",
-      folders: Pattern { names: [] },
-      starts: [Pattern { names: ["merge", "started"] }],
-      ends: [Pattern { names: ["merge", "done"] }],
+      folders: path_of([]),
+      starts: [path_of(["merge", "started"])],
+      ends: [path_of(["merge", "done"])],
       after: [Dependency { stage: 0, scope: :nested }],
     },
   ]
@@ -34,7 +38,7 @@ test "a plan gives each stage's folders, markers and dependencies" {
 
 test "a comment isn't part of the name before it" {
   stage = parse("stage a # one\nstart try#1\t# two\nend e").stages[0]
-  expect stage.name == "a" and stage.starts == [Pattern { names: ["try#1"] }]
+  expect stage.name == "a" and stage.starts == [path_of(["try#1"])]
 }
 
 fn refusal(text: Str) -> Text {
