@@ -18,6 +18,14 @@ pub fn NamePattern.parse(written: Str) -> NamePattern {
   }
 }
 
+pub fn NamePattern.has_star_or_question_mark(self) -> Bool {
+  @pieces.any(piece => piece is :wildcard(_))
+}
+
+pub fn NamePattern.repeated_label(self) -> Text? {
+  @labels.first_where(label => @labels.count(each => each == label) > 1)
+}
+
 fn pieces_of(written: Str) -> List<Piece> {
   var pieces = List<Piece>(), rest = written
   while not rest.is_empty() {

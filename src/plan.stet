@@ -14,6 +14,7 @@ pub data Stage {
   starts: List<Pattern>,  // These and the ends are relative to each of the folders.
   ends: List<Pattern>,
   after: List<Dependency>,
+  labels: List<Text> = [],  // In the order that the plan first uses them.
 }
 
 // How far below the top of the run the stage's folders are.
@@ -72,7 +73,18 @@ data Line { number: Int, keyword: Str, value: Str }
 fn Line.mistake(self, take message: Text) -> Mistake { Mistake { line_number: @number, message } }
 
 fn Line.pattern(self) -> Pattern {
-  Pattern.parse(@value) else fail @mistake("a pattern must be a relative path, with no '..'")
+  path = Pattern.parse(@value) else fail @mistake("a pattern must be a relative path, with no '..'")
+  for name in path.names {
+    if name.repeated_label() is some(label) { fail @mistake("one name has label '{label}' twice") }
+  }
+
+  path
+}
+
+// A line that's a mistake is refused elsewhere.
+fn Line.labels(self) -> List<Text> {
+  if @keyword is not "in" | "start" | "end" { return [] }
+  Pattern.parse(@value)?.labels() else []
 }
 
 fn Line.marker_pattern(self) -> Pattern {
@@ -132,7 +144,14 @@ fn parse_stage(heading: Line, body: [Line], earlier: [Stage]) -> Stage {
     fail heading.mistake("there's already a stage '{name}'")
   }
 
-  var stage = Stage { name, folders: parse_folders(body), starts: [], ends: [], after: [] }
+  labels = labels_in(body, earlier)
+  folders = parse_folders(body)
+  if not labels.is_empty() and folders.names.any(each => each.has_star_or_question_mark()) {
+    line = body.first_where(each => each.keyword == "in") else heading
+    fail line.mistake("stage '{name}' has labels, so it needs an 'in' with no '*' or '?'")
+  }
+
+  var stage = Stage { name, folders, starts: [], ends: [], after: [], labels }
   for line in body {
     match line.keyword {
       "in" => {}
@@ -147,7 +166,22 @@ fn parse_stage(heading: Line, body: [Line], earlier: [Stage]) -> Stage {
     fail heading.mistake("stage '{name}' needs a 'start' and an 'end'")
   }
 
+  check_markers_have(labels.filter(label => not stage.folders.labels().has(label)), body)
   stage
+}
+
+fn labels_in(body: [Line], earlier: [Stage]) -> List<Text> {
+  own = body.flat_map(line => line.labels())
+  Set.of(earlier.flat_map(stage => stage.labels) + own).keys().filter(label => own.has(label))
+}
+
+// Otherwise a marker wouldn't say which task it's for.
+fn check_markers_have(labels: [Text], body: [Line]) {
+  for line in body.filter(each => each.keyword is "start" | "end") {
+    own = line.labels()
+    label = labels.first_where(each => not own.has(each)) else continue
+    fail line.mistake("label '{label}' isn't in 'in', so every 'start' and 'end' needs it")
+  }
 }
 
 fn parse_folders(body: [Line]) -> Pattern {

@@ -60,6 +60,44 @@ test "a mistake is refused with its line" {
   expect refusal("{stage_a}stop e") == "5: expected 'stage', 'in', 'start', 'end' or 'after'"
 }
 
+// A plan with | for each line break.
+fn lines(text: Str) -> Text { text.replace("|", "\n") }
+
+test "a stage's labels are in the order that the plan first uses them" {
+  first = `stage a|start {z}.{y}|in {x}/{y}|end {z}.e # {w}`
+  stages =
+    parse(lines(first + `|stage b|in {w}/{x}_{z}|start s|end e|stage c|start s|end e`)).stages
+  expect stages.map(stage => stage.labels.join(" ")) == ["z y x", "z x w", ""]
+}
+
+test "one name can't have a label twice" {
+  expect refusal(lines(`stage a|in p/{d}-{d}|start s|end e`)) == "2: one name has label 'd' twice"
+  expect refusal(lines(`stage a|in {d}|start s|end {d}{d}`)) == "4: one name has label 'd' twice"
+  expect refusal(lines(`stage a|in {d}/{d}-\{d}-{D}|start {d}|end e`)) == "accepted"
+}
+
+test "a label that's not in 'in' has to be in every start and end" {
+  (markers, number) = each(
+    (`start {s}.{lane}.s|end {s}.e`, 4),
+    (`start s|end {lane}.e`, 3),
+    (`start {lane}/s|end {lane}.e|end failed`, 5),
+  )
+  expect refusal(lines(`stage a|in logs/{s}|` + markers))
+    == "{number}: label 'lane' isn't in 'in', so every 'start' and 'end' needs it"
+  expect refusal(lines(`stage a|start {s}.{lane}|end {lane}/e|in {s}`)) == "accepted"
+}
+
+test "a stage with labels can't have a wildcard in its 'in', even by default" {
+  (body, number) = each(
+    (`in batch*/{s}|start s|end e`, 2),
+    (`start {s}.s|end {s}.e|in log?`, 4),
+    (`start {s}.s|end {s}.e`, 1),
+  )
+  expect refusal(lines("stage a|{body}"))
+    == "{number}: stage 'a' has labels, so it needs an 'in' with no '*' or '?'"
+  expect refusal(lines(`stage a|in \*\?/{s}|start s*|end e?`)) == "accepted"
+}
+
 test "a dependency names an earlier stage that it can find" {
   expect refusal("{stage_a}after a") == "5: no stage 'a' is declared above this one"
   both = "{stage_a}stage b\nin y/*\nstart s\nend e\n"
@@ -87,6 +125,9 @@ table Word  | text: Str {
   a         | "a"
   b         | "é"
   below     | "/*"
+  label     | `{a}`
+  brace     | `{`
+  start     | "\nstart "
 }
 
 test "any plan is accepted or refused without a panic" (words: List<Word>, noise: Text) {
