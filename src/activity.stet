@@ -15,7 +15,7 @@ data Change { at: Time, active: Int = 0, possible: Int = 0 }
 pub fn stretches(run: Run, extent: Span) -> List<Stretch> {
   deadlines = deadlines_in(run)
   var changes: List<Change> = [Change { at: extent.to }]
-  for _, jobs in run.jobs.group_by(job => job.folder) {
+  for _, jobs in run.jobs.group_by(job => job.task()) {
     for span in merged(jobs.flat_map(timed_spans)) {
       changes.extend([Change { at: span.from, active: 1 }, Change { at: span.to, active: -1 }])
     }

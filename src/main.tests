@@ -681,3 +681,75 @@ test "a link inside an awaited task makes the wait unknown" with scenarios {
     expect_totals(working: "01:25", waiting: "00:00", unknown: "05:05", span: "06:30")
   })
 }
+
+// Writes a plan that has | for each line break.
+fn write_plan(lines: Str) { write_file("plan", lines.replace("|", "\n")) }
+
+test "the same labels with the same texts are one task, in the total and the chart" with scenarios {
+  markers: [(Str, Int); 6] = [
+    ("a/x_1/s", 0),
+    ("a/x_1/e", 10),
+    ("b/1/x.s", 0),
+    ("b/1/x.e", 10),
+    ("p=x,q=1/s", 0),
+    ("p=x,q=1/e", 10),
+  ]
+  labelled = `stage a|in a/{p}_{q}|start s|end e|stage b|in b/{q}|start {p}.s|end {p}.e`
+  with_run(markers, () => {
+    // A folder that's named like that task is still another.
+    (other, count) = each(("", 1), ("|stage c|in p*|start s|end e", 2))
+    write_plan(labelled + other)
+    expect section("Run").starts_with("Run of {count} task")
+    expect section("Tasks active", "--rows 1").lines()[2].words().get(3) == "{count}"
+  })
+}
+
+test "a file is only a marker if it gives each label a text, and the same one each time"
+    with scenarios {
+  (lines, files) = each(
+    (
+      `stage align|in align/{sample}|start started|end done`
+        + `|stage call|in logs|start {sample}_{chr}.start|end {sample}_{chr}.done|after all align`
+        + `|stage merge|in .|start started|end done|after call`,
+      "align/s1/notes.txt logs/s1.start logs/_2.done logs/.s1_2.start",
+    ),
+    (
+      `stage align|in align/{sample}|start {sample}.start|end {sample}.done`
+        + `|stage old|in \{sample}|start started|end done`,
+      "align/s1/s2.start align/s1/s11.done s1/started",
+    ),
+  )
+  with_run([], () => {
+    write_plan(lines)
+    for file in files.words() { write_file("run/{file}", "x\n") }
+    expect run_command("plan run") == CommandResult {
+      exit_code: 1,
+      stdout: "No file matches any marker in the plan.\n\nNot read: none\n",
+    }
+  })
+}
+
+test "a plan that misuses labels exits with 2" with scenarios {
+  (lines, message) = each(
+    (
+      `stage align|in logs|start {sample}.{lane}.start|end {sample}.done`,
+      "line 4 of the plan: label 'lane' isn't in 'in', so every 'start' and 'end' needs it",
+    ),
+    (
+      `stage align|in batch*/{sample}|start started|end done`,
+      "line 2 of the plan: stage 'align' has labels, so it needs an 'in' with no '*' or '?'",
+    ),
+    (
+      `stage pair|in pairs/{donor}-{donor}|start started|end done`,
+      "line 2 of the plan: one name has label 'donor' twice",
+    ),
+    (
+      `stage align|in logs|start {sample}.log|end {sample}.done.log`,
+      "'logs/s1.done.log' both starts and ends stage 'align'",
+    ),
+  )
+  with_run([("logs/s1.done.log", 0)], () => {
+    write_plan(lines)
+    expect run_command("plan run") == refusal(message)
+  })
+}

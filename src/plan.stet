@@ -20,6 +20,11 @@ pub data Stage {
 // How far below the top of the run the stage's folders are.
 pub fn Stage.depth(self) -> Size { @folders.names.size }
 
+// The labels that only its markers give. If there are none, each of its folders is a task.
+pub fn Stage.marker_labels(self) -> List<Text> {
+  @labels.filter(label => not @folders.labels().has(label))
+}
+
 // How far below a task's folder its tries are: the number of folders that all of the stage's marker
 // patterns begin with. If there are none, the task's own folder is its only try.
 pub fn Stage.try_depth(self) -> Size {
@@ -166,7 +171,7 @@ fn parse_stage(heading: Line, body: [Line], earlier: [Stage]) -> Stage {
     fail heading.mistake("stage '{name}' needs a 'start' and an 'end'")
   }
 
-  check_markers_have(labels.filter(label => not stage.folders.labels().has(label)), body)
+  check_markers_have(stage.marker_labels(), body)
   stage
 }
 

@@ -1,16 +1,33 @@
 // A run's schedule, as rebuilt from its markers.
 import time
 import ./attempts { Attempt, are_in_order, stay_in_order }
+import ./labels { Label }
 import ./plan { Plan }
 import ./timing { Span, Time }
 
-// One stage in one task's folder. Its attempts are oldest first, and there may be none.
-pub data Job { stage: Size, folder: List<Text>, attempts: List<Attempt> }
-  where are_in_order(attempts)
+// A task is known by its labels, wherever its files are. Without any, it's known by its folder.
+pub type Task = folder(List<Text>) | labels(List<Label>)
 
-pub fn Job.task_name(self) -> Text {
-  if @folder.is_empty() { "." } else { @folder.join("/") }
+pub fn Task.name(self) -> Text {
+  match self {
+    :folder(names) => if names.is_empty() { "." } else { names.join("/") }
+    :labels(labels) => labels.map(label => "{label.name}={label.text}").join(",")
+  }
 }
+
+// One stage of one task. Its attempts are oldest first, and there may be none.
+pub data Job {
+  stage: Size,
+  folder: List<Text>,  // The one that matches the stage's `in`. Tasks with labels may share it.
+  labels: List<Label> = [],
+  attempts: List<Attempt>,
+} where are_in_order(attempts)
+
+pub fn Job.task(self) -> Task {
+  if @labels.is_empty() { :folder(@folder) } else { :labels(@labels) }
+}
+
+pub fn Job.task_name(self) -> Text { @task().name() }
 
 // From the job's earliest marker to its latest.
 pub fn Job.extent(self) -> Span? {

@@ -4,6 +4,7 @@ import file_trees { WalkAction, WalkEntry }
 import io
 import system
 import ./attempts { Marker, Side }
+import ./labels { Label, text_of }
 import ./pattern { Pattern }
 import ./plan { Plan, Stage }
 import ./runs { Job, Run }
@@ -38,6 +39,7 @@ pub fn scan(top: Path, take plan: Plan) -> Scan {
     }
   })
 
+  for edit search in searches { search.sort_tasks() }
   times = searches.flat_map(
     search => search.found.flat_map(task => task.markers.map(marker => marker.at))
   )
@@ -46,7 +48,7 @@ pub fn scan(top: Path, take plan: Plan) -> Scan {
   for stage, search in searches {
     for task in search.found {
       (paired, wild_markers) = wild.sift(jobs.size, task.markers, median)
-      jobs.push(Job { stage, folder: task.folder, attempts: paired })
+      jobs.push(Job { stage, folder: task.folder, labels: task.labels, attempts: paired })
       left_out.append(wild_markers)
     }
   }
@@ -89,7 +91,7 @@ fn modified_time(entry: WalkEntry) -> Time {
     else fail SkipReason.unreadable("its time is outside the years 0 to 9999")
 }
 
-data Task { folder: List<Text>, markers: List<Marker> = [] }
+data FoundTask { folder: List<Text>, labels: List<Label>, markers: List<Marker> = [] }
 
 // The search for one stage's markers. Its patterns all begin at the top of the run.
 data Search {
@@ -98,7 +100,10 @@ data Search {
   starts: List<Pattern>,
   ends: List<Pattern>,
   try_depth: Size,
-  found: List<Task> = [],
+  labels: List<Text>,
+  markers_name_tasks: Bool,
+  found: List<FoundTask> = [],
+  positions: Map<List<Label>, Size> = Map(),  // Where in `found` each task that a marker named is.
 }
 
 fn Search.new(stage: Stage) -> Search {
@@ -108,6 +113,8 @@ fn Search.new(stage: Stage) -> Search {
     starts: stage.starts.map(marker => stage.folders.join(marker)),
     ends: stage.ends.map(marker => stage.folders.join(marker)),
     try_depth: stage.try_depth(),
+    labels: stage.labels,
+    markers_name_tasks: not stage.marker_labels().is_empty(),
   }
 
   search.note_folder([])  // The walk doesn't visit the top folder itself.
@@ -126,8 +133,10 @@ fn Search.looks_inside(self, path: [Text]) -> Bool {
 }
 
 fn Search.note_folder(edit self, path: [Text]) {
-  if @found.last() is some(latest) and latest.folder == path { return }
-  if @folders.matches(path) { @found.push(Task { folder: path }) }
+  if @markers_name_tasks or @found.last() is some(latest) and latest.folder == path { return }
+  if @folders.matches(path) {
+    @found.push(FoundTask { folder: path, labels: @labels_of(@folders, path) })
+  }
 }
 
 fn Search.note_file(edit self, path: [Text], time: Time) {
@@ -139,9 +148,40 @@ fn Search.note_file(edit self, path: [Text], time: Time) {
   }
 
   try_folder = copy path[@folders.names.size..][..@try_depth]
-  @current_task().markers.push(Marker { side, at: time, try_folder })
+  task = @task_of(path, side)
+  @found[task].markers.push(Marker { side, at: time, try_folder })
 }
 
-fn Search.current_task(self) -> edit Task {
-  @found.last() else panic("the walk visits a task's folder just before its contents")
+// Where in `found` a marker's task is. It's added if this is the first marker to name it.
+fn Search.task_of(edit self, path: [Text], side: Side) -> Size {
+  if not @markers_name_tasks {
+    return Size.of(@found.size - 1) else panic("the walk visits a folder just before its contents")
+  }
+
+  lines = if side is :start { @starts[..] } else { @ends[..] }
+  first = lines.first_where(marker => marker.matches(path)) else panic("the path is a marker")
+  labels = @labels_of(first, path)
+  position = copy @positions.get_or_insert(labels, @found.size)
+  if position == @found.size {
+    @found.push(FoundTask { folder: path[..@folders.names.size], labels })
+  }
+
+  position
+}
+
+// In the plan's order, which needn't be the pattern's.
+fn Search.labels_of(self, pattern: Pattern, path: [Text]) -> List<Label> {
+  if @labels.is_empty() { return [] }
+  given = pattern.read(path) else panic("the path matches")
+  @labels.map(name => Label {
+    name,
+    text: text_of(given, name) else panic("what names a task has each of its stage's labels"),
+  })
+}
+
+// Ties go to the first task, so their texts are put in the order that the walk gives folders'
+// names.
+fn Search.sort_tasks(edit self) {
+  if @labels.is_empty() { return }
+  @found.sort_by(task => task.labels.map(label => system.raw_name_bytes(label.text)))
 }

@@ -413,3 +413,61 @@ test "markers are paired within each try if the patterns share folders, and else
     }
   }
 }
+
+// Scans with a plan that has | for each line break.
+fn scan_with(lines: Str) -> Scan { scan("run", plan.parse(lines.replace("|", "\n"))) }
+
+fn tasks_in(found: Scan) -> List<(Text, List<Attempt>)> {
+  found.run.jobs.map(job => (job.task_name(), job.attempts))
+}
+
+test "if all the labels are in 'in', each matching folder is a task" {
+  for at, name in ["s1/s1.start", "s1/s2.done", "s2/input"] { touch("align/{name}", at) }
+  expect tasks_in(scan_with(`stage a|in align/{s}|start {s}.start|end {s}.done`))
+    == [("s=s1", [:unended(0)]), ("s=s2", [])]
+}
+
+test "otherwise the tasks are those that markers name, and each keeps its own" {
+  for at, name in ["b1/start/x", "b1/start/y", "b2/done/x", "b1/done/x", "b3/start/.x"] {
+    touch(name, at)
+  }
+
+  found = scan_with(`stage a|in {batch}|start start/{s}|end done/{s}`)
+  expect tasks_in(found) == [
+    ("batch=b1,s=x", [timed(0, 3)]),
+    ("batch=b1,s=y", [:unended(1)]),
+    ("batch=b2,s=x", [:unstarted(2)]),
+  ]
+  expect found.run.jobs.map(job => job.folder.join("/")) == ["b1", "b1", "b2"]
+}
+
+test "the first line that a file matches gives its labels" {
+  touch("x.1.s", 0)
+  (lines, task) = each((`start {a}.s|start {a}.*.s`, "a=x.1"), (`start {a}.*.s|start {a}.s`, "a=x"))
+  expect tasks_in(scan_with(`stage a|in .|end {a}.e|` + lines)) == [(task, [:unended(0)])]
+}
+
+test "a file can't start one task and end another" {
+  touch("logs/s1.done.log", 0)
+  expect scan_with(`stage a|in logs|start {s}.log|end {s}.done.log`) fails AmbiguousMarker {
+    path: "logs/s1.done.log",
+    stage: "a",
+  }
+}
+
+test "tasks are in order of their texts, with the labels as the plan first uses them" {
+  for name in ["1_s10_x", "1_s1_x", "2_s1_x", "10_s1_x"] { touch("{name}/input", 0) }
+  first = `stage a|in none/{sample}|start s|end e`
+  expect tasks_in(scan_with(first + `|stage b|in {chr}_{sample}_x|start s|end e`))
+      .map(task => task.0)
+    == ["sample=s1,chr=1", "sample=s1,chr=10", "sample=s1,chr=2", "sample=s10,chr=1"]
+}
+
+test "a task has its own tries, even in folders that it shares" {
+  for at, name in ["try-1/x.s", "try-1/y.s", "try-2/x.s", "try-1/y.e", "try-1/x.e"] {
+    touch(name, at)
+  }
+
+  expect tasks_in(scan_with(`stage a|in .|start try-*/{s}.s|end try-*/{s}.e`))
+    == [("s=x", [:unended(0), :unended(2), :unstarted(4)]), ("s=y", [timed(1, 3)])]
+}

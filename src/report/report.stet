@@ -37,7 +37,7 @@ pub fn render(scanned: Scan, now: Moment, top: Int, rows: Int) -> Text {
 }
 
 fn overview(run: Run, extent: Span) -> Text {
-  tasks = Set.of(run.jobs.map(job => job.task_name())).size.with_noun("task", "tasks")
+  tasks = Set.of(run.jobs.map(job => job.task())).size.with_noun("task", "tasks")
   """
     Run of {tasks} over {format_length(extent.length())}
       from {format_time(extent.from)} to {format_time(extent.to)}. All times are UTC.
