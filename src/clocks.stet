@@ -1,20 +1,16 @@
 // Finds the orderings that one true clock couldn't have produced.
-import ./attempts { Side }
 import ./plan { Dependency }
 import ./runs { Hold, Run, hold_at, is_declared }
-import ./timing { Time }
-import ./wild { WildMarker }
 
 pub type FaultKind =
   | reversed                 // An attempt ends before it starts.
   | early(dependency: Size)  // An attempt opens before a job that it waits for has closed.
   | future                   // A marker is later than the survey itself.
-  | wild(Side, Time)         // A marker is so far from the median that it was left out.
 
 pub data Fault { job: Size, kind: FaultKind, amount: Size }
 
 // The largest come first.
-pub fn faults(run: Run, now: Moment, left_out: [WildMarker] = []) -> List<Fault> {
+pub fn faults(run: Run, now: Moment) -> List<Fault> {
   // A job is only said to be ahead of one that the plan has it wait for.
   claim every fault in result {
     if fault.kind is :early(other) { is_declared(run, fault.job, other) }
@@ -34,14 +30,6 @@ pub fn faults(run: Run, now: Moment, left_out: [WildMarker] = []) -> List<Fault>
 
   for index, stage in run.plan.stages {
     for dependency in stage.after { found.append(early_attempts(run, index, dependency)) }
-  }
-
-  for marker in left_out {
-    found.push(Fault {
-      job: marker.job,
-      kind: :wild(marker.side, marker.at),
-      amount: marker.distance,
-    })
   }
 
   found.sorted_by(fault => -fault.amount)

@@ -47,9 +47,13 @@ pub fn scan(top: Path, take plan: Plan) -> Scan {
   var jobs = List<Job>(), left_out = List<WildMarker>()
   for stage, search in searches {
     for task in search.found {
-      (paired, wild_markers) = wild.sift(jobs.size, task.markers, median)
-      jobs.push(Job { stage, folder: task.folder, labels: task.labels, attempts: paired })
+      job = Job { stage, folder: task.folder, labels: task.labels, attempts: [] }
+      (paired, wild_markers) = wild.sift(job, task.markers, median)
       left_out.append(wild_markers)
+
+      // Without its wild markers, such a task wouldn't have been seen.
+      if search.markers_name_tasks and paired.is_empty() and not task.has_unread_marker { continue }
+      jobs.push(Job { ..job, attempts: paired })
     }
   }
 
@@ -64,7 +68,11 @@ fn visit(entry: WalkEntry, path: [Text], edit searches: List<Search>) -> WalkAct
     }
     :found(kind) => {
       if searches.any(search => search.is_marker(path)) {
-        time = modified_time(entry)
+        time = modified_time(entry) catch reason {
+          for edit search in searches { search.note_unread_file(path) }
+          fail reason
+        }
+
         for edit search in searches { search.note_file(path, time) }
       }
 
@@ -91,7 +99,12 @@ fn modified_time(entry: WalkEntry) -> Time {
     else fail SkipReason.unreadable("its time is outside the years 0 to 9999")
 }
 
-data FoundTask { folder: List<Text>, labels: List<Label>, markers: List<Marker> = [] }
+data FoundTask {
+  folder: List<Text>,
+  labels: List<Label>,
+  markers: List<Marker> = [],
+  has_unread_marker: Bool = false,
+}
 
 // The search for one stage's markers. Its patterns all begin at the top of the run.
 data Search {
@@ -150,6 +163,13 @@ fn Search.note_file(edit self, path: [Text], time: Time) {
   try_folder = copy path[@folders.names.size..][..@try_depth]
   task = @task_of(path, side)
   @found[task].markers.push(Marker { side, at: time, try_folder })
+}
+
+// A marker whose time can't be read still shows that its task is there.
+fn Search.note_unread_file(edit self, path: [Text]) {
+  if not @is_marker(path) { return }
+  task = @task_of(path, if @is_start(path) { :start } else { :end })
+  @found[task].has_unread_marker = true
 }
 
 // Where in `found` a marker's task is. It's added if this is the first marker to name it.

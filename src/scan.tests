@@ -315,18 +315,18 @@ fn scan_two_stages(first: Int, middle: Int, last: Int) -> Scan {
 test "a marker is kept at exactly 365 days from the median, and no further" {
   expect scan_two_stages(-year, 0, year).left_out.is_empty()
   expect scan_two_stages(-year - 1, 0, year + 1).left_out == [
-    WildMarker { job: 0, side: :start, at: -year - 1, distance: year + 1 },
-    WildMarker { job: 1, side: :end, at: year + 1, distance: year + 1 },
+    WildMarker { stage: 0, task: :folder(["t"]), side: :start, at: -year - 1, distance: year + 1 },
+    WildMarker { stage: 1, task: :folder(["t"]), side: :end, at: year + 1, distance: year + 1 },
   ]
 }
 
 test "a file counts once for each stage that it marks, toward the median and in the listing" {
-  expect scan_two_stages(0, 2 * year, 1).left_out.map(marker => (Int(marker.job), marker.side))
+  expect scan_two_stages(0, 2 * year, 1).left_out.map(marker => (Int(marker.stage), marker.side))
     == [(0, :end), (1, :start)]
 
   // Counted once, the middle file would be the wild one here too.
   expect scan_two_stages(2 * year, 0, 2 * year + 1).left_out
-      .map(marker => (Int(marker.job), marker.side))
+      .map(marker => (Int(marker.stage), marker.side))
     == [(0, :start), (1, :end)]
 }
 
@@ -470,4 +470,22 @@ test "a task has its own tries, even in folders that it shares" {
 
   expect tasks_in(scan_with(`stage a|in .|start try-*/{s}.s|end try-*/{s}.e`))
     == [("s=x", [:unended(0), :unended(2), :unstarted(4)]), ("s=y", [timed(1, 3)])]
+}
+
+const flat_stage = `stage a|in logs|start {s}.s|end {s}.e`
+
+test "a task that only wild markers name is only in their listing" {
+  for (name, ms) in [("x.s", 1), ("x.e", 2), ("z.s", 3), ("z.e", 4)] { touch("logs/{name}", ms) }
+  (_, without) = split_report(scan_with(flat_stage))
+  touch("logs/y.e", 2 * year + 3)
+  row = "a s=y 730d 00:00:00.000 end dated 1972-01-01 00:00:00.003"
+    + " is far from the median, and was left out"
+  expect split_report(scan_with(flat_stage)) == ([row], without)
+}
+
+test "a marker whose time can't be read still names its task" {
+  touch("logs/x.e", 1)
+  stamp(each("logs/y.s", "logs/y.e"), FileTime.from_seconds(Int.max_value()))
+  expect tasks_in(scan_with(flat_stage)) == [("s=x", [:unstarted(1)]), ("s=y", [])]
+  expect scan_with(flat_stage).skipped.size == 1
 }

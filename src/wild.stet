@@ -1,11 +1,13 @@
 // Leaves out the markers that are dated too far from the rest of the run to be believed.
 import ./attempts { Attempt, Marker, Side, are_in_order, count_found, count_used }
+import ./runs { Job, Task }
 import ./timing { Time }
 import ./tries
 
 const max_distance = 365 * 24h.ms()
 
-pub data WildMarker { job: Size, side: Side, at: Time, distance: Size }
+// The run may have no job for it, since a task that only wild markers name is left out too.
+pub data WildMarker { stage: Size, task: Task, side: Side, at: Time, distance: Size }
 
 // Of two middle times this takes the lower.
 pub fn median(times: [Time]) -> Time? {
@@ -19,7 +21,7 @@ pub fn median(times: [Time]) -> Time? {
 }
 
 // Makes one job's attempts from its markers, and returns the wild ones beside them.
-pub fn sift(job: Size, markers: [Marker], middle: Time) -> (List<Attempt>, List<WildMarker>) {
+pub fn sift(job: Job, markers: [Marker], middle: Time) -> (List<Attempt>, List<WildMarker>) {
   // Every marker is used once or left out.
   claim every side: Side {
     every at: Time {
@@ -36,7 +38,8 @@ pub fn sift(job: Size, markers: [Marker], middle: Time) -> (List<Attempt>, List<
   }
 
   claim every wild in result.1 {
-    wild.job == job
+    wild.stage == job.stage
+      and wild.task == job.task()
       and wild.distance == (wild.at - middle).abs()
       and wild.distance > 365 * 86_400_000
   }
@@ -46,7 +49,13 @@ pub fn sift(job: Size, markers: [Marker], middle: Time) -> (List<Attempt>, List<
 
   kept = markers.filter(marker => not is_wild(marker, middle))
   left_out = markers.filter(marker => is_wild(marker, middle)).map(marker => {
-    WildMarker { job, side: marker.side, at: marker.at, distance: (marker.at - middle).abs() }
+    WildMarker {
+      stage: job.stage,
+      task: job.task(),
+      side: marker.side,
+      at: marker.at,
+      distance: (marker.at - middle).abs(),
+    }
   })
 
   (tries.pair(kept), left_out)

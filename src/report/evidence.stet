@@ -4,6 +4,7 @@ import ../clocks { Fault }
 import ../runs { Job, Run }
 import ../scan { Skipped }
 import ../timing { format_length, format_time }
+import ../wild { WildMarker }
 import ./layout { listing }
 
 pub fn retries(run: Run, top: Int) -> Text {
@@ -25,25 +26,43 @@ fn time_to_last_attempt(job: Job) -> Int {
   job.attempts[job.attempts.size - 1].opening() - job.attempts[0].opening()
 }
 
-pub fn impossible_orderings(run: Run, faults: [Fault], top: Int) -> Text {
+type Finding = fault(read Fault) | wild(read WildMarker)
+
+pub fn impossible_orderings(run: Run, faults: [Fault], left_out: [WildMarker], top: Int) -> Text {
+  var found = List<(Int, Finding)>()
+  for fault in faults { found.push((fault.amount, :fault(fault))) }
+  for marker in left_out { found.push((marker.distance, :wild(marker))) }
+  found.sort_by_int(((amount, _)) => -amount)
   listing(
     "Impossible orderings",
     [("stage", :left), ("task", :left), ("by", :right), ("what", :left)],
-    faults,
+    found,
     top,
-    fault => {
-      job = run.jobs[fault.job]
-      what = match fault.kind {
-        :reversed => "ends before it starts"
-        :early(other) => "is ahead of {run.describe(run.jobs[other])}, which it waits for"
-        :future => "is dated in the future"
-        :wild(side, at) =>
-          "{side.name} dated {format_time(at)} is far from the median, and was left out"
-      }
-
-      [run.stage_name(job), job.task_name(), format_length(fault.amount), what]
+    ((_, finding)) => match finding {
+      :fault(fault) => fault_row(run, fault)
+      :wild(marker) => wild_row(run, marker)
     },
   )
+}
+
+fn fault_row(run: Run, fault: Fault) -> List<Text> {
+  job = run.jobs[fault.job]
+  what = match fault.kind {
+    :reversed => "ends before it starts"
+    :early(other) => "is ahead of {run.describe(run.jobs[other])}, which it waits for"
+    :future => "is dated in the future"
+  }
+
+  [run.stage_name(job), job.task_name(), format_length(fault.amount), what]
+}
+
+fn wild_row(run: Run, marker: WildMarker) -> List<Text> {
+  [
+    run.plan.stages[marker.stage].name,
+    marker.task.name(),
+    format_length(marker.distance),
+    "{marker.side.name} dated {format_time(marker.at)} is far from the median, and was left out",
+  ]
 }
 
 pub fn missing_markers(run: Run, top: Int) -> Text {

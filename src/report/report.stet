@@ -30,7 +30,7 @@ pub fn render(scanned: Scan, now: Moment, top: Int, rows: Int) -> Text {
     waits.totals(accounts),
     waits.stage_shares(run, steps, accounts),
     evidence.retries(run, top),
-    evidence.impossible_orderings(run, clocks.faults(run, now, scanned.left_out), top),
+    evidence.impossible_orderings(run, clocks.faults(run, now), scanned.left_out, top),
     evidence.missing_markers(run, top),
     not_read,
   ].join("\n")
