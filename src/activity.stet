@@ -1,5 +1,5 @@
 // How many tasks were active at each moment of the run.
-import ./runs { Job, Run }
+import ./runs { Job, Run, Task }
 import ./timing { Span, Time }
 
 // A task is active while any of its stages is in a timed attempt. It's unsure if it isn't active,
@@ -20,7 +20,7 @@ pub fn stretches(run: Run, extent: Span) -> List<Stretch> {
       changes.extend([Change { at: span.from, active: 1 }, Change { at: span.to, active: -1 }])
     }
 
-    for span in merged(jobs.flat_map(job => possible_spans(job, extent, deadlines))) {
+    for span in merged(jobs.flat_map(job => possible_spans(run, job, extent, deadlines))) {
       changes.extend([Change { at: span.from, possible: 1 }, Change { at: span.to, possible: -1 }])
     }
   }
@@ -45,17 +45,17 @@ fn timed_spans(job: Job) -> List<Span> {
   job.attempts.filter_map(attempt => if attempt is :timed(span) { span } else { none })
 }
 
-// For a stage and a folder, the first opening of a job that waits for that stage in all its folders
-// at or below that one.
-type Deadlines = Map<(Size, List<Text>), Time>
+// For a stage, one that it waits for and the part that their tasks share, the first opening of a
+// job that waits.
+type Deadlines = Map<(Size, Size, Task), Time>
 
 fn deadlines_in(run: Run) -> Deadlines {
   var deadlines = Deadlines()
   for job in run.jobs {
     opening = job.attempts.first()?.opening() else continue
     for dependency in run.plan.stages[job.stage].after {
-      shared = copy job.folder[..run.plan.shared_depth(job.stage, dependency)]
-      edit deadline = deadlines.get_or_insert((dependency.stage, shared), opening)
+      shared = run.shared_part(job.stage, dependency, job)
+      edit deadline = deadlines.get_or_insert((job.stage, dependency.stage, shared), opening)
       deadline = min(deadline, opening)
     }
   }
@@ -64,10 +64,12 @@ fn deadlines_in(run: Run) -> Deadlines {
 }
 
 // When the first job that waits for this one opened, if any did.
-fn deadline_of(job: Job, deadlines: Deadlines) -> Time? {
+fn deadline_of(run: Run, job: Job, deadlines: Deadlines) -> Time? {
   var found = List<Time>()
-  for depth in 0..=job.folder.size {
-    if deadlines.get((job.stage, copy job.folder[..depth])) is some(at) { found.push(at) }
+  for index, stage in run.plan.stages {
+    dependency = stage.after.first_where(each => each.stage == job.stage) else continue
+    shared = run.shared_part(index, dependency, job)
+    if deadlines.get((index, job.stage, shared)) is some(at) { found.push(at) }
   }
 
   found.min()
@@ -76,9 +78,9 @@ fn deadline_of(job: Job, deadlines: Deadlines) -> Time? {
 // When the job could have been running. Where a marker is missing, that reaches as far as the
 // neighboring attempt, or else the edge of the run. A job with no markers is taken not to have run,
 // unless one that waits for it did.
-fn possible_spans(job: Job, extent: Span, deadlines: Deadlines) -> List<Span> {
+fn possible_spans(run: Run, job: Job, extent: Span, deadlines: Deadlines) -> List<Span> {
   if job.attempts.is_empty() {
-    deadline = deadline_of(job, deadlines) else return []
+    deadline = deadline_of(run, job, deadlines) else return []
     return [Span { from: extent.from, to: deadline }]
   }
 

@@ -1,7 +1,8 @@
 // Follows the run's last marker back through whatever each job waited for last.
+import ./labels { Label, agree }
 import ./pattern { are_nested }
 import ./plan { Stage }
-import ./runs { Hold, Job, Run, hold_at, hold_at_is_last, is_declared, is_last_hold }
+import ./runs { Hold, Job, Run, hold_at, hold_at_is_last, is_declared, is_in_scope, is_last_hold }
 import ./timing { Time }
 
 // A job on the chain. Its attempts from `first` to `last` are the ones that delayed the finish.
@@ -45,7 +46,7 @@ spec fn has_ended(job: Job, opening: Int) -> Bool {
   }
 }
 
-// Each stage that the plan has this job wait for has a folder in which it could have left an end.
+// Each stage that the plan has this job wait for has a task that could have left an end.
 spec fn has_awaited_folders(run: Run, waiter: Int) -> Bool {
   job = run.jobs.get(waiter) else return false
   every dependency in run.plan.stages[job.stage].after {
@@ -57,28 +58,26 @@ spec fn has_awaited_folders(run: Run, waiter: Int) -> Bool {
   }
 }
 
-// The obstacle is at or above this task's folder, or on the way to a file in it that would be one
-// of its markers.
-spec fn hides(obstacle: [Text], stage: Stage, folder: [Text], file: [Text]) -> Bool {
-  stage.folders.matches(folder)
-    and (obstacle.is_prefix_of(folder)
-      or obstacle.is_prefix_of(folder + file)
-        and obstacle.size < folder.size + file.size
-        and any marker in stage.starts + stage.ends {
-          stage.folders.join(marker).matches(folder + file)
-        })
+// The obstacle is at or above one of the stage's folders, or on the way to one of its markers. That
+// has this path, and gives these labels.
+spec fn hides(obstacle: [Text], stage: Stage, path: [Text], labels: [Label]) -> Bool {
+  obstacle.is_prefix_of(path)
+    and (stage.folders.gives(path, labels)
+      or obstacle.size < path.size and any marker in stage.starts + stage.ends {
+        stage.folders.join(marker).gives(path, labels)
+      })
 }
 
 // No link or unreadable folder hides a task that this job would wait for, or a marker of one,
 // whether or not the run has that task.
 spec fn awaits_nothing_hidden(run: Run, job: Job) -> Bool {
-  every folder: List<Text> {
-    every file: List<Text> {
+  every path: List<Text> {
+    every labels: List<Label> {
       every obstacle in run.obstacles {
         every dependency in run.plan.stages[job.stage].after {
-          if hides(obstacle, run.plan.stages[dependency.stage], folder, file) {
-            dependency.scope is not :all
-              and any i in 0..min(job.folder.size, folder.size) { job.folder[i] != folder[i] }
+          awaited = run.plan.stages[dependency.stage]
+          if hides(obstacle, awaited, path, labels) {
+            not is_in_scope(dependency.scope, job, path.first_items(awaited.depth()), labels)
           }
         }
       }
@@ -187,7 +186,7 @@ fn step_back(run: Run, position: Position) -> (Step, Position?) {
     hold_at_is_last(run, other, holds[i], opening)
   }
 
-  // A stage whose folders are gone left no end either.
+  // A stage whose tasks are gone left no end either.
   has_folders = run.plan.stages[job.stage].after.all(dependency => {
     not run.plan.applies_in(dependency, job.folder)
       or others.any(other => run.jobs[other].stage == dependency.stage)
@@ -212,10 +211,11 @@ fn may_await_hidden(run: Run, job: Job) -> Bool {
 
   run.plan.stages[job.stage].after.any(dependency => {
     awaited = run.plan.stages[dependency.stage]
-    run.obstacles.any(obstacle => {
-      awaited.may_hide_behind(obstacle)
-        and (dependency.scope is :all
-          or are_nested(job.folder, obstacle.first_items(awaited.depth())))
+    run.obstacles.any(obstacle => match dependency.scope {
+      :nested => awaited.may_hide_behind(obstacle, [])
+        and are_nested(job.folder, obstacle.first_items(awaited.depth()))
+      :labels => awaited.may_hide_behind(obstacle, job.labels)
+      :all => awaited.may_hide_behind(obstacle, [])
     })
   })
 }
@@ -231,8 +231,11 @@ fn dependencies(run: Run, waiter: Size) -> List<Size> {
   var found = List<Size>()
   for index, other in run.jobs {
     is_awaited = after.any(dependency => {
-      dependency.stage == other.stage
-        and (dependency.scope is :all or are_nested(job.folder, other.folder))
+      dependency.stage == other.stage and match dependency.scope {
+        :nested => are_nested(job.folder, other.folder)
+        :labels => agree(job.labels, other.labels)
+        :all => true
+      }
     })
 
     if is_awaited { found.push(index) }

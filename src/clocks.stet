@@ -1,6 +1,6 @@
 // Finds the orderings that one true clock couldn't have produced.
 import ./plan { Dependency }
-import ./runs { Hold, Run, hold_at, is_declared }
+import ./runs { Hold, Run, Task, hold_at, is_declared }
 
 pub type FaultKind =
   | reversed                 // An attempt ends before it starts.
@@ -36,19 +36,18 @@ pub fn faults(run: Run, now: Moment) -> List<Fault> {
 }
 
 // When thousands of jobs each wait for thousands, there are too many pairs to compare. So the holds
-// are grouped by the part of the folder that a dependent has to share.
+// are grouped by the part of the task that a dependent has to share.
 fn early_attempts(run: Run, stage: Size, dependency: Dependency) -> List<Fault> {
   proved require stage < run.plan.stages.size and run.plan.stages[stage].after.has(dependency)
   claim every fault in result {
     fault.kind is :early(other) and is_declared(run, fault.job, other)
   }
 
-  depth = run.plan.shared_depth(stage, dependency)
-  groups = latest_holds(run, dependency.stage, depth)
+  groups = latest_holds(run, stage, dependency)
   var found = List<Fault>()
   for index, job in run.jobs {
     if job.stage != stage { continue }
-    holds = groups.get(job.folder[..depth]) else continue
+    holds = groups.get(run.shared_part(stage, dependency, job)) else continue
     for attempt in job.attempts {
       opening = attempt.opening()
       hold = hold_at(holds, opening) else continue
@@ -62,22 +61,22 @@ fn early_attempts(run: Run, stage: Size, dependency: Dependency) -> List<Fault> 
 }
 
 // Each group is in order of `from`, and keeps only the holds that outlast all those before them.
-fn latest_holds(run: Run, stage: Size, depth: Size) -> Map<List<Text>, List<Hold>> {
-  claim are_grouped(run, stage, depth, result)
+fn latest_holds(run: Run, stage: Size, dependency: Dependency) -> Map<Task, List<Hold>> {
+  claim are_grouped(run, stage, dependency, result)
 
   var holds = List<Hold>()
   for index, job in run.jobs {
-    invariant every hold in holds { run.jobs.get(hold.job)?.stage == stage }
+    invariant every hold in holds { run.jobs.get(hold.job)?.stage == dependency.stage }
 
-    if job.stage == stage { holds.append(run.holds(index)) }
+    if job.stage == dependency.stage { holds.append(run.holds(index)) }
   }
 
   holds.sort_by_int(hold => hold.from)
-  var groups = Map<List<Text>, List<Hold>>()
+  var groups = Map<Task, List<Hold>>()
   for hold in holds {
-    invariant are_grouped(run, stage, depth, groups)
+    invariant are_grouped(run, stage, dependency, groups)
 
-    edit group = groups.get_or_insert(run.jobs[hold.job].folder[..depth], [])
+    edit group = groups.get_or_insert(run.shared_part(stage, dependency, run.jobs[hold.job]), [])
     if group.last() is some(latest) and latest.until >= hold.until { continue }
     group.push(hold)
   }
@@ -85,14 +84,18 @@ fn latest_holds(run: Run, stage: Size, depth: Size) -> Map<List<Text>, List<Hold
   groups
 }
 
-// Each group has only holds of this stage, from folders that begin with the group's key.
-spec fn are_grouped(run: Run, stage: Int, depth: Int, groups: Map<List<Text>, List<Hold>>) -> Bool {
+// Each group has only holds of the awaited stage, from tasks whose shared part is the group's key.
+spec fn are_grouped(
+  run: Run,
+  stage: Size,
+  dependency: Dependency,
+  groups: Map<Task, List<Hold>>,
+) -> Bool {
   every key, group in groups {
     every hold in group {
       run.jobs.get(hold.job) is some(job)
-        and job.stage == stage
-        and key.size == depth
-        and key.is_prefix_of(job.folder)
+        and job.stage == dependency.stage
+        and key == run.shared_part(stage, dependency, job)
     }
   }
 }

@@ -3,6 +3,11 @@ import glob
 
 pub data Label { name: Text, text: Text }
 
+// Whether each label that both have has the same text in both.
+pub fn agree(a: [Label], b: [Label]) -> Bool {
+  a.all(own => b.all(other => own.name != other.name or own.text == other.text))
+}
+
 // A literal keeps its backslashes, and a wildcard is `*` or `?`.
 pub type Piece = literal(Text) | wildcard(Text) | label(Text)
 

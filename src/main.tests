@@ -13,16 +13,17 @@ const plan_text = """
     after work
   """
 
-// Each file's time is in minutes after 2020-01-01 00:00.
+// A file's time is in minutes after 2020-01-01 00:00.
+fn touch(name: Str, minutes: Int) {
+  main_host().edit_disk(disk => {
+    disk.time = (1_577_836_800 + minutes * 60) * 1_000_000_000
+    disk.write_file("run/{name}", [])
+  })
+}
+
 fn with_run(markers: [(Str, Int)], scene: fn()) {
   scenarios.run(main, autostart: false, files: [("plan", plan_text), ("run/notes", "")], () => {
-    for (name, minutes) in markers {
-      main_host().edit_disk(disk => {
-        disk.time = (1_577_836_800 + minutes * 60) * 1_000_000_000
-        disk.write_file("run/{name}", [])
-      })
-    }
-
+    for (name, minutes) in markers { touch(name, minutes) }
     scene()
   })
 }
@@ -709,7 +710,7 @@ test "a file is only a marker if it gives each label a text, and the same one ea
   (lines, files) = each(
     (
       `stage align|in align/{sample}|start started|end done`
-        + `|stage call|in logs|start {sample}_{chr}.start|end {sample}_{chr}.done|after all align`
+        + `|stage call|in logs|start {sample}_{chr}.start|end {sample}_{chr}.done|after align`
         + `|stage merge|in .|start started|end done|after call`,
       "align/s1/notes.txt logs/s1.start logs/_2.done logs/.s1_2.start",
     ),
@@ -732,6 +733,16 @@ test "a file is only a marker if it gives each label a text, and the same one ea
 test "a plan that misuses labels exits with 2" with scenarios {
   (lines, message) = each(
     (
+      `stage align|in work/{sample}|start started|end done`
+        + `|stage call|in work/{chrom}|start call.start|end call.done|after align`,
+      "line 9 of the plan: 'align' shares no label with this stage, so write 'after all align'",
+    ),
+    (
+      `stage index|in ref|start started|end done`
+        + `|stage align|in align/{sample}|start started|end done|after index`,
+      "line 9 of the plan: 'index' runs in unrelated folders, so write 'after all index'",
+    ),
+    (
       `stage align|in logs|start {sample}.{lane}.start|end {sample}.done`,
       "line 4 of the plan: label 'lane' isn't in 'in', so every 'start' and 'end' needs it",
     ),
@@ -751,5 +762,149 @@ test "a plan that misuses labels exits with 2" with scenarios {
   with_run([("logs/s1.done.log", 0)], () => {
     write_plan(lines)
     expect run_command("plan run") == refusal(message)
+  })
+}
+
+const started_done = "|start started|end done"
+const align_by_stage = `stage align|in align/{sample}` + started_done
+const call_by_stage = `|stage call|in call/{sample}|after align` + started_done
+const merge_at_top = "|stage merge|in .|after call" + started_done
+
+// Each attempt is a prefix for its markers' names, its start and its end.
+fn with_attempts(lines: Str, attempts: [(Str, Int, Int)], scene: fn()) {
+  with_run([], () => {
+    write_plan(lines)
+    for (prefix, start, end) in attempts {
+      touch("{prefix}started", start)
+      touch("{prefix}done", end)
+    }
+
+    scene()
+  })
+}
+
+// Runs the scene on two samples that are laid out by stage, without the folders that begin `gone`.
+fn with_stage_folders(gone: [Str], scene: fn()) {
+  attempts: [(Str, Int, Int); 5] = [
+    ("align/s1/", at(8), at(9)),
+    ("call/s1/", at(9, 10), at(14)),
+    ("align/s2/", at(8), at(12)),
+    ("call/s2/", at(12, 5), at(13)),
+    ("", at(14, 5), at(14, 30)),
+  ]
+  kept = attempts.filter(attempt => not gone.any(prefix => attempt.0.starts_with(prefix)))
+  with_attempts(align_by_stage + call_by_stage + merge_at_top, kept, scene)
+}
+
+const chain_through_s1: List<Text> = [
+  "align sample=s1 01:00:00.000 working",
+  "call sample=s1 00:10:00.000 waiting (to start)",
+  "call sample=s1 04:50:00.000 working",
+  "merge . 00:05:00.000 waiting (to start)",
+  "merge . 00:25:00.000 working",
+]
+
+test "with a folder for each stage, a stage waits for its own sample" with scenarios {
+  with_stage_folders([], () => {
+    expect section("Run").starts_with("Run of 3 tasks")
+    expect chain_rows() == chain_through_s1
+    expect_clean_run(working: "06:15", waiting: "00:15", span: "06:30")
+  })
+}
+
+test "with all the markers in one folder, it does too" with scenarios {
+  markers: [(Str, Int); 11] = [
+    ("logs/s1.v2.align.start.1", at(8)),
+    ("logs/s1.v2.align.start.2", at(8, 20)),
+    ("logs/s1.v2.align.done", at(9)),
+    ("logs/s1.v2.call.start.1", at(9, 10)),
+    ("logs/s1.v2.call.done", at(14)),
+    ("logs/s2.align.start.1", at(8)),
+    ("logs/s2.align.done", at(12)),
+    ("logs/s2.call.start.1", at(12, 5)),
+    ("logs/s2.call.done", at(13)),
+    ("started", at(14, 5)),
+    ("done", at(14, 30)),
+  ]
+  with_run(markers, () => {
+    write_plan(
+      `stage align|in logs|start {sample}.align.start.*|end {sample}.align.done`
+        + `|stage call|in logs|start {sample}.call.start.*|end {sample}.call.done|after align`
+        + merge_at_top
+    )
+    expect section("Run").starts_with("Run of 3 tasks")
+    expect section("Retries").lines()[2..] == ["  align  sample=s1.v2         2   00:20:00.000"]
+    expect_totals(working: "05:55", waiting: "00:15", unknown: "00:20", span: "06:30")
+  })
+}
+
+test "a further label fans a sample out, and back" with scenarios {
+  attempts: [(Str, Int, Int); 7] = [
+    ("align/t_1/", at(8), at(9)),
+    ("call/t_1_1/", at(9, 10), at(10)),
+    ("call/t_1_2/", at(9, 10), at(11)),
+    ("gather/t_1/", at(11, 30), at(14)),
+    ("align/n/", at(8), at(12)),
+    ("call/n_1/", at(12, 5), at(13)),
+    ("gather/n/", at(13), at(13, 30)),
+  ]
+  call = `|stage call|in call/{sample}_{chr}|after align` + started_done
+  gather = `|stage gather|in gather/{sample}|after call` + started_done
+  with_attempts(align_by_stage + call + gather, attempts, () => {
+    expect section("Run").starts_with("Run of 5 tasks")
+    expect chain_rows() == [
+      "align sample=t_1 01:00:00.000 working",
+      "call sample=t_1,chr=2 00:10:00.000 waiting (to start)",
+      "call sample=t_1,chr=2 01:50:00.000 working",
+      "gather sample=t_1 00:30:00.000 waiting (to start)",
+      "gather sample=t_1 02:30:00.000 working",
+    ]
+    expect_clean_run(working: "05:20", waiting: "00:40", span: "06:00")
+  })
+}
+
+test "a link in another sample's place can't hide this one's markers" with scenarios {
+  with_stage_folders(["align/s2"], () => {
+    make_link("run/align/s2")
+    expect chain_rows() == chain_through_s1
+    expect_totals(working: "06:15", waiting: "00:15", unknown: "00:00", span: "06:30")
+    expect section("Missing").lines()[2..] == ["  align  sample=s2  no start and no end"]
+  })
+}
+
+test "a link in a stage's place cuts the chain short" with scenarios {
+  with_stage_folders(["align"], () => {
+    make_link("run/align")
+    expect section("Run").starts_with("Run of 3 tasks")
+    expect chain_rows()[..3] == chain_through_s1[2..] and section("Chain").contains("cut short")
+    expect_clean_run(working: "05:15", waiting: "00:05", span: "05:20")
+  })
+}
+
+test "a wait is unknown if no task has the awaited labels" with scenarios {
+  with_stage_folders(["align/s1"], () => {
+    index = "stage index|in .|start index.start|end index.done|"
+    write_plan(index + align_by_stage + call_by_stage + "|after index" + merge_at_top)
+    touch("index.start", at(7))
+    touch("index.done", at(8))
+    expect chain_rows()[..2] == [
+      "index . 01:00:00.000 working",
+      "call sample=s1 01:10:00.000 unknown (a dependency has no end)",
+    ]
+    expect chain_rows()[2..] == chain_through_s1[2..]
+    expect_totals(working: "06:15", waiting: "00:05", unknown: "01:10", span: "07:30")
+  })
+}
+
+test "a start is only early for its own sample, which counts once" with scenarios {
+  with_stage_folders([], () => {
+    touch("call/s2/started", at(11, 58))
+    expect section("Impossible").lines()[2..]
+      == ["  call   sample=s2  00:02:00.000  is ahead of align (sample=s2), which it waits for"]
+    expect section("Tasks active")
+        .lines()[2..]
+        .filter_map(row => row.words().get(3)?.to_int())
+        .max()
+      == 2
   })
 }

@@ -44,12 +44,13 @@ pub fn Pattern.matches(self, path: [Text]) -> Bool {
   path.size == @names.size and @begins_with(path)
 }
 
-pub fn Pattern.may_match_inside(self, folder: [Text]) -> Bool {
-  folder.size < @names.size and @begins_with(folder)
+// The path matches, and has these labels.
+pub spec fn Pattern.gives(self, path: [Text], labels: [Label]) -> Bool {
+  path.size == @names.size and @read(path) is some(found) and found == labels
 }
 
-pub fn Pattern.may_match_at_or_inside(self, folder: [Text]) -> Bool {
-  folder.size <= @names.size and @begins_with(folder)
+pub fn Pattern.may_match_inside(self, folder: [Text]) -> Bool {
+  folder.size < @names.size and @begins_with(folder)
 }
 
 // Whether this could match the folder, or one above or below it.

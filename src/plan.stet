@@ -1,10 +1,12 @@
 // The user's description of a run: its stages, their markers, and what waits for what.
-import ./labels { NamePattern }
+import ./labels { Label, NamePattern, agree }
 import ./pattern { Pattern, are_related_by }
 
-// Which of another stage's folders to wait for: those that are the same as, above or below one's
-// own, or all of them.
-pub type Scope = nested | all
+// Which of another stage's tasks to wait for.
+pub type Scope =
+  | nested  // Those whose folders are the same as, above or below one's own.
+  | labels  // Those that agree with one's own on every label that they share.
+  | all
 
 pub data Dependency { stage: Size, scope: Scope }
 
@@ -32,11 +34,19 @@ pub fn Stage.try_depth(self) -> Size {
   folders.map(each => each.common_prefix(folders[0]).size).min() else panic("a stage has markers")
 }
 
-// Whether a link or an unreadable folder at this path could hide one of the stage's tasks, or a
-// marker of one.
-pub fn Stage.may_hide_behind(self, obstacle: [Text]) -> Bool {
-  if obstacle.size <= @depth() { return @folders.may_match_at_or_inside(obstacle) }
-  (@starts + @ends).any(marker => @folders.join(marker).may_match_inside(obstacle))
+// Whether a link or an unreadable folder at this path could hide one of the stage's tasks that
+// agrees with these labels, or a marker of one.
+pub fn Stage.may_hide_behind(self, obstacle: [Text], labels: [Label]) -> Bool {
+  if obstacle.size <= @depth() {
+    return @folders.read(obstacle) is some(given) and agree(labels, given)
+  }
+
+  (@starts + @ends).any(marker => {
+    whole = @folders.join(marker)
+    obstacle.size < whole.names.size
+      and whole.read(obstacle) is some(given)
+      and agree(labels, given)
+  })
 }
 
 // Keeps one dependency for each stage, or a start that's ahead of it would be listed twice.
@@ -49,9 +59,17 @@ fn Stage.wait_for(edit self, dependency: Dependency) {
   if dependency.scope is :all { known.scope = :all }
 }
 
-// A stage only waits for earlier ones, so there's no cycle.
+// A stage only waits for earlier ones, so there's no cycle. Folders never decide a wait between two
+// stages with labels.
 pub data Plan { stages: List<Stage> }
-  where every index, stage in stages { stage.after.all(dependency => dependency.stage < index) }
+  where every index, stage in stages {
+    stage.after.all(dependency => {
+      dependency.stage < index
+        and (dependency.scope is not :nested
+          or stage.labels.is_empty()
+          or stages[dependency.stage].labels.is_empty())
+    })
+  }
 
 // Whether the stage has anything to wait for in this folder, going by the plan alone.
 pub fn Plan.waits_in(self, stage: Size, folder: [Text]) -> Bool {
@@ -60,15 +78,7 @@ pub fn Plan.waits_in(self, stage: Size, folder: [Text]) -> Bool {
 
 // Whether the dependency gives this folder something to wait for, whatever the run holds.
 pub fn Plan.applies_in(self, dependency: Dependency, folder: [Text]) -> Bool {
-  dependency.scope is :all or @stages[dependency.stage].folders.may_nest_with(folder)
-}
-
-// How many leading names a folder of this stage shares with each folder that it waits for.
-pub fn Plan.shared_depth(self, stage: Size, dependency: Dependency) -> Size {
-  match dependency.scope {
-    :all => 0
-    :nested => min(@stages[stage].depth(), @stages[dependency.stage].depth())
-  }
+  dependency.scope is not :nested or @stages[dependency.stage].folders.may_nest_with(folder)
 }
 
 pub data Mistake { line_number: Int, message: Text }
@@ -162,7 +172,7 @@ fn parse_stage(heading: Line, body: [Line], earlier: [Stage]) -> Stage {
       "in" => {}
       "start" => stage.starts.push(line.marker_pattern())
       "end" => stage.ends.push(line.marker_pattern())
-      "after" => stage.wait_for(parse_dependency(line, stage.folders, earlier))
+      "after" => stage.wait_for(parse_dependency(line, stage, earlier))
       else => fail line.mistake("expected 'stage', 'in', 'start', 'end' or 'after'")
     }
   }
@@ -197,14 +207,19 @@ fn parse_folders(body: [Line]) -> Pattern {
   line.pattern()
 }
 
-fn parse_dependency(line: Line, folders: Pattern, earlier: [Stage]) -> Dependency {
+fn parse_dependency(line: Line, waiter: Stage, earlier: [Stage]) -> Dependency {
   spec words = line.value.words().list()
 
-  // `after STAGE` is never refused if some folders of the two stages could be related.
+  // If both stages have labels, `after STAGE` is refused just if they share none. Otherwise it's
+  // never refused if some folders of the two stages could be related.
   claim if words is [name] and earlier.first_where(each => each.name == name) is some(awaited) {
-    every own: List<Text> {
-      every others: List<Text> {
-        if are_related_by(folders, awaited.folders, own, others) { succeeds }
+    if waiter.labels.size > 0 and awaited.labels.size > 0 {
+      succeeds == any label in waiter.labels { awaited.labels.has(label) }
+    } else {
+      every own: List<Text> {
+        every others: List<Text> {
+          if are_related_by(waiter.folders, awaited.folders, own, others) { succeeds }
+        }
       }
     }
   }
@@ -215,24 +230,36 @@ fn parse_dependency(line: Line, folders: Pattern, earlier: [Stage]) -> Dependenc
   // The dependency is the one that the line declares.
   claim if succeeds {
     earlier.get(result.stage) is some(awaited) and match result.scope {
-      :nested => words is [name] and name == awaited.name
+      :nested | :labels => words is [name]
+        and name == awaited.name
+        and (result.scope is :labels) == (waiter.labels.size > 0 and awaited.labels.size > 0)
       :all => words is ["all", name] and name == awaited.name
     }
   }
 
-  (name, scope) = match line.value.words().list() {
-    [only] => (only, Scope.nested)
-    ["all", second] => (second, Scope.all)
+  (name, is_all) = match line.value.words().list() {
+    [only] => (only, false)
+    ["all", second] => (second, true)
     else => fail line.mistake("expected 'after STAGE' or 'after all STAGE'")
   }
 
   stage = earlier.find_where(each => each.name == name)
     else fail line.mistake("no stage '{name}' is declared above this one")
 
+  if is_all { return Dependency { stage, scope: :all } }
+  other = earlier[stage]
+  if not waiter.labels.is_empty() and not other.labels.is_empty() {
+    if not waiter.labels.any(label => other.labels.has(label)) {
+      fail line.mistake("'{name}' shares no label with this stage, so write 'after all {name}'")
+    }
+
+    return Dependency { stage, scope: :labels }
+  }
+
   // Otherwise the line could match no folder, and would silently declare nothing.
-  if scope is :nested and not folders.may_relate_to(earlier[stage].folders) {
+  if not waiter.folders.may_relate_to(other.folders) {
     fail line.mistake("'{name}' runs in unrelated folders, so write 'after all {name}'")
   }
 
-  Dependency { stage, scope }
+  Dependency { stage, scope: :nested }
 }

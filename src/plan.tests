@@ -106,6 +106,22 @@ test "a dependency names an earlier stage that it can find" {
   expect parse("{both}after all a").stages[1].after == [Dependency { stage: 0, scope: :all }]
 }
 
+test "labels decide a wait if both stages have some, and else folders do" {
+  (awaited, waiter, scope) = each(
+    (`a/{s}`, `b/{c}_{s}`, Scope.labels),
+    (`a/{s}`, ".", Scope.nested),
+    ("a/s?", `a/{s}/{c}`, Scope.nested),
+  )
+  text = lines("stage a|in {awaited}|start s|end e|stage b|after a|in {waiter}|start s|end e")
+  expect parse(text).stages[1].after == [Dependency { stage: 0, scope }]
+  expect parse("{text}\nafter all a").stages[1].after == [Dependency { stage: 0, scope: :all }]
+}
+
+test "against a stage with no labels, a label is any text but an empty or a hidden one" {
+  expect accepts_after(`s{n}`, "s1/x") and not accepts_after(`s{n}`, "s")
+  expect accepts_after("x/*", `{a}`) and not accepts_after(".x/*", `{a}`)
+}
+
 test "a stage that's awaited twice counts once, and 'after all' wins" {
   (lines, scope) = each(
     ("after a\nafter a", Scope.nested),

@@ -2,7 +2,7 @@
 import time
 import ./attempts { Attempt, are_in_order, stay_in_order }
 import ./labels { Label }
-import ./plan { Plan }
+import ./plan { Dependency, Plan, Scope }
 import ./timing { Span, Time }
 
 // A task is known by its labels, wherever its files are. Without any, it's known by its folder.
@@ -66,22 +66,67 @@ pub fn hold_at(holds: [Hold], opening: Time) -> Hold? {
   holds[..holds.partition_point(hold => hold.from <= opening)].last()
 }
 
-// A job's folder is as deep as its stage's `in`.
+// A job's folder is as deep as its stage's `in`, and it has one text for each of its stage's
+// labels.
 pub data Run {
   plan: Plan,
   jobs: List<Job>,
   obstacles: List<List<Text>> = [],  // The links and unreadable folders that the walk stopped at.
-} where jobs.all(job => plan.stages.get(job.stage)?.depth() == job.folder.size)
+}
+  where jobs.all(job => {
+    plan.stages.get(job.stage) is some(stage)
+      and job.folder.size == stage.depth()
+      and job.labels.size == stage.labels.size
+      and every i, label in job.labels { label.name == stage.labels[i] }
+  })
+
+// The two have a different text for a label that they share.
+pub spec fn differ(a: [Label], b: [Label]) -> Bool {
+  any own in a {
+    any other in b { own.name == other.name and own.text != other.text }
+  }
+}
+
+// A dependency with this scope has the job wait for a task with this folder and these labels.
+pub spec fn is_in_scope(scope: Scope, waiter: Job, folder: [Text], labels: [Label]) -> Bool {
+  match scope {
+    :nested => every i in 0..min(waiter.folder.size, folder.size) { waiter.folder[i] == folder[i] }
+    :labels => not differ(waiter.labels, labels)
+    :all => true
+  }
+}
 
 // The plan says that the job `later` waits for the job `earlier`.
 pub spec fn is_declared(run: Run, later: Int, earlier: Int) -> Bool {
   waiter = run.jobs.get(later) else return false
   awaited = run.jobs.get(earlier) else return false
   stage = run.plan.stages.get(waiter.stage) else return false
-  depth = min(waiter.folder.size, awaited.folder.size)
-  is_nested = every i in 0..depth { waiter.folder[i] == awaited.folder[i] }
   any dependency in stage.after {
-    dependency.stage == awaited.stage and (dependency.scope is :all or is_nested)
+    dependency.stage == awaited.stage
+      and is_in_scope(dependency.scope, waiter, awaited.folder, awaited.labels)
+  }
+}
+
+// Without `after all`, no task waits for one that has a different text for a label that they share.
+pub proof fn waits_keep_to_labels(run: Run, later: Size, earlier: Size) {
+  require is_declared(run, later, earlier)
+  require differ(run.jobs[later].labels, run.jobs[earlier].labels)
+  claim run.plan.stages[run.jobs[later].stage].after.any(dependency => {
+    dependency.stage == run.jobs[earlier].stage and dependency.scope is :all
+  })
+}
+
+// The part of a job's task that one of `stage`'s dependencies goes by. A job of that stage waits
+// for just those of the awaited stage that have the same part.
+pub fn Run.shared_part(self, stage: Size, dependency: Dependency, job: Job) -> Task {
+  waiter = @plan.stages[stage]
+  awaited = @plan.stages[dependency.stage]
+  match dependency.scope {
+    :nested => :folder(job.folder[..min(waiter.depth(), awaited.depth())])
+    :labels => :labels(
+      job.labels.filter(label => waiter.labels.has(label.name) and awaited.labels.has(label.name))
+    )
+    :all => :folder([])
   }
 }
 
