@@ -1,7 +1,7 @@
 import ./fixtures {
   Leftovers, generated_run, job_of, pipeline_run, pipeline_waits, reversed, timed,
 }
-import ./sketches { sketches }
+import ./labelled_sketches { all_sketches }
 
 fn stretches_of(jobs: [Job]) -> List<Stretch> {
   run = pipeline_run(jobs)
@@ -109,13 +109,14 @@ test "the chart and the idle time match a count at each millisecond" (
 }
 
 test "they match that count with tasks inside tasks" (seed: u64, width: Width) {
-  for sketch in sketches(seed) { expect_counts(sketch.run(), sketch.waits_for, width) }
+  for sketch in all_sketches(seed) { expect_counts(sketch.run(), sketch.waits_for, width) }
 }
 
 test "work that a stage waited for is never surely idle time once its markers are lost" (
   seed: u64,
 ) {
-  for sketch in sketches(seed)[..5] {
+  all = all_sketches(seed)
+  for sketch in all[..5] + all.last_items(2) {
     whole = sketch.run()
     for lost, job in whole.jobs {
       needed = first_waiter(whole, sketch.waits_for, lost) else continue

@@ -1,6 +1,6 @@
 import ./fixtures { Leftovers, generated_run, job_of, pipeline_run, pipeline_waits, timed }
 import ./plan
-import ./sketches { sketches }
+import ./labelled_sketches { all_sketches }
 import ./slow_chain { expected_steps }
 
 // Each step's job and its range of attempts, with a question mark if it isn't known to be released.
@@ -100,7 +100,7 @@ test "the chain matches a slow model, however jumbled the markers" (leftovers: [
 }
 
 test "the chain matches that model under any plan" (seed: u64) {
-  for sketch in sketches(seed) {
+  for sketch in all_sketches(seed) {
     run = sketch.run()
     expect trace_back(run) == expected_steps(run.jobs, sketch.waits_for, sketch.stranded)
   }

@@ -3,7 +3,7 @@ import ./fixtures {
   Leftovers, generated_run, job_of, pipeline_run, pipeline_waits, reversed, timed,
 }
 import ./runs { Job }
-import ./sketches { sketches }
+import ./labelled_sketches { all_sketches }
 
 const now = Moment.from_ms(1000)
 
@@ -66,7 +66,7 @@ test "early attempts match a comparison of every pair" (leftovers: [Leftovers; 5
 
 // For each attempt and each stage that it waits for, the job that kept it waiting the longest.
 test "early attempts match that comparison under any plan, and blame the right job" (seed: u64) {
-  for sketch in sketches(seed) {
+  for sketch in all_sketches(seed) {
     run = sketch.run()
     var expected = List<(Int, Int, Int)>()
     for index, job in run.jobs {

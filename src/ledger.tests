@@ -2,6 +2,7 @@ import ./fixtures {
   Leftovers, generated_run, job_of, pipeline_run, pipeline_waits, reversed, timed,
 }
 import ./runs { Job }
+import ./labelled_sketches { all_sketches }
 import ./sketches { sketches }
 import ./slow_chain { expected_steps }
 
@@ -93,7 +94,7 @@ test "the totals match a verdict on each millisecond" (leftovers: [Leftovers; 5]
 }
 
 test "the totals match those verdicts under any plan" (seed: u64) {
-  for sketch in sketches(seed) {
+  for sketch in all_sketches(seed) {
     expect_verdicts(sketch.run(), sketch.waits_for, sketch.stranded)
   }
 }
@@ -104,7 +105,7 @@ fn totals_of(run: Run) -> List<Size> {
 }
 
 test "the totals are the same whether a stage lost its markers or its folders too" (seed: u64) {
-  for sketch in sketches(seed) {
+  for sketch in all_sketches(seed) {
     run = sketch.run()
     for lost in 0..run.plan.stages.size {
       emptied =

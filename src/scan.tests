@@ -4,6 +4,7 @@ import system { FakeDisk, FileTime }
 import ./attempts { Attempt, pair }
 import ./chain
 import ./fixtures { timed }
+import ./labelled_sketches { make_labelled_run }
 import ./report/report
 import ./sketches { Folder, sketches }
 import ./slow_chain { expected_steps }
@@ -147,10 +148,12 @@ fn write_folders(below: Str, folders: [Folder]) {
 
     // The names run against the times, which alone decide the order.
     for number, at in folder.starts.reversed() {
-      touch("{prefix}/s{folder.stage}.start.{number}", at)
+      touch("{prefix}/{folder.prefix}s{folder.stage}.start.{number}", at)
     }
 
-    for number, at in folder.ends.reversed() { touch("{prefix}/s{folder.stage}.end.{number}", at) }
+    for number, at in folder.ends.reversed() {
+      touch("{prefix}/{folder.prefix}s{folder.stage}.end.{number}", at)
+    }
   }
 }
 
@@ -488,4 +491,77 @@ test "a marker whose time can't be read still names its task" {
   stamp(each("logs/y.s", "logs/y.e"), FileTime.from_seconds(Int.max_value()))
   expect tasks_in(scan_with(flat_stage)) == [("s=x", [:unstarted(1)]), ("s=y", [])]
   expect scan_with(flat_stage).skipped.size == 1
+}
+
+test "in any layout, each marker is found once, in the task that its labels name" (seed: u64) {
+  var rng = random.new(seed)
+  for index in 0..2 {
+    sketch = make_labelled_run(edit rng, labelled_sketches.Layout.all).seen()
+    write_folders("{index}", sketch.folders)
+    touch("{index}/input", 0)
+    found = scan("run/{index}", plan.parse(sketch.plan_text))
+    expect found.run == sketch.run() and found.skipped.is_empty()
+  }
+}
+
+test "in any layout, a wait is in doubt just if a marker that it awaited could be out of sight" (
+  seed: u64,
+  obstacle: Obstacle,
+) {
+  var rng = random.new(seed)
+  for index in 0..4 {
+    whole = make_labelled_run(edit rng, labelled_sketches.Layout.all)
+    path = rng.choice(whole.hiding_places()) else continue
+    seen = whole.seen(path)
+    write_folders("{index}", seen.folders.filter(folder => folder.path != path))
+    obstruct("{index}/{path}", obstacle)
+    run = scan("run/{index}", plan.parse(seen.plan_text)).run
+    expect run.jobs == seen.run().jobs
+    expect chain.trace_back(run) == expected_steps(run.jobs, seen.waits_for, seen.stranded)
+  }
+}
+
+fn report_on(below: Str, plan_lines: Str, folders: [Folder]) -> (List<Text>, List<Text>) {
+  write_folders(below, folders)
+  touch("{below}/input", 0)
+  split_report(scan("run/{below}", plan.parse(plan_lines)))
+}
+
+test "the report is the same whether stages share the samples' folders or have their own" (
+  seed: u64,
+) {
+  var rng = random.new(seed)
+  sketch = make_labelled_run(edit rng, [:shared, :shared, :mixed]).seen()
+  moved = sketch.folders.map(folder => {
+    Folder { ..folder, path: folder.path.replace("samples", "s{folder.stage}") }
+  })
+
+  var lines = sketch.plan_text
+  for stage in 0..5 {
+    lines = lines.replace("s{stage}\nin samples", "s{stage}\nin s{stage}")
+  }
+
+  expect report_on("together", sketch.plan_text, sketch.folders) == report_on("apart", lines, moved)
+}
+
+test "in any layout, the rest of the report is as it would be without the wild markers" (
+  seed: u64,
+) {
+  var rng = random.new(seed)
+  sketch = make_labelled_run(edit rng, labelled_sketches.Layout.all).seen()
+  var wild = copy sketch.folders, tame = copy sketch.folders, moved = 0
+  most = sketch.folders.sum(folder => folder.starts.size + folder.ends.size) / 3
+  for index, folder in sketch.folders {
+    count = folder.starts.size + folder.ends.size
+    if moved + count > most or not rng.chance(0.3) { continue }
+    moved += count
+    wild[index].starts = folder.starts.map(at => Time(at - 2 * year))
+    wild[index].ends = folder.ends.map(at => Time(at + 2 * year))
+    tame[index] = Folder { ..folder, starts: [], ends: [] }
+  }
+
+  (rows, others) = report_on("wild", sketch.plan_text, wild)
+  expect rows.count(row => row.ends_with("left out")) == moved
+  expect (rows.filter(row => not row.ends_with("left out")), others)
+    == report_on("tame", sketch.plan_text, tame)
 }

@@ -2,6 +2,7 @@
 // that it tests, so slow models can start from it.
 import random { Rng }
 import ./attempts
+import ./labels { Label }
 import ./plan
 import ./runs { Job, Run }
 import ./timing { Time }
@@ -19,8 +20,16 @@ pub table Place | pattern: Str | folders: Str {
   deep          | "*/p/*"      | "n1/p/x t1/p/x t1/p/y"
 }
 
-// One stage in one folder, and the times of its markers in order.
-pub data Folder { stage: Size, path: Text, starts: List<Time>, ends: List<Time> }
+// One stage of one task, and the times of its markers in order. Their paths in the folder begin
+// with `prefix`.
+pub data Folder {
+  stage: Size,
+  path: Text,
+  starts: List<Time>,
+  ends: List<Time>,
+  labels: List<Label> = [],
+  prefix: Text = "",
+}
 
 pub data Sketch {
   plan_text: Text = "",
@@ -33,6 +42,7 @@ pub fn Sketch.run(self) -> Run {
   jobs = @folders.map(folder => Job {
     stage: folder.stage,
     folder: folder.path.split('/').filter(name => name != ".").map(name => Text(name)),
+    labels: folder.labels,
     attempts: attempts.pair(folder.starts, folder.ends),
   })
 
@@ -111,15 +121,15 @@ fn may_wait(waiter: Place, awaited: Place) -> Bool {
   waiter.folders.words().any(own => awaited.folders.words().any(other => are_related(own, other)))
 }
 
-fn are_related(a: Str, b: Str) -> Bool {
+pub fn are_related(a: Str, b: Str) -> Bool {
   a == "." or b == "." or "{a}/".starts_with("{b}/") or "{b}/".starts_with("{a}/")
 }
 
 // Each stage begins about `delay` after the one before, and `loss` is the chance that a marker is
 // missing or misdated. Times are close together, so ties, reruns and early starts are all common.
-data Pace { delay: Int, loss: F64 }
+pub data Pace { delay: Int, loss: F64 }
 
-fn make_folder(edit rng: Rng, stage: Size, path: Str, pace: Pace) -> Folder {
+pub fn make_folder(edit rng: Rng, stage: Size, path: Str, pace: Pace) -> Folder {
   var starts = List<Time>(), ends = List<Time>(), now = stage * pace.delay
   tries = if rng.chance(pace.loss) { 0 } else { [1, 1, 2, 3][rng.below(4)] }
   for _ in 0..tries {

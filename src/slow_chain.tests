@@ -38,10 +38,15 @@ fn opened(attempt: Attempt) -> Int { markers(attempt)[0] }
 
 fn closed(attempt: Attempt) -> Int { markers(attempt).reversed()[0] }
 
-// A tie goes to the later stage, and then to the first folder by name.
+// A tie goes to the later stage, and then to the first task by its texts or its folder.
 fn latest(jobs: [Job], timed: [(Int, Try)]) -> Try? {
-  ranked = timed.sorted_by(((at, each)) => (-at, -jobs[each.job].stage, jobs[each.job].folder))
+  ranked =
+    timed.sorted_by(((at, each)) => (-at, -jobs[each.job].stage, tie_breaker(jobs[each.job])))
   ranked.first()?.1
+}
+
+fn tie_breaker(job: Job) -> List<Text> {
+  if job.labels.is_empty() { job.folder } else { job.labels.map(label => label.text) }
 }
 
 fn last_marker(jobs: [Job]) -> Try? {

@@ -1,5 +1,5 @@
 import ../fixtures { Leftovers, generated_run, pipeline_waits }
-import ../sketches { sketches }
+import ../labelled_sketches { all_sketches }
 import ../slow_chain { expected_steps }
 
 test "any markers can be reported" (leftovers: [Leftovers; 5], rows: u8) {
@@ -91,5 +91,5 @@ test "the printed chain agrees with its markers and the printed totals" (
 }
 
 test "the printed chain agrees with them under any plan" (seed: u64) {
-  for sketch in sketches(seed) { expect_printed_chain(sketch.run(), sketch.waits_for) }
+  for sketch in all_sketches(seed) { expect_printed_chain(sketch.run(), sketch.waits_for) }
 }
