@@ -1,4 +1,7 @@
-"""make_run.py FOLDER [SAMPLES]: leaves the files of a made-up batch run, for plan.txt."""
+"""make_run.py FOLDER [SAMPLES [LAYOUT]]: leaves the files of a made-up batch run.
+
+They're for plan.txt, or for by_stage.txt or flat.txt if LAYOUT is by_stage or flat.
+"""
 import heapq
 import os
 import random
@@ -7,9 +10,15 @@ import sys
 MINUTE, HOUR = 60, 3600
 BEGIN = 1_709_539_200  # 2024-03-04 08:00 UTC
 OUTAGE_FROM, OUTAGE_TO = BEGIN + 40 * HOUR, BEGIN + 62 * HOUR
+LAYOUTS = {
+    "by_sample": "samples/{sample}/{stage}",
+    "by_stage": "{stage}/{sample}/{stage}",
+    "flat": "logs/{sample}.{stage}",
+}
 
 top = sys.argv[1]
 samples = int(sys.argv[2]) if len(sys.argv) > 2 else 3000
+layout = LAYOUTS[sys.argv[3] if len(sys.argv) > 3 else "by_sample"]
 rng = random.Random(1)
 
 
@@ -22,7 +31,7 @@ def touch(name, at):
 
 def run_stage(sample, stage, start, length, skew):
     """Leaves one stage's markers, by a clock that's `skew` ahead, and returns its true end."""
-    name = f"samples/s{sample:04}/{stage}"
+    name = layout.format(sample=f"s{sample:04}", stage=stage)
     touch(f"{name}.start.1", start + skew)
     if rng.random() < 0.005 or length > 20 * HOUR:
         start += length * rng.uniform(0.2, 0.4)
