@@ -80,7 +80,13 @@ pub fn NamePattern.read(self, name: Str, take known: List<Label>) -> List<Label>
   wildcards = @pieces.map(piece => piece.as_wildcard(known))
   var rest = name
   for at, piece in @pieces {
-    text = try longest_start(rest, wildcards[at], wildcards[at + 1..].join(""))
+    (own, later) = (wildcards[at][..], wildcards[at + 1..].join(""))
+    text = try if own is "*" | "?*" {
+      longest_start(rest, own, later)
+    } else {
+      only_start(rest, own)
+    }
+
     if piece is :label(label) and text_of(known, label) is none {
       known.push(Label { name: label, text })
     }
@@ -88,17 +94,26 @@ pub fn NamePattern.read(self, name: Str, take known: List<Label>) -> List<Label>
     rest = rest[text.size..]
   }
 
-  known
+  if rest.is_empty() { known } else { none }
 }
 
 // The longest start of the text that matches `first`, and leaves a rest that matches `second`.
 fn longest_start(text: Str, first: Str, second: Str) -> Str? {
   for end in reverse 0..=text.size {
     if text.is_boundary(end)
-        and glob.matches_wildcard(first, text[..end])
-        and glob.matches_wildcard(second, text[end..]) {
+        and glob.matches_wildcard(second, text[end..])
+        and glob.matches_wildcard(first, text[..end]) {
       return text[..end]
     }
+  }
+
+  none
+}
+
+// The start of the text that matches a wildcard with no star.
+fn only_start(text: Str, wildcard: Str) -> Str? {
+  for end in 0..=text.size {
+    if text.is_boundary(end) and glob.matches_wildcard(wildcard, text[..end]) { return text[..end] }
   }
 
   none

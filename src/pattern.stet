@@ -81,14 +81,27 @@ pub fn Pattern.may_relate_to(self, other: Pattern) -> Bool {
   }
 }
 
-fn Pattern.begins_with(self, path: [Text]) -> Bool { @read(path) is not none }
+fn Pattern.begins_with(self, path: [Text]) -> Bool {
+  // It takes two names with labels for their texts to disagree.
+  @fits_wildcards(path)
+    and (@names.count(name => not name.labels.is_empty()) < 2 or @read(path) is not none)
+}
+
+// The walk only enters folders that match, so the last name is the likeliest not to.
+fn Pattern.fits_wildcards(self, path: [Text]) -> Bool {
+  for at, name in reverse path {
+    if not wildcard.matches(@names[at].wildcard, name) { return false }
+  }
+
+  true
+}
 
 // The labels that a path gives, if it matches the pattern as far as it goes. Each name is split
 // once, whatever comes after it.
 pub fn Pattern.read(self, path: [Text]) -> List<Label>? {
   require path.size <= @names.size
 
-  if any i in 0..path.size { not wildcard.matches(@names[i].wildcard, path[i]) } { return none }
+  if not @fits_wildcards(path) { return none }
   var found = List<Label>()
   for at, name in path { found = try @names[at].read(name, found) }
   found

@@ -27,7 +27,9 @@ test "folders nest by whole names" {
 // The labels that the path gives, or "-" if it doesn't match.
 fn labels_in(pattern: Str, path: Str) -> Text {
   names = path.split('/').map(name => Text(name))
-  found = parsed(pattern).read(names) else return "-"
+  whole = parsed(pattern)
+  expect whole.matches(names) == (whole.read(names) is not none)
+  found = whole.read(names) else return "-"
   found.map(label => "{label.name}={label.text}").join(",")
 }
 
