@@ -1,7 +1,6 @@
 // Follows the run's last marker back through whatever each job waited for last.
 import ./labels { Label, agree }
 import ./pattern { are_nested }
-import ./plan { Stage }
 import ./runs { Hold, Job, Run, hold_at, hold_at_is_last, is_declared, is_in_scope, is_last_hold }
 import ./timing { Time }
 
@@ -58,16 +57,6 @@ spec fn has_awaited_folders(run: Run, waiter: Int) -> Bool {
   }
 }
 
-// The obstacle is at or above one of the stage's folders, or on the way to one of its markers. That
-// has this path, and gives these labels.
-spec fn hides(obstacle: [Text], stage: Stage, path: [Text], labels: [Label]) -> Bool {
-  obstacle.is_prefix_of(path)
-    and (stage.folders.gives(path, labels)
-      or obstacle.size < path.size and any marker in stage.starts + stage.ends {
-        stage.folders.join(marker).gives(path, labels)
-      })
-}
-
 // No link or unreadable folder hides a task that this job would wait for, or a marker of one,
 // whether or not the run has that task.
 spec fn awaits_nothing_hidden(run: Run, job: Job) -> Bool {
@@ -76,7 +65,7 @@ spec fn awaits_nothing_hidden(run: Run, job: Job) -> Bool {
       every obstacle in run.obstacles {
         every dependency in run.plan.stages[job.stage].after {
           awaited = run.plan.stages[dependency.stage]
-          if hides(obstacle, awaited, path, labels) {
+          if awaited.hides(obstacle, path, labels) {
             not is_in_scope(dependency.scope, job, path.first_items(awaited.depth()), labels)
           }
         }

@@ -1,6 +1,6 @@
 // Finds the orderings that one true clock couldn't have produced.
 import ./plan { Dependency }
-import ./runs { Hold, Run, Task, hold_at, is_declared }
+import ./runs { Hold, Run, Task, hold_at, is_declared, same_part_is_declared }
 
 pub type FaultKind =
   | reversed                 // An attempt ends before it starts.
@@ -52,6 +52,7 @@ fn early_attempts(run: Run, stage: Size, dependency: Dependency) -> List<Fault> 
       opening = attempt.opening()
       hold = hold_at(holds, opening) else continue
       if hold.until > opening {
+        proof same_part_is_declared(run, dependency, index, hold.job)
         found.push(Fault { job: index, kind: :early(hold.job), amount: hold.until - opening })
       }
     }

@@ -3,8 +3,17 @@ import glob
 
 pub data Label { name: Text, text: Text }
 
+// The two have a different text for a label that they share.
+pub spec fn differ(a: [Label], b: [Label]) -> Bool {
+  any own in a {
+    any other in b { own.name == other.name and own.text != other.text }
+  }
+}
+
 // Whether each label that both have has the same text in both.
 pub fn agree(a: [Label], b: [Label]) -> Bool {
+  claim result == not differ(a, b)
+
   a.all(own => b.all(other => own.name != other.name or own.text == other.text))
 }
 
@@ -76,6 +85,8 @@ pub fn text_of(labels: [Label], name: Str) -> Str? {
 // Returns the known labels, and then the new ones that a name gives. It's none if the name has
 // another text for a known one. Pass a name that matches `wildcard`.
 pub fn NamePattern.read(self, name: Str, take known: List<Label>) -> List<Label>? {
+  claim if result is some(all) { (old known).is_prefix_of(all) }
+
   if @labels.is_empty() { return known }
   wildcards = @pieces.map(piece => piece.as_wildcard(known))
   var rest = name

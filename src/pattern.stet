@@ -46,7 +46,26 @@ pub fn Pattern.matches(self, path: [Text]) -> Bool {
 
 // The path matches, and has these labels.
 pub spec fn Pattern.gives(self, path: [Text], labels: [Label]) -> Bool {
-  path.size == @names.size and @read(path) is some(found) and found == labels
+  path.size == @names.size and @reading(path) is some(found) and found == labels
+}
+
+spec fn Pattern.reading(self, path: [Text]) -> List<Label>? {
+  name = path.last() else return []
+  part = try @names.get(path.size - 1)
+  known = try @reading(path[..path.size - 1])
+  if wildcard.matches(part.wildcard, name) { part.read(name, known) } else { none }
+}
+
+// A folder on the way to a path that matches gives some of the same labels.
+pub proof fn labels_only_grow(pattern: Pattern, folder: [Text], path: [Text]) {
+  require folder.is_prefix_of(path)
+  claim if pattern.reading(path) is some(all) {
+    pattern.reading(folder) is some(part) and part.is_prefix_of(all)
+  }
+
+  decreases path.size
+
+  if folder.size < path.size { labels_only_grow(pattern, folder, path[..path.size - 1]) }
 }
 
 pub fn Pattern.may_match_inside(self, folder: [Text]) -> Bool {
@@ -100,6 +119,7 @@ fn Pattern.fits_wildcards(self, path: [Text]) -> Bool {
 // once, whatever comes after it.
 pub fn Pattern.read(self, path: [Text]) -> List<Label>? {
   require path.size <= @names.size
+  claim result == @reading(path)
 
   if not @fits_wildcards(path) { return none }
   var found = List<Label>()

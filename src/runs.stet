@@ -1,7 +1,7 @@
 // A run's schedule, as rebuilt from its markers.
 import time
 import ./attempts { Attempt, are_in_order, stay_in_order }
-import ./labels { Label }
+import ./labels { Label, differ }
 import ./plan { Dependency, Plan, Scope }
 import ./timing { Span, Time }
 
@@ -80,13 +80,6 @@ pub data Run {
       and every i, label in job.labels { label.name == stage.labels[i] }
   })
 
-// The two have a different text for a label that they share.
-pub spec fn differ(a: [Label], b: [Label]) -> Bool {
-  any own in a {
-    any other in b { own.name == other.name and own.text != other.text }
-  }
-}
-
 // A dependency with this scope has the job wait for a task with this folder and these labels.
 pub spec fn is_in_scope(scope: Scope, waiter: Job, folder: [Text], labels: [Label]) -> Bool {
   match scope {
@@ -128,6 +121,19 @@ pub fn Run.shared_part(self, stage: Size, dependency: Dependency, job: Job) -> T
     )
     :all => :folder([])
   }
+}
+
+pub proof fn same_part_is_declared(run: Run, dependency: Dependency, later: Size, earlier: Size) {
+  require later < run.jobs.size and earlier < run.jobs.size
+
+  spec waiter = run.jobs[later]
+  spec awaited = run.jobs[earlier]
+
+  require run.plan.stages[waiter.stage].after.has(dependency) and awaited.stage == dependency.stage
+  require run.shared_part(waiter.stage, dependency, waiter)
+    == run.shared_part(waiter.stage, dependency, awaited)
+
+  claim is_declared(run, later, earlier)
 }
 
 pub fn Run.stage_name(self, job: Job) -> Text { @plan.stages[job.stage].name }
