@@ -5,8 +5,8 @@
   "Impossible orderings" and nowhere else. So a stage that waits for many tasks doesn't wait for that
   one, and the time that it ran can be called waiting.
 - **Should a link or an unreadable folder put a task's own waits in doubt?** It only does so for the
-  tasks that wait for it. If `s1/try-2` is a link, the time from try-1's end to try-3's start is still
-  "waiting (for a retry)". "Not read" lists the link.
+  tasks that wait for it. If `s1/try-2` is a link, the time from try-1's end to try-3's start is
+  still "waiting (for a retry)". "Not read" lists the link.
 
 ## Rules that must always hold
 1. No stage is given a negative duration.
@@ -64,8 +64,8 @@
 - A marker whose time can't be read still names its task, which then lacks that marker.
 - One file may end a stage and start another. If it starts and ends the same stage, the plan is
   refused, even if that's for two different tasks.
-- Unless a stage's markers name its tasks, every folder that matches its `in` is a task, even one with
-  no markers, and so is the top for `in .`.
+- Unless a stage's markers name its tasks, every folder that matches its `in` is a task, even one
+  with no markers, and so is the top for `in .`.
 - Beside `after all STAGE`, a line `after STAGE` adds nothing.
 - A stage waits for its dependency's first end, and for any rerun that's under way when it starts.
 - A stage's earlier attempts are on the chain, unless they were over before a dependency's rerun was.

@@ -43,7 +43,7 @@ argument. If you copy a run first, keep its times, as `cp -a` does.
 | `stage NAME` | Begins a stage. |
 | `in PATTERN` | The folders that it ran in. The default is `*`, each folder at the top of the run. |
 | `start PATTERN`, `end PATTERN` | Its markers, relative to each folder, as in `try-*/started`. Both are required, and can be repeated. Match just one start and one end for each attempt. |
-| `after STAGE` | It waits for that stage in its own folder, and in those above and below it. |
+| `after STAGE` | It waits for that stage in its own folder, and in those above and below it. If both stages have [labels](#labels), those decide instead. |
 | `after all STAGE` | It waits for that stage in every folder. |
 
 A stage can have several `after` lines, which name stages above it in the plan. In a pattern, `*` and
@@ -61,6 +61,48 @@ paired by time within each try, and never across two. Any other stage is paired 
 that overlap in time may show as attempts with missing markers. Among those, an end that's older than
 its start isn't listed, and a gap between an end and a start can be called waiting.
 
+## Labels
+
+A label such as `{sample}` lets a stage wait for its own sample, wherever the files are. Here each
+stage has a folder of its own, and then all the markers are in one:
+
+    stage align                        stage align
+      in align/{sample}                  in logs
+      start started                      start {sample}.align.start.*
+      end done                           end {sample}.align.done
+
+    stage call                         stage call
+      in call/{sample}_{chr}             in logs
+      start started                      start {sample}_{chr}.call.start.*
+      end done                           end {sample}_{chr}.call.done
+      after align                        after align
+
+demo/by_stage.txt and demo/flat.txt are the demo in those layouts. Make their runs with
+`python3 demo/make_run.py FOLDER 3000 by_stage`, or `flat`.
+
+**Matching.** A label can be in `in`, `start` and `end`. Its name is ASCII letters, digits or
+underscores, and begins with a letter. Other braces are ordinary, and so is `\{`.
+- It matches as `*` does, but at least one character. Later in the path, it matches only the same
+  text.
+- Where a name can be split several ways, each label or `*`, from the left, takes as much as it can.
+  So `{sample}_{chr}` reads `t_1_2` as sample `t_1` and chr `2`. It misreads a chr with an
+  underscore, such as `Un_1`, and no other split is tried to suit the rest of the path or another
+  stage.
+- If a file matches two starts or two ends, the first line decides.
+- The plan is refused if one name has a label twice, if a label that's not in `in` is in only some of
+  a stage's starts and ends, or if a stage with labels has a `*` or `?` in its `in`.
+
+**Tasks.** A task is a text for each of its stage's labels. The same labels with the same texts are
+one task across stages. It's printed as `sample=s1,chr=2`, in the order that the plan first uses the
+labels. If all of them are in `in`, each matching folder is a task. Otherwise the tasks are those
+that the markers name, so **one with no marker can't be seen**: it isn't counted or listed as
+missing, and a stage that waits for many tasks may call the time that it ran waiting.
+
+**Waits.** If both stages have labels, `after STAGE` waits for the tasks that agree on every label
+that the two share, whatever their folders. If there's no such task, the wait is unknown or the chain
+is cut short. The line is refused if they share no label. If either stage has none, the folders that
+match `in` decide, as above.
+
 ## Reading the report
 
 - A task is **active** between a start and its end. It's **unsure** where a missing or reversed
@@ -75,26 +117,30 @@ its start isn't listed, and a gap between an end and a start can be called waiti
 - An **early start** is checked only against a stage's own `after` lines. If `c` waits for `b`, and
   `b` for `a`, then `c` isn't listed for starting before `a` ends, even if `b` left no markers.
 - **Links** aren't followed, and are listed under "Not read". A link or an unreadable folder that
-  matches a stage's `in` is a task with no markers. One that's higher up adds no task, not even an
-  unsure one, but a wait to start is unknown if it could be for a task behind it. So a harmless link
-  such as `samples/latest` makes waits unknown too. A narrower `in`, such as `samples/s*`, avoids
-  that.
+  matches a stage's `in` is a task with no markers, unless that stage's markers name its tasks. One
+  that's elsewhere adds no task, not even an unsure one. Wherever it is, a wait to start is unknown
+  if it could hide a marker of a task that's waited for. Under `in align/{sample}`, one at
+  `align/s2` can't hide s1's markers, and one at `align` can. So a harmless link such as
+  `samples/latest` can make waits unknown too. A narrower `in`, such as `samples/s*`, avoids that.
 - A marker is **left out** if it's more than 365 days before or after the median time of all markers.
   It's listed under "Impossible orderings" with that distance, and the rest of the report treats it
-  as missing. This is a guess, which fails if half of the markers or more are wild.
+  as missing. This is a guess, which fails if half of the markers or more are wild. The median is
+  taken once, so a survey after you delete those markers may leave out more.
 
 ## What's proved
 
 For every input, where the code returns and doesn't panic:
 - No attempt has a negative duration.
 - Each of a task's markers is used in just one attempt, or else left out. No start or end is
-  invented, and no two of a stage's attempts in a task overlap. Finding the markers is only tested.
+  invented, and no two of a stage's attempts in a task overlap. Finding the markers, and which task
+  each is for, is only tested.
 - No attempt has its start from one try and its end from another. Telling which try a file is in, and
   that a try which overlaps no other keeps its own pairs, are only tested.
 - Just the markers that are over 365 days from the median are left out. Gathering the times for that
   median, and printing the list, are only tested.
 - Every link in the chain is a dependency in the parsed plan, and a task is only said to be ahead of
-  such a dependency. Without `after all`, that's in the task's own folder, or in one above or below.
+  such a dependency. Without `after all`, that task never has a different text for a label that the
+  two share. If either stage has no labels, it's in the same folder, or in one above or below.
 - The chain ends at the run's last marker. It goes back each time to the awaited attempt that ended
   last, and stops only where no dependency left a marker. A stage awaits its dependency's first end,
   and any rerun that was under way or over when it began. An attempt with no end counts by its start.
@@ -103,29 +149,35 @@ For every input, where the code returns and doesn't panic:
 - Time on the chain is only called working if that stage's own start and end enclose it.
 - It's only called waiting if it lies between one attempt's end and the next one's start, after every
   marker of the chain's earlier attempts and before every marker of its later ones. Waiting for a
-  stage's first attempt on the chain also takes at least one folder of each stage that it waits for,
+  stage's first attempt on the chain also takes at least one task of each stage that it waits for,
   and an end in all of them. This says nothing of attempts that are off the chain, and which of a
   stage's retries are on it is only tested.
 - That first wait is never called waiting if a link or an unreadable folder that the walk met is at
-  or above any folder that it could be for. That the walk notes each of those is only tested.
-- `after STAGE` is never refused if some folders of the two stages could be related, and it's read as
-  a dependency on the very stage that it names.
-- An ASCII name matches an ASCII pattern just as this page says, once the pattern has been read.
+  or above the folder of any task that it could be for, or on the way to a marker of one. That the
+  walk notes each of those, and which texts a path gives its labels, are only tested.
+- Between two stages with labels, `after STAGE` is refused just if they share none. Otherwise it's
+  never refused if some folders of the two could be related. It's read as a dependency on the very
+  stage that it names. Finding a stage's labels is only tested.
+- An ASCII name matches an ASCII pattern with no labels just as this page says, once the pattern has
+  been read.
 
 The proofs begin with the parsed plan and the tasks that the walk found, and end before anything is
-printed. So they say nothing of a task whose folder is gone, or of markers behind a link or an
-unreadable folder inside a task. The chain can call the time that such work took waiting.
+printed. So they say nothing of a task whose folder is gone or that no marker names, and the chain
+can call the time that such work took waiting. A link or an unreadable folder inside a task doesn't
+put that task's own waits in doubt, such as the one between two tries.
 
 The compiler also checks that the program can only read files, and the runtime keeps it to the two
 paths that you name.
 
-Two things that the proofs rely on are checked on every run, after the walk: each task's attempts are
-in order, and its folder is as deep as its stage's `in`.
+Some things that the proofs rely on are checked on every run. Each task's attempts are in order, its
+folder is as deep as its stage's `in`, and it has one text for each of its stage's labels. No wait
+between two stages with labels goes by their folders.
 
 ## What's only tested
 
 Generated runs have up to five stages, with `after all`, several dependencies, deeper folders,
-narrower patterns, retries, and missing or misdated markers.
+narrower patterns, retries, and missing or misdated markers. Others mix stages with and without
+labels, in twelve layouts.
 
 - Against slow models, on those runs: the whole chain with its ties and retries, the kind of each
   millisecond on it (so that known time isn't called unknown), the counts of active and unsure tasks,
@@ -137,6 +189,10 @@ narrower patterns, retries, and missing or misdated markers.
   just the waits for something behind it become unknown.
 - On those runs with wild dates: that each is listed, and that the rest of the report is the same as
   without it.
+- On the runs with labels: that each marker goes to its own task, so that no attempt spans two, and
+  that the report is the same whether stages share the samples' folders or each has its own.
+- Against a model that tries every split, for all short patterns and names: the texts that labels
+  get.
 - Against the folders that the patterns match: that `after` is refused if no folders could be related
   (for every pair of short wildcards), which tasks it gives something to wait for, and when the chain
   is called cut short.
@@ -144,5 +200,6 @@ narrower patterns, retries, and missing or misdated markers.
 - On generated names: that any path can be written with backslashes, and matching beyond ASCII.
 - By examples and simpler properties: the rest of reading the plan, markers' times, which of several
   possible pairings is chosen, reversed and future markers, stragglers and the rest of the printing.
-- On real files: a run of 20,000 tasks, links, pipes and hostile names. By hand, 200,000 tasks took
-  3.2 s and 250 MB, with their folders in the cache, and 100,000 tries in one task took 1.1 s.
+- On real files: a run of 20,000 tasks, the demo in all three layouts, 100,000 samples in one folder,
+  links, pipes and hostile names. By hand, with the folders in the cache, 200,000 tasks took about
+  4 s and 280 MB, and 100,000 samples in one folder 2 s and 170 MB.
