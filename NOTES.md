@@ -1,19 +1,20 @@
 # Notes
 
 ## Open questions
-- **Should a task that only wild markers name still be listed?** By rule 12 it isn't: it shows under
-  "Impossible orderings" and nowhere else. So a stage that waits for many tasks doesn't wait for that
-  one, and the time that it ran can be called waiting.
-- **Should a link or an unreadable folder put a task's own waits in doubt?** It only does so for the
-  tasks that wait for it. If `s1/try-2` is a link, the time from try-1's end to try-3's start is
-  still "waiting (for a retry)". "Not read" lists the link.
+- **With `--round`, may the chain's totals miss their span?** Rounding each to the nearest unit can
+  break rule 4: 10:30 of working and 5:30 of waiting would print as 00:11 and 00:06, in a span of
+  00:16. So rule 4 wins, and on just those runs one total goes to the unit on its other side.
+- **Should a folder that can be listed but not entered put the waits for its task in doubt?** It hides
+  its markers' times, so by rule 17 that task's own waits are unknown. A task that waits for it goes
+  by the markers that are left, and may be called waiting. "Not read" lists the markers.
 
 ## Rules that must always hold
 1. No stage is given a negative duration.
 2. No stage is given an invented end: each start and end is the time of a file. Every marker is used
    once or listed as left out.
 3. Every link in the reported chain is a dependency that I declared.
-4. Working, waiting and unknown time along the chain add up exactly to its span.
+4. Working, waiting and unknown time along the chain add up exactly to its span. So do the printed
+   totals, with `--round` or without.
 5. Time is only called working if a stage's own start and end enclose it.
 6. The survey never changes the run's files.
 7. A plan is refused for unrelated folders only if no folders of the two stages could be related:
@@ -32,6 +33,10 @@
 15. A start and an end from different tasks are never one attempt.
 16. A run that can be read in full gives the same report whether its stages are all
     `in samples/{sample}`, or each has those same folders under its own name, as in `align/{sample}`.
+17. A task's time in a stage is never called waiting if one of its own markers for that stage could be
+    hidden.
+18. No printed time or length is off by a whole unit or more.
+19. Apart from the chart, `--round` never adds, drops or reorders a row.
 
 ## Other rules
 - An end that's older than its start is an impossible ordering, and gets no duration.
@@ -54,6 +59,11 @@
 - A link in a folder's place isn't followed. It's listed under "Not read", even if it's also a
   marker, and the exit code stays 0. Its target isn't looked at, so a link to a file counts too.
 - A wait for something behind a link or an unreadable folder shows as "a dependency has no end".
+- "A marker may be hidden" only replaces waiting. Time that's unknown for another reason keeps that
+  reason. A marker that's left out, or dated outside the years 0 to 9999, doesn't count as hidden.
+- Where the chain's rounded totals wouldn't add up, those with the largest remainders go up and the
+  rest go down. In a tie, working goes up before waiting, and waiting before unknown.
+- With `--round`, the chart's rows still begin at the run's first marker, and not on a whole unit.
 - In a pattern, brackets are ordinary characters, and `**` is the same as `*`.
 - A label's name is case-sensitive. At the start of a name it never matches a dot, even if its text
   from earlier in the path begins with one.
