@@ -15,6 +15,7 @@ pub table Reason | kind: Kind | words: Str {
   no_end         | :unknown   | "no end marker"
   no_start       | :unknown   | "no start marker"
   no_release     | :unknown   | "a dependency has no end"
+  hidden         | :unknown   | "a marker may be hidden"
   out_of_order   | :unknown   | "markers out of order"
 }
 
@@ -153,7 +154,16 @@ fn marks_along(run: Run, steps: [Step]) -> List<Mark> {
       or legs.size == 0
       or legs[legs.size - 1].attempt.end() is not none
 
-    var wait: Reason = if step.is_released { :queued } else { :no_release }
+    // A hidden attempt may have run in any of the job's waits.
+    is_hidden = run.may_hide_marker_of(run.jobs[step.job])
+    var wait: Reason = if not step.is_released {
+      :no_release
+    } else if is_hidden {
+      :hidden
+    } else {
+      :queued
+    }
+
     for index, attempt in run.jobs[step.job].attempts[step.first..step.last + 1] {
       invariant are_marks_of(marks, legs)
       invariant wait is not :running and (wait is :no_release or step.is_released or index > 0)
@@ -179,7 +189,7 @@ fn marks_along(run: Run, steps: [Step]) -> List<Mark> {
 
       spec legs = legs + [legs_of(run, step)[index]]
       unended_job = if attempt is :unended(_) { step.job } else { none }
-      wait = :retrying
+      wait = if is_hidden { :hidden } else { :retrying }
     }
   }
 

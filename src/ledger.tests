@@ -116,6 +116,35 @@ test "the totals are the same whether a stage lost its markers or its folders to
   }
 }
 
+// Puts an obstacle at the folder of the step's job, unless that's the top of the run.
+fn obstructed(run: Run, step: Step) -> Run {
+  folder = run.jobs[step.job].folder
+  Run { ..run, obstacles: if folder.is_empty() { [] } else { [folder] } }
+}
+
+test "an obstacle turns the waiting of the tasks behind it to unknown, and changes no other entry" (
+  seed: u64,
+) {
+  for sketch in all_sketches(seed) {
+    run = sketch.run()
+    steps = chain.trace_back(run)
+    clear = account(run, steps) else continue
+    for step in steps {
+      blocked = obstructed(run, step)
+      expected = clear.entries.map(entry => {
+        is_behind = blocked.obstacles.any(path => run.jobs[entry.job].folder.starts_with(path))
+        if is_behind and entry.reason.kind is :waiting {
+          Entry { ..entry, reason: :hidden }
+        } else {
+          entry
+        }
+      })
+
+      expect account(blocked, steps)?.entries == expected
+    }
+  }
+}
+
 test "the sketches reach long chains, and every reason for an entry" {
   var longest = 0, reasons = List<Reason>()
   for seed in 0..10 {
@@ -124,7 +153,8 @@ test "the sketches reach long chains, and every reason for an entry" {
       steps = chain.trace_back(run)
       longest = max(longest, steps.size)
       ledger = account(run, steps) else continue
-      for entry in ledger.entries { reasons.push_unique(entry.reason) }
+      blocked = account(obstructed(run, steps[0]), steps) else panic("the chain is the same")
+      for entry in ledger.entries + blocked.entries { reasons.push_unique(entry.reason) }
     }
   }
 

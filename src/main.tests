@@ -908,3 +908,37 @@ test "a start is only early for its own sample, which counts once" with scenario
       == 2
   })
 }
+
+const fit_in_tries = "stage fit|in s*|start try-*/started|end try-*/done"
+
+test "a link among a task's tries makes its wait for a retry unknown" with scenarios {
+  with_attempts(fit_in_tries, [("s1/try-1/", at(8), at(9)), ("s1/try-3/", at(15), at(16))], () => {
+    expect chain_rows()[1] == "fit s1 06:00:00.000 waiting (for a retry)"
+    make_link("run/s1/try-2")
+    expect chain_rows()[1] == "fit s1 06:00:00.000 unknown (a marker may be hidden)"
+    expect_totals(working: "02:00", waiting: "00:00", unknown: "06:00", span: "08:00")
+  })
+}
+
+test "it makes its wait to start unknown too, but not another task's" with scenarios {
+  (task, spent, waiting, unknown) = each(
+    ("s1", "unknown (a marker may be hidden)", "00:00", "07:00"),
+    ("s2", "waiting (to start)", "07:00", "00:00"),
+  )
+  lines = "stage index|in .{started_done}|{fit_in_tries}|after index"
+  with_attempts(lines, [("", at(7), at(8)), ("s1/try-2/", at(15), at(16))], () => {
+    write_file("run/{task}/input", "")
+    make_link("run/{task}/try-1")
+    expect chain_rows()[1] == "fit s1 07:00:00.000 {spent}"
+    expect_totals(working: "02:00", waiting, unknown, span: "09:00")
+  })
+}
+
+test "a link among one stage's tries leaves another stage's waits as they are" with scenarios {
+  attempts: [(Str, Int, Int); 2] = [("s1/", at(7), at(8)), ("s1/plot.", at(9), at(10))]
+  plot = "stage plot|in s*|start plot.started|end plot.done|after fetch"
+  with_attempts("stage fetch|in s*{started_done}|{fit_in_tries}|{plot}", attempts, () => {
+    make_link("run/s1/try-1")
+    expect chain_rows()[1] == "plot s1 01:00:00.000 waiting (to start)"
+  })
+}

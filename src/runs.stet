@@ -2,6 +2,7 @@
 import time
 import ./attempts { Attempt, are_in_order, stay_in_order }
 import ./labels { Label, differ }
+import ./pattern { are_nested }
 import ./plan { Dependency, Plan, Scope }
 import ./timing { Span, Time }
 
@@ -134,6 +135,27 @@ pub proof fn same_part_is_declared(run: Run, dependency: Dependency, later: Size
     == run.shared_part(waiter.stage, dependency, awaited)
 
   claim is_declared(run, later, earlier)
+}
+
+// No link or unreadable folder is at or above the job's folder, or on the way to a marker of its
+// own.
+pub spec fn is_in_sight(run: Run, job: Job) -> Bool {
+  stage = run.plan.stages.get(job.stage) else return false
+  every path: List<Text> {
+    every obstacle in run.obstacles {
+      if stage.hides(obstacle, path, job.labels) { not job.folder.is_prefix_of(path) }
+    }
+  }
+}
+
+// Whether a link or an unreadable folder could hide one of the job's own markers.
+pub fn Run.may_hide_marker_of(self, job: Job) -> Bool {
+  claim result or is_in_sight(self, job)
+
+  stage = @plan.stages[job.stage]
+  @obstacles.any(obstacle => {
+    are_nested(job.folder, obstacle) and stage.may_hide_behind(obstacle, job.labels)
+  })
 }
 
 pub fn Run.stage_name(self, job: Job) -> Text { @plan.stages[job.stage].name }

@@ -5,6 +5,7 @@ import ./attempts { Attempt, pair }
 import ./chain
 import ./fixtures { timed }
 import ./labelled_sketches { make_labelled_run }
+import ./ledger { Reason }
 import ./report/report
 import ./sketches { Folder, sketches }
 import ./slow_chain { expected_steps }
@@ -564,4 +565,42 @@ test "in any layout, the rest of the report is as it would be without the wild m
   expect rows.count(row => row.ends_with("left out")) == moved
   expect (rows.filter(row => not row.ends_with("left out")), others)
     == report_on("tame", sketch.plan_text, tame)
+}
+
+fn reasons_on_chain(run: Run) -> List<Reason> {
+  accounts = ledger.account(run, chain.trace_back(run)) else panic("the run has markers")
+  accounts.entries.map(entry => entry.reason)
+}
+
+test "a task's own wait is in doubt just if an obstacle is on the way to a marker of its own" {
+  // How the paths of the markers begin: in the plan, and then for task @ in try #.
+  (folders, pattern, prefix) = each(
+    ("s*", "try-*/out/", "@/try-#/out/"),
+    (`{s}`, "try-*/", "@/try-#/"),
+    (".", `{s}/try-*/`, "@/try-#/"),
+    (".", `try-*/{s}/`, "try-#/@/"),
+    ("logs", `try-*/{s}.`, "logs/try-#/@."),
+    ("logs", `{s}.try-*/`, "logs/@.try-#/"),
+  )
+  own = prefix.replace("@", "s1")
+  var places = Set.of([Text("s1/inputs")])
+  for task in ["s1", "s2"] {
+    names = prefix.replace("@", task).replace("#", "2").split('/').map(name => Text(name))
+    for depth in 1..names.size { places.add(names[..depth].join("/")) }
+  }
+
+  // The other stage has a use for each of these paths, so the walk notes them all.
+  stages = "stage fit|in {folders}|start {pattern}started|end {pattern}done"
+    + "|stage other|in .|start */*/*/*/s|end */*/*/*/e"
+  obstacle = each(Obstacle.all)
+  for index, path in places.keys().filter(place => not own.starts_with("{place}/")) {
+    for at, (number, name) in [("1", "started"), ("1", "done"), ("3", "started"), ("3", "done")] {
+      touch("{index}/{own.replace("#", number)}{name}", at)
+    }
+
+    obstruct("{index}/{path}", obstacle)
+    run = scan("run/{index}", plan.parse(stages.replace("|", "\n"))).run
+    wait: Reason = if own.replace("#", "2").starts_with("{path}/") { :hidden } else { :retrying }
+    expect run.obstacles.size == 1 and reasons_on_chain(run) == [:running, wait, :running]
+  }
 }
