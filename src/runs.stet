@@ -22,6 +22,7 @@ pub data Job {
   folder: List<Text>,  // The one that matches the stage's `in`. Tasks with labels may share it.
   labels: List<Label> = [],
   attempts: List<Attempt>,
+  has_hidden_marker: Bool = false,  // A folder listed one of its markers, but withheld the time.
 } where are_in_order(attempts)
 
 pub fn Job.task(self) -> Task {
@@ -141,7 +142,7 @@ pub proof fn same_part_is_declared(run: Run, dependency: Dependency, later: Size
 // own.
 pub spec fn is_in_sight(run: Run, job: Job) -> Bool {
   stage = run.plan.stages.get(job.stage) else return false
-  every path: List<Text> {
+  not job.has_hidden_marker and every path: List<Text> {
     every obstacle in run.obstacles {
       if stage.hides(obstacle, path, job.labels) { not job.folder.is_prefix_of(path) }
     }
@@ -153,7 +154,7 @@ pub fn Run.may_hide_marker_of(self, job: Job) -> Bool {
   claim result or is_in_sight(self, job)
 
   stage = @plan.stages[job.stage]
-  @obstacles.any(obstacle => {
+  job.has_hidden_marker or @obstacles.any(obstacle => {
     are_nested(job.folder, obstacle) and stage.may_hide_behind(obstacle, job.labels)
   })
 }

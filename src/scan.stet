@@ -53,7 +53,7 @@ pub fn scan(top: Path, take plan: Plan) -> Scan {
 
       // Without its wild markers, such a task wouldn't have been seen.
       if search.markers_name_tasks and paired.is_empty() and not task.has_unread_marker { continue }
-      jobs.push(Job { ..job, attempts: paired })
+      jobs.push(Job { ..job, attempts: paired, has_hidden_marker: task.has_hidden_marker })
     }
   }
 
@@ -68,8 +68,13 @@ fn visit(entry: WalkEntry, path: [Text], edit searches: List<Search>) -> WalkAct
     }
     :found(kind) => {
       if searches.any(search => search.is_marker(path)) {
-        time = modified_time(entry) catch reason {
-          for edit search in searches { search.note_unread_file(path) }
+        time = modified_time(entry) catch e {
+          (reason, is_hidden) = match e {
+            io.Error(failure) => (SkipReason.unreadable("{failure.reason}"), true)
+            SkipReason(other) => (other, false)
+          }
+
+          for edit search in searches { search.note_unread_file(path, is_hidden) }
           fail reason
         }
 
@@ -93,8 +98,8 @@ fn visit(entry: WalkEntry, path: [Text], edit searches: List<Search>) -> WalkAct
 }
 
 fn modified_time(entry: WalkEntry) -> Time {
-  found = file_trees.metadata_of(entry) catch e { fail SkipReason.unreadable("{e.reason}") }
-  metadata = found else fail SkipReason.unreadable("it vanished during the survey")
+  metadata =
+    file_trees.metadata_of(entry) else fail SkipReason.unreadable("it vanished during the survey")
   Time.of(metadata.modified.moment().ms())
     else fail SkipReason.unreadable("its time is outside the years 0 to 9999")
 }
@@ -104,6 +109,7 @@ data FoundTask {
   labels: List<Label>,
   markers: List<Marker> = [],
   has_unread_marker: Bool = false,
+  has_hidden_marker: Bool = false,
 }
 
 // The search for one stage's markers. Its patterns all begin at the top of the run.
@@ -166,10 +172,11 @@ fn Search.note_file(edit self, path: [Text], time: Time) {
 }
 
 // A marker whose time can't be read still shows that its task is there.
-fn Search.note_unread_file(edit self, path: [Text]) {
+fn Search.note_unread_file(edit self, path: [Text], is_hidden: Bool) {
   if not @is_marker(path) { return }
   task = @task_of(path, if @is_start(path) { :start } else { :end })
   @found[task].has_unread_marker = true
+  if is_hidden { @found[task].has_hidden_marker = true }
 }
 
 // Where in `found` a marker's task is. It's added if this is the first marker to name it.

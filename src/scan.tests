@@ -604,3 +604,30 @@ test "a task's own wait is in doubt just if an obstacle is on the way to a marke
     expect run.obstacles.size == 1 and reasons_on_chain(run) == [:running, wait, :running]
   }
 }
+
+// Three tries of stage fit in s1, and one in s2.
+fn write_tries() {
+  for at, folder in ["s2/try-1", "s1/try-1", "s1/try-2", "s1/try-3"] {
+    touch("{folder}/started", 10 * at)
+    touch("{folder}/done", 10 * at + 5)
+  }
+}
+
+fn reasons_in_tries() -> List<Reason> {
+  reasons_on_chain(scan_with("stage fit|start try-*/started|end try-*/done").run)
+}
+
+test "a try that can be listed but not entered puts its own task's waits in doubt" {
+  write_tries()
+  file_details.chmod("run/s2/try-1", 0o400)
+  expect reasons_in_tries() == [:running, :retrying, :running, :retrying, :running]
+  file_details.chmod("run/s1/try-2", 0o400)
+  expect reasons_in_tries() == [:running, :hidden, :running]
+}
+
+test "a marker with a wild or impossible date isn't hidden" {
+  write_tries()
+  time = FileTime.from_seconds(each(1_000_000_000, Int.max_value()))
+  for name in ["started", "done"] { stamp("s1/try-2/{name}", time) }
+  expect reasons_in_tries() == [:running, :retrying, :running]
+}
