@@ -31,7 +31,7 @@ fn main() -> u8 {
     })
   }
 
-  Stdout.write(report.render(scanned, Clock.now(), options.top, options.rows))
+  Stdout.write(report.render(scanned, Clock.now(), options.top, options.rows, :millisecond))
   is_partial = scanned.skipped.any(each => each.reason is :unreadable(_))
   if is_partial {
     return io.report(1, "timeline: part of the run couldn't be read")

@@ -266,7 +266,8 @@ fn misdated(edit rng: Rng, times: [Time], chance: F64) -> List<Time> {
 
 // The rows under "Impossible orderings" in sorted order, and the report's other sections.
 fn split_report(found: Scan) -> (List<Text>, List<Text>) {
-  sections = report.render(found, Moment.from_ms(1000), 1000, 5).split_text("\n\n").list()
+  sections =
+    report.render(found, Moment.from_ms(1000), 1000, 5, :millisecond).split_text("\n\n").list()
   lines = sections.first_where(part => part.starts_with("Impossible"))?.lines() else []
   rows = lines[min(2, lines.size)..].map(line => line.words().list().join(" "))
   (
@@ -293,9 +294,10 @@ test "under any plan, each wild marker is listed, and the rest of the report is 
     for edit folder in sketch.folders {
       for (side, times) in [("start", folder.starts), ("end", folder.ends)] {
         for at in times.filter(each => (each - median).abs() > year) {
+          distance = format_length((at - median).abs(), :millisecond)
           wild_rows.push(
-            "s{folder.stage} {folder.path} {format_length((at - median).abs())} {side} dated"
-              + " {format_time(at)} is far from the median, and was left out"
+            "s{folder.stage} {folder.path} {distance} {side} dated"
+              + " {format_time(at, :millisecond)} is far from the median, and was left out"
           )
         }
       }

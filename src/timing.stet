@@ -10,16 +10,29 @@ pub data Span { from: Time, to: Time } where from <= to
 
 pub fn Span.length(self) -> Size { @to - @from }
 
-// In UTC, as in "2027-01-04 09:30:00.250".
-pub fn format_time(at: Time) -> Text {
-  time.format_ms(Moment.from_ms(at)).replace("T", " ").trim_suffix("Z")
+// The smallest part that's printed. `clock_width` is how much of "03:04:05.678" that keeps.
+pub table Unit | ms: Size | clock_width: Size {
+  millisecond  | 1        | 12
+  second       | 1000     | 8
+  minute       | 60_000   | 5
 }
 
-// As in "2d 03:04:05.678". Nothing is rounded.
-pub fn format_length(ms: Size) -> Text {
+// The nearest multiple of the unit. Halves go up.
+pub fn Unit.round(self, ms: Size) -> Int { (ms + @ms / 2) / @ms * @ms }
+
+// In UTC, as in "2027-01-04 09:30:00.250". Parts below the unit are dropped, as a clock does.
+pub fn format_time(at: Time, unit: Unit) -> Text {
+  (date, some(clock)) = time.format_ms(Moment.from_ms(at)).cut('T') else panic("it's RFC 3339")
+  "{date} {clock[..unit.clock_width]}"
+}
+
+// As in "2d 03:04:05.678", to the nearest unit.
+pub fn format_length(exact: Size, unit: Unit) -> Text {
+  ms = unit.round(exact)
   seconds = ms / 1000
   days = seconds / 86_400
-  clock = [seconds / 3600 % 24, seconds / 60 % 60, seconds % 60].map(part => part.zero_pad(2))
-  within_day = "{clock.join(":")}.{(ms % 1000).zero_pad(3)}"
+  parts = [seconds / 3600 % 24, seconds / 60 % 60, seconds % 60].map(part => part.zero_pad(2))
+  clock = "{parts.join(":")}.{(ms % 1000).zero_pad(3)}"
+  within_day = clock[..unit.clock_width]
   if days == 0 { within_day } else { "{days}d {within_day}" }
 }

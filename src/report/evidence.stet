@@ -3,11 +3,11 @@ import ../attempts { Attempt }
 import ../clocks { Fault }
 import ../runs { Job, Run }
 import ../scan { Skipped }
-import ../timing { format_length, format_time }
+import ../timing { Unit, format_length, format_time }
 import ../wild { WildMarker }
 import ./layout { listing }
 
-pub fn retries(run: Run, top: Int) -> Text {
+pub fn retries(run: Run, top: Int, unit: Unit) -> Text {
   listing(
     "Retries",
     [("stage", :left), ("task", :left), ("attempts", :right), ("first to last", :right)],
@@ -17,7 +17,7 @@ pub fn retries(run: Run, top: Int) -> Text {
       run.stage_name(job),
       job.task_name(),
       "{job.attempts.size}",
-      format_length(time_to_last_attempt(job)),
+      format_length(time_to_last_attempt(job), unit),
     ],
   )
 }
@@ -28,7 +28,13 @@ fn time_to_last_attempt(job: Job) -> Int {
 
 type Finding = fault(read Fault) | wild(read WildMarker)
 
-pub fn impossible_orderings(run: Run, faults: [Fault], left_out: [WildMarker], top: Int) -> Text {
+pub fn impossible_orderings(
+  run: Run,
+  faults: [Fault],
+  left_out: [WildMarker],
+  top: Int,
+  unit: Unit,
+) -> Text {
   var found = List<(Int, Finding)>()
   for fault in faults { found.push((fault.amount, :fault(fault))) }
   for marker in left_out { found.push((marker.distance, :wild(marker))) }
@@ -39,13 +45,13 @@ pub fn impossible_orderings(run: Run, faults: [Fault], left_out: [WildMarker], t
     found,
     top,
     ((_, finding)) => match finding {
-      :fault(fault) => fault_row(run, fault)
-      :wild(marker) => wild_row(run, marker)
+      :fault(fault) => fault_row(run, fault, unit)
+      :wild(marker) => wild_row(run, marker, unit)
     },
   )
 }
 
-fn fault_row(run: Run, fault: Fault) -> List<Text> {
+fn fault_row(run: Run, fault: Fault, unit: Unit) -> List<Text> {
   job = run.jobs[fault.job]
   what = match fault.kind {
     :reversed => "ends before it starts"
@@ -53,22 +59,25 @@ fn fault_row(run: Run, fault: Fault) -> List<Text> {
     :future => "is dated in the future"
   }
 
-  [run.stage_name(job), job.task_name(), format_length(fault.amount), what]
+  [run.stage_name(job), job.task_name(), format_length(fault.amount, unit), what]
 }
 
-fn wild_row(run: Run, marker: WildMarker) -> List<Text> {
+fn wild_row(run: Run, marker: WildMarker, unit: Unit) -> List<Text> {
+  date = format_time(marker.at, unit)
   [
     run.plan.stages[marker.stage].name,
     marker.task.name(),
-    format_length(marker.distance),
-    "{marker.side.name} dated {format_time(marker.at)} is far from the median, and was left out",
+    format_length(marker.distance, unit),
+    "{marker.side.name} dated {date} is far from the median, and was left out",
   ]
 }
 
-pub fn missing_markers(run: Run, top: Int) -> Text {
+pub fn missing_markers(run: Run, top: Int, unit: Unit) -> Text {
   var gaps = List<(read Job, Text)>()
   for job in run.jobs {
-    if job.attempts.last() is some(last) and lack(last) is some(words) { gaps.push((job, words)) }
+    if job.attempts.last() is some(last) and lack(last, unit) is some(words) {
+      gaps.push((job, words))
+    }
   }
 
   // These come last, since they mostly follow from a stage above that died.
@@ -85,10 +94,10 @@ pub fn missing_markers(run: Run, top: Int) -> Text {
   )
 }
 
-fn lack(attempt: Attempt) -> Text? {
+fn lack(attempt: Attempt, unit: Unit) -> Text? {
   match attempt {
-    :unended(start) => "no end, started {format_time(start)}"
-    :unstarted(end) => "no start, ended {format_time(end)}"
+    :unended(start) => "no end, started {format_time(start, unit)}"
+    :unstarted(end) => "no start, ended {format_time(end, unit)}"
     :timed(_) | :reversed(_) => none
   }
 }

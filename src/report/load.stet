@@ -1,15 +1,15 @@
 // The sections on how busy the run was.
 import ../activity { Period, Stretch }
-import ../timing { Span, format_length, format_time }
+import ../timing { Span, Unit, format_length, format_time }
 import ./layout { grid, listing }
 
 const longest_bar = 40
 
-pub fn chart(stretches: [Stretch], extent: Span, rows: Int) -> Text {
-  width = activity.period_width(extent.length(), rows)
+pub fn chart(stretches: [Stretch], extent: Span, rows: Int, unit: Unit) -> Text {
+  width = max(activity.period_width(extent.length(), rows), unit.ms)
   periods = activity.periods(stretches, extent, width)
   highest = periods.map(period => period.peak).max() else return "Tasks active: no time passed\n"
-  "Tasks active, in rows of {format_length(width)}\n"
+  "Tasks active, in rows of {format_length(width, unit)}\n"
     + grid(
       [
         ("from", :left),
@@ -19,7 +19,7 @@ pub fn chart(stretches: [Stretch], extent: Span, rows: Int) -> Text {
         ("# mean, - peak", :left),
       ],
       periods.map(period => [
-        format_time(period.span.from),
+        format_time(period.span.from, unit),
         period.mean.to_fixed(1),
         "{period.peak}",
         "{period.unsure}",
@@ -36,15 +36,19 @@ fn bar(period: Period, highest: Size) -> Text {
   "#".repeat(to_mean).pad_end(to_peak, '-')
 }
 
-pub fn idle_stretches(stretches: [Stretch], top: Int) -> Text {
+pub fn idle_stretches(stretches: [Stretch], top: Int, unit: Unit) -> Text {
   idle = activity.idle(stretches)
   listed = listing(
     "Idle stretches",
     [("from", :left), ("length", :right), ("unsure tasks", :right)],
     idle,
     top,
-    each => [format_time(each.span.from), format_length(each.span.length()), "{each.unsure}"],
+    each => [
+      format_time(each.span.from, unit),
+      format_length(each.span.length(), unit),
+      "{each.unsure}",
+    ],
   )
   if idle.size < 2 { return listed }
-  "{listed}  {format_length(idle.sum(each => each.span.length()))} in all\n"
+  "{listed}  {format_length(idle.sum(each => each.span.length()), unit)} in all\n"
 }

@@ -4,7 +4,8 @@ import ../slow_chain { expected_steps }
 
 test "any markers can be reported" (leftovers: [Leftovers; 5], rows: u8) {
   scanned = Scan { run: generated_run(leftovers), skipped: [] }
-  expect render(scanned, Moment.from_ms(10), 3, Int(rows) + 1).ends_with("Not read: none\n")
+  expect render(scanned, Moment.from_ms(10), 3, Int(rows) + 1, :millisecond)
+    .ends_with("Not read: none\n")
 }
 
 // The cells of a section's table, without its headings or the sentences below it.
@@ -27,7 +28,7 @@ data ChainRow { stage: Text, task: Text, from: Text, length: Int, spent: Text }
 fn expect_printed_chain(run: Run, waits_for: [List<Int>]) {
   steps = expected_steps(run.jobs, waits_for)
   last = steps.last() else return
-  report = render(Scan { run, skipped: [] }, Moment.from_ms(1000), 1, 1)
+  report = render(Scan { run, skipped: [] }, Moment.from_ms(1000), 1, 1, :millisecond)
   rows = table_in(report, "Chain of waits").map(cells => ChainRow {
     stage: cells[0],
     task: cells[1],
@@ -49,7 +50,7 @@ fn expect_printed_chain(run: Run, waits_for: [List<Int>]) {
   start = tried.map(attempt => Int(attempt.extent().from)).min() else panic("a step has an attempt")
   var now = start
   for row in rows {
-    expect row.from == if row.length == 0 { "-" } else { format_time(now) }
+    expect row.from == if row.length == 0 { "-" } else { format_time(now, :millisecond) }
     now += row.length
   }
 

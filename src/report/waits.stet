@@ -2,32 +2,32 @@
 import ../chain { Step }
 import ../ledger { Entry, Kind, Ledger }
 import ../runs { Run }
-import ../timing { format_length, format_time }
+import ../timing { Unit, format_length, format_time }
 import ./layout { grid }
 
-pub fn chain_table(run: Run, steps: [Step], ledger: Ledger) -> Text {
+pub fn chain_table(run: Run, steps: [Step], ledger: Ledger, unit: Unit) -> Text {
   body = grid(
     [("stage", :left), ("task", :left), ("from", :left), ("length", :right), ("spent", :left)],
-    steps.flat_map(step => step_rows(run, step, ledger)),
+    steps.flat_map(step => step_rows(run, step, ledger, unit)),
   )
   "Chain of waits that determined the finish\n{body}{caveats(run, steps)}"
 }
 
-fn step_rows(run: Run, step: Step, ledger: Ledger) -> List<List<Text>> {
+fn step_rows(run: Run, step: Step, ledger: Ledger, unit: Unit) -> List<List<Text>> {
   // Without a row, the step's neighbors would look linked to each other.
   claim result.size > 0
 
   job = run.jobs[step.job]
   entries = ledger.entries.filter(entry => entry.job == step.job)
   if entries.is_empty() {
-    return [[run.stage_name(job), job.task_name(), "-", format_length(0)]]
+    return [[run.stage_name(job), job.task_name(), "-", format_length(0, unit)]]
   }
 
   entries.map(entry => [
     run.stage_name(job),
     job.task_name(),
-    format_time(entry.span.from),
-    format_length(entry.span.length()),
+    format_time(entry.span.from, unit),
+    format_length(entry.span.length(), unit),
     spent_on(entry),
   ])
 }
@@ -52,13 +52,13 @@ fn caveats(run: Run, steps: [Step]) -> Text {
   lines
 }
 
-pub fn totals(ledger: Ledger) -> Text {
-  var rows = Kind.all.map(kind => share_row(kind.name, ledger.total(kind), ledger))
-  rows.push(share_row("span", ledger.span.length(), ledger))
+pub fn totals(ledger: Ledger, unit: Unit) -> Text {
+  var rows = Kind.all.map(kind => share_row(kind.name, ledger.total(kind), ledger, unit))
+  rows.push(share_row("span", ledger.span.length(), ledger, unit))
   "Time along the chain\n" + grid([("spent", :left), ("length", :right), ("share", :right)], rows)
 }
 
-pub fn stage_shares(run: Run, steps: [Step], ledger: Ledger) -> Text {
+pub fn stage_shares(run: Run, steps: [Step], ledger: Ledger, unit: Unit) -> Text {
   var shares = steps.map(step => {
     length =
       ledger.entries.sum(entry => if entry.job == step.job { entry.span.length() } else { 0 })
@@ -66,13 +66,13 @@ pub fn stage_shares(run: Run, steps: [Step], ledger: Ledger) -> Text {
   })
 
   shares.sort_by(((_, length)) => -length)
-  rows = shares.map(((name, length)) => share_row(name, length, ledger))
+  rows = shares.map(((name, length)) => share_row(name, length, ledger, unit))
   body = grid([("stage", :left), ("on the chain", :right), ("share", :right)], rows)
   "Stages that held up the finish\n{body}"
 }
 
-fn share_row(name: Str, length: Size, ledger: Ledger) -> List<Text> {
+fn share_row(name: Str, length: Size, ledger: Ledger, unit: Unit) -> List<Text> {
   whole = ledger.span.length()
   share = if whole == 0 { "-" } else { "{(100.0 * F64(length) / F64(whole)).to_fixed(1)}%" }
-  [name, format_length(length), share]
+  [name, format_length(length, unit), share]
 }
