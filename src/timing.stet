@@ -1,5 +1,6 @@
 // Times and lengths of time, in whole milliseconds. Linux stamps files from a clock that ticks no
 // faster than that, and whole numbers let printed parts add up to a printed total.
+import arrays
 import time
 
 // Milliseconds since 1970, in the years 0 to 9999, which are those that can be printed.
@@ -19,6 +20,18 @@ pub table Unit | ms: Size | clock_width: Size {
 
 // The nearest multiple of the unit. Halves go up.
 pub fn Unit.round(self, ms: Size) -> Int { (ms + @ms / 2) / @ms * @ms }
+
+// Rounds three lengths so that they add up to their rounded total. Those with the largest
+// remainders go up, and in a tie the first does.
+pub fn Unit.round_parts(self, parts: [Size; 3]) -> [Int; 3] {
+  rests = arrays.map(parts, part => part % @ms)
+  spare_units = @round(rests[0] + rests[1] + rests[2]) / @ms
+  arrays.map([0, 1, 2], at => {
+    rank =
+      rests[..at].count(rest => rest >= rests[at]) + rests[at + 1..].count(rest => rest > rests[at])
+    parts[at] - rests[at] + if rank < spare_units { @ms } else { 0 }
+  })
+}
 
 // In UTC, as in "2027-01-04 09:30:00.250". Parts below the unit are dropped, as a clock does.
 pub fn format_time(at: Time, unit: Unit) -> Text {

@@ -53,3 +53,10 @@ test "a shortened time is less than a unit before the exact one" (at: Time) {
     expect format_time(at, unit) + rest == format_time(at - at.floor_mod(step), :millisecond)
   }
 }
+
+test "where rounded parts would miss their total, the one nearest a half gives way" {
+  expect Unit.second.round_parts([1400, 2450, 300]) == [1000, 3000, 0]
+  expect Unit.second.round_parts([1600, 2550, 700]) == [2000, 2000, 1000]
+  expect Unit.second.round_parts([1000, 500, 500]) == [1000, 1000, 0]
+  expect Unit.minute.round_parts([20_000, 20_000, 20_000]) == [60_000, 0, 0]
+}

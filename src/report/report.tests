@@ -1,6 +1,8 @@
 import ../fixtures { Leftovers, generated_run, pipeline_waits }
 import ../labelled_sketches { all_sketches }
+import ../sketches { Folder, Sketch }
 import ../slow_chain { expected_steps }
+import ../timing { Time }
 
 test "any markers can be reported" (leftovers: [Leftovers; 5], rows: u8) {
   scanned = Scan { run: generated_run(leftovers), skipped: [] }
@@ -93,4 +95,81 @@ test "the printed chain agrees with its markers and the printed totals" (
 
 test "the printed chain agrees with them under any plan" (seed: u64) {
   for sketch in all_sketches(seed) { expect_printed_chain(sketch.run(), sketch.waits_for) }
+}
+
+// The same run, with `pace` milliseconds for each one. It still lasts under a day.
+fn slowed(sketch: Sketch, pace: Int) -> Scan {
+  folders = sketch.folders.map(folder => Folder {
+    ..folder,
+    starts: folder.starts.map(at => Time(at * pace)),
+    ends: folder.ends.map(at => Time(at * pace)),
+  })
+
+  Scan { run: Sketch { ..sketch, folders }.run(), skipped: [] }
+}
+
+// Reads "03:04", "03:04:05" or "03:04:05.678".
+fn clock_ms(clock: Str) -> Int {
+  var total = 0
+  for index, part in clock.replace(".", ":").split(':').list() {
+    total += (part.to_int() else panic("not a clock")) * [3_600_000, 60_000, 1000, 1][index]
+  }
+
+  total
+}
+
+fn nearest(exact: Int, step: Int) -> Int {
+  exact - exact % step + if 2 * (exact % step) >= step { step } else { 0 }
+}
+
+// The words of each line, with each time or length as `figure` has it. That's told whether it's a
+// time.
+fn reworded(report: Str, figure: fn(Str, Bool) -> Text) -> List<Text> {
+  compared = report.split_text("\n\n").filter(part => {
+    not part.starts_with("Tasks active") and not part.starts_with("Time along")
+  })
+
+  compared.flat_map(part => part.lines()).map(line => {
+    words = line.words().map(word => Text(word.trim_suffix(".")))
+    List
+      .filled_by(words.size, at => {
+        if words[at].get(2) != ':' { return words[at] }
+        figure(words[at], words.get(at - 1)?.count("-") == 2)
+      })
+      .join(" ")
+  })
+}
+
+fn expect_rounded_rows(exact: Str, rounded: Str, unit: Unit, step: Int) {
+  expected = reworded(exact.replace("UTC.", "UTC, to the {unit.name}."), (clock, is_time) => {
+    value = clock_ms(clock)
+    whole = if is_time { value - value % step } else { nearest(value, step) }
+    format_length(whole, :millisecond).trim_suffix(if step == 1000 { ".000" } else { ":00.000" })
+  })
+
+  expect reworded(rounded, (clock, _) => clock) == expected
+}
+
+fn expect_rounded_totals(exact: Str, rounded: Str, step: Int) {
+  (before, after) = (table_in(exact, "Time along"), table_in(rounded, "Time along"))
+  expect after.map(cells => (cells[0], cells[2])) == before.map(cells => (cells[0], cells[2]))
+  printed = after.map(cells => clock_ms(cells[1]))
+  for index, cells in before { expect (printed[index] - clock_ms(cells[1])).abs() < step }
+
+  one_by_one = before.map(cells => nearest(clock_ms(cells[1]), step))
+  expect printed[..3].sum() == printed[3] == one_by_one[3]
+  if one_by_one[..3].sum() == one_by_one[3] { expect printed == one_by_one }
+}
+
+test "rounding changes only the figures, and the chain's totals still add up" (seed: u64) {
+  for index, sketch in all_sketches(seed) {
+    scanned = slowed(sketch, [1, 250, 1333, 15_000, 41_777][index % 5])
+    if scanned.run.extent() is none { continue }
+    exact = render(scanned, Moment.from_ms(500_000), 5, 1, :millisecond)
+    for (unit, step) in [(Unit.second, 1000), (Unit.minute, 60_000)] {
+      rounded = render(scanned, Moment.from_ms(500_000), 5, 1, unit)
+      expect_rounded_rows(exact, rounded, unit, step)
+      expect_rounded_totals(exact, rounded, step)
+    }
+  }
 }

@@ -53,9 +53,21 @@ fn caveats(run: Run, steps: [Step]) -> Text {
 }
 
 pub fn totals(ledger: Ledger, unit: Unit) -> Text {
-  var rows = Kind.all.map(kind => share_row(kind.name, ledger.total(kind), ledger, unit))
-  rows.push(share_row("span", ledger.span.length(), ledger, unit))
+  rounded = rounded_totals(ledger, unit)
+  var rows: List<List<Text>> = Kind.all.map(kind => [
+    kind.name,
+    format_length(rounded[Int(kind)], unit),
+    share(ledger.total(kind), ledger),
+  ])
+
+  span = ledger.span.length()
+  rows.push(["span", format_length(span, unit), share(span, ledger)])
   "Time along the chain\n" + grid([("spent", :left), ("length", :right), ("share", :right)], rows)
+}
+
+// Rounded one by one, these could miss the span by a unit.
+fn rounded_totals(ledger: Ledger, unit: Unit) -> [Int; 3] {
+  unit.round_parts([ledger.total(:working), ledger.total(:waiting), ledger.total(:unknown)])
 }
 
 pub fn stage_shares(run: Run, steps: [Step], ledger: Ledger, unit: Unit) -> Text {
@@ -66,13 +78,13 @@ pub fn stage_shares(run: Run, steps: [Step], ledger: Ledger, unit: Unit) -> Text
   })
 
   shares.sort_by(((_, length)) => -length)
-  rows = shares.map(((name, length)) => share_row(name, length, ledger, unit))
+  rows: List<List<Text>> =
+    shares.map(((name, length)) => [name, format_length(length, unit), share(length, ledger)])
   body = grid([("stage", :left), ("on the chain", :right), ("share", :right)], rows)
   "Stages that held up the finish\n{body}"
 }
 
-fn share_row(name: Str, length: Size, ledger: Ledger, unit: Unit) -> List<Text> {
+fn share(length: Size, ledger: Ledger) -> Text {
   whole = ledger.span.length()
-  share = if whole == 0 { "-" } else { "{(100.0 * F64(length) / F64(whole)).to_fixed(1)}%" }
-  [name, format_length(length, unit), share]
+  if whole == 0 { "-" } else { "{(100.0 * F64(length) / F64(whole)).to_fixed(1)}%" }
 }
