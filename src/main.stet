@@ -5,11 +5,13 @@ import system
 import ./plan
 import ./report/report
 import ./scan
+import ./timing { Unit }
 
 // The survey changes no file.
 claim never uses files except [files.read]
 
 type Count = Int where it >= 1
+type Rounding = minute | second
 
 // Rebuilds how a batch run spent its time, from the times of the files that it left.
 data Options {
@@ -17,9 +19,10 @@ data Options {
   run: cli.File,     // the folder that the run left
   top: Count = 10,   // show the first N lines of each list
   rows: Count = 30,  // draw the chart in at most N rows
+  round: Rounding?,  // print times and lengths to this unit
 }
 
-Options is cli.Cli { plan as "PLAN", run as "RUN" }
+Options is cli.Cli { plan as "PLAN", run as "RUN", round as "--round UNIT" }
 
 fn main() -> u8 {
   options = cli.read<Options>("timeline") catch e { return cli.report(e) }
@@ -31,13 +34,21 @@ fn main() -> u8 {
     })
   }
 
-  Stdout.write(report.render(scanned, Clock.now(), options.top, options.rows, :millisecond))
+  Stdout.write(
+    report.render(scanned, Clock.now(), options.top, options.rows, unit_of(options.round))
+  )
   is_partial = scanned.skipped.any(each => each.reason is :unreadable(_))
   if is_partial {
     return io.report(1, "timeline: part of the run couldn't be read")
   }
 
   if scanned.run.extent() is none { 1 } else { 0 }
+}
+
+table unit_of(rounding: Rounding?) -> Unit {
+  none          => :millisecond
+  some(:second) => :second
+  some(:minute) => :minute
 }
 
 fn read_run(options: Options) -> scan.Scan {
