@@ -3,7 +3,7 @@ part proofs/ledger
 
 import ./attempts { Attempt }
 import ./chain { Step }
-import ./runs { Run }
+import ./runs { Run, is_in_sight }
 import ./timing { Span, Time }
 
 pub type Kind = working | waiting | unknown
@@ -127,6 +127,13 @@ pub fn account(run: Run, steps: [Step]) -> Ledger? {
     }
   }
 
+  // Nor is it if one of that job's own markers could be hidden.
+  claim if result is some(ledger) {
+    every entry in ledger.entries {
+      if entry.reason.kind is :waiting { is_in_sight(run, entry.job) }
+    }
+  }
+
   marks = marks_along(run, steps)
   accounts = settle(marks)
   if accounts is some(ledger) {
@@ -146,6 +153,10 @@ fn marks_along(run: Run, steps: [Step]) -> List<Mark> {
     }
   }
 
+  claim every mark in result {
+    if mark.reason.kind is :waiting { is_in_sight(run, mark.job) }
+  }
+
   var marks = List<Mark>(), unended_job: Size? = none
   spec var legs: [Leg] = []
   for done, step in steps {
@@ -155,7 +166,7 @@ fn marks_along(run: Run, steps: [Step]) -> List<Mark> {
       or legs[legs.size - 1].attempt.end() is not none
 
     // A hidden attempt may have run in any of the job's waits.
-    is_hidden = run.may_hide_marker_of(run.jobs[step.job])
+    is_hidden = run.may_hide_marker_of(step.job)
     var wait: Reason = if not step.is_released {
       :no_release
     } else if is_hidden {
@@ -167,6 +178,7 @@ fn marks_along(run: Run, steps: [Step]) -> List<Mark> {
     for index, attempt in run.jobs[step.job].attempts[step.first..step.last + 1] {
       invariant are_marks_of(marks, legs)
       invariant wait is not :running and (wait is :no_release or step.is_released or index > 0)
+      invariant wait.kind is not :waiting or not is_hidden
 
       at = attempt.opening()
       marks.push(

@@ -140,8 +140,9 @@ pub proof fn same_part_is_declared(run: Run, dependency: Dependency, later: Size
 
 // No link or unreadable folder is at or above the job's folder, or on the way to a marker of its
 // own.
-pub spec fn is_in_sight(run: Run, job: Job) -> Bool {
-  stage = run.plan.stages.get(job.stage) else return false
+pub spec fn is_in_sight(run: Run, index: Int) -> Bool {
+  job = run.jobs.get(index) else return false
+  stage = run.plan.stages[job.stage]
   not job.has_hidden_marker and every path: List<Text> {
     every obstacle in run.obstacles {
       if stage.hides(obstacle, path, job.labels) { not job.folder.is_prefix_of(path) }
@@ -150,9 +151,10 @@ pub spec fn is_in_sight(run: Run, job: Job) -> Bool {
 }
 
 // Whether a link or an unreadable folder could hide one of the job's own markers.
-pub fn Run.may_hide_marker_of(self, job: Job) -> Bool {
-  claim result or is_in_sight(self, job)
+pub fn Run.may_hide_marker_of(self, index: Size) -> Bool {
+  claim result or is_in_sight(self, index)
 
+  job = @jobs[index]
   stage = @plan.stages[job.stage]
   job.has_hidden_marker or @obstacles.any(obstacle => {
     are_nested(job.folder, obstacle) and stage.may_hide_behind(obstacle, job.labels)

@@ -19,11 +19,26 @@ pub table Unit | ms: Size | clock_width: Size {
 }
 
 // The nearest multiple of the unit. Halves go up.
-pub fn Unit.round(self, ms: Size) -> Int { (ms + @ms / 2) / @ms * @ms }
+pub fn Unit.round(self, ms: Int) -> Int {
+  claim result % @ms == 0 and -@ms < 2 * (result - ms) <= @ms
+
+  (ms + @ms / 2).floor_div(@ms) * @ms
+}
 
 // Rounds three lengths so that they add up to their rounded total. Those with the largest
 // remainders go up, and in a tie the first does.
 pub fn Unit.round_parts(self, parts: [Size; 3]) -> [Int; 3] {
+  claim result[0] + result[1] + result[2] == @round(parts[0] + parts[1] + parts[2])
+
+  // Each is a whole number of units, and is off by less than one.
+  claim every i in 0..3 { result[i] % @ms == 0 and (result[i] - parts[i]).abs() < @ms }
+
+  // Each is the nearest, unless those wouldn't add up.
+  claim if @round(parts[0]) + @round(parts[1]) + @round(parts[2])
+      == @round(parts[0] + parts[1] + parts[2]) {
+    every i in 0..3 { result[i] == @round(parts[i]) }
+  }
+
   rests = arrays.map(parts, part => part % @ms)
   spare_units = @round(rests[0] + rests[1] + rests[2]) / @ms
   arrays.map([0, 1, 2], at => {

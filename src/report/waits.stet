@@ -67,6 +67,9 @@ pub fn totals(ledger: Ledger, unit: Unit) -> Text {
 
 // Rounded one by one, these could miss the span by a unit.
 fn rounded_totals(ledger: Ledger, unit: Unit) -> [Int; 3] {
+  claim result[0] + result[1] + result[2] == unit.round(ledger.span.length())
+  claim every kind: Kind { (result[Int(kind)] - ledger.total(kind)).abs() < unit.ms }
+
   unit.round_parts([ledger.total(:working), ledger.total(:waiting), ledger.total(:unknown)])
 }
 
