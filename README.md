@@ -25,6 +25,21 @@ Part of that report:
 code is 1 if no marker was found or part of the run couldn't be read, and 2 for a bad plan or
 argument. If you copy a run first, keep its times, as `cp -a` does.
 
+`--round minute` or `--round second` shortens the figures, which are otherwise to the millisecond:
+
+    tmp/main demo/plan.txt tmp/demo-run --round minute
+
+    Chain of waits that determined the finish
+      stage  task           from                length  spent
+      index  .              2024-03-04 08:00     03:00  working
+      align  samples/s2850  2024-03-04 11:00  4d 00:37  waiting (to start)
+      align  samples/s2850  2024-03-08 11:37     08:25  unknown (no end marker)
+
+A length goes to the nearest unit, with halves going up, and a time drops its smaller parts. The
+chart's rows are at least one unit long. The exact times still decide everything else, so a row of
+`00:00` stays, and rounded rows needn't add up to their total. But working, waiting and unknown always
+add up to the span. Where the nearest units wouldn't, one of the three is rounded the other way.
+
 ## The plan
 
     stage align
@@ -113,7 +128,7 @@ match `in` decide, as above.
   **straggler** if its timed attempts add up to over 1.5 times the stage's median.
 - The **chain** goes back from the run's last marker, each time to the dependency that ended last.
   Its time is **working** from a start to its end, **waiting** from an end to the next start, and
-  **unknown** where a marker is missing or the markers are out of order.
+  **unknown** where a marker is missing or may be hidden, or the markers are out of order.
 - An **early start** is checked only against a stage's own `after` lines. If `c` waits for `b`, and
   `b` for `a`, then `c` isn't listed for starting before `a` ends, even if `b` left no markers.
 - **Links** aren't followed, and are listed under "Not read". A link or an unreadable folder that
@@ -122,10 +137,15 @@ match `in` decide, as above.
   if it could hide a marker of a task that's waited for. Under `in align/{sample}`, one at
   `align/s2` can't hide s1's markers, and one at `align` can. So a harmless link such as
   `samples/latest` can make waits unknown too. A narrower `in`, such as `samples/s*`, avoids that.
+- A task's own waits in a stage, to start or for a retry, are unknown if one of its markers for that
+  stage **may be hidden**. A link or an unreadable folder at `s1/try-2` does that to s1 under
+  `start try-*/started`, and so does a folder that lists a marker but won't give its time.
 - A marker is **left out** if it's more than 365 days before or after the median time of all markers.
   It's listed under "Impossible orderings" with that distance, and the rest of the report treats it
   as missing. This is a guess, which fails if half of the markers or more are wild. The median is
-  taken once, so a survey after you delete those markers may leave out more.
+  taken once, so a survey after you delete those markers may leave out more. Where markers
+  name the tasks, one that only wild markers name is in that list and nowhere else. So a stage that
+  waits for many tasks doesn't wait for it, and may call the time that it ran waiting.
 
 ## What's proved
 
@@ -155,6 +175,12 @@ For every input, where the code returns and doesn't panic:
 - That first wait is never called waiting if a link or an unreadable folder that the walk met is at
   or above the folder of any task that it could be for, or on the way to a marker of one. That the
   walk notes each of those, and which texts a path gives its labels, are only tested.
+- No wait of a stage in a task is called waiting if such a link or folder is at or above the task's
+  folder, or on the way to one of its markers for that stage, or if the walk noted that a folder
+  withheld the time of one. That other waits stay waiting is only tested.
+- Rounding a length gives the nearest unit, with halves going up. The chain's rounded totals add up
+  to its rounded span. Each is off by less than a unit, and is the nearest unless those wouldn't add
+  up. Writing out the figures, and that each section rounds its own, are only tested.
 - Between two stages with labels, `after STAGE` is refused just if they share none. Otherwise it's
   never refused if some folders of the two could be related. It's read as a dependency on the very
   stage that it names. Finding a stage's labels is only tested.
@@ -163,8 +189,7 @@ For every input, where the code returns and doesn't panic:
 
 The proofs begin with the parsed plan and the tasks that the walk found, and end before anything is
 printed. So they say nothing of a task whose folder is gone or that no marker names, and the chain
-can call the time that such work took waiting. A link or an unreadable folder inside a task doesn't
-put that task's own waits in doubt, such as the one between two tries.
+can call the time that such work took waiting.
 
 The compiler also checks that the program can only read files, and the runtime keeps it to the two
 paths that you name.
@@ -186,7 +211,9 @@ labels, in twelve layouts.
   awaited work isn't shown as surely idle if its markers are lost, and that the printed chain agrees
   with the markers, the printed totals and the stages' shares.
 - On those runs with a link or an unreadable folder at any depth: which tasks are left, and that
-  just the waits for something behind it become unknown.
+  just the waits for something behind it, or of a task behind it, become unknown.
+- On those runs at several paces: that `--round` changes only the figures and the chart, and how it
+  changes each figure.
 - On those runs with wild dates: that each is listed, and that the rest of the report is the same as
   without it.
 - On the runs with labels: that each marker goes to its own task, so that no attempt spans two, and
@@ -202,4 +229,4 @@ labels, in twelve layouts.
   possible pairings is chosen, reversed and future markers, stragglers and the rest of the printing.
 - On real files: a run of 20,000 tasks, the demo in all three layouts, 100,000 samples in one folder,
   links, pipes and hostile names. By hand, with the folders in the cache, 200,000 tasks took about
-  4 s and 280 MB, and 100,000 samples in one folder 2 s and 170 MB.
+  4 s and 290 MB, and 100,000 samples in one folder 2 s and 170 MB.
