@@ -1,6 +1,5 @@
 // Times and lengths of time, in whole milliseconds. Linux stamps files from a clock that ticks no
 // faster than that, and whole numbers let printed parts add up to a printed total.
-import arrays
 import time
 
 // Milliseconds since 1970, in the years 0 to 9999, which are those that can be printed.
@@ -39,13 +38,15 @@ pub fn Unit.round_parts(self, parts: [Size; 3]) -> [Int; 3] {
     every i in 0..3 { result[i] == @round(parts[i]) }
   }
 
-  rests = arrays.map(parts, part => part % @ms)
+  [@round_part(parts, 0), @round_part(parts, 1), @round_part(parts, 2)]
+}
+
+fn Unit.round_part(self, parts: [Size; 3], at: Size) -> Int {
+  rests = [parts[0] % @ms, parts[1] % @ms, parts[2] % @ms]
   spare_units = @round(rests[0] + rests[1] + rests[2]) / @ms
-  arrays.map([0, 1, 2], at => {
-    rank =
-      rests[..at].count(rest => rest >= rests[at]) + rests[at + 1..].count(rest => rest > rests[at])
-    parts[at] - rests[at] + if rank < spare_units { @ms } else { 0 }
-  })
+  own = rests[at]
+  rank = rests[..at].count(rest => rest >= own) + rests[at + 1..].count(rest => rest > own)
+  parts[at] - own + if rank < spare_units { @ms } else { 0 }
 }
 
 // In UTC, as in "2027-01-04 09:30:00.250". Parts below the unit are dropped, as a clock does.
