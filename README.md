@@ -167,29 +167,34 @@ For every input, where the code returns and doesn't panic:
 - The chain's span goes from the earliest marker of the attempts on it to the latest. Its entries
   cover that span with no gap or overlap, and its working, waiting and unknown totals add up to it.
 - Time on the chain is only called working if that stage's own start and end enclose it.
-- It's only called waiting if it lies between one attempt's end and the next one's start, after every
-  marker of the chain's earlier attempts and before every marker of its later ones. Waiting for a
-  stage's first attempt on the chain also takes at least one task of each stage that it waits for,
-  and an end in all of them. This says nothing of attempts that are off the chain, and which of a
-  stage's retries are on it is only tested.
-- That first wait is never called waiting if a link or an unreadable folder that the walk met is at
-  or above the folder of any task that it could be for, or on the way to a marker of one. That the
-  walk notes each of those, and which texts a path gives its labels, are only tested.
-- No wait of a stage in a task is called waiting if such a link or folder is at or above the task's
-  folder, or on the way to one of its markers for that stage, or if the walk noted that a folder
-  withheld the time of one. That other waits stay waiting is only tested.
+- It's only called waiting between one attempt's end and the next one's start, when all of the chain's
+  earlier attempts were over and none of its later ones had begun. An attempt that's off the chain may
+  have been running. Which of a stage's retries are on the chain is only tested.
+- A wait to start is only called waiting if each stage that it waits for has a task to wait for, and
+  all of those tasks left an end. An end counts even if it's older than its start.
+- A wait to start is never called waiting if a link or an unreadable folder could hide a task that it
+  waits for, or a marker of one. The exception is a folder that lists its markers but won't give
+  their times. A wait for that folder's task can still be called waiting.
+- A task's time in a stage is never called waiting if one of its own markers for that stage could be
+  hidden, even by such a folder. For a link or an unreadable folder, that's only proved where the
+  stage's paths have their labels in the order that the plan first uses them. So it isn't proved for
+  `in call/{chr}/{sample}` after `in align/{sample}`.
 - Rounding a length gives the nearest unit, with halves going up. The chain's rounded totals add up
   to its rounded span. Each is off by less than a unit, and is the nearest unless those wouldn't add
   up. Writing out the figures, and that each section rounds its own, are only tested.
-- Between two stages with labels, `after STAGE` is refused just if they share none. Otherwise it's
-  never refused if some folders of the two could be related. It's read as a dependency on the very
-  stage that it names. Finding a stage's labels is only tested.
+- `after STAGE` is read as a dependency on the very stage that it names. If both stages have labels,
+  it's refused just if they share none. If either has none, it's accepted whenever a folder of one
+  could be the same as, above or below a folder of the other. Finding a stage's labels is only tested.
 - An ASCII name matches an ASCII pattern with no labels just as this page says, once the pattern has
   been read.
 
 The proofs begin with the parsed plan and the tasks that the walk found, and end before anything is
 printed. So they say nothing of a task whose folder is gone or that no marker names, and the chain
 can call the time that such work took waiting.
+
+These are only tested, for all the rules on the chain: that known time isn't called unknown, which
+task a wait is listed under, which texts a path gives its labels, and that the walk notes each link,
+unreadable folder and marker whose time it couldn't get.
 
 The compiler also checks that the program can only read files, and the runtime keeps it to the two
 paths that you name.
