@@ -901,11 +901,7 @@ test "a start is only early for its own sample, which counts once" with scenario
     touch("call/s2/started", at(11, 58))
     expect section("Impossible").lines()[2..]
       == ["  call   sample=s2  00:02:00.000  is ahead of align (sample=s2), which it waits for"]
-    expect section("Tasks active")
-        .lines()[2..]
-        .filter_map(row => row.words().get(3)?.to_int())
-        .max()
-      == 2
+    expect peak() == 2
   })
 }
 
@@ -1069,5 +1065,66 @@ test "a hidden marker makes a wait unknown in a rounded report too" with scenari
   with_attempts(fit_in_tries, [("s1/try-1/", at(8), at(9)), ("s1/try-3/", at(15), at(16))], () => {
     make_link("run/s1/try-2")
     expect section("Chain", by_minute).contains("09:00   06:00  unknown (a marker may be hidden)")
+  })
+}
+
+const merge_after_fit = fit_in_tries + "|stage merge|in .|start m.start*|end m.done*|after fit"
+
+// Fit makes these tries in s1, each from its start to its end, and merge leaves these markers.
+fn with_fit_tries(tries: [(Int, Int)], merge: [(Str, Int)], scene: fn()) {
+  with_run(merge, () => {
+    write_plan(if merge.is_empty() { fit_in_tries } else { merge_after_fit })
+    for index, (start, end) in tries {
+      touch("s1/try-{index + 1}/started", start)
+      touch("s1/try-{index + 1}/done", end)
+    }
+
+    scene()
+  })
+}
+
+// The first row of a section, with one space between its words.
+fn first_row(title: Str) -> Text { section(title).lines()[2].words().list().join(" ") }
+
+fn peak() -> Int? {
+  section("Tasks active").lines()[2..].filter_map(row => row.words().get(3)?.to_int()).max()
+}
+
+test "a straggler is still found if its retry's clock is a second behind" with scenarios {
+  attempts: [(Str, Int, Int); 4] = [
+    ("s1/try-1/", at(8), at(9)),
+    ("s1/try-2/", at(9), at(15)),
+    ("s2/try-1/", at(8), at(9)),
+    ("s3/try-1/", at(8), at(9)),
+  ]
+  with_attempts(fit_in_tries, attempts, () => {
+    touch("s1/try-1/done", at(9), 1s)
+    expect first_row("Retries") == "fit s1 2 01:00:00.000"
+    expect first_row("Stages\n") == "fit 3 3 01:00:00.000 07:00:01.000"
+    expect first_row("Stragglers") == "fit s1 07:00:01.000 06:00:01.000"
+    expect peak() == 3 and section("Idle") == "Idle stretches: none"
+    expect_clean_run(working: "07:00", waiting: "00:00", span: "07:00")
+  })
+}
+
+test "a task isn't idle between two tries while a third is running" with scenarios {
+  with_fit_tries([(at(8), at(16)), (at(9), at(10)), (at(14), at(15))], [], () => {
+    expect first_row("Retries") == "fit s1 3 06:00:00.000"
+    expect first_row("Stages\n") == "fit 1 1 10:00:00.000 10:00:00.000"
+    expect peak() == 1 and section("Idle") == "Idle stretches: none"
+    expect_clean_run(working: "08:00", waiting: "00:00", span: "08:00")
+  })
+}
+
+test "a try that outlasts the first end is only waited for once it's over" with scenarios {
+  tries = each([(at(8), at(10)), (at(9), at(16))], [(at(8), at(16)), (at(9), at(10))])
+  (start, in_fit) = each((at(10, 5), 2), (at(16, 5), 8))
+  with_fit_tries(tries, [("m.start", start), ("m.done", at(17))], () => {
+    rows = chain_rows()
+    expect rows[..rows.size - 2].all(row => row.starts_with("fit s1") and row.ends_with("working"))
+    expect rows[rows.size - 2] == "merge . 00:05:00.000 waiting (to start)"
+    expect section("Stages that held").contains("fit    0{in_fit}:00:00.000")
+    expect_clean_run(working: "08:55", waiting: "00:05", span: "09:00")
+    if start < at(16) { expect section("Idle") == "Idle stretches: none" }
   })
 }
