@@ -367,25 +367,12 @@ fn make_tries(edit rng: Rng, gap: Int) -> List<Try> {
   })
 }
 
-fn overlap(a: Try, b: Try) -> Bool { is_partly_before(a, b) and is_partly_before(b, a) }
-
-fn is_partly_before(a: Try, b: Try) -> Bool {
-  (a.starts + a.ends).any(own => (b.starts + b.ends).any(other => own < other))
-}
-
 fn copies(among: [Attempt], attempt: Attempt) -> Int { among.count(each => each == attempt) }
 
+// The attempts are those that each try would give if it were the only one.
 fn expect_paired_by_try(found: [Attempt], tries: [Try]) {
-  // What has both markers was one try's own attempt.
   own = tries.flat_map(each => pair(each.starts, each.ends))
-  for attempt in found.filter(each => each.start() is not none and each.end() is not none) {
-    expect copies(found, attempt) <= copies(own, attempt)
-  }
-
-  // A try that overlaps no other keeps all of its own attempts.
-  apart = tries.filter(a => tries.count(b => overlap(a, b)) == Int(overlap(a, a)))
-  kept = apart.flat_map(each => pair(each.starts, each.ends))
-  for attempt in kept { expect copies(found, attempt) >= copies(kept, attempt) }
+  for attempt in found + own { expect copies(found, attempt) == copies(own, attempt) }
 }
 
 test "markers are paired within each try if the patterns share folders, and else by time" (

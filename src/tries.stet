@@ -30,6 +30,12 @@ pub fn pair(markers: [Marker]) -> List<Attempt> {
   claim every attempt in result { is_from_one_try(markers, attempt) }
   claim are_in_order(result)
 
+  // Each try keeps the attempts that its own markers give, whatever other tries hold.
+  claim is_permutation(
+    result,
+    markers.chunks_by(marker => marker.try_folder).flat_map(one_try => pair_by_time(one_try)),
+  )
+
   all_tries = markers.chunks_by(marker => marker.try_folder)
   var own = List<Attempt>()
   for done, one_try in all_tries {
