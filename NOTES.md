@@ -1,9 +1,10 @@
 # Notes
 
 ## Open questions
-- **With `--round`, may the chain's totals miss their span?** Rounding each to the nearest unit can
-  break rule 4: 10:30 of working and 5:30 of waiting would print as 00:11 and 00:06, in a span of
-  00:16. So rule 4 wins, and on just those runs one total goes to the unit on its other side.
+- **Is an attempt with no end a rerun, if it began before its task's first end?** The owner has only
+  said that a timed one isn't. If it's the task's last attempt, it may have been waited for, so a
+  wait to start after it is unknown. With tries of 08:00–09:00:01 and 09:00 with no end, a stage that
+  starts at 15:00 gets "a dependency has no end".
 - **Should a folder that can be listed but not entered put the waits for its task in doubt?** It hides
   its markers' times, so by rule 17 that task's own waits are unknown. A task that waits for it goes
   by the markers that are left, and may be called waiting. "Not read" lists the markers.
@@ -22,7 +23,7 @@
 8. Without `after all`, no task waits for a folder that isn't its own, above it or below it, unless
    both stages have labels.
 9. Time is only called waiting between an end and the next start, when none of the chain's attempts
-   was running.
+   was running. An attempt is off the chain after the end that the next stage waited for.
 10. The chain's span goes from the earliest marker of its attempts to the run's last marker.
 11. A wait to start is never called waiting if a link or an unreadable folder could hide a task that
     it waits for, or a marker of one.
@@ -37,6 +38,7 @@
     hidden.
 18. No printed time or length is off by a whole unit or more.
 19. Apart from the chart, `--round` never adds, drops or reorders a row.
+20. Wild dates aside, a try's attempts don't depend on other tries.
 
 ## Other rules
 - An end that's older than its start is an impossible ordering, and gets no duration.
@@ -47,8 +49,10 @@
 - Within a try, or in a stage with no tries, markers are paired by time and not by name: an end
   closes the latest start before it. So two attempts that ran at once show as attempts with missing
   markers.
-- An attempt shows as two with missing markers if another try has a marker strictly between its own,
-  or if an earlier try by name has an attempt over the same stretch of time. Tries may touch.
+- Where tries overlap, an attempt whose markers are reversed begins at its start, and one with no end
+  ends there. Neither takes anything from the working time of another try.
+- An attempt with no end is unsure until the next one begins. One with no start is unsure from when
+  the attempt before it was over, or from when that began if it was still running at this one's end.
 - Patterns count as written alike in spite of `./`, a doubled slash, or an escaped dot or slash.
 - A marker dated after the survey is listed as impossible, but is still used unless it's wild. One
   outside the years 0 to 9999 counts as unreadable.
@@ -77,9 +81,10 @@
 - Unless a stage's markers name its tasks, every folder that matches its `in` is a task, even one
   with no markers, and so is the top for `in .`.
 - Beside `after all STAGE`, a line `after STAGE` adds nothing.
-- A stage waits for its dependency's first end, and for any rerun that's under way when it starts.
-- A stage's earlier attempts are on the chain, unless they were over before a dependency's rerun was.
-  Then the chain leaves them out and follows that rerun.
+- A stage waits for its dependency's first end, for any attempt that's over when it starts, and for
+  any rerun that's under way then.
+- A stage's earlier attempts are on the chain, unless they were all over before a dependency's rerun
+  was. Then the chain leaves them out and follows that rerun.
 - Time stays waiting while an attempt that's off the chain runs, even one of a stage on the chain.
 - A dependency with no end competes for the chain by its start, and makes the wait after it unknown.
   So is the wait for a stage that has no folder where the plan says that it could have one.

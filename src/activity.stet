@@ -88,12 +88,9 @@ fn possible_spans(run: Run, job: Job, extent: Span, deadlines: Deadlines) -> Lis
     :timed(_) | :reversed(_) => job.attempts[index].extent()
     :unended(start) => Span {
       from: start,
-      to: job.attempts.get(index + 1)?.extent().from else extent.to,
+      to: job.attempts.get(index + 1)?.opening() else extent.to,
     }
-    :unstarted(end) => Span {
-      from: job.attempts.get(index - 1)?.extent().to else extent.from,
-      to: end,
-    }
+    :unstarted(end) => Span { from: job.earliest_start(index) else extent.from, to: end }
   })
 }
 

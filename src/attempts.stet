@@ -72,20 +72,17 @@ pub fn Attempt.duration(self) -> Int? {
   if self is :timed(span) { span.length() } else { none }
 }
 
-// No attempt has a marker that's earlier than one of the attempt before it.
+// The last is the last to begin, or of those the last to end. One with no start begins at its end.
 pub fn are_in_order(attempts: [Attempt]) -> Bool {
-  every i in 1..attempts.size { attempts[i - 1].extent().to <= attempts[i].extent().from }
+  every i in 1..attempts.size {
+    (attempts[i - 1].opening(), attempts[i - 1].closing())
+      <= (attempts[i].opening(), attempts[i].closing())
+  }
 }
 
-pub proof fn stay_in_order(attempts: [Attempt]) {
-  require are_in_order(attempts)
-  claim every later in 0..attempts.size {
-    every earlier in 0..later {
-      attempts[earlier].extent().to <= attempts[later].extent().from
-    }
-  }
-
-  if attempts.size > 0 { stay_in_order(attempts[..attempts.size - 1]) }
+// No attempt has a marker that's earlier than one of the attempt before it.
+spec fn are_apart(attempts: [Attempt]) -> Bool {
+  every i in 1..attempts.size { attempts[i - 1].extent().to <= attempts[i].extent().from }
 }
 
 pub spec fn count_found(markers: [Marker], side: Side, at: Time) -> Int {
@@ -106,7 +103,7 @@ pub fn pair_by_time(markers: [Marker]) -> List<Attempt> {
     used_are_listed(result, at)
   }
 
-  claim are_in_order(result)
+  claim are_apart(result)
 
   pair(times_of(markers, :start), times_of(markers, :end))
 }
@@ -127,7 +124,7 @@ pub fn pair(starts: [Time], ends: [Time]) -> List<Attempt> {
   claim result.filter_map(attempt => attempt.end()) == ends
 
   // Attempts never overlap, so no start or end falls between a pair.
-  claim if starts.is_sorted() and ends.is_sorted() { are_in_order(result) }
+  claim if starts.is_sorted() and ends.is_sorted() { are_apart(result) }
 
   var attempts = List<Attempt>(), starts_used = 0, ends_used = 0
   while first_attempt(starts[starts_used..], ends[ends_used..]) is some(attempt) {
@@ -135,7 +132,7 @@ pub fn pair(starts: [Time], ends: [Time]) -> List<Attempt> {
     invariant attempts.filter_map(each => each.start()) == starts[..starts_used]
     invariant attempts.filter_map(each => each.end()) == ends[..ends_used]
     invariant if starts.is_sorted() and ends.is_sorted() {
-      are_in_order(attempts)
+      are_apart(attempts)
         and if attempts.last() is some(last) {
           (every at in starts[starts_used..] { last.extent().to <= at })
             and every at in ends[ends_used..] { last.extent().to <= at }

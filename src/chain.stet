@@ -1,7 +1,7 @@
 // Follows the run's last marker back through whatever each job waited for last.
 import ./labels { Label, agree }
 import ./pattern { are_nested }
-import ./runs { Hold, Job, Run, hold_at, hold_at_is_last, is_declared, is_in_scope, is_last_hold }
+import ./runs { Hold, Job, Run, hold_at, is_declared, is_in_scope, is_longest_hold }
 import ./timing { Time }
 
 // A job on the chain. Its attempts from `first` to `last` are the ones that delayed the finish.
@@ -9,39 +9,35 @@ pub data Step {
   job: Size,
   first: Size,
   last: Size,
+  until: Time,        // The end that the next step waited for, or else the run's last marker.
   is_released: Bool,  // Everything that `first` waited for left an end.
 }
 
-data Position { job: Size, attempt: Size }
+data Position { job: Size, attempt: Size, until: Time }
 
 // When the step's first attempt opened.
 spec fn opening_of(run: Run, step: Step) -> Int {
   run.jobs.get(step.job)?.attempts.get(step.first)?.opening() else 0
 }
 
-// Of all that the step waited for, nothing closed later than this attempt.
-spec fn is_blocker(run: Run, step: Step, job: Int, attempt: Int) -> Bool {
+// The step waited for this attempt, which closed at `until`, and for nothing that closed later.
+spec fn is_blocker(run: Run, step: Step, job: Int, attempt: Int, until: Int) -> Bool {
   opening = opening_of(run, step)
   blocker = run.jobs.get(job) else return false
-  blocker.is_last_awaited(attempt, opening) and every other, awaited in run.jobs {
-    every index, each in awaited.attempts {
-      if is_declared(run, step.job, other) and awaited.is_awaited(index, opening) {
-        each.closing() <= blocker.attempts[attempt].closing()
+  blocker.is_awaited(attempt, opening)
+    and blocker.attempts[attempt].closing() == until
+    and every other, awaited in run.jobs {
+      every index, each in awaited.attempts {
+        if is_declared(run, step.job, other) and awaited.is_awaited(index, opening) {
+          each.closing() <= until
+        }
       }
     }
-  }
 }
 
 spec fn has_no_blocker(run: Run, step: Step) -> Bool {
   every other, awaited in run.jobs {
     if is_declared(run, step.job, other) { awaited.attempts.is_empty() }
-  }
-}
-
-// The attempt that a dependent with this opening waited for left an end.
-spec fn has_ended(job: Job, opening: Int) -> Bool {
-  any index, attempt in job.attempts {
-    job.is_last_awaited(index, opening) and attempt.end() is not none
   }
 }
 
@@ -84,15 +80,15 @@ spec fn is_sound(run: Run, step: Step) -> Bool {
       == (has_awaited_folders(run, step.job)
         and not may_await_hidden(run, job)
         and every other, awaited in run.jobs {
-          if is_declared(run, step.job, other) { has_ended(awaited, opening_of(run, step)) }
+          if is_declared(run, step.job, other) { awaited.has_ended(opening_of(run, step)) }
         })
 }
 
-// This is a job's last attempt, and the run has no later marker.
-spec fn is_finish(run: Run, job: Int, attempt: Int) -> Bool {
-  tried = run.jobs.get(job)?.attempts else return false
-  0 <= attempt == tried.size - 1 and every other in run.jobs {
-    every each in other.attempts { each.extent().to <= tried[attempt].extent().to }
+// This attempt has a marker at `until`, and the run has no later one.
+spec fn is_finish(run: Run, job: Int, attempt: Int, until: Int) -> Bool {
+  last = run.jobs.get(job)?.attempts.get(attempt) else return false
+  last.extent().to == until and every other in run.jobs {
+    every each in other.attempts { each.extent().to <= until }
   }
 }
 
@@ -104,13 +100,13 @@ pub fn trace_back(run: Run) -> List<Step> {
   // It goes back from the last marker, each time to the dependency that ended last, until there's
   // none.
   claim if result.last() is some(last) {
-    is_finish(run, last.job, last.last) and has_no_blocker(run, result[0])
+    is_finish(run, last.job, last.last, last.until) and has_no_blocker(run, result[0])
   } else {
     every job in run.jobs { job.attempts.is_empty() }
   }
 
   claim every i in 1..result.size {
-    is_blocker(run, result[i], result[i - 1].job, result[i - 1].last)
+    is_blocker(run, result[i], result[i - 1].job, result[i - 1].last, result[i - 1].until)
   }
 
   // A wait counts as released just if all that it waited for is in sight, and left an end.
@@ -121,10 +117,11 @@ pub fn trace_back(run: Run) -> List<Step> {
     invariant if steps.size == 0 {
       next == finish(run)
     } else {
-      is_finish(run, steps[steps.size - 1].job, steps[steps.size - 1].last)
+      steps.last() is some(last)
+        and is_finish(run, last.job, last.last, last.until)
         and if next is some(earlier) {
           is_declared(run, steps[0].job, earlier.job)
-            and is_blocker(run, steps[0], earlier.job, earlier.attempt)
+            and is_blocker(run, steps[0], earlier.job, earlier.attempt, earlier.until)
         } else {
           has_no_blocker(run, steps[0])
         }
@@ -141,14 +138,15 @@ pub fn trace_back(run: Run) -> List<Step> {
 // In a tie, the later stage wins, as it may have waited for the other.
 fn finish(run: Run) -> Position? {
   claim if result is some(last) {
-    is_finish(run, last.job, last.attempt)
+    is_finish(run, last.job, last.attempt, last.until)
   } else {
     every job in run.jobs { job.attempts.is_empty() }
   }
 
   end = (try run.extent()).to
   job = try run.jobs.find_max_by(each => (each.extent()?.to == end, each.stage))
-  Position { job, attempt: run.jobs[job].attempts.size - 1 }
+  attempt = try run.jobs[job].attempts.find_last_where(each => each.extent().to == end)
+  Position { job, attempt, until: end }
 }
 
 // Returns the step that ends with this attempt, and the attempt of another job that held it up.
@@ -156,24 +154,19 @@ fn step_back(run: Run, position: Position) -> (Step, Position?) {
   proved require position.job < run.jobs.size
     and position.attempt < run.jobs[position.job].attempts.size
   claim result.0.job == position.job and result.0.last == position.attempt
+  claim result.0.until == position.until
   claim is_sound(run, result.0)
   claim if result.1 is some(blocker) {
     is_declared(run, position.job, blocker.job)
-      and is_blocker(run, result.0, blocker.job, blocker.attempt)
+      and is_blocker(run, result.0, blocker.job, blocker.attempt, blocker.until)
   } else {
     has_no_blocker(run, result.0)
   }
 
   job = run.jobs[position.job]
   others = dependencies(run, position.job)
-  holds = others.map(other => run.holds(other))
-  first = first_delaying_attempt(run, job, holds, position.attempt)
+  first = first_delaying_attempt(run, job, others, position.attempt)
   opening = job.attempts[first].opening()
-  prove every i, other in others {
-    is_last_hold(run, other, hold_at(holds[i], opening), opening)
-  } by {
-    hold_at_is_last(run, other, holds[i], opening)
-  }
 
   // A stage whose tasks are gone left no end either.
   has_folders = run.plan.stages[job.stage].after.all(dependency => {
@@ -181,16 +174,37 @@ fn step_back(run: Run, position: Position) -> (Step, Position?) {
       or others.any(other => run.jobs[other].stage == dependency.stage)
   })
 
-  is_released = has_folders and not may_await_hidden(run, job) and holds.all(each => {
-    hold_at(each, opening) is some(hold)
-      and run.jobs[hold.job].attempts[hold.attempt].end() is not none
-  })
+  is_released = has_folders
+    and not may_await_hidden(run, job)
+    and others.all(other => run.has_released(other, opening))
 
-  step = Step { job: position.job, first, last: position.attempt, is_released }
+  latest = latest_hold(run, others, opening)
   (
-    step,
-    latest_hold(run, holds, opening).map(hold => Position { job: hold.job, attempt: hold.attempt }),
+    Step { job: position.job, first, last: position.attempt, until: position.until, is_released },
+    latest.map(hold => Position { job: hold.job, attempt: hold.attempt, until: hold.until }),
   )
+}
+
+// Of these jobs' holds on an attempt that opened at `opening`, the one that lasted longest.
+fn latest_hold(run: Run, others: [Size], opening: Time) -> Hold? {
+  claim if result is some(latest) {
+    others.has(latest.job) and is_longest_hold(run, latest.job, latest, opening)
+  }
+
+  claim every other in others {
+    every index, attempt in run.jobs[other].attempts {
+      result is some(latest)
+        and if run.jobs[other].is_awaited(index, opening) { attempt.closing() <= latest.until }
+    }
+  }
+
+  others.filter_map(other => run.longest_hold(other, opening)).max_by(hold => rank(run, hold))
+}
+
+// The hold that lasted longest wins. A tie goes to the later stage, its first task and that task's
+// last attempt.
+fn rank(run: Run, hold: Hold) -> (Time, Size, Int, Size) {
+  (hold.until, run.jobs[hold.job].stage, -hold.job, hold.attempt)
 }
 
 // Whether a link or an unreadable folder could hide a task that this job waits for, or a marker of
@@ -233,31 +247,33 @@ fn dependencies(run: Run, waiter: Size) -> List<Size> {
   found
 }
 
-// A job's earlier attempts delayed its last one, unless they were over before a rerun of one of
+// A job's earlier attempts delayed its last one, unless they were all over before a rerun of one of
 // its dependencies was. Then it's that rerun that the job waited for.
-fn first_delaying_attempt(run: Run, job: Job, holds: [List<Hold>], last: Size) -> Size {
+fn first_delaying_attempt(run: Run, job: Job, others: [Size], last: Size) -> Size {
   claim result <= last
 
-  var first = last
-  loop {
-    hold = latest_hold(run, holds, job.attempts[first].opening()) else return 0
-    first = job.attempts[..first].partition_point(attempt => attempt.opening() < hold.from)
-    if first == 0 or job.attempts[first - 1].closing() <= hold.until { return first }
-    first -= 1
+  if last == 0 { return 0 }
+  winners = winning_holds(run, others)
+  var all_over = job.attempts.map(attempt => attempt.closing())
+  for index in 1..last { all_over[index] = max(all_over[index], all_over[index - 1]) }
+  for first in reverse 1..=last {
+    hold = hold_at(winners, job.attempts[first].opening()) else return 0
+    if job.attempts[first - 1].opening() < hold.from and all_over[first - 1] <= hold.until {
+      return first
+    }
   }
+
+  0
 }
 
-// Of each dependency's holds, the one that lasted longest for an attempt that opened at `opening`.
-fn latest_hold(run: Run, holds: [List<Hold>], opening: Time) -> Hold? {
-  claim if result is some(latest) {
-    (any each in holds { hold_at(each, opening) == latest }) and every each in holds {
-      if hold_at(each, opening) is some(hold) { hold.until <= latest.until }
-    }
-  } else {
-    every each in holds { hold_at(each, opening) is none }
+// In order of `from`, these jobs' holds that outrank all those before them.
+fn winning_holds(run: Run, others: [Size]) -> List<Hold> {
+  var all = others.flat_map(other => run.holds(other)), winners = List<Hold>()
+  all.sort_by_int(hold => hold.from)
+  for hold in all {
+    if winners.last() is some(latest) and rank(run, latest) > rank(run, hold) { continue }
+    winners.push(hold)
   }
 
-  holds
-    .filter_map(each => hold_at(each, opening))
-    .max_by(hold => (hold.until, run.jobs[hold.job].stage))
+  winners
 }

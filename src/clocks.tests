@@ -38,12 +38,13 @@ test "an early start is only checked against a stage's own 'after' lines" {
   expect faults_of([a, job_of(1, "x", []), job_of(2, ".", [timed(5, 6)])]).is_empty()
 }
 
-// How long after `at` a dependency was still at work, going by its markers alone.
+// How long after `at` a dependency was still at work, going by its markers alone. An attempt
+// that began before its first end is no rerun.
 fn overrun(tried: [Attempt], at: Int) -> Int {
-  first = tried.filter_map(attempt => attempt.end()).first() else tried.first()?.opening() else at
+  first = tried.filter_map(attempt => attempt.end()).min() else tried.first()?.opening() else at
   var amount = max(first - at, 0)
   for attempt in tried {
-    if attempt is :timed(span) and span.from < at { amount = max(amount, span.to - at) }
+    if attempt is :timed(span) and first <= span.from < at { amount = max(amount, span.to - at) }
   }
 
   amount

@@ -54,7 +54,8 @@ fn Ledger.extend(edit self, job: Size, reason: Reason, to: Time) {
 }
 
 // A marker on the chain, with what the time since the marker before it was spent on.
-data Mark { at: Time, job: Size, reason: Reason }
+// `next_step` is the position of the first mark after those of its own step.
+data Mark { at: Time, job: Size, reason: Reason, next_step: Size }
 
 // One of the job's attempts has a start and an end that enclose this time.
 spec fn is_enclosed(run: Run, job: Int, from: Int, to: Int) -> Bool {
@@ -64,8 +65,15 @@ spec fn is_enclosed(run: Run, job: Int, from: Int, to: Int) -> Bool {
   }
 }
 
-// One of the chain's attempts. `is_cleared` says that nothing it waited for is missing an end.
-spec data Leg { attempt: Attempt, is_cleared: Bool }
+// One of the chain's attempts, which is off the chain after `until`. `is_cleared` says that nothing
+// it waited for is missing an end.
+spec data Leg { attempt: Attempt, until: Int, is_cleared: Bool }
+
+spec fn Leg.closing(self) -> Int { min(@attempt.closing(), @until) }
+
+spec fn Leg.earliest(self) -> Int { min(@attempt.opening(), @closing()) }
+
+spec fn Leg.latest(self) -> Int { max(@attempt.opening(), @closing()) }
 
 // The attempts that the steps name, in the chain's order.
 spec fn legs_along(run: Run, steps: [Step]) -> [Leg] {
@@ -78,17 +86,16 @@ spec fn legs_of(run: Run, step: Step) -> [Leg] {
   if not (step.first <= step.last + 1 <= job.attempts.size) { return [] }
   range_list(step.first, step.last + 1).map(index => Leg {
     attempt: job.attempts[index],
+    until: step.until,
     is_cleared: step.is_released or index > step.first,
   })
 }
 
 // This is the time from the earliest of the legs' markers to the latest.
 spec fn is_extent_of(legs: [Leg], span: Span) -> Bool {
-  (every leg in legs {
-    span.from <= leg.attempt.extent().from and leg.attempt.extent().to <= span.to
-  })
-    and (any leg in legs { leg.attempt.extent().from == span.from })
-    and (any leg in legs { leg.attempt.extent().to == span.to })
+  (every leg in legs { span.from <= leg.earliest() and leg.latest() <= span.to })
+    and (any leg in legs { leg.earliest() == span.from })
+    and (any leg in legs { leg.latest() == span.to })
 }
 
 // This time lies between one leg's end and the start of the leg `next`, which was free to start.
@@ -98,8 +105,8 @@ spec fn is_gap(legs: [Leg], next: Int, span: Span) -> Bool {
     and legs[next - 1].attempt.end() is not none
     and legs[next].attempt.start() is not none
     and legs[next].is_cleared
-    and (every i in 0..next { legs[i].attempt.extent().to <= span.from })
-    and (every i in next..legs.size { span.to <= legs[i].attempt.extent().from })
+    and (every i in 0..next { legs[i].latest() <= span.from })
+    and (every i in next..legs.size { span.to <= legs[i].earliest() })
 }
 
 // Returns none for an empty chain.
@@ -143,8 +150,8 @@ pub fn account(run: Run, steps: [Step]) -> Ledger? {
   accounts
 }
 
-// The chain's markers in the order that they must have been made, whatever their times say. An
-// attempt's only marker comes twice, with no time between.
+// The chain's markers, an attempt at a time, whatever their times say. An attempt's only marker
+// comes twice, with no time between. One that outlasts its step closes with that step.
 fn marks_along(run: Run, steps: [Step]) -> List<Mark> {
   claim are_marks_of(result, legs_along(run, steps))
   claim every i in 1..result.size {
@@ -175,7 +182,9 @@ fn marks_along(run: Run, steps: [Step]) -> List<Mark> {
       :queued
     }
 
-    for index, attempt in run.jobs[step.job].attempts[step.first..step.last + 1] {
+    tried = run.jobs[step.job].attempts[step.first..step.last + 1]
+    next_step = marks.size + 2 * tried.size
+    for index, attempt in tried {
       invariant are_marks_of(marks, legs)
       invariant wait is not :running and (wait is :no_release or step.is_released or index > 0)
       invariant wait.kind is not :waiting or not is_hidden
@@ -183,20 +192,22 @@ fn marks_along(run: Run, steps: [Step]) -> List<Mark> {
       at = attempt.opening()
       marks.push(
         if unended_job is some(job) {
-          Mark { at, job, reason: :no_end }
+          Mark { at, job, reason: :no_end, next_step }
         } else {
           Mark {
             at,
             job: step.job,
             reason: if attempt is :unstarted(_) { :no_start } else { wait },
+            next_step,
           }
         }
       )
 
       marks.push(Mark {
-        at: attempt.closing(),
+        at: min(attempt.closing(), step.until),
         job: step.job,
         reason: if attempt is :timed(_) { :running } else { :out_of_order },
+        next_step,
       })
 
       spec legs = legs + [legs_of(run, step)[index]]
@@ -209,8 +220,10 @@ fn marks_along(run: Run, steps: [Step]) -> List<Mark> {
 }
 
 // Where clocks differ, the marks step back and cover some time twice. That time is counted once, as
-// unknown. So a mark's reason only holds up to the earliest of the marks from there on.
+// unknown. So a mark's reason only holds up to the earliest of the marks from there on. But a
+// job's own attempts may overlap, so only the marks of later steps cut its work short.
 fn settle(marks: [Mark]) -> Ledger? {
+  proved require marks.is_empty() or marks[0].reason is not :running
   claim if result is some(ledger) { is_range_of(marks, ledger.span) } else { marks.is_empty() }
   claim if result is some(ledger) {
     every entry in ledger.entries { entry.reason is :out_of_order or leads_to_mark(marks, entry) }
@@ -222,7 +235,8 @@ fn settle(marks: [Mark]) -> Ledger? {
   for index, mark in marks {
     invariant ledger.span.from == start and every i in 0..index { marks[i].at <= ledger.span.to }
 
-    ledger.extend(mark.job, mark.reason, floors[index])
+    rivals = if mark.reason is :running { mark.next_step } else { index }
+    ledger.extend(mark.job, mark.reason, min(mark.at, floors.get(rivals) else mark.at))
     ledger.extend(mark.job, :out_of_order, mark.at)
   }
 

@@ -52,26 +52,58 @@ test "time that the clocks disagree about is unknown, and counts once" {
     == "a running 0-2, b queued 2-4, b out_of_order 4-9"
 }
 
-data Marker { at: Int, is_start: Bool, attempt: (Int, Int), may_wait: Bool }
+test "overlapping work counts once, up to the end that was waited for" {
+  a = job_of(0, "x", [timed(0, 16), timed(1, 2), timed(4, 5)])
+  expect entries_of([a, job_of(1, "x", [timed(7, 20)])])
+    == "a running 0-5, b queued 5-7, b running 7-20"
+  expect entries_of([job_of(0, "x", [timed(0, 5), timed(4, 9), timed(12, 13)])])
+    == "a running 0-5, a running 5-9, a retrying 9-12, a running 12-13"
+}
 
-// What the markers say of one millisecond. They have to agree on where in the chain it falls.
+test "another try's missing or reversed marker takes nothing from a try's work" {
+  expect entries_of([job_of(0, "x", [timed(0, 5), :unended(4), timed(8, 9)])])
+    == "a running 0-5, a no_end 5-8, a running 8-9"
+  expect entries_of([job_of(0, "x", [timed(2, 5), reversed(7, 0)])])
+    == "a out_of_order 0-2, a running 2-5, a out_of_order 5-7"
+}
+
+test "a wait is unknown after a retry with no end, even one that began before the first end" {
+  expect entries_of([job_of(0, "x", [timed(0, 5), :unended(4)]), job_of(1, "x", [timed(8, 9)])])
+    == "a running 0-5, b no_release 5-8, b running 8-9"
+}
+
+data Marker { at: Int, is_start: Bool, step: Int, attempt: Int, may_wait: Bool }
+
+// What the markers say of one millisecond. They have to agree on where in the chain it falls, but
+// work counts whatever its own task's other attempts say.
 fn kind_at(markers: [Marker], at: Int) -> Kind {
+  for index in 1..markers.size {
+    (start, end) = (markers[index - 1], markers[index])
+    if (start.step, start.attempt) == (end.step, end.attempt)
+        and start.at <= at < end.at
+        and markers.all(
+          each => each.step == end.step or (each.step < end.step) == (each.at <= at)
+        ) {
+      return :working
+    }
+  }
+
   passed = markers.count(marker => marker.at <= at)
   if markers[..passed].any(marker => marker.at > at) { return :unknown }
   (before, after) = (markers[passed - 1], markers[passed])
-  if before.attempt == after.attempt { return :working }
   if not before.is_start and after.is_start and after.may_wait { :waiting } else { :unknown }
 }
 
 fn expect_verdicts(run: Run, waits_for: [List<Int>], stranded: [Int] = []) {
   var markers = List<Marker>()
-  for step in expected_steps(run.jobs, waits_for, stranded) {
+  for position, step in expected_steps(run.jobs, waits_for, stranded) {
     for index in step.first..=step.last {
       tried = run.jobs[step.job].attempts[index]
       may_wait = step.is_released or index > step.first
-      for (time, is_start) in [(tried.start(), true), (tried.end(), false)] {
+      end = tried.end().map(at => min(at, step.until))
+      for (time, is_start) in [(tried.start(), true), (end, false)] {
         at = time else continue
-        markers.push(Marker { at, is_start, attempt: (step.job, index), may_wait })
+        markers.push(Marker { at, is_start, step: position, attempt: index, may_wait })
       }
     }
   }

@@ -631,7 +631,9 @@ test "a dead try isn't given the end of a retry whose clock was slow" with scena
 
 test "a dead retry isn't given the end of the try before it" with scenarios {
   with_tries("try-*/done", two_starts_and("s1/try-1/done", at(10)), () => {
-    expect_totals(working: "00:00", waiting: "00:00", unknown: "02:00", span: "02:00")
+    expect_totals(working: "02:00", waiting: "00:00", unknown: "00:00", span: "02:00")
+    expect section("Chain").ends_with("The last stage left no end, so the true finish is unknown.")
+    expect section("Missing").ends_with("s1    no end, started 2024-03-04 09:40:00.000")
   })
 }
 

@@ -1,6 +1,6 @@
 // A run's schedule, as rebuilt from its markers.
 import time
-import ./attempts { Attempt, are_in_order, stay_in_order }
+import ./attempts { Attempt, are_in_order }
 import ./labels { Label, differ }
 import ./pattern { are_nested }
 import ./plan { Dependency, Plan, Scope }
@@ -16,7 +16,7 @@ pub fn Task.name(self) -> Text {
   }
 }
 
-// One stage of one task. Its attempts are oldest first, and there may be none.
+// One stage of one task. Its attempts may overlap, and there may be none.
 pub data Job {
   stage: Size,
   folder: List<Text>,  // The one that matches the stage's `in`. Tasks with labels may share it.
@@ -43,21 +43,44 @@ pub fn Job.extent(self) -> Span? {
     @attempts.is_empty()
   }
 
-  proof stay_in_order(@attempts)
-  Span { from: (try @attempts.first()).extent().from, to: (try @attempts.last()).extent().to }
+  Span {
+    from: (try @attempts.min_by(each => each.extent().from)).extent().from,
+    to: (try @attempts.max_by(each => each.extent().to)).extent().to,
+  }
 }
 
-// A dependent that opened at `opening` had to wait for this attempt. It's the first that ended, or
-// a rerun that was under way or over by then.
+// The earliest that an attempt with no start may have begun. That's when the attempt before it was
+// over, or when that one began if the two overlap. It's none for the job's first.
+pub fn Job.earliest_start(self, index: Size) -> Time? {
+  before = (try @attempts.get(index - 1)).extent()
+  if before.to <= @attempts[index].opening() { before.to } else { before.from }
+}
+
+// This attempt has the job's first end. If the job has no end, its first attempt stands in.
+spec fn Job.ends_first(self, index: Int) -> Bool {
+  attempt = @attempts.get(index) else return false
+  end = attempt.end() else return index == 0 and every each in @attempts { each.end() is none }
+  every other, each in @attempts {
+    if each.end() is some(at) { end < at or end == at and index <= other }
+  }
+}
+
+// A dependent that opened at `opening` had to wait for this attempt. It's the first that ended, one
+// that was over by then, or a rerun that was under way. One that began before the first end is no
+// rerun.
 pub spec fn Job.is_awaited(self, index: Int, opening: Int) -> Bool {
   attempt = @attempts.get(index) else return false
-  first = @attempts.find_where(each => each.end() is not none) else 0
-  index == first or index > first and (attempt.opening() < opening or attempt.closing() <= opening)
+  is_rerun = any each in @attempts { each.end() is some(end) and end <= attempt.opening() }
+  @ends_first(index) or attempt.closing() <= opening or is_rerun and attempt.opening() < opening
 }
 
-pub spec fn Job.is_last_awaited(self, index: Int, opening: Int) -> Bool {
-  @is_awaited(index, opening)
-    and every later in index + 1..@attempts.size { not @is_awaited(later, opening) }
+// The last attempt that a dependent with this opening waited for left an end.
+pub spec fn Job.has_ended(self, opening: Int) -> Bool {
+  any index, attempt in @attempts {
+    attempt.end() is not none
+      and @is_awaited(index, opening)
+      and every later in index + 1..@attempts.size { not @is_awaited(later, opening) }
+  }
 }
 
 // A dependent that opens at `from` or later had to wait for this attempt, which closed at `until`.
@@ -184,31 +207,30 @@ pub fn Run.extent(self) -> Span? {
   }
 }
 
-// The ways in which a job held up its dependents, oldest first. They all had to wait for its first
-// end. A rerun after that only holds those that opened once it was under way.
+// How each of a job's attempts held up its dependents. They all had to wait for its first end. A
+// rerun after that holds those that opened once it was under way, and any other attempt those that
+// opened once it was over.
 pub fn Run.holds(self, job: Size) -> List<Hold> {
-  claim every hold in result { hold.job == job }
-  claim are_holds_of(@jobs[job], result)
-
-  tried = @jobs[job].attempts
-  first = tried.find_where(attempt => attempt.end() is not none) else 0
-  var holds = List<Hold>()
-  for attempt in first..tried.size {
-    invariant holds.size == attempt - first
-
-    until = tried[attempt].closing()
-    from = if attempt == first { time.min_millis } else { min(tried[attempt].opening() + 1, until) }
-    holds.push(Hold { job, attempt, from, until })
+  claim result.size == @jobs[job].attempts.size
+  claim result.is_empty() or any hold in result { hold.from == time.min_millis }
+  claim every index, hold in result {
+    hold.job == job and hold.attempt == index and is_hold_of(@jobs[job], hold)
   }
 
-  holds
-}
+  tried = @jobs[job].attempts
+  first = tried.find_min_by(attempt => (attempt.end() is none, attempt.closing())) else return []
+  List.filled_by(tried.size, attempt => {
+    (opening, until) = (tried[attempt].opening(), tried[attempt].closing())
+    from = if attempt == first {
+      time.min_millis
+    } else if tried[first].closing() <= opening < until {
+      opening + 1
+    } else {
+      until
+    }
 
-// There's a hold for each attempt from the first that ended.
-spec fn are_holds_of(job: Job, holds: [Hold]) -> Bool {
-  first = job.attempts.find_where(each => each.end() is not none) else 0
-  holds.size == job.attempts.size - first
-    and every i, hold in holds { hold.attempt == first + i and is_hold_of(job, hold) }
+    Hold { job, attempt, from, until }
+  })
 }
 
 spec fn is_hold_of(job: Job, hold: Hold) -> Bool {
@@ -217,23 +239,29 @@ spec fn is_hold_of(job: Job, hold: Hold) -> Bool {
   }
 }
 
-// This is the job's last awaited attempt, and no awaited one closed later. It's none if there's
+// Whether the job is known to have let a dependent with this opening go.
+pub fn Run.has_released(self, job: Size, opening: Time) -> Bool {
+  claim result == @jobs[job].has_ended(opening)
+
+  last = @holds(job).find_last_where(hold => hold.from <= opening) else return false
+  @jobs[job].attempts[last].end() is not none
+}
+
+// This is one of the job's awaited attempts, and none of them closed later. It's none if there's
 // none.
-pub spec fn is_last_hold(run: Run, job: Int, found: Hold?, opening: Int) -> Bool {
+pub spec fn is_longest_hold(run: Run, job: Int, found: Hold?, opening: Int) -> Bool {
   awaited = run.jobs.get(job) else return false
   hold = found else return awaited.attempts.is_empty()
   hold.job == job
-    and awaited.is_last_awaited(hold.attempt, opening)
+    and awaited.is_awaited(hold.attempt, opening)
     and awaited.attempts[hold.attempt].closing() == hold.until
     and every index, attempt in awaited.attempts {
       if awaited.is_awaited(index, opening) { attempt.closing() <= hold.until }
     }
 }
 
-pub proof fn hold_at_is_last(run: Run, job: Size, holds: [Hold], opening: Time) {
-  require job < run.jobs.size and are_holds_of(run.jobs[job], holds)
-  require every hold in holds { hold.job == job }
-  claim is_last_hold(run, job, hold_at(holds, opening), opening)
+pub fn Run.longest_hold(self, job: Size, opening: Time) -> Hold? {
+  claim is_longest_hold(self, job, result, opening)
 
-  stay_in_order(run.jobs[job].attempts)
+  @holds(job).max_by(hold => (hold.from <= opening, hold.until, hold.attempt))
 }

@@ -14,16 +14,18 @@ pub fn expected_steps(jobs: [Job], waits_for: [List<Int>], stranded: [Int] = [])
   while next is some(last) {
     (tried, others) = (jobs[last.job].attempts, waits_for[last.job])
     var first = last.attempt
-    while first > 0 and not is_rerun_to_blame(jobs, others, tried[first - 1], tried[first]) {
+    while first > 0 and not is_rerun_to_blame(jobs, others, tried[..first], tried[first]) {
       first -= 1
     }
 
     is_released = not stranded.has(last.job) and others.all(other => {
-      awaited(jobs[other].attempts, tried[first]) is some(index)
+      awaited(jobs[other].attempts, tried[first]).last() is some(index)
         and jobs[other].attempts[index].end() is not none
     })
 
-    steps.insert(0, Step { job: last.job, first, last: last.attempt, is_released })
+    ending = tried[last.attempt]
+    until = if steps.is_empty() { max(opened(ending), closed(ending)) } else { closed(ending) }
+    steps.insert(0, Step { job: last.job, first, last: last.attempt, until, is_released })
     next = blocker(jobs, others, tried[first])
   }
 
@@ -38,10 +40,13 @@ fn opened(attempt: Attempt) -> Int { markers(attempt)[0] }
 
 fn closed(attempt: Attempt) -> Int { markers(attempt).reversed()[0] }
 
-// A tie goes to the later stage, and then to the first task by its texts or its folder.
+// A tie goes to the later stage, and then to the first task by its texts or its folder, and then to
+// that task's last attempt.
 fn latest(jobs: [Job], timed: [(Int, Try)]) -> Try? {
-  ranked =
-    timed.sorted_by(((at, each)) => (-at, -jobs[each.job].stage, tie_breaker(jobs[each.job])))
+  ranked = timed.sorted_by(((at, each)) => {
+    (-at, -jobs[each.job].stage, tie_breaker(jobs[each.job]), -each.attempt)
+  })
+
   ranked.first()?.1
 }
 
@@ -52,38 +57,42 @@ fn tie_breaker(job: Job) -> List<Text> {
 fn last_marker(jobs: [Job]) -> Try? {
   var timed = List<(Int, Try)>()
   for index, job in jobs {
-    at = job.attempts.flat_map(markers).max() else continue
-    timed.push((at, Try { job: index, attempt: job.attempts.size - 1 }))
+    for attempt, each in job.attempts {
+      for at in markers(each) { timed.push((at, Try { job: index, attempt })) }
+    }
   }
 
   latest(jobs, timed)
 }
 
-// A stage waits for its dependency's first end, and for any rerun that's under way when it starts.
-fn awaited(tried: [Attempt], waiter: Attempt) -> Int? {
-  if tried.is_empty() { return none }
-  first_end = tried.find_where(attempt => attempt.end() is not none) else 0
-  begun = tried.find_last_where(attempt => {
-    opened(attempt) < opened(waiter) or closed(attempt) <= opened(waiter)
+// A stage waits for its dependency's first end, for whatever was over when it started, and for any
+// rerun that was under way. An attempt that began before the first end is no rerun.
+fn awaited(tried: [Attempt], waiter: Attempt) -> List<Int> {
+  first_end = tried.filter_map(attempt => attempt.end()).min()
+  first = tried.find_where(attempt => attempt.end() == first_end) else return []
+  List.filled_by(tried.size, index => Int(index)).filter(index => {
+    is_under_way = closed(tried[first]) <= opened(tried[index]) < opened(waiter)
+    index == first or closed(tried[index]) <= opened(waiter) or is_under_way
   })
-
-  max(first_end, begun else 0)
 }
 
 // The dependency that ended last. One with no end competes by its start.
 fn blocker(jobs: [Job], others: [Int], waiter: Attempt) -> Try? {
   var timed = List<(Int, Try)>()
   for job in others {
-    attempt = awaited(jobs[job].attempts, waiter) else continue
-    timed.push((closed(jobs[job].attempts[attempt]), Try { job, attempt }))
+    for attempt in awaited(jobs[job].attempts, waiter) {
+      timed.push((closed(jobs[job].attempts[attempt]), Try { job, attempt }))
+    }
   }
 
   latest(jobs, timed)
 }
 
-// The retry waited for a rerun that the attempt before it didn't, and that outlasted that attempt.
-fn is_rerun_to_blame(jobs: [Job], others: [Int], before: Attempt, retry: Attempt) -> Bool {
+// The retry waited for a rerun that the attempt before it didn't, and that outlasted all of the
+// earlier attempts.
+fn is_rerun_to_blame(jobs: [Job], others: [Int], earlier: [Attempt], retry: Attempt) -> Bool {
   rerun = blocker(jobs, others, retry) else return false
   tried = jobs[rerun.job].attempts
-  awaited(tried, before) != rerun.attempt and closed(before) <= closed(tried[rerun.attempt])
+  not awaited(tried, earlier[earlier.size - 1]).has(rerun.attempt)
+    and earlier.all(each => closed(each) <= closed(tried[rerun.attempt]))
 }

@@ -12,13 +12,15 @@ test "tries are put in order of time, and may touch" {
   expect pair(markers_of("a", [1], []) + markers_of("b", [], [7])) == [:unended(1), :unstarted(7)]
 }
 
-test "an attempt that another try interrupts shows as two with missing markers" {
+test "of tries that overlap, the last is the last to begin, or of those the last to end" {
   first = markers_of("a", [0], [10])
-  expect pair(first + markers_of("b", [8], [])) == [:unended(0), :unended(8), :unstarted(10)]
-  expect pair(first + markers_of("b", [3], [5])) == [:unended(0), timed(3, 5), :unstarted(10)]
-  expect pair(first + markers_of("b", [0], [10])) == [:unended(0), timed(0, 10), :unstarted(10)]
-  expect pair(first + markers_of("b", [5], [15]))
-    == [:unended(0), :unended(5), :unstarted(10), :unstarted(15)]
+  expect pair(first + markers_of("b", [8], [])) == [timed(0, 10), :unended(8)]
+  expect pair(first + markers_of("b", [3], [5])) == [timed(0, 10), timed(3, 5)]
+  expect pair(first + markers_of("b", [0], [10])) == [timed(0, 10), timed(0, 10)]
+  expect pair(first + markers_of("b", [5], [15])) == [timed(0, 10), timed(5, 15)]
+  expect pair(first + markers_of("b", [0], [5])) == [timed(0, 5), timed(0, 10)]
+  expect pair(first + markers_of("b", [], [5])) == [timed(0, 10), :unstarted(5)]
+  expect pair(first + markers_of("b", [5], [-1])) == [timed(0, 10), reversed(5, -1)]
 }
 
 test "a lone try is paired just by time" (starts: List<Instant>, ends: List<Instant>) {

@@ -5,7 +5,8 @@ part of ledger
 spec fn are_marks_of(marks: [Mark], legs: [Leg]) -> Bool {
   marks.size == 2 * legs.size and every i, leg in legs {
     marks[2 * i].at == leg.attempt.opening()
-      and marks[2 * i + 1].at == leg.attempt.closing()
+      and marks[2 * i + 1].at == leg.closing()
+      and marks[2 * i].reason is not :running
       and marks[2 * i + 1].reason.kind is not :waiting
       and if marks[2 * i].reason.kind is :waiting {
         leg.is_cleared
@@ -23,7 +24,13 @@ spec fn is_range_of(marks: [Mark], span: Span) -> Bool {
 
 spec fn leads_to_mark(marks: [Mark], entry: Entry) -> Bool {
   any i in 1..marks.size {
-    marks[i].job == entry.job and marks[i].reason == entry.reason and divides(marks, i, entry.span)
+    marks[i].job == entry.job
+      and marks[i].reason == entry.reason
+      and if entry.reason is :running {
+        marks[i - 1].at <= entry.span.from and entry.span.to <= marks[i].at
+      } else {
+        divides(marks, i, entry.span)
+      }
   }
 }
 

@@ -1,10 +1,6 @@
 // What the proofs about tries need besides their claims.
 part of tries
 
-spec fn are_apart(a: Attempt, b: Attempt) -> Bool {
-  a.extent().to <= b.extent().from or b.extent().to <= a.extent().from
-}
-
 proof fn try_has_both(markers: [Marker], one_try: [Marker], paired: [Attempt], attempt: Attempt) {
   require every marker in one_try {
     markers.has(marker) and marker.try_folder == one_try[0].try_folder

@@ -45,7 +45,7 @@ fn expect_printed_chain(run: Run, waits_for: [List<Int>]) {
   named.dedup()
   expect named == jobs.map(job => (run.plan.stages[job.stage].name, job.task_name()))
   expect report.contains("true finish is unknown")
-    == (run.jobs[last.job].attempts[last.last].end() is none)
+    == (run.jobs[last.job].attempts.last()?.end() is none)
 
   // They lead from the chain's earliest marker to the run's latest, with no gap or overlap.
   tried = steps.flat_map(step => copy run.jobs[step.job].attempts[step.first..step.last + 1])

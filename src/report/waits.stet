@@ -44,8 +44,8 @@ fn caveats(run: Run, steps: [Step]) -> Text {
     lines += "  The chain is cut short: what its first stage waits for left no markers.\n"
   }
 
-  last = steps[steps.size - 1]
-  if run.jobs[last.job].attempts[last.last].end() is none {
+  last_job = run.jobs[steps[steps.size - 1].job]
+  if last_job.attempts.last() is some(:unended(_)) {
     lines += "  The last stage left no end, so the true finish is unknown.\n"
   }
 
