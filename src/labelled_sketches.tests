@@ -2,7 +2,9 @@
 // tasks and what each waits for without asking the code that they test.
 import random { Rng }
 import ./labels { Label }
-import ./sketches { Folder, Pace, Sketch, are_related, make_folder, sketches }
+import ./sketches {
+  Folder, Pace, Sketch, are_related, make_folder, make_overlapping_sketch, sketches,
+}
 
 // An `in` line, and how the paths of its markers begin. # stands for the stage's name.
 pub table Layout | folders: Str  | prefix: Str {
@@ -77,10 +79,11 @@ pub fn LabelledRun.hiding_places(self) -> List<Text> {
   places.keys().filter(place => place != ".")
 }
 
-// Sketches without labels, and then some with.
+// Sketches without labels, then some whose tries overlap, and then some with labels.
 pub fn all_sketches(seed: u64) -> List<Sketch> {
   var rng = random.new(seed)
-  sketches(seed) + List.filled_by(10, _ => make_labelled_run(edit rng, Layout.all).seen())
+  labelled = List.filled_by(10, _ => make_labelled_run(edit rng, Layout.all).seen())
+  sketches(seed) + List.filled_by(10, _ => make_overlapping_sketch(edit rng)) + labelled
 }
 
 pub fn make_labelled_run(edit rng: Rng, choices: [Layout]) -> LabelledRun {

@@ -1,7 +1,7 @@
 // Makes up runs whose plans vary too. A sketch knows what waits for what without asking the code
 // that it tests, so slow models can start from it.
 import random { Rng }
-import ./attempts
+import ./attempts { Attempt }
 import ./labels { Label }
 import ./plan
 import ./runs { Job, Run }
@@ -21,7 +21,7 @@ pub table Place | pattern: Str | folders: Str {
 }
 
 // One stage of one task, and the times of its markers in order. Their paths in the folder begin
-// with `prefix`.
+// with `prefix`. `other_tries` has the starts and ends of any further tries, which may overlap.
 pub data Folder {
   stage: Size,
   path: Text,
@@ -29,6 +29,13 @@ pub data Folder {
   ends: List<Time>,
   labels: List<Label> = [],
   prefix: Text = "",
+  other_tries: List<(List<Time>, List<Time>)> = [],
+}
+
+fn Folder.attempts(self) -> List<Attempt> {
+  others = @other_tries.flat_map(((starts, ends)) => attempts.pair(starts, ends))
+  all = attempts.pair(@starts, @ends) + others
+  all.sorted_by(attempt => (attempt.opening(), attempt.closing()))
 }
 
 pub data Sketch {
@@ -43,7 +50,7 @@ pub fn Sketch.run(self) -> Run {
     stage: folder.stage,
     folder: folder.path.split('/').filter(name => name != ".").map(name => Text(name)),
     labels: folder.labels,
-    attempts: attempts.pair(folder.starts, folder.ends),
+    attempts: folder.attempts(),
   })
 
   Run { plan: plan.parse(@plan_text), jobs }
@@ -74,6 +81,22 @@ pub fn Sketch.hiding(self, path: Str) -> Sketch {
 pub fn sketches(seed: u64) -> List<Sketch> {
   var rng = random.new(seed)
   List.filled_by(20, _ => make_sketch(edit rng))
+}
+
+// A sketch in which many tasks made further tries at about the same time.
+pub fn make_overlapping_sketch(edit rng: Rng) -> Sketch {
+  var sketch = make_sketch(edit rng)
+  for edit folder in sketch.folders {
+    begun = folder.starts.first() else continue
+    for _ in 0..rng.below(3) {
+      start = begun + rng.between(-2, 8)
+      starts: List<Time> = if rng.chance(0.15) { [] } else { [start] }
+      ends: List<Time> = if rng.chance(0.1) { [] } else { [start + rng.between(-1, 10)] }
+      folder.other_tries.push((starts, ends))
+    }
+  }
+
+  sketch
 }
 
 fn make_sketch(edit rng: Rng) -> Sketch {

@@ -97,12 +97,17 @@ test "the printed chain agrees with them under any plan" (seed: u64) {
   for sketch in all_sketches(seed) { expect_printed_chain(sketch.run(), sketch.waits_for) }
 }
 
+fn paced(times: [Time], pace: Int) -> List<Time> { times.map(at => Time(at * pace)) }
+
 // The same run, with `pace` milliseconds for each one. It still lasts under a day.
 fn slowed(sketch: Sketch, pace: Int) -> Scan {
   folders = sketch.folders.map(folder => Folder {
     ..folder,
-    starts: folder.starts.map(at => Time(at * pace)),
-    ends: folder.ends.map(at => Time(at * pace)),
+    starts: paced(folder.starts, pace),
+    ends: paced(folder.ends, pace),
+    other_tries: folder.other_tries.map(
+      ((starts, ends)) => (paced(starts, pace), paced(ends, pace))
+    ),
   })
 
   Scan { run: Sketch { ..sketch, folders }.run(), skipped: [] }
