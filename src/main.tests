@@ -1130,3 +1130,30 @@ test "a try that outlasts the first end is only waited for once it's over" with 
     if start < at(16) { expect section("Idle") == "Idle stretches: none" }
   })
 }
+
+fn fit_with_rerun() -> List<(Int, Int)> { [(at(8), at(9)), (at(15, 30), at(17))] }
+
+test "an attempt with no start can be ahead of a first end, but not of a rerun" with scenarios {
+  with_fit_tries(fit_with_rerun(), [("m.done", at(16))], () => {
+    expect section("Impossible") == "Impossible orderings: none"
+  })
+
+  with_fit_tries([(at(8), at(17))], [("m.done", at(16))], () => {
+    expect first_row("Impossible")
+      == "merge . 01:00:00.000 is ahead of fit (s1), which it waits for"
+  })
+}
+
+test "a retry that overwrote its start isn't blamed for a clock fault" with scenarios {
+  merge: [(Str, Int); 3] = [("m.done1", at(16)), ("m.start", at(17, 5)), ("m.done2", at(18))]
+  with_fit_tries(fit_with_rerun(), merge, () => {
+    expect chain_rows() == [
+      "fit s1 01:00:00.000 working",
+      "fit s1 06:30:00.000 waiting (for a retry)",
+      "fit s1 01:30:00.000 working",
+      "merge . 00:05:00.000 waiting (to start)",
+      "merge . 00:55:00.000 working",
+    ]
+    expect_clean_run(working: "03:25", waiting: "06:35", span: "10:00")
+  })
+}
