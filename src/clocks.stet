@@ -9,11 +9,29 @@ pub type FaultKind =
 
 pub data Fault { job: Size, kind: FaultKind, amount: Size }
 
+// One of the job's attempts opened this long before one of the other's closed. If it has no start,
+// the other had no earlier end, so that wasn't a rerun.
+spec fn is_ahead(run: Run, job: Int, other: Int, amount: Int) -> Bool {
+  tried = run.jobs.get(job)?.attempts else return false
+  awaited = run.jobs.get(other)?.attempts else return false
+  any waiter in tried {
+    (any attempt in awaited { attempt.closing() == waiter.opening() + amount })
+      and (waiter.start() is not none or every attempt in awaited {
+        if attempt.end() is some(end) { waiter.opening() + amount <= end }
+      })
+  }
+}
+
 // The largest come first.
 pub fn faults(run: Run, now: Moment) -> List<Fault> {
   // A job is only said to be ahead of one that the plan has it wait for.
   claim every fault in result {
     if fault.kind is :early(other) { is_declared(run, fault.job, other) }
+  }
+
+  // An attempt with no start is never said to be ahead of a rerun.
+  claim every fault in result {
+    if fault.kind is :early(other) { is_ahead(run, fault.job, other, fault.amount) }
   }
 
   var found = List<Fault>()

@@ -38,13 +38,15 @@ test "an early start is only checked against a stage's own 'after' lines" {
   expect faults_of([a, job_of(1, "x", []), job_of(2, ".", [timed(5, 6)])]).is_empty()
 }
 
-// How long after `at` a dependency was still at work, going by its markers alone. An attempt
-// that began before its first end is no rerun.
-fn overrun(tried: [Attempt], at: Int) -> Int {
+// How long after the waiter opened a dependency was still at work, going by its markers alone. An
+// attempt that began before its first end is no rerun, and only a start can fall in a rerun.
+fn overrun(tried: [Attempt], waiter: Attempt) -> Int {
+  at = waiter.opening()
   first = tried.filter_map(attempt => attempt.end()).min() else tried.first()?.opening() else at
   var amount = max(first - at, 0)
+  start = waiter.start() else return amount
   for attempt in tried {
-    if attempt is :timed(span) and first <= span.from < at { amount = max(amount, span.to - at) }
+    if attempt is :timed(span) and first <= span.from < start { amount = max(amount, span.to - at) }
   }
 
   amount
@@ -55,8 +57,7 @@ test "early attempts match a comparison of every pair" (leftovers: [Leftovers; 5
   var expected = List<(Int, Int)>()
   for index, job in run.jobs {
     for attempt in job.attempts {
-      overruns =
-        pipeline_waits[index].map(other => overrun(run.jobs[other].attempts, attempt.opening()))
+      overruns = pipeline_waits[index].map(other => overrun(run.jobs[other].attempts, attempt))
       if overruns.max() is some(amount) and amount > 0 { expected.push((index, amount)) }
     }
   }
@@ -73,7 +74,7 @@ test "early attempts match that comparison under any plan, and blame the right j
     for index, job in run.jobs {
       for attempt in job.attempts {
         for stage, others in sketch.waits_for[index].group_by(other => run.jobs[other].stage) {
-          overruns = others.map(other => overrun(run.jobs[other].attempts, attempt.opening()))
+          overruns = others.map(other => overrun(run.jobs[other].attempts, attempt))
           if overruns.max() is some(amount) and amount > 0 { expected.push((index, stage, amount)) }
         }
       }
@@ -85,7 +86,7 @@ test "early attempts match that comparison under any plan, and blame the right j
       found.push((fault.job, run.jobs[other].stage, fault.amount))
       expect sketch.waits_for[fault.job].has(other)
       expect run.jobs[fault.job].attempts.any(attempt => {
-        overrun(run.jobs[other].attempts, attempt.opening()) == fault.amount
+        overrun(run.jobs[other].attempts, attempt) == fault.amount
       })
     }
 

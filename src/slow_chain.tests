@@ -66,12 +66,14 @@ fn last_marker(jobs: [Job]) -> Try? {
 }
 
 // A stage waits for its dependency's first end, for whatever was over when it started, and for any
-// rerun that was under way. An attempt that began before the first end is no rerun.
+// rerun that was under way. An attempt that began before the first end is no rerun. With no start,
+// it waits for no rerun whose end is later than its own.
 fn awaited(tried: [Attempt], waiter: Attempt) -> List<Int> {
   first_end = tried.filter_map(attempt => attempt.end()).min()
   first = tried.find_where(attempt => attempt.end() == first_end) else return []
   List.filled_by(tried.size, index => Int(index)).filter(index => {
-    is_under_way = closed(tried[first]) <= opened(tried[index]) < opened(waiter)
+    is_under_way =
+      waiter.start() is some(start) and closed(tried[first]) <= opened(tried[index]) < start
     index == first or closed(tried[index]) <= opened(waiter) or is_under_way
   })
 }
