@@ -39,6 +39,7 @@
 18. No printed time or length is off by a whole unit or more.
 19. Apart from the chart, `--round` never adds, drops or reorders a row.
 20. Wild dates aside, a try's attempts don't depend on other tries.
+21. An attempt with no start is never said to be ahead of a rerun.
 
 ## Other rules
 - An end that's older than its start is an impossible ordering, and gets no duration.

@@ -22,6 +22,8 @@ pub fn Attempt.start(self) -> Time? {
   }
 }
 
+pub fn Attempt.has_start(self) -> Bool { @start() is not none }
+
 pub fn Attempt.end(self) -> Time? {
   match self {
     :timed(span) => span.to

@@ -1,7 +1,8 @@
 // Follows the run's last marker back through whatever each job waited for last.
+import ./attempts { Attempt }
 import ./labels { Label, agree }
 import ./pattern { are_nested }
-import ./runs { Hold, Job, Run, hold_at, is_declared, is_in_scope, is_longest_hold }
+import ./runs { Hold, Job, Run, hold_on, is_declared, is_in_scope, is_longest_hold }
 import ./timing { Time }
 
 // A job on the chain. Its attempts from `first` to `last` are the ones that delayed the finish.
@@ -15,20 +16,20 @@ pub data Step {
 
 data Position { job: Size, attempt: Size, until: Time }
 
-// When the step's first attempt opened.
-spec fn opening_of(run: Run, step: Step) -> Int {
-  run.jobs.get(step.job)?.attempts.get(step.first)?.opening() else 0
+// The step's first attempt, which is the one that waited for other jobs.
+spec fn waiter_of(run: Run, step: Step) -> Attempt? {
+  run.jobs.get(step.job)?.attempts.get(step.first)
 }
 
 // The step waited for this attempt, which closed at `until`, and for nothing that closed later.
 spec fn is_blocker(run: Run, step: Step, job: Int, attempt: Int, until: Int) -> Bool {
-  opening = opening_of(run, step)
+  waiter = waiter_of(run, step) else return false
   blocker = run.jobs.get(job) else return false
-  blocker.is_awaited(attempt, opening)
+  blocker.is_awaited(attempt, waiter)
     and blocker.attempts[attempt].closing() == until
     and every other, awaited in run.jobs {
       every index, each in awaited.attempts {
-        if is_declared(run, step.job, other) and awaited.is_awaited(index, opening) {
+        if is_declared(run, step.job, other) and awaited.is_awaited(index, waiter) {
           each.closing() <= until
         }
       }
@@ -80,7 +81,7 @@ spec fn is_sound(run: Run, step: Step) -> Bool {
       == (has_awaited_folders(run, step.job)
         and not may_await_hidden(run, job)
         and every other, awaited in run.jobs {
-          if is_declared(run, step.job, other) { awaited.has_ended(opening_of(run, step)) }
+          if is_declared(run, step.job, other) { awaited.has_ended(job.attempts[step.first]) }
         })
 }
 
@@ -166,7 +167,7 @@ fn step_back(run: Run, position: Position) -> (Step, Position?) {
   job = run.jobs[position.job]
   others = dependencies(run, position.job)
   first = first_delaying_attempt(run, job, others, position.attempt)
-  opening = job.attempts[first].opening()
+  waiter = job.attempts[first]
 
   // A stage whose tasks are gone left no end either.
   has_folders = run.plan.stages[job.stage].after.all(dependency => {
@@ -176,29 +177,29 @@ fn step_back(run: Run, position: Position) -> (Step, Position?) {
 
   is_released = has_folders
     and not may_await_hidden(run, job)
-    and others.all(other => run.has_released(other, opening))
+    and others.all(other => run.has_released(other, waiter))
 
-  latest = latest_hold(run, others, opening)
+  latest = latest_hold(run, others, waiter)
   (
     Step { job: position.job, first, last: position.attempt, until: position.until, is_released },
     latest.map(hold => Position { job: hold.job, attempt: hold.attempt, until: hold.until }),
   )
 }
 
-// Of these jobs' holds on an attempt that opened at `opening`, the one that lasted longest.
-fn latest_hold(run: Run, others: [Size], opening: Time) -> Hold? {
+// Of these jobs' holds on the waiter, the one that lasted longest.
+fn latest_hold(run: Run, others: [Size], waiter: Attempt) -> Hold? {
   claim if result is some(latest) {
-    others.has(latest.job) and is_longest_hold(run, latest.job, latest, opening)
+    others.has(latest.job) and is_longest_hold(run, latest.job, latest, waiter)
   }
 
   claim every other in others {
     every index, attempt in run.jobs[other].attempts {
       result is some(latest)
-        and if run.jobs[other].is_awaited(index, opening) { attempt.closing() <= latest.until }
+        and if run.jobs[other].is_awaited(index, waiter) { attempt.closing() <= latest.until }
     }
   }
 
-  others.filter_map(other => run.longest_hold(other, opening)).max_by(hold => rank(run, hold))
+  others.filter_map(other => run.longest_hold(other, waiter)).max_by(hold => rank(run, hold))
 }
 
 // The hold that lasted longest wins. A tie goes to the later stage, its first task and that task's
@@ -253,12 +254,20 @@ fn first_delaying_attempt(run: Run, job: Job, others: [Size], last: Size) -> Siz
   claim result <= last
 
   if last == 0 { return 0 }
-  winners = winning_holds(run, others)
+  on_started = winning_holds(run, others, has_start: true)
+  on_unstarted: List<Hold> = if job.attempts.all(attempt => attempt.has_start()) {
+    []
+  } else {
+    winning_holds(run, others, has_start: false)
+  }
+
   var all_over = job.attempts.map(attempt => attempt.closing())
   for index in 1..last { all_over[index] = max(all_over[index], all_over[index - 1]) }
   for first in reverse 1..=last {
-    hold = hold_at(winners, job.attempts[first].opening()) else return 0
-    if job.attempts[first - 1].opening() < hold.from and all_over[first - 1] <= hold.until {
+    retry = job.attempts[first]
+    winners = if retry.has_start() { on_started[..] } else { on_unstarted[..] }
+    hold = hold_on(winners, retry) else return 0
+    if not hold.applies_to(job.attempts[first - 1]) and all_over[first - 1] <= hold.until {
       return first
     }
   }
@@ -266,10 +275,10 @@ fn first_delaying_attempt(run: Run, job: Job, others: [Size], last: Size) -> Siz
   0
 }
 
-// In order of `from`, these jobs' holds that outrank all those before them.
-fn winning_holds(run: Run, others: [Size]) -> List<Hold> {
+// In order of their thresholds, these jobs' holds that outrank all those before them.
+fn winning_holds(run: Run, others: [Size], has_start: Bool) -> List<Hold> {
   var all = others.flat_map(other => run.holds(other)), winners = List<Hold>()
-  all.sort_by_int(hold => hold.from)
+  all.sort_by_int(hold => hold.threshold(has_start))
   for hold in all {
     if winners.last() is some(latest) and rank(run, latest) > rank(run, hold) { continue }
     winners.push(hold)

@@ -1,6 +1,6 @@
 // Finds the orderings that one true clock couldn't have produced.
 import ./plan { Dependency }
-import ./runs { Hold, Run, Task, hold_at, is_declared, same_part_is_declared }
+import ./runs { Hold, Run, Task, hold_on, is_declared, is_hold_of, same_part_is_declared }
 
 pub type FaultKind =
   | reversed                 // An attempt ends before it starts.
@@ -58,7 +58,9 @@ pub fn faults(run: Run, now: Moment) -> List<Fault> {
 fn early_attempts(run: Run, stage: Size, dependency: Dependency) -> List<Fault> {
   proved require stage < run.plan.stages.size and run.plan.stages[stage].after.has(dependency)
   claim every fault in result {
-    fault.kind is :early(other) and is_declared(run, fault.job, other)
+    fault.kind is :early(other)
+      and is_declared(run, fault.job, other)
+      and is_ahead(run, fault.job, other, fault.amount)
   }
 
   groups = latest_holds(run, stage, dependency)
@@ -68,7 +70,7 @@ fn early_attempts(run: Run, stage: Size, dependency: Dependency) -> List<Fault> 
     holds = groups.get(run.shared_part(stage, dependency, job)) else continue
     for attempt in job.attempts {
       opening = attempt.opening()
-      hold = hold_at(holds, opening) else continue
+      hold = hold_on(holds, attempt) else continue
       if hold.until > opening {
         proof same_part_is_declared(run, dependency, index, hold.job)
         found.push(Fault { job: index, kind: :early(hold.job), amount: hold.until - opening })
@@ -80,12 +82,17 @@ fn early_attempts(run: Run, stage: Size, dependency: Dependency) -> List<Fault> 
 }
 
 // Each group is in order of `from`, and keeps only the holds that outlast all those before them.
+// So it's in order of `until` too.
 fn latest_holds(run: Run, stage: Size, dependency: Dependency) -> Map<Task, List<Hold>> {
   claim are_grouped(run, stage, dependency, result)
 
   var holds = List<Hold>()
   for index, job in run.jobs {
-    invariant every hold in holds { run.jobs.get(hold.job)?.stage == dependency.stage }
+    invariant every hold in holds {
+      run.jobs.get(hold.job) is some(own)
+        and own.stage == dependency.stage
+        and is_hold_of(own, hold)
+    }
 
     if job.stage == dependency.stage { holds.append(run.holds(index)) }
   }
@@ -114,6 +121,7 @@ spec fn are_grouped(
     every hold in group {
       run.jobs.get(hold.job) is some(job)
         and job.stage == dependency.stage
+        and is_hold_of(job, hold)
         and key == run.shared_part(stage, dependency, job)
     }
   }

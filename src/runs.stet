@@ -65,30 +65,42 @@ spec fn Job.ends_first(self, index: Int) -> Bool {
   }
 }
 
-// A dependent that opened at `opening` had to wait for this attempt. It's the first that ended, one
-// that was over by then, or a rerun that was under way. One that began before the first end is no
-// rerun.
-pub spec fn Job.is_awaited(self, index: Int, opening: Int) -> Bool {
+// The waiter had to wait for this attempt. It's the first that ended, one that was over when the
+// waiter opened, or a rerun that was under way at its start. One that began before the first end is
+// no rerun.
+pub spec fn Job.is_awaited(self, index: Int, waiter: Attempt) -> Bool {
   attempt = @attempts.get(index) else return false
   is_rerun = any each in @attempts { each.end() is some(end) and end <= attempt.opening() }
-  @ends_first(index) or attempt.closing() <= opening or is_rerun and attempt.opening() < opening
+  @ends_first(index)
+    or attempt.closing() <= waiter.opening()
+    or is_rerun and waiter.start() is some(start) and attempt.opening() < start
 }
 
-// The last attempt that a dependent with this opening waited for left an end.
-pub spec fn Job.has_ended(self, opening: Int) -> Bool {
+// The last attempt that the waiter waited for left an end.
+pub spec fn Job.has_ended(self, waiter: Attempt) -> Bool {
   any index, attempt in @attempts {
     attempt.end() is not none
-      and @is_awaited(index, opening)
-      and every later in index + 1..@attempts.size { not @is_awaited(later, opening) }
+      and @is_awaited(index, waiter)
+      and every later in index + 1..@attempts.size { not @is_awaited(later, waiter) }
   }
 }
 
-// A dependent that opens at `from` or later had to wait for this attempt, which closed at `until`.
+// A dependent that starts at `from` or later had to wait for this attempt, which closed at `until`.
 pub data Hold { job: Size, attempt: Size, from: Time, until: Time }
 
-// Of holds that are in order of `from`, the one that applies to an attempt with this opening.
-pub fn hold_at(holds: [Hold], opening: Time) -> Hold? {
-  holds[..holds.partition_point(hold => hold.from <= opening)].last()
+// The earliest opening that this holds. A dependent with no start may have begun before any rerun,
+// so it's only taken to have waited for one that was over by its own end.
+pub fn Hold.threshold(self, has_start: Bool) -> Time {
+  if has_start or @from == time.min_millis { @from } else { @until }
+}
+
+pub fn Hold.applies_to(self, waiter: Attempt) -> Bool {
+  @threshold(waiter.has_start()) <= waiter.opening()
+}
+
+// Of holds that are in order of their thresholds, the last that applies to the waiter.
+pub fn hold_on(holds: [Hold], waiter: Attempt) -> Hold? {
+  holds[..holds.partition_point(hold => hold.applies_to(waiter))].last()
 }
 
 // A job's folder is as deep as its stage's `in`, and it has one text for each of its stage's
@@ -208,8 +220,8 @@ pub fn Run.extent(self) -> Span? {
 }
 
 // How each of a job's attempts held up its dependents. They all had to wait for its first end. A
-// rerun after that holds those that opened once it was under way, and any other attempt those that
-// opened once it was over.
+// rerun after that holds those that started once it was under way, and any other attempt those that
+// started once it was over.
 pub fn Run.holds(self, job: Size) -> List<Hold> {
   claim result.size == @jobs[job].attempts.size
   claim result.is_empty() or any hold in result { hold.from == time.min_millis }
@@ -233,35 +245,35 @@ pub fn Run.holds(self, job: Size) -> List<Hold> {
   })
 }
 
-spec fn is_hold_of(job: Job, hold: Hold) -> Bool {
-  job.attempts.get(hold.attempt)?.closing() == hold.until and every opening: Time {
-    (hold.from <= opening) == job.is_awaited(hold.attempt, opening)
+pub spec fn is_hold_of(job: Job, hold: Hold) -> Bool {
+  job.attempts.get(hold.attempt)?.closing() == hold.until and every waiter: Attempt {
+    hold.applies_to(waiter) == job.is_awaited(hold.attempt, waiter)
   }
 }
 
-// Whether the job is known to have let a dependent with this opening go.
-pub fn Run.has_released(self, job: Size, opening: Time) -> Bool {
-  claim result == @jobs[job].has_ended(opening)
+// Whether the job is known to have let the waiter go.
+pub fn Run.has_released(self, job: Size, waiter: Attempt) -> Bool {
+  claim result == @jobs[job].has_ended(waiter)
 
-  last = @holds(job).find_last_where(hold => hold.from <= opening) else return false
+  last = @holds(job).find_last_where(hold => hold.applies_to(waiter)) else return false
   @jobs[job].attempts[last].end() is not none
 }
 
 // This is one of the job's awaited attempts, and none of them closed later. It's none if there's
 // none.
-pub spec fn is_longest_hold(run: Run, job: Int, found: Hold?, opening: Int) -> Bool {
+pub spec fn is_longest_hold(run: Run, job: Int, found: Hold?, waiter: Attempt) -> Bool {
   awaited = run.jobs.get(job) else return false
   hold = found else return awaited.attempts.is_empty()
   hold.job == job
-    and awaited.is_awaited(hold.attempt, opening)
+    and awaited.is_awaited(hold.attempt, waiter)
     and awaited.attempts[hold.attempt].closing() == hold.until
     and every index, attempt in awaited.attempts {
-      if awaited.is_awaited(index, opening) { attempt.closing() <= hold.until }
+      if awaited.is_awaited(index, waiter) { attempt.closing() <= hold.until }
     }
 }
 
-pub fn Run.longest_hold(self, job: Size, opening: Time) -> Hold? {
-  claim is_longest_hold(self, job, result, opening)
+pub fn Run.longest_hold(self, job: Size, waiter: Attempt) -> Hold? {
+  claim is_longest_hold(self, job, result, waiter)
 
-  @holds(job).max_by(hold => (hold.from <= opening, hold.until, hold.attempt))
+  @holds(job).max_by(hold => (hold.applies_to(waiter), hold.until, hold.attempt))
 }
