@@ -1157,3 +1157,21 @@ test "a retry that overwrote its start isn't blamed for a clock fault" with scen
     expect_clean_run(working: "03:25", waiting: "06:35", span: "10:00")
   })
 }
+
+fn merge_at_three() -> List<(Str, Int)> { [("m.start", at(15)), ("m.done", at(16))] }
+
+test "a wait is unknown if a rerun with no start may have run in it" with scenarios {
+  with_fit_tries([(at(8), at(9))], merge_at_three(), () => {
+    touch("s1/try-2/done", at(15, 1))
+    expect chain_rows()[1] == "merge . 06:00:00.000 unknown (a dependency has no start)"
+    expect_totals(working: "02:00", waiting: "00:00", unknown: "06:00", span: "08:00")
+  })
+}
+
+test "it's still waiting if that rerun's attempt before came after the wait" with scenarios {
+  with_fit_tries([(at(8), at(9)), (at(15, 10), at(15, 20))], merge_at_three(), () => {
+    touch("s1/try-3/done", at(15, 30))
+    expect chain_rows()[1] == "merge . 06:00:00.000 waiting (to start)"
+    expect_totals(working: "02:00", waiting: "06:00", unknown: "00:00", span: "08:00")
+  })
+}
