@@ -3,7 +3,7 @@ part proofs/ledger
 
 import ./attempts { Attempt }
 import ./chain { Step }
-import ./runs { Run, is_in_sight }
+import ./runs { Run, is_declared, is_in_sight }
 import ./timing { Span, Time }
 
 pub type Kind = working | waiting | unknown
@@ -109,6 +109,18 @@ spec fn is_gap(legs: [Leg], next: Int, span: Span) -> Bool {
     and (every i in next..legs.size { span.to <= legs[i].earliest() })
 }
 
+// Nothing that the job waits for has a rerun with no start that may have run in this time, which it
+// may have done ever since its attempt before was over.
+spec fn is_clear_of_reruns(run: Run, job: Int, from: Int, to: Int) -> Bool {
+  every other, awaited in run.jobs {
+    every index in 1..awaited.attempts.size {
+      if is_declared(run, job, other) and awaited.attempts[index] is :unstarted(end) {
+        min(end, to) <= max(awaited.attempts[index - 1].extent().to, from)
+      }
+    }
+  }
+}
+
 // Returns none for an empty chain.
 pub fn account(run: Run, steps: [Step]) -> Ledger? {
   spec legs = legs_along(run, steps)
@@ -138,6 +150,15 @@ pub fn account(run: Run, steps: [Step]) -> Ledger? {
   claim if result is some(ledger) {
     every entry in ledger.entries {
       if entry.reason.kind is :waiting { is_in_sight(run, entry.job) }
+    }
+  }
+
+  // Nor if a dependency's rerun with no start may have run then.
+  claim if result is some(ledger) {
+    every entry in ledger.entries {
+      if entry.reason.kind is :waiting {
+        is_clear_of_reruns(run, entry.job, entry.span.from, entry.span.to)
+      }
     }
   }
 

@@ -94,12 +94,28 @@ fn kind_at(markers: [Marker], at: Int) -> Kind {
   if not before.is_start and after.is_start and after.may_wait { :waiting } else { :unknown }
 }
 
+// A rerun with no start may have run at any time since its attempt before.
+fn may_be_rerunning(job: Job, at: Int) -> Bool {
+  for index in 1..job.attempts.size {
+    :unstarted(end) = job.attempts[index] else continue
+    before = job.attempts[index - 1].extent()
+    if at < end and (before.to <= at or before.from <= at and end < before.to) { return true }
+  }
+
+  false
+}
+
 fn expect_verdicts(run: Run, waits_for: [List<Int>], stranded: [Int] = []) {
   var markers = List<Marker>()
   for position, step in expected_steps(run.jobs, waits_for, stranded) {
     for index in step.first..=step.last {
       tried = run.jobs[step.job].attempts[index]
-      may_wait = step.is_released or index > step.first
+      wait_from = markers.map(marker => marker.at).max() else tried.opening()
+      is_in_doubt = any at in wait_from..tried.opening() {
+        waits_for[step.job].any(other => may_be_rerunning(run.jobs[other], at))
+      }
+
+      may_wait = (step.is_released or index > step.first) and not is_in_doubt
       end = tried.end().map(at => min(at, step.until))
       for (time, is_start) in [(tried.start(), true), (end, false)] {
         at = time else continue
