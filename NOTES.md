@@ -66,6 +66,8 @@
 - A wait for something behind a link or an unreadable folder shows as "a dependency has no end".
 - "A marker may be hidden" only replaces waiting. Time that's unknown for another reason keeps that
   reason. A marker that's left out, or dated outside the years 0 to 9999, doesn't count as hidden.
+- "A dependency has no start" goes by when that rerun is unsure. One that only touches a wait, at
+  either edge, leaves it as waiting.
 - Where the chain's rounded totals wouldn't add up, those with the largest remainders go up and the
   rest go down. In a tie, working goes up before waiting, and waiting before unknown.
 - With `--round`, the chart's rows still begin at the run's first marker, and not on a whole unit.

@@ -224,7 +224,8 @@ fn may_await_hidden(run: Run, job: Job) -> Bool {
   })
 }
 
-fn dependencies(run: Run, waiter: Size) -> List<Size> {
+// The positions of the jobs that this one waits for.
+pub fn dependencies(run: Run, waiter: Size) -> List<Size> {
   claim every other in result { is_declared(run, waiter, other) }
   claim every other in 0..run.jobs.size {
     if is_declared(run, waiter, other) { result.has(other) }

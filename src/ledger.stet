@@ -16,6 +16,7 @@ pub table Reason | kind: Kind | words: Str {
   no_start       | :unknown   | "no start marker"
   no_release     | :unknown   | "a dependency has no end"
   hidden         | :unknown   | "a marker may be hidden"
+  unseen_rerun   | :unknown   | "a dependency has no start"
   out_of_order   | :unknown   | "markers out of order"
 }
 
@@ -37,8 +38,17 @@ spec fn time_spent(entries: [Entry], kind: Kind) -> Int {
 
 pub fn Ledger.total(self, kind: Kind) -> Size {
   claim result == time_spent(@entries, kind)
+  claim never panics
 
-  @entries.sum(entry => if entry.reason.kind == kind { entry.span.length() } else { 0 })
+  var total = 0
+  for done, entry in @entries {
+    invariant total == time_spent(@entries[..done], kind)
+    invariant 0 <= total <= (@entries.get(done)?.span.from else @span.to) - @span.from
+
+    if entry.reason.kind == kind { total += entry.span.length() }
+  }
+
+  total
 }
 
 pub proof fn totals_add_up(ledger: Ledger) {
@@ -162,10 +172,11 @@ pub fn account(run: Run, steps: [Step]) -> Ledger? {
     }
   }
 
-  marks = marks_along(run, steps)
+  marks = doubt_waits(run, marks_along(run, steps))
   accounts = settle(marks)
   if accounts is some(ledger) {
     proof marks_speak_for_legs(marks, legs, ledger)
+    proof waits_stay_clear(run, marks, ledger)
   }
 
   accounts
@@ -238,6 +249,46 @@ fn marks_along(run: Run, steps: [Step]) -> List<Mark> {
   }
 
   marks
+}
+
+// Of the waits that have no other reason to be unknown, doubts those that a dependency may have
+// been running in.
+fn doubt_waits(run: Run, marks: [Mark]) -> List<Mark> {
+  claim are_doubted_from(result, marks) and are_waits_clear(run, result)
+
+  if marks.is_empty() { return [] }
+  var doubted = copy marks, doubts = Map<Size, Doubts>()
+  var latest = 0  // A wait begins at the latest of the marks before it.
+  for index in 1..marks.size {
+    invariant latest < index and are_doubted_from(doubted, marks)
+    invariant are_waits_clear(run, doubted[..index])
+    invariant every job, each in doubts { are_doubts_of(run, job, each) }
+
+    mark = marks[index]
+    if mark.reason.kind is :waiting {
+      own = doubts.get_or_insert_by(mark.job, () => doubts_of(run, mark.job))
+      if own.reason(marks[latest].at, mark.at) is some(reason) { doubted[index].reason = reason }
+    }
+
+    if mark.at > marks[latest].at { latest = index }
+  }
+
+  doubted
+}
+
+// What a job's dependencies leave open. `reruns` has when each rerun with no start may have run.
+data Doubts { reruns: List<Span> }
+
+fn doubts_of(run: Run, job: Size) -> Doubts {
+  claim are_doubts_of(run, job, result)
+
+  others = chain.dependencies(run, job)
+  Doubts { reruns: others.flat_map(other => run.jobs[other].unstarted_reruns()) }
+}
+
+// Why a wait over this time is unknown, if it is.
+fn Doubts.reason(self, from: Time, to: Time) -> Reason? {
+  if @reruns.any(span => max(span.from, from) < min(span.to, to)) { :unseen_rerun } else { none }
 }
 
 // Where clocks differ, the marks step back and cover some time twice. That time is counted once, as

@@ -3,7 +3,6 @@ import ./fixtures {
 }
 import ./runs { Job }
 import ./labelled_sketches { all_sketches }
-import ./sketches { sketches }
 import ./slow_chain { expected_steps }
 
 // Each entry's stage, reason and span.
@@ -70,6 +69,20 @@ test "another try's missing or reversed marker takes nothing from a try's work" 
 test "a wait is unknown after a retry with no end, even one that began before the first end" {
   expect entries_of([job_of(0, "x", [timed(0, 5), :unended(4)]), job_of(1, "x", [timed(8, 9)])])
     == "a running 0-5, b no_release 5-8, b running 8-9"
+}
+
+test "a rerun with no start puts a wait for a retry in doubt too, but other reasons come first" {
+  a = job_of(0, "x", [timed(0, 1), timed(3, 4), :unstarted(12)])
+  expect entries_of([a, job_of(1, "x", [timed(2, 6), timed(9, 20)])])
+    == "a running 0-1, b queued 1-2, b running 2-6, b unseen_rerun 6-9, b running 9-20"
+  expect entries_of([a, job_of(1, "x", [timed(2, 6), :unended(7), timed(9, 20)])])
+    .ends_with("b unseen_rerun 6-7, b no_end 7-9, b running 9-20")
+
+  merge = job_of(2, ".", [timed(9, 20)])
+  expect entries_of([Job { ..a, stage: 1 }, job_of(1, "y", []), merge])
+    .contains("merge no_release 4-9")
+  expect entries_of([Job { ..a, stage: 1 }, Job { ..merge, has_hidden_marker: true }])
+    .contains("merge hidden 4-9")
 }
 
 data Marker { at: Int, is_start: Bool, step: Int, attempt: Int, may_wait: Bool }
@@ -181,7 +194,7 @@ test "an obstacle turns the waiting of the tasks behind it to unknown, and chang
       blocked = obstructed(run, step)
       expected = clear.entries.map(entry => {
         is_behind = blocked.obstacles.any(path => run.jobs[entry.job].folder.starts_with(path))
-        if is_behind and entry.reason.kind is :waiting {
+        if is_behind and (entry.reason.kind is :waiting or entry.reason is :unseen_rerun) {
           Entry { ..entry, reason: :hidden }
         } else {
           entry
@@ -196,7 +209,7 @@ test "an obstacle turns the waiting of the tasks behind it to unknown, and chang
 test "the sketches reach long chains, and every reason for an entry" {
   var longest = 0, reasons = List<Reason>()
   for seed in 0..10 {
-    for sketch in sketches(u64(seed)) {
+    for sketch in all_sketches(u64(seed)) {
       run = sketch.run()
       steps = chain.trace_back(run)
       longest = max(longest, steps.size)

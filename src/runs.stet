@@ -56,6 +56,26 @@ pub fn Job.earliest_start(self, index: Size) -> Time? {
   if before.to <= @attempts[index].opening() { before.to } else { before.from }
 }
 
+// When each of the job's later attempts that have no start may have run.
+pub fn Job.unstarted_reruns(self) -> List<Span> {
+  claim every index in 1..@attempts.size {
+    if @attempts[index] is :unstarted(end) {
+      any span in result {
+        span.from <= @attempts[index - 1].extent().to and span.to == end
+      }
+    }
+  }
+
+  var spans = List<Span>()
+  for index, attempt in @attempts {
+    if attempt is :unstarted(to) and @earliest_start(index) is some(from) {
+      spans.push(Span { from, to })
+    }
+  }
+
+  spans
+}
+
 // This attempt has the job's first end. If the job has no end, its first attempt stands in.
 spec fn Job.ends_first(self, index: Int) -> Bool {
   attempt = @attempts.get(index) else return false

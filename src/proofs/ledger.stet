@@ -67,3 +67,45 @@ proof fn gap_between_marks(marks: [Mark], legs: [Leg], entry: Entry) {
     }
   }
 }
+
+// The marks are the same, except that some waits have become unknown.
+spec fn are_doubted_from(doubted: [Mark], marks: [Mark]) -> Bool {
+  doubted.size == marks.size and every i, mark in marks {
+    doubted[i].at == mark.at
+      and doubted[i].job == mark.job
+      and (doubted[i].reason == mark.reason
+        or mark.reason.kind is :waiting and doubted[i].reason.kind is :unknown)
+  }
+}
+
+spec fn are_doubts_of(run: Run, job: Int, doubts: Doubts) -> Bool {
+  every from: Time {
+    every to: Time {
+      doubts.reason(from, to) is not none or is_clear_of_reruns(run, job, from, to)
+    }
+  }
+}
+
+// Each wait is clear of reruns with no start, from one of the marks before it.
+spec fn are_waits_clear(run: Run, marks: [Mark]) -> Bool {
+  every i in 1..marks.size {
+    if marks[i].reason.kind is :waiting {
+      any before in 0..i {
+        is_clear_of_reruns(run, marks[i].job, marks[before].at, marks[i].at)
+      }
+    }
+  }
+}
+
+proof fn waits_stay_clear(run: Run, marks: [Mark], ledger: Ledger) {
+  require are_waits_clear(run, marks)
+  require every entry in ledger.entries {
+    entry.reason is :out_of_order or leads_to_mark(marks, entry)
+  }
+
+  claim every entry in ledger.entries {
+    if entry.reason.kind is :waiting {
+      is_clear_of_reruns(run, entry.job, entry.span.from, entry.span.to)
+    }
+  }
+}
