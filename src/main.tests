@@ -1175,3 +1175,37 @@ test "it's still waiting if that rerun's attempt before came after the wait" wit
     expect_totals(working: "02:00", waiting: "06:00", unknown: "00:00", span: "08:00")
   })
 }
+
+fn chmod(path: Path, mode: Int) {
+  main_host().edit_disk(disk => {
+    with Fs, Disk, FileInfo, FileControl = edit disk { file_details.chmod(path, mode) }
+  })
+}
+
+test "a try that can be listed but not entered puts the wait for it in doubt" with scenarios {
+  (mode, not_read) = each((0, "s1/try-2"), (0o444, "s1/try-2/done s1/try-2/started"))
+  with_fit_tries([(at(8), at(9)), (at(9, 10), at(14, 50))], merge_at_three(), () => {
+    chmod("run/s1/try-2", mode)
+    ran = run_command("plan run --round minute")
+    expect ran.exit_code == 1
+    expect ran.stdout.contains("""
+        fit    s1    2024-03-04 08:00   01:00  working
+        merge  .     2024-03-04 09:00   06:00  unknown (a dependency has no end)
+        merge  .     2024-03-04 15:00   01:00  working
+      """)
+    rows = ran.stdout.cut_text("Not read").1?.lines() else []
+    expect rows[2..].filter_map(row => row.words().first()).join(" ") == not_read
+  })
+}
+
+test "a task's own marker may be hidden whichever order its path has the labels in" with scenarios {
+  call = `|stage call|in call/{chr}/{sample}|start try-*/started|end try-*/done|after align`
+  attempts: [(Str, Int, Int); 2] = [
+    ("align/s1/", at(8), at(9)),
+    ("call/1/s1/try-2/", at(15), at(16)),
+  ]
+  with_attempts(align_by_stage + call, attempts, () => {
+    make_link("run/call/1/s1/try-1")
+    expect chain_rows()[1] == "call sample=s1,chr=1 06:00:00.000 unknown (a marker may be hidden)"
+  })
+}
