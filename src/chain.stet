@@ -54,21 +54,25 @@ spec fn has_awaited_folders(run: Run, waiter: Int) -> Bool {
   }
 }
 
-// No link or unreadable folder hides a task that this job would wait for, or a marker of one,
-// whether or not the run has that task.
-spec fn awaits_nothing_hidden(run: Run, job: Job) -> Bool {
-  every path: List<Text> {
-    every labels: List<Label> {
-      every obstacle in run.obstacles {
-        every dependency in run.plan.stages[job.stage].after {
-          awaited = run.plan.stages[dependency.stage]
-          if awaited.hides(obstacle, path, labels) {
-            not is_in_scope(dependency.scope, job, path.first_items(awaited.depth()), labels)
+// No folder withheld the time of a marker of a task that this job waits for. No link or unreadable
+// folder hides such a marker, or such a task, whether or not the run has that task.
+spec fn awaits_nothing_hidden(run: Run, waiter: Int) -> Bool {
+  job = run.jobs.get(waiter) else return false
+  (every other, awaited in run.jobs {
+    if is_declared(run, waiter, other) { not awaited.has_hidden_marker }
+  })
+    and every path: List<Text> {
+      every labels: List<Label> {
+        every obstacle in run.obstacles {
+          every dependency in run.plan.stages[job.stage].after {
+            awaited = run.plan.stages[dependency.stage]
+            if awaited.hides(obstacle, path, labels) {
+              not is_in_scope(dependency.scope, job, path.first_items(awaited.depth()), labels)
+            }
           }
         }
       }
     }
-  }
 }
 
 // The step names some of its job's attempts. It's released just if each dependency left an end, and
@@ -76,10 +80,10 @@ spec fn awaits_nothing_hidden(run: Run, job: Job) -> Bool {
 spec fn is_sound(run: Run, step: Step) -> Bool {
   job = run.jobs.get(step.job) else return false
   step.first <= step.last < job.attempts.size
-    and (not step.is_released or awaits_nothing_hidden(run, job))
+    and (not step.is_released or awaits_nothing_hidden(run, step.job))
     and step.is_released
       == (has_awaited_folders(run, step.job)
-        and not may_await_hidden(run, job)
+        and not may_await_hidden(run, step.job)
         and every other, awaited in run.jobs {
           if is_declared(run, step.job, other) { awaited.has_ended(job.attempts[step.first]) }
         })
@@ -176,7 +180,7 @@ fn step_back(run: Run, position: Position) -> (Step, Position?) {
   })
 
   is_released = has_folders
-    and not may_await_hidden(run, job)
+    and not may_await_hidden(run, position.job)
     and others.all(other => run.has_released(other, waiter))
 
   latest = latest_hold(run, others, waiter)
@@ -210,9 +214,10 @@ fn rank(run: Run, hold: Hold) -> (Time, Size, Int, Size) {
 
 // Whether a link or an unreadable folder could hide a task that this job waits for, or a marker of
 // one.
-fn may_await_hidden(run: Run, job: Job) -> Bool {
-  claim result or awaits_nothing_hidden(run, job)
+fn may_await_hidden(run: Run, waiter: Size) -> Bool {
+  claim result or awaits_nothing_hidden(run, waiter)
 
+  job = run.jobs[waiter]
   run.plan.stages[job.stage].after.any(dependency => {
     awaited = run.plan.stages[dependency.stage]
     run.obstacles.any(obstacle => match dependency.scope {

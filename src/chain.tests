@@ -1,3 +1,4 @@
+import random
 import ./fixtures { Leftovers, generated_run, job_of, pipeline_run, pipeline_waits, timed }
 import ./plan
 import ./labelled_sketches { all_sketches }
@@ -103,5 +104,19 @@ test "the chain matches that model under any plan" (seed: u64) {
   for sketch in all_sketches(seed) {
     run = sketch.run()
     expect trace_back(run) == expected_steps(run.jobs, sketch.waits_for, sketch.stranded)
+  }
+}
+
+test "a withheld marker puts just the waits for its task in doubt, under any plan" (seed: u64) {
+  var rng = random.new(seed)
+  for sketch in all_sketches(seed) {
+    whole = sketch.run()
+    jobs = whole.jobs.map(job => Job { ..job, has_hidden_marker: rng.chance(0.1) })
+    var in_doubt = copy sketch.stranded
+    for waiter, others in sketch.waits_for {
+      if others.any(other => jobs[other].has_hidden_marker) { in_doubt.push(waiter) }
+    }
+
+    expect trace_back(Run { ..whole, jobs }) == expected_steps(jobs, sketch.waits_for, in_doubt)
   }
 }

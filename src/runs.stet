@@ -199,8 +199,12 @@ pub spec fn is_in_sight(run: Run, index: Int) -> Bool {
   job = run.jobs.get(index) else return false
   stage = run.plan.stages[job.stage]
   not job.has_hidden_marker and every path: List<Text> {
-    every obstacle in run.obstacles {
-      if stage.hides(obstacle, path, job.labels) { not job.folder.is_prefix_of(path) }
+    every labels: List<Label> {
+      every obstacle in run.obstacles {
+        if stage.hides(obstacle, path, labels) and not differ(job.labels, labels) {
+          not job.folder.is_prefix_of(path)
+        }
+      }
     }
   }
 }

@@ -614,6 +614,15 @@ test "a try that can be listed but not entered puts its own task's waits in doub
   expect reasons_in_tries() == [:running, :hidden, :running]
 }
 
+// A folder is the only entry whose kind the walk has to look up here. Some file systems make it
+// look up every entry's.
+test "a marker is hidden if the walk can't even look at the entry that has its name" {
+  touch("tasks/a/done/inside", 9)
+  file_details.chmod("run/tasks/a", 0o400)
+  expect scanned().skipped.map(each => each.path) == ["tasks/a/done"]
+  expect scanned().run.jobs[0].has_hidden_marker
+}
+
 test "a marker with a wild or impossible date isn't hidden" {
   write_tries()
   time = FileTime.from_seconds(each(1_000_000_000, Int.max_value()))
