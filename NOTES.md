@@ -5,9 +5,6 @@
   said that a timed one isn't. If it's the task's last attempt, it may have been waited for, so a
   wait to start after it is unknown. With tries of 08:00–09:00:01 and 09:00 with no end, a stage that
   starts at 15:00 gets "a dependency has no end".
-- **Should a folder that can be listed but not entered put the waits for its task in doubt?** It hides
-  its markers' times, so by rule 17 that task's own waits are unknown. A task that waits for it goes
-  by the markers that are left, and may be called waiting. "Not read" lists the markers.
 
 ## Rules that must always hold
 1. No stage is given a negative duration.
@@ -63,7 +60,9 @@
 - Anything but a folder can be a marker. A link counts by its own time, and not by its target's.
 - A link in a folder's place isn't followed. It's listed under "Not read", even if it's also a
   marker, and the exit code stays 0. Its target isn't looked at, so a link to a file counts too.
-- A wait for something behind a link or an unreadable folder shows as "a dependency has no end".
+- A wait for something behind a link or an unreadable folder shows as "a dependency has no end". So
+  does one for a task with a marker whose folder won't give its time. There, anything with a marker's
+  name counts as one.
 - "A marker may be hidden" only replaces waiting. Time that's unknown for another reason keeps that
   reason. A marker that's left out, or dated outside the years 0 to 9999, doesn't count as hidden.
 - "A dependency has no start" goes by when that rerun is unsure. One that only touches a wait, at

@@ -2,6 +2,7 @@
 import ./attempts { Attempt }
 import ./labels { Label, agree }
 import ./pattern { are_nested }
+import ./plan { Dependency }
 import ./runs { Hold, Job, Run, hold_on, is_declared, is_in_scope, is_longest_hold }
 import ./timing { Time }
 
@@ -212,13 +213,14 @@ fn rank(run: Run, hold: Hold) -> (Time, Size, Int, Size) {
   (hold.until, run.jobs[hold.job].stage, -hold.job, hold.attempt)
 }
 
-// Whether a link or an unreadable folder could hide a task that this job waits for, or a marker of
-// one.
+// Whether a task that this job waits for could be hidden, or a marker of one.
 fn may_await_hidden(run: Run, waiter: Size) -> Bool {
   claim result or awaits_nothing_hidden(run, waiter)
 
   job = run.jobs[waiter]
-  run.plan.stages[job.stage].after.any(dependency => {
+  after = run.plan.stages[job.stage].after
+  if run.jobs.any(other => other.has_hidden_marker and waits_for(after, job, other)) { return true }
+  after.any(dependency => {
     awaited = run.plan.stages[dependency.stage]
     run.obstacles.any(obstacle => match dependency.scope {
       :nested => awaited.may_hide_behind(obstacle, [])
@@ -240,18 +242,20 @@ pub fn dependencies(run: Run, waiter: Size) -> List<Size> {
   after = run.plan.stages[job.stage].after
   var found = List<Size>()
   for index, other in run.jobs {
-    is_awaited = after.any(dependency => {
-      dependency.stage == other.stage and match dependency.scope {
-        :nested => are_nested(job.folder, other.folder)
-        :labels => agree(job.labels, other.labels)
-        :all => true
-      }
-    })
-
-    if is_awaited { found.push(index) }
+    if waits_for(after, job, other) { found.push(index) }
   }
 
   found
+}
+
+fn waits_for(after: [Dependency], job: Job, other: Job) -> Bool {
+  after.any(dependency => {
+    dependency.stage == other.stage and match dependency.scope {
+      :nested => are_nested(job.folder, other.folder)
+      :labels => agree(job.labels, other.labels)
+      :all => true
+    }
+  })
 }
 
 // A job's earlier attempts delayed its last one, unless they were all over before a rerun of one of

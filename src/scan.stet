@@ -87,6 +87,11 @@ fn visit(entry: WalkEntry, path: [Text], edit searches: List<Search>) -> WalkAct
       }
     }
     :failed(reason) => {
+      // Unless the walk could tell that it's a folder, it may be a marker.
+      _ = file_trees.metadata_of(entry) catch _ {
+        for edit search in searches { search.note_unread_file(path, is_hidden: true) }
+      }
+
       if searches.any(search => search.is_marker(path) or search.looks_inside(path)) {
         fail SkipReason.unreadable("{reason}")
       }
