@@ -1209,3 +1209,16 @@ test "a task's own marker may be hidden whichever order its path has the labels 
     expect chain_rows()[1] == "call sample=s1,chr=1 06:00:00.000 unknown (a marker may be hidden)"
   })
 }
+
+test "a link that could hide a rerun puts a wait for a retry in doubt" with scenarios {
+  (link, spent, waiting, unknown) = each(
+    ("try-2", "unknown (a dependency has no end)", "00:00", "05:00"),
+    ("other", "waiting (for a retry)", "05:00", "00:00"),
+  )
+  merge = merge_at_three() + [("m.start1", at(9)), ("m.done1", at(10))]
+  with_fit_tries([(at(8), at(9))], merge, () => {
+    make_link("run/s1/{link}")
+    expect chain_rows()[2] == "merge . 05:00:00.000 {spent}"
+    expect_totals(working: "03:00", waiting, unknown, span: "08:00")
+  })
+}
