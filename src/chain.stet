@@ -57,7 +57,7 @@ spec fn has_awaited_folders(run: Run, waiter: Int) -> Bool {
 
 // No folder withheld the time of a marker of a task that this job waits for. No link or unreadable
 // folder hides such a marker, or such a task, whether or not the run has that task.
-spec fn awaits_nothing_hidden(run: Run, waiter: Int) -> Bool {
+pub spec fn awaits_nothing_hidden(run: Run, waiter: Int) -> Bool {
   job = run.jobs.get(waiter) else return false
   (every other, awaited in run.jobs {
     if is_declared(run, waiter, other) { not awaited.has_hidden_marker }
@@ -214,7 +214,7 @@ fn rank(run: Run, hold: Hold) -> (Time, Size, Int, Size) {
 }
 
 // Whether a task that this job waits for could be hidden, or a marker of one.
-fn may_await_hidden(run: Run, waiter: Size) -> Bool {
+pub fn may_await_hidden(run: Run, waiter: Size) -> Bool {
   claim result or awaits_nothing_hidden(run, waiter)
 
   job = run.jobs[waiter]

@@ -2,7 +2,7 @@
 part proofs/ledger
 
 import ./attempts { Attempt }
-import ./chain { Step }
+import ./chain { Step, awaits_nothing_hidden }
 import ./runs { Run, is_declared, is_in_sight }
 import ./timing { Span, Time }
 
@@ -160,6 +160,13 @@ pub fn account(run: Run, steps: [Step]) -> Ledger? {
   claim if result is some(ledger) {
     every entry in ledger.entries {
       if entry.reason.kind is :waiting { is_in_sight(run, entry.job) }
+    }
+  }
+
+  // Nor if a task that it waits for could be, or a marker of one.
+  claim if result is some(ledger) {
+    every entry in ledger.entries {
+      if entry.reason.kind is :waiting { awaits_nothing_hidden(run, entry.job) }
     }
   }
 

@@ -183,7 +183,14 @@ fn obstructed(run: Run, step: Step) -> Run {
   Run { ..run, obstacles: if folder.is_empty() { [] } else { [folder] } }
 }
 
-test "an obstacle turns the waiting of the tasks behind it to unknown, and changes no other entry" (
+// The entry if something may be hidden. Other reasons for unknown time come first, but for one.
+fn in_doubt(entry: Entry, is_own_hidden: Bool, is_awaited_hidden: Bool) -> Entry {
+  if entry.reason.kind is not :waiting and entry.reason is not :unseen_rerun { return entry }
+  if is_own_hidden { return Entry { ..entry, reason: :hidden } }
+  if is_awaited_hidden { Entry { ..entry, reason: :no_release } } else { entry }
+}
+
+test "an obstacle turns just the waits of tasks behind it, and the waits for them, to unknown" (
   seed: u64,
 ) {
   for sketch in all_sketches(seed) {
@@ -194,14 +201,25 @@ test "an obstacle turns the waiting of the tasks behind it to unknown, and chang
       blocked = obstructed(run, step)
       expected = clear.entries.map(entry => {
         is_behind = blocked.obstacles.any(path => run.jobs[entry.job].folder.starts_with(path))
-        if is_behind and (entry.reason.kind is :waiting or entry.reason is :unseen_rerun) {
-          Entry { ..entry, reason: :hidden }
-        } else {
-          entry
-        }
+        in_doubt(entry, is_behind, chain.may_await_hidden(blocked, entry.job))
       })
 
       expect account(blocked, steps)?.entries == expected
+    }
+  }
+}
+
+test "a withheld marker does the same to the waits of its task, and the waits for it" (seed: u64) {
+  for sketch in all_sketches(seed) {
+    run = sketch.run()
+    steps = chain.trace_back(run)
+    clear = account(run, steps) else continue
+    for hidden in Set.of(steps.flat_map(step => sketch.waits_for[step.job])) {
+      var jobs = run.jobs
+      jobs[hidden].has_hidden_marker = true
+      expect account(Run { ..run, jobs }, steps)?.entries == clear.entries.map(entry => {
+        in_doubt(entry, entry.job == hidden, sketch.waits_for[entry.job].has(hidden))
+      })
     }
   }
 }
