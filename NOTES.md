@@ -22,8 +22,8 @@
 9. Time is only called waiting between an end and the next start, when none of the chain's attempts
    was running. An attempt is off the chain after the end that the next stage waited for.
 10. The chain's span goes from the earliest marker of its attempts to the run's last marker.
-11. A wait to start is never called waiting if a link or an unreadable folder could hide a task that
-    it waits for, or a marker of one.
+11. No wait, to start or for a retry, is called waiting if a task that it waits for could be hidden,
+    or a marker of one.
 12. Apart from their listing, the report is what it would be without the left-out markers, so long as
     deleting them would leave out no more. The median is taken once, of all markers.
 13. No attempt has its start from one try and its end from another.
@@ -63,8 +63,10 @@
 - A wait for something behind a link or an unreadable folder shows as "a dependency has no end". So
   does one for a task with a marker whose folder won't give its time. There, anything with a marker's
   name counts as one.
-- "A marker may be hidden" only replaces waiting. Time that's unknown for another reason keeps that
-  reason. A marker that's left out, or dated outside the years 0 to 9999, doesn't count as hidden.
+- If both a task's own markers and a dependency's could be hidden, its wait to start is "a dependency
+  has no end", and its wait for a retry "a marker may be hidden". A marker of the chain's that's
+  missing or out of order comes before either, and "a dependency has no start" comes last.
+- A marker that's left out, or dated outside the years 0 to 9999, doesn't count as hidden.
 - "A dependency has no start" goes by when that rerun is unsure. One that only touches a wait, at
   either edge, leaves it as waiting.
 - Where the chain's rounded totals wouldn't add up, those with the largest remainders go up and the

@@ -283,18 +283,25 @@ fn doubt_waits(run: Run, marks: [Mark]) -> List<Mark> {
   doubted
 }
 
-// What a job's dependencies leave open. `reruns` has when each rerun with no start may have run.
-data Doubts { reruns: List<Span> }
+// What a job's dependencies leave open.
+data Doubts {
+  may_be_hidden: Bool,  // One of them could be hidden, or a marker of one.
+  reruns: List<Span>,   // When each rerun with no start may have run.
+}
 
 fn doubts_of(run: Run, job: Size) -> Doubts {
   claim are_doubts_of(run, job, result)
 
   others = chain.dependencies(run, job)
-  Doubts { reruns: others.flat_map(other => run.jobs[other].unstarted_reruns()) }
+  Doubts {
+    may_be_hidden: chain.may_await_hidden(run, job),
+    reruns: others.flat_map(other => run.jobs[other].unstarted_reruns()),
+  }
 }
 
 // Why a wait over this time is unknown, if it is.
 fn Doubts.reason(self, from: Time, to: Time) -> Reason? {
+  if @may_be_hidden { return :no_release }
   if @reruns.any(span => max(span.from, from) < min(span.to, to)) { :unseen_rerun } else { none }
 }
 

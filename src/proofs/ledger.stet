@@ -79,18 +79,18 @@ spec fn are_doubted_from(doubted: [Mark], marks: [Mark]) -> Bool {
 }
 
 spec fn are_doubts_of(run: Run, job: Int, doubts: Doubts) -> Bool {
-  every from: Time {
+  (doubts.may_be_hidden or awaits_nothing_hidden(run, job)) and every from: Time {
     every to: Time {
       doubts.reason(from, to) is not none or is_clear_of_reruns(run, job, from, to)
     }
   }
 }
 
-// Each wait is clear of reruns with no start, from one of the marks before it.
+// Each wait is for nothing hidden, and is clear of reruns with no start since an earlier mark.
 spec fn are_waits_clear(run: Run, marks: [Mark]) -> Bool {
   every i in 1..marks.size {
     if marks[i].reason.kind is :waiting {
-      any before in 0..i {
+      awaits_nothing_hidden(run, marks[i].job) and any before in 0..i {
         is_clear_of_reruns(run, marks[i].job, marks[before].at, marks[i].at)
       }
     }
@@ -105,7 +105,8 @@ proof fn waits_stay_clear(run: Run, marks: [Mark], ledger: Ledger) {
 
   claim every entry in ledger.entries {
     if entry.reason.kind is :waiting {
-      is_clear_of_reruns(run, entry.job, entry.span.from, entry.span.to)
+      awaits_nothing_hidden(run, entry.job)
+        and is_clear_of_reruns(run, entry.job, entry.span.from, entry.span.to)
     }
   }
 }
