@@ -286,23 +286,44 @@ fn doubt_waits(run: Run, marks: [Mark]) -> List<Mark> {
 // What a job's dependencies leave open.
 data Doubts {
   may_be_hidden: Bool,  // One of them could be hidden, or a marker of one.
-  reruns: List<Span>,   // When each rerun with no start may have run.
+  reruns: Coverage,     // When their reruns with no start may have run.
 }
 
 fn doubts_of(run: Run, job: Size) -> Doubts {
   claim are_doubts_of(run, job, result)
 
-  others = chain.dependencies(run, job)
-  Doubts {
-    may_be_hidden: chain.may_await_hidden(run, job),
-    reruns: others.flat_map(other => run.jobs[other].unstarted_reruns()),
-  }
+  reruns = chain.dependencies(run, job).flat_map(other => run.jobs[other].unstarted_reruns())
+  Doubts { may_be_hidden: chain.may_await_hidden(run, job), reruns: Coverage.new(reruns) }
 }
 
 // Why a wait over this time is unknown, if it is.
 fn Doubts.reason(self, from: Time, to: Time) -> Reason? {
   if @may_be_hidden { return :no_release }
-  if @reruns.any(span => max(span.from, from) < min(span.to, to)) { :unseen_rerun } else { none }
+  if @reruns.reaches_into(from, to) { :unseen_rerun } else { none }
+}
+
+// Spans that can be searched, since thousands of waits may each face thousands of them. Beside each
+// end, in order, is the earliest start of the spans from that one on.
+data Coverage { ends: List<Time>, starts: List<Time> }
+
+fn Coverage.new(spans: [Span]) -> Coverage {
+  claim every span in spans {
+    every from: Time {
+      every to: Time {
+        if from < span.to and span.from < to { result.reaches_into(from, to) }
+      }
+    }
+  }
+
+  in_order = spans.sorted_by(span => span.to)
+  Coverage {
+    ends: in_order.map(span => span.to),
+    starts: earliest_from_each(in_order.map(span => span.from)),
+  }
+}
+
+fn Coverage.reaches_into(self, from: Time, to: Time) -> Bool {
+  @starts.get(@ends.partition_point(end => end <= from)) is some(start) and start < to
 }
 
 // Where clocks differ, the marks step back and cover some time twice. That time is counted once, as
@@ -315,7 +336,7 @@ fn settle(marks: [Mark]) -> Ledger? {
     every entry in ledger.entries { entry.reason is :out_of_order or leads_to_mark(marks, entry) }
   }
 
-  floors = earliest_from_each(marks)
+  floors = earliest_from_each(marks.map(mark => mark.at))
   start = try floors.first()
   var ledger = Ledger { span: Span { from: start, to: start }, entries: [] }
   for index, mark in marks {
@@ -329,23 +350,21 @@ fn settle(marks: [Mark]) -> Ledger? {
   ledger
 }
 
-fn earliest_from_each(marks: [Mark]) -> List<Time> {
-  claim result.size == marks.size
-  claim every i in 0..marks.size {
-    every later in i..marks.size { result[i] <= marks[later].at }
+fn earliest_from_each(times: [Time]) -> List<Time> {
+  claim result.size == times.size
+  claim every i in 0..times.size {
+    every later in i..times.size { result[i] <= times[later] }
   }
 
-  claim marks.is_empty() or any mark in marks { mark.at == result[0] }
+  claim times.is_empty() or times.has(result[0])
 
-  var floors = marks.map(mark => mark.at)
+  var floors = copy times
   for index in reverse 1..floors.size {
-    invariant every i in max(index - 1, 0)..marks.size {
-      every later in i..marks.size { floors[i] <= marks[later].at }
+    invariant every i in max(index - 1, 0)..times.size {
+      every later in i..times.size { floors[i] <= times[later] }
     }
 
-    invariant every floor in floors {
-      any mark in marks { mark.at == floor }
-    }
+    invariant every floor in floors { times.has(floor) }
 
     floors[index - 1] = min(floors[index - 1], floors[index])
   }
