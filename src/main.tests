@@ -1198,13 +1198,15 @@ test "a try that can be listed but not entered puts the wait for it in doubt" wi
   })
 }
 
+const two_orders = align_by_stage
+  + `|stage call|in call/{chr}/{sample}|start try-*/started|end try-*/done|after align`
+
 test "a task's own marker may be hidden whichever order its path has the labels in" with scenarios {
-  call = `|stage call|in call/{chr}/{sample}|start try-*/started|end try-*/done|after align`
   attempts: [(Str, Int, Int); 2] = [
     ("align/s1/", at(8), at(9)),
     ("call/1/s1/try-2/", at(15), at(16)),
   ]
-  with_attempts(align_by_stage + call, attempts, () => {
+  with_attempts(two_orders, attempts, () => {
     make_link("run/call/1/s1/try-1")
     expect chain_rows()[1] == "call sample=s1,chr=1 06:00:00.000 unknown (a marker may be hidden)"
   })
@@ -1220,5 +1222,29 @@ test "a link that could hide a rerun puts a wait for a retry in doubt" with scen
     make_link("run/s1/{link}")
     expect chain_rows()[2] == "merge . 05:00:00.000 {spent}"
     expect_totals(working: "03:00", waiting, unknown, span: "08:00")
+  })
+}
+
+test "a file at the wrong depth, or a folder with a marker's name, is no marker" with scenarios {
+  (lines, files) = each(
+    (merge_after_fit, "s1/try-1/log.txt s1/try-2/log.txt s1/m.done"),
+    (merge_after_fit, "s1/try-2/done/out.txt m.done1/out.txt"),
+    (two_orders, "align/s1/log.txt call/1/s1/try-1/log.txt call/s1/try-1/done"),
+  )
+  with_run([], () => {
+    write_plan(lines)
+    for file in files.words() { write_file("run/{file}", "x\n") }
+    expect run_command("plan run") == CommandResult {
+      exit_code: 1,
+      stdout: "No file matches any marker in the plan.\n\nNot read: none\n",
+    }
+  })
+}
+
+test "a file that starts and ends a later try is refused too" with scenarios {
+  with_run([("s1/try-1/started", 0), ("s1/try-1/done", 0), ("s1/try-2/start-done", 0)], () => {
+    write_plan("stage fit|in s*|start try-*/start*|end try-*/*done")
+    expect run_command("plan run")
+      == refusal("'s1/try-2/start-done' both starts and ends stage 'fit'")
   })
 }
