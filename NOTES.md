@@ -85,10 +85,9 @@
 - Unless a stage's markers name its tasks, every folder that matches its `in` is a task, even one
   with no markers, and so is the top for `in .`.
 - Beside `after all STAGE`, a line `after STAGE` adds nothing.
-- A stage waits for its dependency's first end, for any attempt that's over when it starts, and for
-  any rerun that's under way then.
 - A stage's earlier attempts are on the chain, unless they were all over before a dependency's rerun
-  was. Then the chain leaves them out and follows that rerun.
+  was. Then the chain leaves them out and follows that rerun. Once it's over, an attempt that
+  outlasted the dependency's first end counts here as a rerun does.
 - Time stays waiting while an attempt that's off the chain runs, even one of a stage on the chain.
 - A dependency with no end competes for the chain by its start, and makes the wait after it unknown.
   So is the wait for a stage that has no folder where the plan says that it could have one.

@@ -72,9 +72,9 @@ for.
 
 If all of a stage's `start` and `end` patterns begin with the same folders, written alike, as
 `try-*/started` and `try-*/done` do, each folder that matches that part is a **try**. Markers are
-paired by time within each try, and never across two. Any other stage is paired by time alone. Tries
-that overlap in time may show as attempts with missing markers. Among those, an end that's older than
-its start isn't listed, and a gap between an end and a start can be called waiting.
+paired by time within each try, whatever other tries hold. Any other stage is paired by time alone.
+Tries may overlap, which isn't an impossible ordering. The last attempt is then the last to begin, or
+of those the last to end, and one with no start begins at its end.
 
 ## Labels
 
@@ -125,18 +125,31 @@ match `in` decide, as above.
   that waits for it begins, and is taken not to have run if none did. The run is **idle** when no
   task is active.
 - A stage is **timed** in a task if its last attempt has a start and an end, in order. It's a
-  **straggler** if its timed attempts add up to over 1.5 times the stage's median.
+  **straggler** if its timed attempts add up to over 1.5 times the stage's median, even where
+  they overlap.
 - The **chain** goes back from the run's last marker, each time to the dependency that ended last.
   Its time is **working** from a start to its end, **waiting** from an end to the next start, and
   **unknown** where a marker is missing or may be hidden, or the markers are out of order.
+  Overlapping work counts once.
+- A stage waits for a dependency's first end, and for any **rerun** that's over or under way when it
+  starts. A timed attempt that began before the first end, and ended after it, is no rerun. A stage
+  that starts while it's running neither waits for it nor is ahead of it. Its work then counts up to
+  the end that the stage did wait for, and it's off the chain after that.
+- An attempt with **no start** never waits for a rerun whose end is later than its own, though it's
+  ahead of a dependency if it ends before that one's first end. It's taken to have waited for a rerun
+  that was over by its own end. This is a guess, since it may have begun before that rerun.
+- A dependency's rerun with no start may have run at any time since its attempt before. If that
+  covers any of a wait, to start or for a retry, the whole wait is unknown, as **a dependency has no
+  start**. Other reasons for unknown time come first.
 - An **early start** is checked only against a stage's own `after` lines. If `c` waits for `b`, and
   `b` for `a`, then `c` isn't listed for starting before `a` ends, even if `b` left no markers.
 - **Links** aren't followed, and are listed under "Not read". A link or an unreadable folder that
   matches a stage's `in` is a task with no markers, unless that stage's markers name its tasks. One
-  that's elsewhere adds no task, not even an unsure one. Wherever it is, a wait to start is unknown
-  if it could hide a marker of a task that's waited for. Under `in align/{sample}`, one at
-  `align/s2` can't hide s1's markers, and one at `align` can. So a harmless link such as
+  that's elsewhere adds no task, not even an unsure one. Wherever it is, a wait to start or for a
+  retry is unknown if it could hide a marker of a task that's waited for. Under `in align/{sample}`,
+  one at `align/s2` can't hide s1's markers, and one at `align` can. So a harmless link such as
   `samples/latest` can make waits unknown too. A narrower `in`, such as `samples/s*`, avoids that.
+  A folder that lists a marker but won't give its time also makes the waits for that task unknown.
 - A task's own waits in a stage, to start or for a retry, are unknown if one of its markers for that
   stage **may be hidden**. A link or an unreadable folder at `s1/try-2` does that to s1 under
   `start try-*/started`, and so does a folder that lists a marker but won't give its time.
@@ -152,33 +165,36 @@ match `in` decide, as above.
 For every input, where the code returns and doesn't panic:
 - No attempt has a negative duration.
 - Each of a task's markers is used in just one attempt, or else left out. No start or end is
-  invented, and no two of a stage's attempts in a task overlap. Finding the markers, and which task
-  each is for, is only tested.
-- No attempt has its start from one try and its end from another. Telling which try a file is in, and
-  that a try which overlaps no other keeps its own pairs, are only tested.
+  invented. Finding the markers, and which task each is for, is only tested.
+- Each try has just the attempts that its own markers give, once wild ones are left out, and no two of
+  those overlap. So no attempt has its start from one try and its end from another. Telling which try
+  a file is in, and that the walk finds each try's markers together, are only tested.
 - Just the markers that are over 365 days from the median are left out. Gathering the times for that
   median, and printing the list, are only tested.
 - Every link in the chain is a dependency in the parsed plan, and a task is only said to be ahead of
   such a dependency. Without `after all`, that task never has a different text for a label that the
   two share. If either stage has no labels, it's in the same folder, or in one above or below.
+- An attempt with no start is never said to be ahead of a rerun.
 - The chain ends at the run's last marker. It goes back each time to the awaited attempt that ended
   last, and stops only where no dependency left a marker. A stage awaits its dependency's first end,
-  and any rerun that was under way or over when it began. An attempt with no end counts by its start.
+  any attempt that was over when it began, and any rerun that was under way then. An attempt with no
+  end counts by its start. One with no start counts by its end, and awaits no rerun that was under way.
 - The chain's span goes from the earliest marker of the attempts on it to the latest. Its entries
   cover that span with no gap or overlap, and its working, waiting and unknown totals add up to it.
 - Time on the chain is only called working if that stage's own start and end enclose it.
 - It's only called waiting between one attempt's end and the next one's start, when all of the chain's
   earlier attempts were over and none of its later ones had begun. An attempt that's off the chain may
-  have been running. Which of a stage's retries are on the chain is only tested.
+  have been running, as may one that outlasted the end that was waited for. Which of a stage's retries
+  are on the chain is only tested.
 - A wait to start is only called waiting if each stage that it waits for has a task to wait for, and
   all of those tasks left an end. An end counts even if it's older than its start.
-- A wait to start is never called waiting if a link or an unreadable folder could hide a task that it
-  waits for, or a marker of one. The exception is a folder that lists its markers but won't give
-  their times. A wait for that folder's task can still be called waiting.
+- No wait, to start or for a retry, is called waiting if a link or an unreadable folder could hide a
+  task that it waits for, or a marker of one. Nor is it if a folder withheld such a marker's time.
 - A task's time in a stage is never called waiting if one of its own markers for that stage could be
-  hidden, even by such a folder. For a link or an unreadable folder, that's only proved where the
-  stage's paths have their labels in the order that the plan first uses them. So it isn't proved for
-  `in call/{chr}/{sample}` after `in align/{sample}`.
+  hidden, in any of those ways.
+- No time is called waiting if a dependency has a rerun with no start, and that time is between the
+  last marker of the attempt before and the rerun's end. That the rest of the wait is unknown too, and
+  what happens if those two attempts overlap, are only tested.
 - Rounding a length gives the nearest unit, with halves going up. The chain's rounded totals add up
   to its rounded span. Each is off by less than a unit, and is the nearest unless those wouldn't add
   up. Writing out the figures, and that each section rounds its own, are only tested.
@@ -206,8 +222,8 @@ between two stages with labels goes by their folders.
 ## What's only tested
 
 Generated runs have up to five stages, with `after all`, several dependencies, deeper folders,
-narrower patterns, retries, and missing or misdated markers. Others mix stages with and without
-labels, in twelve layouts.
+narrower patterns, retries, and missing or misdated markers. Some have tries that overlap, and others
+mix stages with and without labels, in twelve layouts.
 
 - Against slow models, on those runs: the whole chain with its ties and retries, the kind of each
   millisecond on it (so that known time isn't called unknown), the counts of active and unsure tasks,
@@ -216,7 +232,8 @@ labels, in twelve layouts.
   awaited work isn't shown as surely idle if its markers are lost, and that the printed chain agrees
   with the markers, the printed totals and the stages' shares.
 - On those runs with a link or an unreadable folder at any depth: which tasks are left, and that
-  just the waits for something behind it, or of a task behind it, become unknown.
+  just the waits for something behind it, or of a task behind it, become unknown. The same for a
+  marker whose time is withheld.
 - On those runs at several paces: that `--round` changes only the figures and the chart, and how it
   changes each figure.
 - On those runs with wild dates: that each is listed, and that the rest of the report is the same as
@@ -233,5 +250,5 @@ labels, in twelve layouts.
 - By examples and simpler properties: the rest of reading the plan, markers' times, which of several
   possible pairings is chosen, reversed and future markers, stragglers and the rest of the printing.
 - On real files: a run of 20,000 tasks, the demo in all three layouts, 100,000 samples in one folder,
-  links, pipes and hostile names. By hand, with the folders in the cache, 200,000 tasks took about
-  4 s and 290 MB, and 100,000 samples in one folder 2 s and 170 MB.
+  20,000 overlapping tries, links, pipes and hostile names. By hand, with the folders in the cache,
+  200,000 tasks took about 4 s and 290 MB, and 100,000 samples in one folder 2 s and 170 MB.
