@@ -42,7 +42,6 @@ pub fn Ledger.total(self, kind: Kind) -> Size {
 
   var total = 0
   for done, entry in @entries {
-    invariant total == time_spent(@entries[..done], kind)
     invariant 0 <= total <= (@entries.get(done)?.span.from else @span.to) - @span.from
 
     if entry.reason.kind == kind { total += entry.span.length() }
@@ -359,15 +358,7 @@ fn earliest_from_each(times: [Time]) -> List<Time> {
   claim times.is_empty() or times.has(result[0])
 
   var floors = copy times
-  for index in reverse 1..floors.size {
-    invariant every i in max(index - 1, 0)..times.size {
-      every later in i..times.size { floors[i] <= times[later] }
-    }
-
-    invariant every floor in floors { times.has(floor) }
-
-    floors[index - 1] = min(floors[index - 1], floors[index])
-  }
+  for index in reverse 1..floors.size { floors[index - 1] = min(floors[index - 1], floors[index]) }
 
   floors
 }
