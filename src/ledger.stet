@@ -198,14 +198,13 @@ fn marks_along(run: Run, steps: [Step]) -> List<Mark> {
     }
   }
 
-  claim every mark in result {
-    if mark.reason.kind is :waiting { is_in_sight(run, mark.job) }
-  }
+  claim are_waiters_in_sight(run, result)
 
   var marks = List<Mark>(), unended_job: Size? = none
   spec var legs: [Leg] = []
   for done, step in steps {
     invariant legs == legs_along(run, steps[..done]) and are_marks_of(marks, legs)
+    invariant are_waiters_in_sight(run, marks)
     invariant unended_job is not none
       or legs.size == 0
       or legs[legs.size - 1].attempt.end() is not none
@@ -226,6 +225,7 @@ fn marks_along(run: Run, steps: [Step]) -> List<Mark> {
       invariant are_marks_of(marks, legs)
       invariant wait is not :running and (wait is :no_release or step.is_released or index > 0)
       invariant wait.kind is not :waiting or not is_hidden
+      invariant are_waiters_in_sight(run, marks)
 
       at = attempt.opening()
       marks.push(

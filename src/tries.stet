@@ -17,6 +17,12 @@ pub spec fn is_from_one_try(markers: [Marker], attempt: Attempt) -> Bool {
   }
 }
 
+// In some order, these are the attempts that each try gives when it's paired alone.
+pub spec fn are_own_attempts(markers: [Marker], attempts: [Attempt]) -> Bool {
+  all_tries = markers.chunks_by(marker => marker.try_folder)
+  is_permutation(attempts, all_tries.flat_map(one_try => pair_by_time(one_try)))
+}
+
 // Returns the attempts in order. Those of different tries may overlap. Pass each try's markers next
 // to each other, as a walk finds them.
 pub fn pair(markers: [Marker]) -> List<Attempt> {
@@ -31,10 +37,7 @@ pub fn pair(markers: [Marker]) -> List<Attempt> {
   claim are_in_order(result)
 
   // Each try keeps the attempts that its own markers give, whatever other tries hold.
-  claim is_permutation(
-    result,
-    markers.chunks_by(marker => marker.try_folder).flat_map(one_try => pair_by_time(one_try)),
-  )
+  claim are_own_attempts(markers, result)
 
   all_tries = markers.chunks_by(marker => marker.try_folder)
   var own = List<Attempt>()

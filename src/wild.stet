@@ -47,6 +47,9 @@ pub fn sift(job: Job, markers: [Marker], middle: Time) -> (List<Attempt>, List<W
   claim are_in_order(result.0)
     and every attempt in result.0 { tries.is_from_one_try(markers, attempt) }
 
+  // Wild dates aside, a try's attempts don't depend on other tries.
+  claim tries.are_own_attempts(markers.filter(marker => not is_wild(marker, middle)), result.0)
+
   kept = markers.filter(marker => not is_wild(marker, middle))
   left_out = markers.filter(marker => is_wild(marker, middle)).map(marker => {
     WildMarker {

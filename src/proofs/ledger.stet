@@ -16,6 +16,12 @@ spec fn are_marks_of(marks: [Mark], legs: [Leg]) -> Bool {
   }
 }
 
+spec fn are_waiters_in_sight(run: Run, marks: [Mark]) -> Bool {
+  every mark in marks {
+    if mark.reason.kind is :waiting { is_in_sight(run, mark.job) }
+  }
+}
+
 spec fn is_range_of(marks: [Mark], span: Span) -> Bool {
   (every mark in marks { span.from <= mark.at <= span.to })
     and (any mark in marks { mark.at == span.from })
