@@ -1,9 +1,7 @@
 // Follows the run's last marker back through whatever each job waited for last.
 import ./attempts { Attempt }
-import ./labels { Label, agree }
-import ./pattern { are_nested }
-import ./plan { Dependency }
-import ./runs { Hold, Job, Run, hold_on, is_declared, is_in_scope, is_longest_hold }
+import ./hidden { awaits_nothing_hidden, may_await_hidden }
+import ./runs { Hold, Job, Run, hold_on, is_declared, is_longest_hold }
 import ./timing { Time }
 
 // A job on the chain. Its attempts from `first` to `last` are the ones that delayed the finish.
@@ -53,27 +51,6 @@ spec fn has_awaited_folders(run: Run, waiter: Int) -> Bool {
       }
     }
   }
-}
-
-// No folder withheld the time of a marker of a task that this job waits for. No link or unreadable
-// folder hides such a marker, or such a task, whether or not the run has that task.
-pub spec fn awaits_nothing_hidden(run: Run, waiter: Int) -> Bool {
-  job = run.jobs.get(waiter) else return false
-  (every other, awaited in run.jobs {
-    if is_declared(run, waiter, other) { not awaited.has_hidden_marker }
-  })
-    and every path: List<Text> {
-      every labels: List<Label> {
-        every obstacle in run.obstacles {
-          every dependency in run.plan.stages[job.stage].after {
-            awaited = run.plan.stages[dependency.stage]
-            if awaited.hides(obstacle, path, labels) {
-              not is_in_scope(dependency.scope, job, path.first_items(awaited.depth()), labels)
-            }
-          }
-        }
-      }
-    }
 }
 
 // The step names some of its job's attempts. It's released just if each dependency left an end, and
@@ -170,7 +147,7 @@ fn step_back(run: Run, position: Position) -> (Step, Position?) {
   }
 
   job = run.jobs[position.job]
-  others = dependencies(run, position.job)
+  others = run.dependencies(position.job)
   first = first_delaying_attempt(run, job, others, position.attempt)
   waiter = job.attempts[first]
 
@@ -211,51 +188,6 @@ fn latest_hold(run: Run, others: [Size], waiter: Attempt) -> Hold? {
 // last attempt.
 fn rank(run: Run, hold: Hold) -> (Time, Size, Int, Size) {
   (hold.until, run.jobs[hold.job].stage, -hold.job, hold.attempt)
-}
-
-// Whether a task that this job waits for could be hidden, or a marker of one.
-pub fn may_await_hidden(run: Run, waiter: Size) -> Bool {
-  claim result or awaits_nothing_hidden(run, waiter)
-
-  job = run.jobs[waiter]
-  after = run.plan.stages[job.stage].after
-  if run.jobs.any(other => other.has_hidden_marker and waits_for(after, job, other)) { return true }
-  after.any(dependency => {
-    awaited = run.plan.stages[dependency.stage]
-    run.obstacles.any(obstacle => match dependency.scope {
-      :nested => awaited.may_hide_behind(obstacle, [])
-        and are_nested(job.folder, obstacle.first_items(awaited.depth()))
-      :labels => awaited.may_hide_behind(obstacle, job.labels)
-      :all => awaited.may_hide_behind(obstacle, [])
-    })
-  })
-}
-
-// The positions of the jobs that this one waits for.
-pub fn dependencies(run: Run, waiter: Size) -> List<Size> {
-  claim every other in result { is_declared(run, waiter, other) }
-  claim every other in 0..run.jobs.size {
-    if is_declared(run, waiter, other) { result.has(other) }
-  }
-
-  job = run.jobs[waiter]
-  after = run.plan.stages[job.stage].after
-  var found = List<Size>()
-  for index, other in run.jobs {
-    if waits_for(after, job, other) { found.push(index) }
-  }
-
-  found
-}
-
-fn waits_for(after: [Dependency], job: Job, other: Job) -> Bool {
-  after.any(dependency => {
-    dependency.stage == other.stage and match dependency.scope {
-      :nested => are_nested(job.folder, other.folder)
-      :labels => agree(job.labels, other.labels)
-      :all => true
-    }
-  })
 }
 
 // A job's earlier attempts delayed its last one, unless they were all over before a rerun of one of

@@ -2,8 +2,9 @@
 part proofs/ledger
 
 import ./attempts { Attempt }
-import ./chain { Step, awaits_nothing_hidden }
-import ./runs { Run, is_declared, is_in_sight }
+import ./chain { Step }
+import ./hidden { awaits_nothing_hidden, is_in_sight }
+import ./runs { Run, is_declared }
 import ./timing { Span, Time }
 
 pub type Kind = working | waiting | unknown
@@ -210,7 +211,7 @@ fn marks_along(run: Run, steps: [Step]) -> List<Mark> {
       or legs[legs.size - 1].attempt.end() is not none
 
     // A hidden attempt may have run in any of the job's waits.
-    is_hidden = run.may_hide_marker_of(step.job)
+    is_hidden = hidden.may_hide_marker_of(run, step.job)
     var wait: Reason = if not step.is_released {
       :no_release
     } else if is_hidden {
@@ -291,8 +292,8 @@ data Doubts {
 fn doubts_of(run: Run, job: Size) -> Doubts {
   claim are_doubts_of(run, job, result)
 
-  reruns = chain.dependencies(run, job).flat_map(other => run.jobs[other].unstarted_reruns())
-  Doubts { may_be_hidden: chain.may_await_hidden(run, job), reruns: Coverage.new(reruns) }
+  reruns = run.dependencies(job).flat_map(other => run.jobs[other].unstarted_reruns())
+  Doubts { may_be_hidden: hidden.may_await_hidden(run, job), reruns: Coverage.new(reruns) }
 }
 
 // Why a wait over this time is unknown, if it is.

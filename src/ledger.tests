@@ -1,6 +1,7 @@
 import ./fixtures {
   Leftovers, generated_run, job_of, pipeline_run, pipeline_waits, reversed, timed,
 }
+import ./hidden { may_await_hidden }
 import ./runs { Job }
 import ./labelled_sketches { all_sketches }
 import ./slow_chain { expected_steps }
@@ -201,7 +202,7 @@ test "an obstacle turns just the waits of tasks behind it, and the waits for the
       blocked = obstructed(run, step)
       expected = clear.entries.map(entry => {
         is_behind = blocked.obstacles.any(path => run.jobs[entry.job].folder.starts_with(path))
-        in_doubt(entry, is_behind, chain.may_await_hidden(blocked, entry.job))
+        in_doubt(entry, is_behind, may_await_hidden(blocked, entry.job))
       })
 
       expect account(blocked, steps)?.entries == expected
@@ -214,11 +215,11 @@ test "a withheld marker does the same to the waits of its task, and the waits fo
     run = sketch.run()
     steps = chain.trace_back(run)
     clear = account(run, steps) else continue
-    for hidden in Set.of(steps.flat_map(step => sketch.waits_for[step.job])) {
+    for withheld in Set.of(steps.flat_map(step => sketch.waits_for[step.job])) {
       var jobs = run.jobs
-      jobs[hidden].has_hidden_marker = true
+      jobs[withheld].has_hidden_marker = true
       expect account(Run { ..run, jobs }, steps)?.entries == clear.entries.map(entry => {
-        in_doubt(entry, entry.job == hidden, sketch.waits_for[entry.job].has(hidden))
+        in_doubt(entry, entry.job == withheld, sketch.waits_for[entry.job].has(withheld))
       })
     }
   }

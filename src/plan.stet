@@ -1,6 +1,6 @@
 // The user's description of a run: its stages, their markers, and what waits for what.
-import ./labels { Label, NamePattern, agree, differ }
-import ./pattern { Pattern, are_related_by, labels_only_grow }
+import ./labels { NamePattern }
+import ./pattern { Pattern, are_related_by }
 
 // Which of another stage's tasks to wait for.
 pub type Scope =
@@ -32,45 +32,6 @@ pub fn Stage.marker_labels(self) -> List<Text> {
 pub fn Stage.try_depth(self) -> Size {
   folders = (@starts + @ends).map(marker => copy marker.names[..marker.names.size - 1])
   folders.map(each => each.common_prefix(folders[0]).size).min() else panic("a stage has markers")
-}
-
-// The obstacle is at or above one of the stage's folders, or on the way to one of its markers. That
-// has this path, and gives these labels.
-pub spec fn Stage.hides(self, obstacle: [Text], path: [Text], labels: [Label]) -> Bool {
-  obstacle.is_prefix_of(path)
-    and (@folders.gives(path, labels)
-      or obstacle.size < path.size
-        and any marker in @starts + @ends { @folders.join(marker).gives(path, labels) })
-}
-
-// Whether a link or an unreadable folder at this path could hide one of the stage's tasks that
-// agrees with these labels, or a marker of one.
-pub fn Stage.may_hide_behind(self, obstacle: [Text], labels: [Label]) -> Bool {
-  claim every path: List<Text> {
-    every given: List<Label> {
-      if @hides(obstacle, path, given) and not differ(labels, given) { result }
-    }
-  }
-
-  may_lead_to(@folders, obstacle, labels) or (@starts + @ends).any(marker => {
-    whole = @folders.join(marker)
-    obstacle.size < whole.names.size and may_lead_to(whole, obstacle, labels)
-  })
-}
-
-// Whether a path at or inside the folder could match, and agree with these labels.
-fn may_lead_to(pattern: Pattern, folder: [Text], labels: [Label]) -> Bool {
-  claim every path: List<Text> {
-    every given: List<Label> {
-      if folder.is_prefix_of(path) and pattern.gives(path, given) and not differ(labels, given) {
-        result
-      }
-    }
-  } by {
-    labels_only_grow(pattern, folder, path)
-  }
-
-  folder.size <= pattern.names.size and pattern.read(folder) is some(given) and agree(labels, given)
 }
 
 // Keeps one dependency for each stage, or a start that's ahead of it would be listed twice.

@@ -1,7 +1,7 @@
 // A run's schedule, as rebuilt from its markers.
 import time
 import ./attempts { Attempt, are_in_order }
-import ./labels { Label, differ }
+import ./labels { Label, agree, differ }
 import ./pattern { are_nested }
 import ./plan { Dependency, Plan, Scope }
 import ./timing { Span, Time }
@@ -157,6 +157,34 @@ pub spec fn is_declared(run: Run, later: Int, earlier: Int) -> Bool {
   }
 }
 
+// Whether one of these dependencies has the job wait for the other.
+pub fn waits_for(after: [Dependency], job: Job, other: Job) -> Bool {
+  after.any(dependency => {
+    dependency.stage == other.stage and match dependency.scope {
+      :nested => are_nested(job.folder, other.folder)
+      :labels => agree(job.labels, other.labels)
+      :all => true
+    }
+  })
+}
+
+// The positions of the jobs that this one waits for.
+pub fn Run.dependencies(self, waiter: Size) -> List<Size> {
+  claim every other in result { is_declared(self, waiter, other) }
+  claim every other in 0..@jobs.size {
+    if is_declared(self, waiter, other) { result.has(other) }
+  }
+
+  job = @jobs[waiter]
+  after = @plan.stages[job.stage].after
+  var found = List<Size>()
+  for index, other in @jobs {
+    if waits_for(after, job, other) { found.push(index) }
+  }
+
+  found
+}
+
 // Without `after all`, no task waits for one that has a different text for a label that they share.
 pub proof fn waits_keep_to_labels(run: Run, later: Size, earlier: Size) {
   require is_declared(run, later, earlier)
@@ -191,33 +219,6 @@ pub proof fn same_part_is_declared(run: Run, dependency: Dependency, later: Size
     == run.shared_part(waiter.stage, dependency, awaited)
 
   claim is_declared(run, later, earlier)
-}
-
-// No link or unreadable folder is at or above the job's folder, or on the way to a marker of its
-// own.
-pub spec fn is_in_sight(run: Run, index: Int) -> Bool {
-  job = run.jobs.get(index) else return false
-  stage = run.plan.stages[job.stage]
-  not job.has_hidden_marker and every path: List<Text> {
-    every labels: List<Label> {
-      every obstacle in run.obstacles {
-        if stage.hides(obstacle, path, labels) and not differ(job.labels, labels) {
-          not job.folder.is_prefix_of(path)
-        }
-      }
-    }
-  }
-}
-
-// Whether a link or an unreadable folder could hide one of the job's own markers.
-pub fn Run.may_hide_marker_of(self, index: Size) -> Bool {
-  claim result or is_in_sight(self, index)
-
-  job = @jobs[index]
-  stage = @plan.stages[job.stage]
-  job.has_hidden_marker or @obstacles.any(obstacle => {
-    are_nested(job.folder, obstacle) and stage.may_hide_behind(obstacle, job.labels)
-  })
 }
 
 pub fn Run.stage_name(self, job: Job) -> Text { @plan.stages[job.stage].name }
