@@ -3,9 +3,10 @@ part proofs/ledger
 
 import ./attempts { Attempt }
 import ./chain { Step }
+import ./coverage { Coverage }
 import ./hidden { awaits_nothing_hidden, is_in_sight }
 import ./runs { Run, is_declared }
-import ./timing { Span, Time }
+import ./timing { Span, Time, earliest_from_each }
 
 pub type Kind = working | waiting | unknown
 
@@ -302,30 +303,6 @@ fn Doubts.reason(self, from: Time, to: Time) -> Reason? {
   if @reruns.reaches_into(from, to) { :unseen_rerun } else { none }
 }
 
-// Spans that can be searched, since thousands of waits may each face thousands of them. Beside each
-// end, in order, is the earliest start of the spans from that one on.
-data Coverage { ends: List<Time>, starts: List<Time> }
-
-fn Coverage.new(spans: [Span]) -> Coverage {
-  claim every span in spans {
-    every from: Time {
-      every to: Time {
-        if from < span.to and span.from < to { result.reaches_into(from, to) }
-      }
-    }
-  }
-
-  in_order = spans.sorted_by(span => span.to)
-  Coverage {
-    ends: in_order.map(span => span.to),
-    starts: earliest_from_each(in_order.map(span => span.from)),
-  }
-}
-
-fn Coverage.reaches_into(self, from: Time, to: Time) -> Bool {
-  @starts.get(@ends.partition_point(end => end <= from)) is some(start) and start < to
-}
-
 // Where clocks differ, the marks step back and cover some time twice. That time is counted once, as
 // unknown. So a mark's reason only holds up to the earliest of the marks from there on. But a
 // job's own attempts may overlap, so only the marks of later steps cut its work short.
@@ -348,18 +325,4 @@ fn settle(marks: [Mark]) -> Ledger? {
   }
 
   ledger
-}
-
-fn earliest_from_each(times: [Time]) -> List<Time> {
-  claim result.size == times.size
-  claim every i in 0..times.size {
-    every later in i..times.size { result[i] <= times[later] }
-  }
-
-  claim times.is_empty() or times.has(result[0])
-
-  var floors = copy times
-  for index in reverse 1..floors.size { floors[index - 1] = min(floors[index - 1], floors[index]) }
-
-  floors
 }

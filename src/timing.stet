@@ -10,6 +10,21 @@ pub data Span { from: Time, to: Time } where from <= to
 
 pub fn Span.length(self) -> Size { @to - @from }
 
+// For each of the times, the earliest of those from that one on.
+pub fn earliest_from_each(times: [Time]) -> List<Time> {
+  claim result.size == times.size
+  claim every i in 0..times.size {
+    every later in i..times.size { result[i] <= times[later] }
+  }
+
+  claim times.is_empty() or times.has(result[0])
+
+  var floors = copy times
+  for index in reverse 1..floors.size { floors[index - 1] = min(floors[index - 1], floors[index]) }
+
+  floors
+}
+
 // The smallest part that's printed. `clock_width` is how much of "03:04:05.678" that keeps.
 pub table Unit | ms: Size | clock_width: Size {
   millisecond  | 1        | 12
