@@ -3,7 +3,7 @@
 import random { Rng }
 import ./labels { Label }
 import ./sketches {
-  Folder, Pace, Sketch, are_related, make_folder, make_overlapping_sketch, sketches,
+  Pace, Sketch, SketchedJob, are_related, make_overlapping_sketch, make_try, sketches,
 }
 
 // An `in` line, and how the paths of its markers begin. # stands for the stage's name.
@@ -33,7 +33,7 @@ fn Layout.labels(self) -> List<Text> {
 
 // One stage of a task that the run could have. `awaited` has, for each stage that it waits for, the
 // positions of the tasks that it would wait for.
-data Candidate { job: Folder, is_gone: Bool, needs_marker: Bool, awaited: List<List<Int>> }
+data Candidate { job: SketchedJob, is_gone: Bool, needs_marker: Bool, awaited: List<List<Int>> }
 
 pub data LabelledRun { plan_text: Text = "", candidates: List<Candidate> = [] }
 
@@ -44,7 +44,7 @@ pub fn LabelledRun.seen(self, obstacle: Str = "nothing") -> Sketch {
   is_seen = List.filled_by(@candidates.size, index => {
     Candidate { job, is_gone, needs_marker, .. } = @candidates[index]
     if needs_marker {
-      not is_hidden[index] and not (job.starts + job.ends).is_empty()
+      not is_hidden[index] and not job.times().is_empty()
     } else {
       job.path == obstacle or not is_hidden[index] and not is_gone
     }
@@ -57,11 +57,11 @@ pub fn LabelledRun.seen(self, obstacle: Str = "nothing") -> Sketch {
       others.any(other => is_hidden[other]) or not others.any(other => is_seen[other])
     })
 
-    if is_stranded { sketch.stranded.push(sketch.folders.size) }
+    if is_stranded { sketch.stranded.push(sketch.jobs.size) }
     awaited = each.awaited.flat_map(others => others.filter(other => is_seen[other]))
     sketch.waits_for.push(awaited.map(other => is_seen[..other].count(seen => seen)))
-    sketch.folders.push(
-      if is_hidden[index] { Folder { ..each.job, starts: [], ends: [] } } else { each.job }
+    sketch.jobs.push(
+      if is_hidden[index] { SketchedJob { ..each.job, tries: [] } } else { each.job }
     )
   }
 
@@ -103,11 +103,10 @@ pub fn make_labelled_run(edit rng: Rng, choices: [Layout]) -> LabelledRun {
       }
     }
 
-    for place in places_of(stage, layout, order) {
-      timed = make_folder(edit rng, stage, place.path, pace)
-      awaited = after.map(((earlier, is_all)) => positions_awaited(run, place, earlier, is_all))
+    for job in jobs_of(stage, layout, order) {
+      awaited = after.map(((earlier, is_all)) => positions_awaited(run, job, earlier, is_all))
       run.candidates.push(Candidate {
-        job: Folder { ..place, starts: timed.starts, ends: timed.ends },
+        job: SketchedJob { ..job, tries: [make_try(edit rng, stage, pace)] },
         is_gone: layout.folders.has('#') and rng.chance(pace.loss),
         needs_marker: layout is :flat | :flat_pairs | :mixed,
         awaited,
@@ -127,8 +126,8 @@ fn may_wait(waiter: Layout, awaited: Layout) -> Bool {
 }
 
 // Each task that a stage could have, with no markers yet, in the order that decides ties.
-fn places_of(stage: Size, layout: Layout, order: [Text]) -> List<Folder> {
-  var places = List<Folder>()
+fn jobs_of(stage: Size, layout: Layout, order: [Text]) -> List<SketchedJob> {
+  var jobs = List<SketchedJob>()
   for sample in samples {
     for chromosome in chromosomes {
       [path, prefix] = [layout.folders, layout.prefix].map(written => {
@@ -143,14 +142,14 @@ fn places_of(stage: Size, layout: Layout, order: [Text]) -> List<Folder> {
         Label { name, text: if name == "s" { sample } else { chromosome } }
       })
 
-      places.push_unique(Folder { stage, path, prefix, labels, starts: [], ends: [] })
+      jobs.push_unique(SketchedJob { stage, path, prefix, labels })
     }
   }
 
-  places.sorted_by(place => place.labels.map(label => label.text))
+  jobs.sorted_by(job => job.labels.map(label => label.text))
 }
 
-fn positions_awaited(run: LabelledRun, waiter: Folder, stage: Int, is_all: Bool) -> List<Int> {
+fn positions_awaited(run: LabelledRun, waiter: SketchedJob, stage: Int, is_all: Bool) -> List<Int> {
   var found = List<Int>()
   for index, other in run.candidates {
     if other.job.stage == stage and (is_all or is_own(waiter, other.job)) { found.push(index) }
@@ -160,7 +159,7 @@ fn positions_awaited(run: LabelledRun, waiter: Folder, stage: Int, is_all: Bool)
 }
 
 // No sample is named like a chromosome, so two tasks agree if each label has one text between them.
-fn is_own(a: Folder, b: Folder) -> Bool {
+fn is_own(a: SketchedJob, b: SketchedJob) -> Bool {
   if a.labels.is_empty() or b.labels.is_empty() { return are_related(a.path, b.path) }
   both = a.labels + b.labels
   Set.of(both.map(label => label.name)).size == Set.of(both.map(label => label.text)).size

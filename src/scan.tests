@@ -7,7 +7,7 @@ import ./fixtures { timed }
 import ./labelled_sketches { make_labelled_run }
 import ./ledger { Reason }
 import ./report/report
-import ./sketches { Folder, sketches }
+import ./sketches { SketchedJob, Try, make_overlapping_sketch, sketches }
 import ./slow_chain { expected_steps }
 import ./timing { format_length, format_time }
 
@@ -141,29 +141,36 @@ test "a time that no calendar has is reported and not used" {
   expect scanned().skipped[0].reason == :unreadable("its time is outside the years 0 to 9999")
 }
 
-// Leaves a sketch's files in the folder `below` the top.
-fn write_folders(below: Str, folders: [Folder]) {
-  for folder in folders {
-    prefix = if folder.path == "." { "{below}" } else { "{below}/{folder.path}" }
-    touch("{prefix}/input", 99)
+// Leaves the jobs' files in the folder `below` the top.
+fn write_jobs(below: Str, jobs: [SketchedJob]) {
+  for job in jobs {
+    folder = if job.path == "." { "{below}" } else { "{below}/{job.path}" }
+    touch("{folder}/input", 99)
+    for try_number, each in job.tries {
+      stem = "{folder}/{job.prefix.replace("*", "{try_number}")}s{job.stage}"
 
-    // The names run against the times, which alone decide the order.
-    for number, at in folder.starts.reversed() {
-      touch("{prefix}/{folder.prefix}s{folder.stage}.start.{number}", at)
-    }
-
-    for number, at in folder.ends.reversed() {
-      touch("{prefix}/{folder.prefix}s{folder.stage}.end.{number}", at)
+      // The names run against the times, which alone decide the order.
+      for number, at in each.starts.reversed() { touch("{stem}.start.{number}", at) }
+      for number, at in each.ends.reversed() { touch("{stem}.end.{number}", at) }
     }
   }
 }
 
 test "under any plan, each marker is found once, in its own stage and task" (seed: u64) {
   for index, sketch in sketches(seed)[..3] {
-    write_folders("{index}", sketch.folders)
+    write_jobs("{index}", sketch.jobs)
     found = scan("run/{index}", plan.parse(sketch.plan_text))
     expect found.run == sketch.run() and found.skipped.is_empty()
   }
+}
+
+test "under any plan, tries that overlap keep their own attempts" (seed: u64) {
+  var rng = random.new(seed)
+  sketch = make_overlapping_sketch(edit rng)
+  write_jobs("all", sketch.jobs)
+  found = scan("run/all", plan.parse(sketch.plan_text)).run.jobs
+  expect found.size == sketch.jobs.size
+  for index, job in sketch.jobs { expect_paired_by_try(found[index].attempts, job.tries) }
 }
 
 test "under any plan, a link on the way to a marker is reported, whatever else it matches" (
@@ -171,8 +178,8 @@ test "under any plan, a link on the way to a marker is reported, whatever else i
 ) {
   sketch = sketches(seed)[0]
   top: Path = "run"
-  for index, folder in sketch.folders.filter(each => each.path != ".") {
-    names = folder.path.split('/').list()
+  for index, job in sketch.jobs.filter(each => each.path != ".") {
+    names = job.path.split('/').list()
     for depth in 1..=names.size {
       (run, link) = ("{index}-{depth}", names[..depth].join("/"))
       touch("{run}/{names[..depth - 1].map(name => "{name}/").join("")}input", 0)
@@ -211,7 +218,7 @@ test "under any plan, a wait is in doubt just if something that it awaited is ou
   for index, sketch in sketches(seed)[..hiding_places.size] {
     path = hiding_places[index]
     seen = sketch.hiding(path)
-    write_folders("{index}", seen.folders.filter(folder => folder.path != path))
+    write_jobs("{index}", seen.jobs.filter(job => job.path != path))
     obstruct("{index}/{path}", obstacle)
     run = scan("run/{index}", plan.parse(sketch.plan_text)).run
     expect chain.trace_back(run) == expected_steps(seen.run().jobs, seen.waits_for, seen.stranded)
@@ -257,11 +264,9 @@ const year = 365 * 86_400_000
 
 // Sketches last a few milliseconds, so a move by one year lands just inside, on or past the limit.
 fn misdated(edit rng: Rng, times: [Time], chance: F64) -> List<Time> {
-  times
-    .map(
-      at => Time(at + year * if rng.chance(chance) { [-54, -1, 1, 13][rng.below(4)] } else { 0 })
-    )
-    .sorted()
+  times.map(
+    at => Time(at + year * if rng.chance(chance) { [-54, -1, 1, 13][rng.below(4)] } else { 0 })
+  )
 }
 
 // The rows under "Impossible orderings" in sorted order, and the report's other sections.
@@ -282,28 +287,26 @@ test "under any plan, each wild marker is listed, and the rest of the report is 
   var rng = random.new(seed)
   for index, chance in [0.02, 0.2, 0.7] {
     var sketch = copy sketches(seed)[index]
-    for edit folder in sketch.folders {
-      folder.starts = misdated(edit rng, folder.starts, chance)
-      folder.ends = misdated(edit rng, folder.ends, chance)
+    for edit job in sketch.jobs {
+      job = job.redated((_, times) => misdated(edit rng, times, chance))
     }
 
-    write_folders("{index}", sketch.folders)
-    all = sketch.folders.flat_map(folder => folder.starts + folder.ends)
+    write_jobs("{index}", sketch.jobs)
+    all = sketch.jobs.flat_map(job => job.times())
     median = all.filter(at => 2 * all.count(other => other <= at) >= all.size).min() else continue
     var wild_rows = List<Text>()
-    for edit folder in sketch.folders {
-      for (side, times) in [("start", folder.starts), ("end", folder.ends)] {
+    for edit job in sketch.jobs {
+      job = job.redated((side, times) => {
         for at in times.filter(each => (each - median).abs() > year) {
           distance = format_length((at - median).abs(), :millisecond)
           wild_rows.push(
-            "s{folder.stage} {folder.path} {distance} {side} dated"
+            "s{job.stage} {job.path} {distance} {side.name} dated"
               + " {format_time(at, :millisecond)} is far from the median, and was left out"
           )
         }
-      }
 
-      folder.starts.retain(at => median - year <= at <= median + year)
-      folder.ends.retain(at => median - year <= at <= median + year)
+        times.filter(at => median - year <= at <= median + year)
+      })
     }
 
     (rows, others) = split_report(Scan { run: sketch.run(), skipped: [] })
@@ -355,8 +358,6 @@ table Layout | lines: Str                             | start: Str | end: Str   
   file_names | "start s*\nend e*"                     | "s#-"      | "e#-"       | false
 }
 
-data Try { starts: List<Time>, ends: List<Time> }
-
 // Tries begin `gap` apart. Their markers are close together, and often missing or out of order.
 fn make_tries(edit rng: Rng, gap: Int) -> List<Try> {
   List.filled_by(rng.between(1, 4), _ => {
@@ -371,7 +372,7 @@ fn copies(among: [Attempt], attempt: Attempt) -> Int { among.count(each => each 
 
 // The attempts are those that each try would give if it were the only one.
 fn expect_paired_by_try(found: [Attempt], tries: [Try]) {
-  own = tries.flat_map(each => pair(each.starts, each.ends))
+  own = tries.flat_map(each => each.attempts())
   for attempt in found + own { expect copies(found, attempt) == copies(own, attempt) }
 }
 
@@ -487,7 +488,7 @@ test "in any layout, each marker is found once, in the task that its labels name
   var rng = random.new(seed)
   for index in 0..2 {
     sketch = make_labelled_run(edit rng, labelled_sketches.Layout.all).seen()
-    write_folders("{index}", sketch.folders)
+    write_jobs("{index}", sketch.jobs)
     touch("{index}/input", 0)
     found = scan("run/{index}", plan.parse(sketch.plan_text))
     expect found.run == sketch.run() and found.skipped.is_empty()
@@ -503,7 +504,7 @@ test "in any layout, a wait is in doubt just if a marker that it awaited could b
     whole = make_labelled_run(edit rng, labelled_sketches.Layout.all)
     path = rng.choice(whole.hiding_places()) else continue
     seen = whole.seen(path)
-    write_folders("{index}", seen.folders.filter(folder => folder.path != path))
+    write_jobs("{index}", seen.jobs.filter(job => job.path != path))
     obstruct("{index}/{path}", obstacle)
     run = scan("run/{index}", plan.parse(seen.plan_text)).run
     expect run.jobs == seen.run().jobs
@@ -511,8 +512,8 @@ test "in any layout, a wait is in doubt just if a marker that it awaited could b
   }
 }
 
-fn report_on(below: Str, plan_lines: Str, folders: [Folder]) -> (List<Text>, List<Text>) {
-  write_folders(below, folders)
+fn report_on(below: Str, plan_lines: Str, jobs: [SketchedJob]) -> (List<Text>, List<Text>) {
+  write_jobs(below, jobs)
   touch("{below}/input", 0)
   split_report(scan("run/{below}", plan.parse(plan_lines)))
 }
@@ -522,8 +523,8 @@ test "the report is the same whether stages share the samples' folders or have t
 ) {
   var rng = random.new(seed)
   sketch = make_labelled_run(edit rng, [:shared, :shared, :mixed]).seen()
-  moved = sketch.folders.map(folder => {
-    Folder { ..folder, path: folder.path.replace("samples", "s{folder.stage}") }
+  moved = sketch.jobs.map(job => {
+    SketchedJob { ..job, path: job.path.replace("samples", "s{job.stage}") }
   })
 
   var lines = sketch.plan_text
@@ -531,7 +532,7 @@ test "the report is the same whether stages share the samples' folders or have t
     lines = lines.replace("s{stage}\nin samples", "s{stage}\nin s{stage}")
   }
 
-  expect report_on("together", sketch.plan_text, sketch.folders) == report_on("apart", lines, moved)
+  expect report_on("together", sketch.plan_text, sketch.jobs) == report_on("apart", lines, moved)
 }
 
 test "in any layout, the rest of the report is as it would be without the wild markers" (
@@ -539,15 +540,17 @@ test "in any layout, the rest of the report is as it would be without the wild m
 ) {
   var rng = random.new(seed)
   sketch = make_labelled_run(edit rng, labelled_sketches.Layout.all).seen()
-  var wild = copy sketch.folders, tame = copy sketch.folders, moved = 0
-  most = sketch.folders.sum(folder => folder.starts.size + folder.ends.size) / 3
-  for index, folder in sketch.folders {
-    count = folder.starts.size + folder.ends.size
+  var wild = copy sketch.jobs, tame = copy sketch.jobs, moved = 0
+  most = sketch.jobs.sum(job => job.times().size) / 3
+  for index, job in sketch.jobs {
+    count = job.times().size
     if moved + count > most or not rng.chance(0.3) { continue }
     moved += count
-    wild[index].starts = folder.starts.map(at => Time(at - 2 * year))
-    wild[index].ends = folder.ends.map(at => Time(at + 2 * year))
-    tame[index] = Folder { ..folder, starts: [], ends: [] }
+    wild[index] = job.redated((side, times) => {
+      times.map(at => Time(if side is :start { at - 2 * year } else { at + 2 * year }))
+    })
+
+    tame[index].tries = []
   }
 
   (rows, others) = report_on("wild", sketch.plan_text, wild)

@@ -1,7 +1,7 @@
 // Makes up runs whose plans vary too. A sketch knows what waits for what without asking the code
 // that it tests, so slow models can start from it.
 import random { Rng }
-import ./attempts { Attempt }
+import ./attempts { Attempt, Side }
 import ./labels { Label }
 import ./plan
 import ./runs { Job, Run }
@@ -20,37 +20,51 @@ pub table Place | pattern: Str | folders: Str {
   deep          | "*/p/*"      | "n1/p/x t1/p/x t1/p/y"
 }
 
-// One stage of one task, and the times of its markers in order. Their paths in the folder begin
-// with `prefix`. `other_tries` has the starts and ends of any further tries, which may overlap.
-pub data Folder {
+// The times of one try's markers, in order.
+pub data Try { starts: List<Time>, ends: List<Time> }
+
+pub fn Try.attempts(self) -> List<Attempt> { attempts.pair(@starts, @ends) }
+
+// One stage of one task, in the folder `path`. The paths of its markers there begin with `prefix`,
+// in which * stands for the number of a try.
+pub data SketchedJob {
   stage: Size,
   path: Text,
-  starts: List<Time>,
-  ends: List<Time>,
-  labels: List<Label> = [],
   prefix: Text = "",
-  other_tries: List<(List<Time>, List<Time>)> = [],
+  labels: List<Label> = [],
+  tries: List<Try> = [],
+} where tries.size <= 1 or prefix.has('*')
+
+pub fn SketchedJob.times(self) -> List<Time> { @tries.flat_map(each => each.starts + each.ends) }
+
+// The same job, with each try's markers as `change` has them.
+pub fn SketchedJob.redated(self, change: fn(Side, [Time]) -> List<Time>) -> SketchedJob {
+  tries = @tries.map(each => Try {
+    starts: change(:start, each.starts).sorted(),
+    ends: change(:end, each.ends).sorted(),
+  })
+
+  SketchedJob { ..self, tries }
 }
 
-fn Folder.attempts(self) -> List<Attempt> {
-  others = @other_tries.flat_map(((starts, ends)) => attempts.pair(starts, ends))
-  all = attempts.pair(@starts, @ends) + others
+fn SketchedJob.attempts(self) -> List<Attempt> {
+  all = @tries.flat_map(each => each.attempts())
   all.sorted_by(attempt => (attempt.opening(), attempt.closing()))
 }
 
 pub data Sketch {
   plan_text: Text = "",
-  folders: List<Folder> = [],
-  waits_for: List<List<Int>> = [],  // The positions of the folders that each folder waits for.
+  jobs: List<SketchedJob> = [],
+  waits_for: List<List<Int>> = [],  // The positions of the jobs that each job waits for.
   stranded: List<Int> = [],         // The positions of those that wait for one that isn't there.
 }
 
 pub fn Sketch.run(self) -> Run {
-  jobs = @folders.map(folder => Job {
-    stage: folder.stage,
-    folder: folder.path.split('/').filter(name => name != ".").map(name => Text(name)),
-    labels: folder.labels,
-    attempts: folder.attempts(),
+  jobs = @jobs.map(job => Job {
+    stage: job.stage,
+    folder: job.path.split('/').filter(name => name != ".").map(name => Text(name)),
+    labels: job.labels,
+    attempts: job.attempts(),
   })
 
   Run { plan: plan.parse(@plan_text), jobs }
@@ -58,19 +72,17 @@ pub fn Sketch.run(self) -> Run {
 
 // What's left to see of the run once nothing inside the folder `path` can be read.
 pub fn Sketch.hiding(self, path: Str) -> Sketch {
-  is_behind = @folders.map(folder => folder.path.starts_with("{path}/"))
+  is_behind = @jobs.map(job => job.path.starts_with("{path}/"))
   var seen = Sketch { plan_text: @plan_text }
-  for index, folder in @folders {
+  for index, job in @jobs {
     if is_behind[index] { continue }
     if @stranded.has(index) or @waits_for[index].any(other => is_behind[other]) {
-      seen.stranded.push(seen.folders.size)
+      seen.stranded.push(seen.jobs.size)
     }
 
     awaited = @waits_for[index].filter(other => not is_behind[other])
     seen.waits_for.push(awaited.map(other => is_behind[..other].count(is_gone => not is_gone)))
-    seen.folders.push(
-      if folder.path == path { Folder { ..folder, starts: [], ends: [] } } else { folder }
-    )
+    seen.jobs.push(if job.path == path { SketchedJob { ..job, tries: [] } } else { job })
   }
 
   seen
@@ -83,29 +95,30 @@ pub fn sketches(seed: u64) -> List<Sketch> {
   List.filled_by(20, _ => make_sketch(edit rng))
 }
 
-// A sketch in which many tasks made further tries at about the same time.
+// A sketch in which many tasks made further tries at about the same time. The tries' folders begin
+// with a dot, so that no `in` takes them for tasks.
 pub fn make_overlapping_sketch(edit rng: Rng) -> Sketch {
-  var sketch = make_sketch(edit rng)
-  for edit folder in sketch.folders {
-    begun = folder.starts.first() else continue
+  var sketch = make_sketch(edit rng, prefix: ".try-*/")
+  for edit job in sketch.jobs {
+    begun = job.tries[0].starts.first() else continue
     for _ in 0..rng.below(3) {
       start = begun + rng.between(-2, 8)
       starts: List<Time> = if rng.chance(0.15) { [] } else { [start] }
       ends: List<Time> = if rng.chance(0.1) { [] } else { [start + rng.between(-1, 10)] }
-      folder.other_tries.push((starts, ends))
+      job.tries.push(Try { starts, ends })
     }
   }
 
   sketch
 }
 
-fn make_sketch(edit rng: Rng) -> Sketch {
+fn make_sketch(edit rng: Rng, prefix: Str = "") -> Sketch {
   places = List.filled_by(rng.between(2, 5), _ => Place.all[rng.below(Place.all.size)])
   pace = Pace { delay: [0, 3, 8][rng.below(3)], loss: [0.0, 0.05, 0.3][rng.below(3)] }
   var sketch = Sketch {}
   for stage, place in places {
     sketch.plan_text += "stage s{stage}\nin {place.pattern}\n"
-    sketch.plan_text += "start s{stage}.start.*\nend s{stage}.end.*\n"
+    sketch.plan_text += "start {prefix}s{stage}.start.*\nend {prefix}s{stage}.end.*\n"
     var nested = List<Int>(), everywhere = List<Int>()
     for earlier in 0..stage {
       if rng.chance(0.6) and may_wait(place, places[earlier]) {
@@ -121,7 +134,7 @@ fn make_sketch(edit rng: Rng) -> Sketch {
 
     for path in place.folders.words() {
       var awaited = List<Int>()
-      for index, other in sketch.folders {
+      for index, other in sketch.jobs {
         if everywhere.has(other.stage)
             or nested.has(other.stage) and are_related(path, other.path) {
           awaited.push(index)
@@ -131,9 +144,14 @@ fn make_sketch(edit rng: Rng) -> Sketch {
       // Only t12 lacks the subfolders that a deeper `in` could match.
       waits_below =
         nested.any(other => places[other].pattern.has('/') and not everywhere.has(other))
-      if path == "t12" and waits_below { sketch.stranded.push(sketch.folders.size) }
+      if path == "t12" and waits_below { sketch.stranded.push(sketch.jobs.size) }
       sketch.waits_for.push(awaited)
-      sketch.folders.push(make_folder(edit rng, stage, path, pace))
+      sketch.jobs.push(SketchedJob {
+        stage,
+        path,
+        prefix,
+        tries: [make_try(edit rng, stage, pace)],
+      })
     }
   }
 
@@ -152,10 +170,11 @@ pub fn are_related(a: Str, b: Str) -> Bool {
 // missing or misdated. Times are close together, so ties, reruns and early starts are all common.
 pub data Pace { delay: Int, loss: F64 }
 
-pub fn make_folder(edit rng: Rng, stage: Size, path: Str, pace: Pace) -> Folder {
+// Up to three attempts, one after another.
+pub fn make_try(edit rng: Rng, stage: Size, pace: Pace) -> Try {
   var starts = List<Time>(), ends = List<Time>(), now = stage * pace.delay
-  tries = if rng.chance(pace.loss) { 0 } else { [1, 1, 2, 3][rng.below(4)] }
-  for _ in 0..tries {
+  count = if rng.chance(pace.loss) { 0 } else { [1, 1, 2, 3][rng.below(4)] }
+  for _ in 0..count {
     now += rng.below(6)
     if not rng.chance(pace.loss) { starts.push(now) }
     now += rng.below(4)
@@ -164,5 +183,5 @@ pub fn make_folder(edit rng: Rng, stage: Size, path: Str, pace: Pace) -> Folder 
     }
   }
 
-  Folder { stage, path, starts: starts.sorted(), ends: ends.sorted() }
+  Try { starts: starts.sorted(), ends: ends.sorted() }
 }

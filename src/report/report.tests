@@ -1,6 +1,6 @@
 import ../fixtures { Leftovers, generated_run, pipeline_waits }
 import ../labelled_sketches { all_sketches }
-import ../sketches { Folder, Sketch }
+import ../sketches { Sketch }
 import ../slow_chain { expected_steps }
 import ../timing { Time }
 
@@ -97,20 +97,10 @@ test "the printed chain agrees with them under any plan" (seed: u64) {
   for sketch in all_sketches(seed) { expect_printed_chain(sketch.run(), sketch.waits_for) }
 }
 
-fn paced(times: [Time], pace: Int) -> List<Time> { times.map(at => Time(at * pace)) }
-
 // The same run, with `pace` milliseconds for each one. It still lasts under a day.
 fn slowed(sketch: Sketch, pace: Int) -> Scan {
-  folders = sketch.folders.map(folder => Folder {
-    ..folder,
-    starts: paced(folder.starts, pace),
-    ends: paced(folder.ends, pace),
-    other_tries: folder.other_tries.map(
-      ((starts, ends)) => (paced(starts, pace), paced(ends, pace))
-    ),
-  })
-
-  Scan { run: Sketch { ..sketch, folders }.run(), skipped: [] }
+  jobs = sketch.jobs.map(job => job.redated((_, times) => times.map(at => Time(at * pace))))
+  Scan { run: Sketch { ..sketch, jobs }.run(), skipped: [] }
 }
 
 // Reads "03:04", "03:04:05" or "03:04:05.678".
