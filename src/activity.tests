@@ -1,7 +1,7 @@
 import ./fixtures {
   Leftovers, generated_run, job_of, pipeline_run, pipeline_waits, reversed, timed,
 }
-import ./labelled_sketches { all_sketches }
+import ./sketches { all_sketches }
 
 fn stretches_of(jobs: [Job]) -> List<Stretch> {
   run = pipeline_run(jobs)

@@ -1,7 +1,7 @@
 import random
 import ./fixtures { Leftovers, generated_run, job_of, pipeline_run, pipeline_waits, timed }
 import ./plan
-import ./labelled_sketches { all_sketches }
+import ./sketches { all_sketches }
 import ./slow_chain { expected_steps }
 
 // Each step's job and its range of attempts, with a question mark if it isn't known to be released.

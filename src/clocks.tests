@@ -3,7 +3,7 @@ import ./fixtures {
   Leftovers, generated_run, job_of, pipeline_run, pipeline_waits, reversed, timed,
 }
 import ./runs { Job }
-import ./labelled_sketches { all_sketches }
+import ./sketches { all_sketches }
 
 const now = Moment.from_ms(1000)
 

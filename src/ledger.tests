@@ -3,7 +3,7 @@ import ./fixtures {
 }
 import ./hidden { may_await_hidden }
 import ./runs { Job }
-import ./labelled_sketches { all_sketches }
+import ./sketches { all_sketches }
 import ./slow_chain { expected_steps }
 
 // Each entry's stage, reason and span.

@@ -4,10 +4,11 @@ import system { FakeDisk, FileTime }
 import ./attempts { Attempt, pair }
 import ./chain
 import ./fixtures { timed }
-import ./labelled_sketches { make_labelled_run }
+import ./labelled_sketches { Layout, make_labelled_run }
 import ./ledger { Reason }
+import ./plain_sketches { make_overlapping_run }
 import ./report/report
-import ./sketches { SketchedJob, Try, make_overlapping_sketch, sketches }
+import ./sketches { SketchedJob, Try, plain_runs }
 import ./slow_chain { expected_steps }
 import ./timing { format_length, format_time }
 
@@ -157,7 +158,8 @@ fn write_jobs(below: Str, jobs: [SketchedJob]) {
 }
 
 test "under any plan, each marker is found once, in its own stage and task" (seed: u64) {
-  for index, sketch in sketches(seed)[..3] {
+  for index, whole in plain_runs(seed)[..3] {
+    sketch = whole.seen()
     write_jobs("{index}", sketch.jobs)
     found = scan("run/{index}", plan.parse(sketch.plan_text))
     expect found.run == sketch.run() and found.skipped.is_empty()
@@ -166,7 +168,7 @@ test "under any plan, each marker is found once, in its own stage and task" (see
 
 test "under any plan, tries that overlap keep their own attempts" (seed: u64) {
   var rng = random.new(seed)
-  sketch = make_overlapping_sketch(edit rng)
+  sketch = make_overlapping_run(edit rng).seen()
   write_jobs("all", sketch.jobs)
   found = scan("run/all", plan.parse(sketch.plan_text)).run.jobs
   expect found.size == sketch.jobs.size
@@ -176,7 +178,7 @@ test "under any plan, tries that overlap keep their own attempts" (seed: u64) {
 test "under any plan, a link on the way to a marker is reported, whatever else it matches" (
   seed: u64,
 ) {
-  sketch = sketches(seed)[0]
+  sketch = plain_runs(seed)[0].seen()
   top: Path = "run"
   for index, job in sketch.jobs.filter(each => each.path != ".") {
     names = job.path.split('/').list()
@@ -215,12 +217,12 @@ test "under any plan, a wait is in doubt just if something that it awaited is ou
   seed: u64,
   obstacle: Obstacle,
 ) {
-  for index, sketch in sketches(seed)[..hiding_places.size] {
+  for index, whole in plain_runs(seed)[..hiding_places.size] {
     path = hiding_places[index]
-    seen = sketch.hiding(path)
+    seen = whole.seen(path)
     write_jobs("{index}", seen.jobs.filter(job => job.path != path))
     obstruct("{index}/{path}", obstacle)
-    run = scan("run/{index}", plan.parse(sketch.plan_text)).run
+    run = scan("run/{index}", plan.parse(seen.plan_text)).run
     expect chain.trace_back(run) == expected_steps(seen.run().jobs, seen.waits_for, seen.stranded)
     expect run.jobs == seen.run().jobs
   }
@@ -286,7 +288,7 @@ test "under any plan, each wild marker is listed, and the rest of the report is 
 ) {
   var rng = random.new(seed)
   for index, chance in [0.02, 0.2, 0.7] {
-    var sketch = copy sketches(seed)[index]
+    var sketch = plain_runs(seed)[index].seen()
     for edit job in sketch.jobs {
       job = job.redated((_, times) => misdated(edit rng, times, chance))
     }
@@ -347,15 +349,15 @@ test "a link that's left out as a marker still stands in a folder's place" {
 }
 
 // A stage's lines, and where its markers go. # stands for a try's number.
-table Layout | lines: Str                             | start: Str | end: Str    | has_tries: Bool {
-  plain      | "start t*/s*\nend t*/e*"               | "t#/s"     | "t#/e"      | true
-  outer      | "start */t/s*\nend ./*/t/e*"           | "#/t/s"    | "#/t/e"     | true
-  inner      | "start t/*/s*\nend t/*/out/e*"         | "t/#/s"    | "t/#/out/e" | true
-  forked     | "start t*/a/s*\nend t*/b/e*\nend t*/x" | "t#/a/s"   | "t#/b/e"    | true
-  unalike    | "start t*/s*\nend t?/e*"               | "t#/s"     | "t#/e"      | false
-  one_folder | "start t/*/s*\nend t/?/e*"             | "t/#/s"    | "t/#/e"     | false
-  stray_line | "start t*/s*\nend t*/e*\nend x"        | "t#/s"     | "t#/e"      | false
-  file_names | "start s*\nend e*"                     | "s#-"      | "e#-"       | false
+table TryPaths | lines: Str                             | start: Str | end: Str    | has_tries: Bool {
+  plain        | "start t*/s*\nend t*/e*"               | "t#/s"     | "t#/e"      | true
+  outer        | "start */t/s*\nend ./*/t/e*"           | "#/t/s"    | "#/t/e"     | true
+  inner        | "start t/*/s*\nend t/*/out/e*"         | "t/#/s"    | "t/#/out/e" | true
+  forked       | "start t*/a/s*\nend t*/b/e*\nend t*/x" | "t#/a/s"   | "t#/b/e"    | true
+  unalike      | "start t*/s*\nend t?/e*"               | "t#/s"     | "t#/e"      | false
+  one_folder   | "start t/*/s*\nend t/?/e*"             | "t/#/s"    | "t/#/e"     | false
+  stray_line   | "start t*/s*\nend t*/e*\nend x"        | "t#/s"     | "t#/e"      | false
+  file_names   | "start s*\nend e*"                     | "s#-"      | "e#-"       | false
 }
 
 // Tries begin `gap` apart. Their markers are close together, and often missing or out of order.
@@ -380,7 +382,7 @@ test "markers are paired within each try if the patterns share folders, and else
   seed: u64,
 ) {
   var rng = random.new(seed)
-  for layout in Layout.all {
+  for layout in TryPaths.all {
     tasks = [1, 4, 4, 9].map(gap => make_tries(edit rng, gap))
     for task, tries in tasks {
       folder = "{layout.name}/{task}"
@@ -487,7 +489,7 @@ test "a marker whose time can't be read still names its task" {
 test "in any layout, each marker is found once, in the task that its labels name" (seed: u64) {
   var rng = random.new(seed)
   for index in 0..2 {
-    sketch = make_labelled_run(edit rng, labelled_sketches.Layout.all).seen()
+    sketch = make_labelled_run(edit rng, Layout.all).seen()
     write_jobs("{index}", sketch.jobs)
     touch("{index}/input", 0)
     found = scan("run/{index}", plan.parse(sketch.plan_text))
@@ -501,7 +503,7 @@ test "in any layout, a wait is in doubt just if a marker that it awaited could b
 ) {
   var rng = random.new(seed)
   for index in 0..4 {
-    whole = make_labelled_run(edit rng, labelled_sketches.Layout.all)
+    whole = make_labelled_run(edit rng, Layout.all)
     path = rng.choice(whole.hiding_places()) else continue
     seen = whole.seen(path)
     write_jobs("{index}", seen.jobs.filter(job => job.path != path))
@@ -539,7 +541,7 @@ test "in any layout, the rest of the report is as it would be without the wild m
   seed: u64,
 ) {
   var rng = random.new(seed)
-  sketch = make_labelled_run(edit rng, labelled_sketches.Layout.all).seen()
+  sketch = make_labelled_run(edit rng, Layout.all).seen()
   var wild = copy sketch.jobs, tame = copy sketch.jobs, moved = 0
   most = sketch.jobs.sum(job => job.times().size) / 3
   for index, job in sketch.jobs {

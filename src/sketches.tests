@@ -1,24 +1,13 @@
-// Makes up runs whose plans vary too. A sketch knows what waits for what without asking the code
-// that it tests, so slow models can start from it.
+// Made-up runs whose plans vary too. A sketch knows its tasks and what each waits for without
+// asking the code that it tests, so slow models can start from it.
 import random { Rng }
 import ./attempts { Attempt, Side }
+import ./labelled_sketches { Layout, make_labelled_run }
 import ./labels { Label }
+import ./plain_sketches { make_overlapping_run, make_plain_run }
 import ./plan
 import ./runs { Job, Run }
 import ./timing { Time }
-
-// An `in` line, and the folders that it matches in one small tree, in order of name. Any two that
-// could name related folders do so here. t12 has no subfolder, and its name begins like t1's.
-pub table Place | pattern: Str | folders: Str {
-  top           | "."          | "."
-  tasks         | "*"          | "n1 t1 t12"
-  narrow        | "t*"         | "t1 t12"
-  overlapping   | "?1"         | "n1 t1"
-  single        | "n1"         | "n1"
-  parts         | "*/*"        | "n1/p t1/p t1/q"
-  narrow_parts  | "t*/p"       | "t1/p"
-  deep          | "*/p/*"      | "n1/p/x t1/p/x t1/p/y"
-}
 
 // The times of one try's markers, in order.
 pub data Try { starts: List<Time>, ends: List<Time> }
@@ -52,6 +41,7 @@ fn SketchedJob.attempts(self) -> List<Attempt> {
   all.sorted_by(attempt => (attempt.opening(), attempt.closing()))
 }
 
+// What a survey can see of a run.
 pub data Sketch {
   plan_text: Text = "",
   jobs: List<SketchedJob> = [],
@@ -70,96 +60,84 @@ pub fn Sketch.run(self) -> Run {
   Run { plan: plan.parse(@plan_text), jobs }
 }
 
-// What's left to see of the run once nothing inside the folder `path` can be read.
-pub fn Sketch.hiding(self, path: Str) -> Sketch {
-  is_behind = @jobs.map(job => job.path.starts_with("{path}/"))
-  var seen = Sketch { plan_text: @plan_text }
-  for index, job in @jobs {
-    if is_behind[index] { continue }
-    if @stranded.has(index) or @waits_for[index].any(other => is_behind[other]) {
-      seen.stranded.push(seen.jobs.size)
-    }
+// A job that a run could have.
+pub data Candidate {
+  job: SketchedJob,
+  awaited: List<List<Int>>,    // For each stage that it waits for, the positions of the candidates.
+  is_gone: Bool = false,       // Its folder was deleted.
+  needs_marker: Bool = false,  // Only a marker would name its task.
+}
 
-    awaited = @waits_for[index].filter(other => not is_behind[other])
-    seen.waits_for.push(awaited.map(other => is_behind[..other].count(is_gone => not is_gone)))
-    seen.jobs.push(if job.path == path { SketchedJob { ..job, tries: [] } } else { job })
+// A run with all that a survey may miss.
+pub data WholeRun { plan_text: Text = "", candidates: List<Candidate> = [] }
+
+// If there's an obstacle, nothing inside that folder can be read.
+pub fn WholeRun.seen(self, obstacle: Str? = none) -> Sketch {
+  is_hidden = @candidates.map(each => {
+    obstacle is some(folder) and "{each.job.path}/{each.job.prefix}".starts_with("{folder}/")
+  })
+
+  is_seen = List.filled_by(@candidates.size, index => {
+    Candidate { job, is_gone, needs_marker, .. } = @candidates[index]
+    if needs_marker {
+      not is_hidden[index] and not job.times().is_empty()
+    } else {
+      obstacle == job.path or not is_hidden[index] and not is_gone
+    }
+  })
+
+  var sketch = Sketch { plan_text: @plan_text }
+  for index, each in @candidates {
+    if not is_seen[index] { continue }
+    is_stranded = each.awaited.any(others => {
+      others.any(other => is_hidden[other]) or not others.any(other => is_seen[other])
+    })
+
+    if is_stranded { sketch.stranded.push(sketch.jobs.size) }
+    awaited = each.awaited.flat_map(others => others.filter(other => is_seen[other]))
+    sketch.waits_for.push(awaited.map(other => is_seen[..other].count(seen => seen)))
+    sketch.jobs.push(
+      if is_hidden[index] { SketchedJob { ..each.job, tries: [] } } else { each.job }
+    )
   }
 
-  seen
+  sketch
+}
+
+// Every folder on the way to a marker that the run could have.
+pub fn WholeRun.hiding_places(self) -> List<Text> {
+  var places = Set<Text>()
+  for each in @candidates {
+    names = "{each.job.path}/{each.job.prefix}".split('/').list()
+    for depth in 1..names.size { places.add(names[..depth].join("/")) }
+  }
+
+  places.keys().filter(place => place != ".")
+}
+
+// The positions of those of the stage's candidates that pass the test.
+pub fn WholeRun.positions_in(self, stage: Int, is_wanted: fn(SketchedJob) -> Bool) -> List<Int> {
+  var found = List<Int>()
+  for index, each in @candidates {
+    if each.job.stage == stage and is_wanted(each.job) { found.push(index) }
+  }
+
+  found
 }
 
 // Stet's own lists are mostly too short or too noisy to make a long chain, so these come from a
 // seed.
-pub fn sketches(seed: u64) -> List<Sketch> {
+pub fn plain_runs(seed: u64) -> List<WholeRun> {
   var rng = random.new(seed)
-  List.filled_by(20, _ => make_sketch(edit rng))
+  List.filled_by(20, _ => make_plain_run(edit rng))
 }
 
-// A sketch in which many tasks made further tries at about the same time. The tries' folders begin
-// with a dot, so that no `in` takes them for tasks.
-pub fn make_overlapping_sketch(edit rng: Rng) -> Sketch {
-  var sketch = make_sketch(edit rng, prefix: ".try-*/")
-  for edit job in sketch.jobs {
-    begun = job.tries[0].starts.first() else continue
-    for _ in 0..rng.below(3) {
-      start = begun + rng.between(-2, 8)
-      starts: List<Time> = if rng.chance(0.15) { [] } else { [start] }
-      ends: List<Time> = if rng.chance(0.1) { [] } else { [start + rng.between(-1, 10)] }
-      job.tries.push(Try { starts, ends })
-    }
-  }
-
-  sketch
-}
-
-fn make_sketch(edit rng: Rng, prefix: Str = "") -> Sketch {
-  places = List.filled_by(rng.between(2, 5), _ => Place.all[rng.below(Place.all.size)])
-  pace = Pace { delay: [0, 3, 8][rng.below(3)], loss: [0.0, 0.05, 0.3][rng.below(3)] }
-  var sketch = Sketch {}
-  for stage, place in places {
-    sketch.plan_text += "stage s{stage}\nin {place.pattern}\n"
-    sketch.plan_text += "start {prefix}s{stage}.start.*\nend {prefix}s{stage}.end.*\n"
-    var nested = List<Int>(), everywhere = List<Int>()
-    for earlier in 0..stage {
-      if rng.chance(0.6) and may_wait(place, places[earlier]) {
-        sketch.plan_text += "after s{earlier}\n"
-        nested.push(earlier)
-      }
-
-      if rng.chance(0.25) {
-        sketch.plan_text += "after all s{earlier}\n"
-        everywhere.push(earlier)
-      }
-    }
-
-    for path in place.folders.words() {
-      var awaited = List<Int>()
-      for index, other in sketch.jobs {
-        if everywhere.has(other.stage)
-            or nested.has(other.stage) and are_related(path, other.path) {
-          awaited.push(index)
-        }
-      }
-
-      // Only t12 lacks the subfolders that a deeper `in` could match.
-      waits_below =
-        nested.any(other => places[other].pattern.has('/') and not everywhere.has(other))
-      if path == "t12" and waits_below { sketch.stranded.push(sketch.jobs.size) }
-      sketch.waits_for.push(awaited)
-      sketch.jobs.push(SketchedJob {
-        stage,
-        path,
-        prefix,
-        tries: [make_try(edit rng, stage, pace)],
-      })
-    }
-  }
-
-  sketch
-}
-
-fn may_wait(waiter: Place, awaited: Place) -> Bool {
-  waiter.folders.words().any(own => awaited.folders.words().any(other => are_related(own, other)))
+// Sketches without labels, then some whose tries overlap, and then some with labels.
+pub fn all_sketches(seed: u64) -> List<Sketch> {
+  var rng = random.new(seed)
+  labelled = List.filled_by(10, _ => make_labelled_run(edit rng, Layout.all))
+  overlapping = List.filled_by(10, _ => make_overlapping_run(edit rng))
+  (plain_runs(seed) + overlapping + labelled).map(run => run.seen())
 }
 
 pub fn are_related(a: Str, b: Str) -> Bool {
@@ -169,6 +147,10 @@ pub fn are_related(a: Str, b: Str) -> Bool {
 // Each stage begins about `delay` after the one before, and `loss` is the chance that a marker is
 // missing or misdated. Times are close together, so ties, reruns and early starts are all common.
 pub data Pace { delay: Int, loss: F64 }
+
+pub fn make_pace(edit rng: Rng) -> Pace {
+  Pace { delay: [0, 3, 8][rng.below(3)], loss: [0.0, 0.05, 0.3][rng.below(3)] }
+}
 
 // Up to three attempts, one after another.
 pub fn make_try(edit rng: Rng, stage: Size, pace: Pace) -> Try {

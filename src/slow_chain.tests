@@ -5,7 +5,7 @@ import ./chain { Step }
 import ./runs { Job }
 
 // A job's position, and that of one of its attempts.
-data Try { job: Int, attempt: Int }
+data AttemptId { job: Int, attempt: Int }
 
 // `waits_for` has the positions of the jobs that each job waits for, and `stranded` those of the
 // jobs that wait for a folder that isn't there.
@@ -42,7 +42,7 @@ fn closed(attempt: Attempt) -> Int { markers(attempt).reversed()[0] }
 
 // A tie goes to the later stage, and then to the first task by its texts or its folder, and then to
 // that task's last attempt.
-fn latest(jobs: [Job], timed: [(Int, Try)]) -> Try? {
+fn latest(jobs: [Job], timed: [(Int, AttemptId)]) -> AttemptId? {
   ranked = timed.sorted_by(((at, each)) => {
     (-at, -jobs[each.job].stage, tie_breaker(jobs[each.job]), -each.attempt)
   })
@@ -54,11 +54,11 @@ fn tie_breaker(job: Job) -> List<Text> {
   if job.labels.is_empty() { job.folder } else { job.labels.map(label => label.text) }
 }
 
-fn last_marker(jobs: [Job]) -> Try? {
-  var timed = List<(Int, Try)>()
+fn last_marker(jobs: [Job]) -> AttemptId? {
+  var timed = List<(Int, AttemptId)>()
   for index, job in jobs {
     for attempt, each in job.attempts {
-      for at in markers(each) { timed.push((at, Try { job: index, attempt })) }
+      for at in markers(each) { timed.push((at, AttemptId { job: index, attempt })) }
     }
   }
 
@@ -79,11 +79,11 @@ fn awaited(tried: [Attempt], waiter: Attempt) -> List<Int> {
 }
 
 // The dependency that ended last. One with no end competes by its start.
-fn blocker(jobs: [Job], others: [Int], waiter: Attempt) -> Try? {
-  var timed = List<(Int, Try)>()
+fn blocker(jobs: [Job], others: [Int], waiter: Attempt) -> AttemptId? {
+  var timed = List<(Int, AttemptId)>()
   for job in others {
     for attempt in awaited(jobs[job].attempts, waiter) {
-      timed.push((closed(jobs[job].attempts[attempt]), Try { job, attempt }))
+      timed.push((closed(jobs[job].attempts[attempt]), AttemptId { job, attempt }))
     }
   }
 

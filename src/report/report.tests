@@ -1,6 +1,5 @@
 import ../fixtures { Leftovers, generated_run, pipeline_waits }
-import ../labelled_sketches { all_sketches }
-import ../sketches { Sketch }
+import ../sketches { Sketch, all_sketches }
 import ../slow_chain { expected_steps }
 import ../timing { Time }
 
