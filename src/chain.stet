@@ -1,6 +1,5 @@
 // Follows the run's last marker back through whatever each job waited for last.
 import ./attempts { Attempt }
-import ./hidden { awaits_nothing_hidden, may_await_hidden }
 import ./runs { Hold, Job, Run, hold_on, is_declared, is_longest_hold }
 import ./timing { Time }
 
@@ -10,7 +9,7 @@ pub data Step {
   first: Size,
   last: Size,
   until: Time,        // The end that the next step waited for, or else the run's last marker.
-  is_released: Bool,  // Everything that `first` waited for left an end.
+  is_released: Bool,  // Each stage that `first` waited for has tasks, and they all left an end.
 }
 
 data Position { job: Size, attempt: Size, until: Time }
@@ -53,18 +52,14 @@ spec fn has_awaited_folders(run: Run, waiter: Int) -> Bool {
   }
 }
 
-// The step names some of its job's attempts. It's released just if each dependency left an end, and
-// none may be out of sight.
+// The step names some of its job's attempts. It's released just if each dependency left an end.
 spec fn is_sound(run: Run, step: Step) -> Bool {
   job = run.jobs.get(step.job) else return false
   step.first <= step.last < job.attempts.size
-    and (not step.is_released or awaits_nothing_hidden(run, step.job))
     and step.is_released
-      == (has_awaited_folders(run, step.job)
-        and not may_await_hidden(run, step.job)
-        and every other, awaited in run.jobs {
-          if is_declared(run, step.job, other) { awaited.has_ended(job.attempts[step.first]) }
-        })
+      == (has_awaited_folders(run, step.job) and every other, awaited in run.jobs {
+        if is_declared(run, step.job, other) { awaited.has_ended(job.attempts[step.first]) }
+      })
 }
 
 // This attempt has a marker at `until`, and the run has no later one.
@@ -92,7 +87,7 @@ pub fn trace_back(run: Run) -> List<Step> {
     is_blocker(run, result[i], result[i - 1].job, result[i - 1].last, result[i - 1].until)
   }
 
-  // A wait counts as released just if all that it waited for is in sight, and left an end.
+  // A wait counts as released just if all that it waited for is there, and left an end.
   claim every step in result { is_sound(run, step) }
 
   var steps = List<Step>(), next = finish(run)
@@ -157,9 +152,7 @@ fn step_back(run: Run, position: Position) -> (Step, Position?) {
       or others.any(other => run.jobs[other].stage == dependency.stage)
   })
 
-  is_released = has_folders
-    and not may_await_hidden(run, position.job)
-    and others.all(other => run.has_released(other, waiter))
+  is_released = has_folders and others.all(other => run.has_released(other, waiter))
 
   latest = latest_hold(run, others, waiter)
   (

@@ -1,5 +1,6 @@
 import random
 import ./fixtures { Leftovers, generated_run, job_of, pipeline_run, pipeline_waits, timed }
+import ./hidden { may_await_hidden }
 import ./plan
 import ./sketches { all_sketches }
 import ./slow_chain { expected_steps }
@@ -112,11 +113,10 @@ test "a withheld marker puts just the waits for its task in doubt, under any pla
   for sketch in all_sketches(seed) {
     whole = sketch.run()
     jobs = whole.jobs.map(job => Job { ..job, has_hidden_marker: rng.chance(0.1) })
-    var in_doubt = copy sketch.stranded
+    run = Run { ..whole, jobs }
+    expect trace_back(run) == expected_steps(jobs, sketch.waits_for, sketch.stranded)
     for waiter, others in sketch.waits_for {
-      if others.any(other => jobs[other].has_hidden_marker) { in_doubt.push(waiter) }
+      expect may_await_hidden(run, waiter) == others.any(other => jobs[other].has_hidden_marker)
     }
-
-    expect trace_back(Run { ..whole, jobs }) == expected_steps(jobs, sketch.waits_for, in_doubt)
   }
 }

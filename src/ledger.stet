@@ -3,24 +3,10 @@ part proofs/ledger
 
 import ./attempts { Attempt }
 import ./chain { Step }
-import ./coverage { Coverage }
 import ./hidden { awaits_nothing_hidden, is_in_sight }
-import ./runs { Run, is_declared }
+import ./reasons { Doubts, Gap, Kind, Reason, is_clear_of_reruns, is_sure_wait }
+import ./runs { Run }
 import ./timing { Span, Time, earliest_from_each }
-
-pub type Kind = working | waiting | unknown
-
-pub table Reason | kind: Kind | words: Str {
-  running        | :working   | ""
-  queued         | :waiting   | "to start"
-  retrying       | :waiting   | "for a retry"
-  no_end         | :unknown   | "no end marker"
-  no_start       | :unknown   | "no start marker"
-  no_release     | :unknown   | "a dependency has no end"
-  hidden         | :unknown   | "a marker may be hidden"
-  unseen_rerun   | :unknown   | "a dependency has no start"
-  out_of_order   | :unknown   | "markers out of order"
-}
 
 pub data Entry { job: Size, reason: Reason, span: Span }
 
@@ -120,18 +106,6 @@ spec fn is_gap(legs: [Leg], next: Int, span: Span) -> Bool {
     and (every i in next..legs.size { span.to <= legs[i].earliest() })
 }
 
-// Nothing that the job waits for has a rerun with no start that may have run in this time, which it
-// may have done ever since its attempt before was over.
-spec fn is_clear_of_reruns(run: Run, job: Int, from: Int, to: Int) -> Bool {
-  every other, awaited in run.jobs {
-    every index in 1..awaited.attempts.size {
-      if is_declared(run, job, other) and awaited.attempts[index] is :unstarted(end) {
-        min(end, to) <= max(awaited.attempts[index - 1].extent().to, from)
-      }
-    }
-  }
-}
-
 // Returns none for an empty chain.
 pub fn account(run: Run, steps: [Step]) -> Ledger? {
   spec legs = legs_along(run, steps)
@@ -180,11 +154,11 @@ pub fn account(run: Run, steps: [Step]) -> Ledger? {
     }
   }
 
-  marks = doubt_waits(run, marks_along(run, steps))
+  marks = marks_along(run, steps)
   accounts = settle(marks)
   if accounts is some(ledger) {
     proof marks_speak_for_legs(marks, legs, ledger)
-    proof waits_stay_clear(run, marks, ledger)
+    proof waits_stay_sure(run, marks, ledger)
   }
 
   accounts
@@ -200,107 +174,50 @@ fn marks_along(run: Run, steps: [Step]) -> List<Mark> {
     }
   }
 
-  claim are_waiters_in_sight(run, result)
+  claim are_waits_sure(run, result)
 
-  var marks = List<Mark>(), unended_job: Size? = none
+  var marks = List<Mark>(), latest: Time? = none, unended_job: Size? = none
   spec var legs: [Leg] = []
   for done, step in steps {
     invariant legs == legs_along(run, steps[..done]) and are_marks_of(marks, legs)
-    invariant are_waiters_in_sight(run, marks)
+    invariant are_waits_sure(run, marks) and is_time_of_mark(marks, latest)
     invariant unended_job is not none
       or legs.size == 0
       or legs[legs.size - 1].attempt.end() is not none
 
-    // A hidden attempt may have run in any of the job's waits.
-    is_hidden = hidden.may_hide_marker_of(run, step.job)
-    var wait: Reason = if not step.is_released {
-      :no_release
-    } else if is_hidden {
-      :hidden
-    } else {
-      :queued
-    }
-
+    doubts = Doubts.new(run, step)
     tried = run.jobs[step.job].attempts[step.first..step.last + 1]
     next_step = marks.size + 2 * tried.size
     for index, attempt in tried {
       invariant are_marks_of(marks, legs)
-      invariant wait is not :running and (wait is :no_release or step.is_released or index > 0)
-      invariant wait.kind is not :waiting or not is_hidden
-      invariant are_waiters_in_sight(run, marks)
+      invariant are_waits_sure(run, marks) and is_time_of_mark(marks, latest)
 
-      at = attempt.opening()
-      marks.push(
-        if unended_job is some(job) {
-          Mark { at, job, reason: :no_end, next_step }
-        } else {
-          Mark {
-            at,
-            job: step.job,
-            reason: if attempt is :unstarted(_) { :no_start } else { wait },
-            next_step,
-          }
-        }
-      )
+      (opening, closing) = (attempt.opening(), min(attempt.closing(), step.until))
+      gap = Gap {
+        from: latest else opening,
+        to: opening,
+        follows_end: unended_job is none,
+        leads_to_start: attempt.has_start(),
+        is_retry: index > 0,
+      }
 
+      // The time after an attempt with no end is listed under that attempt's job.
+      job = unended_job else step.job
+      marks.push(Mark { at: opening, job, reason: doubts.reason_for(gap), next_step })
       marks.push(Mark {
-        at: min(attempt.closing(), step.until),
+        at: closing,
         job: step.job,
         reason: if attempt is :timed(_) { :running } else { :out_of_order },
         next_step,
       })
 
       spec legs = legs + [legs_of(run, step)[index]]
+      latest = max(gap.from, max(opening, closing))
       unended_job = if attempt is :unended(_) { step.job } else { none }
-      wait = if is_hidden { :hidden } else { :retrying }
     }
   }
 
   marks
-}
-
-// Of the waits that have no other reason to be unknown, doubts those that a dependency may have
-// been running in.
-fn doubt_waits(run: Run, marks: [Mark]) -> List<Mark> {
-  claim are_doubted_from(result, marks) and are_waits_clear(run, result)
-
-  if marks.is_empty() { return [] }
-  var doubted = copy marks, doubts = Map<Size, Doubts>()
-  var latest = 0  // A wait begins at the latest of the marks before it.
-  for index in 1..marks.size {
-    invariant latest < index and are_doubted_from(doubted, marks)
-    invariant are_waits_clear(run, doubted[..index])
-    invariant every job, each in doubts { are_doubts_of(run, job, each) }
-
-    mark = marks[index]
-    if mark.reason.kind is :waiting {
-      own = doubts.get_or_insert_by(mark.job, () => doubts_of(run, mark.job))
-      if own.reason(marks[latest].at, mark.at) is some(reason) { doubted[index].reason = reason }
-    }
-
-    if mark.at > marks[latest].at { latest = index }
-  }
-
-  doubted
-}
-
-// What a job's dependencies leave open.
-data Doubts {
-  may_be_hidden: Bool,  // One of them could be hidden, or a marker of one.
-  reruns: Coverage,     // When their reruns with no start may have run.
-}
-
-fn doubts_of(run: Run, job: Size) -> Doubts {
-  claim are_doubts_of(run, job, result)
-
-  reruns = run.dependencies(job).flat_map(other => run.jobs[other].unstarted_reruns())
-  Doubts { may_be_hidden: hidden.may_await_hidden(run, job), reruns: Coverage.new(reruns) }
-}
-
-// Why a wait over this time is unknown, if it is.
-fn Doubts.reason(self, from: Time, to: Time) -> Reason? {
-  if @may_be_hidden { return :no_release }
-  if @reruns.reaches_into(from, to) { :unseen_rerun } else { none }
 }
 
 // Where clocks differ, the marks step back and cover some time twice. That time is counted once, as

@@ -83,7 +83,7 @@ test "a rerun with no start puts a wait for a retry in doubt too, but other reas
   expect entries_of([Job { ..a, stage: 1 }, job_of(1, "y", []), merge])
     .contains("merge no_release 4-9")
   expect entries_of([Job { ..a, stage: 1 }, Job { ..merge, has_hidden_marker: true }])
-    .contains("merge hidden 4-9")
+    .contains("merge own_hidden 4-9")
 }
 
 data Marker { at: Int, is_start: Bool, step: Int, attempt: Int, may_wait: Bool }
@@ -184,11 +184,26 @@ fn obstructed(run: Run, step: Step) -> Run {
   Run { ..run, obstacles: if folder.is_empty() { [] } else { [folder] } }
 }
 
-// The entry if something may be hidden. Other reasons for unknown time come first, but for one.
-fn in_doubt(entry: Entry, is_own_hidden: Bool, is_awaited_hidden: Bool) -> Entry {
+// Whether the entry comes before the first attempt of its step.
+fn is_wait_to_start(run: Run, steps: [Step], entry: Entry) -> Bool {
+  step = steps.first_where(each => each.job == entry.job) else panic("the job is on the chain")
+  entry.span.to <= run.jobs[step.job].attempts[step.first].opening()
+}
+
+// The entry if something may be hidden. Other reasons for unknown time come first, but for one. If
+// both may be hidden, a wait to start blames the dependency and a wait for a retry its own task.
+fn in_doubt(
+  entry: Entry,
+  is_to_start: Bool,
+  is_own_hidden: Bool,
+  is_awaited_hidden: Bool,
+) -> Entry {
   if entry.reason.kind is not :waiting and entry.reason is not :unseen_rerun { return entry }
-  if is_own_hidden { return Entry { ..entry, reason: :hidden } }
-  if is_awaited_hidden { Entry { ..entry, reason: :no_release } } else { entry }
+  if is_awaited_hidden and (is_to_start or not is_own_hidden) {
+    return Entry { ..entry, reason: :awaited_hidden }
+  }
+
+  if is_own_hidden { Entry { ..entry, reason: :own_hidden } } else { entry }
 }
 
 test "an obstacle turns just the waits of tasks behind it, and the waits for them, to unknown" (
@@ -202,7 +217,8 @@ test "an obstacle turns just the waits of tasks behind it, and the waits for the
       blocked = obstructed(run, step)
       expected = clear.entries.map(entry => {
         is_behind = blocked.obstacles.any(path => run.jobs[entry.job].folder.starts_with(path))
-        in_doubt(entry, is_behind, may_await_hidden(blocked, entry.job))
+        is_to_start = is_wait_to_start(run, steps, entry)
+        in_doubt(entry, is_to_start, is_behind, may_await_hidden(blocked, entry.job))
       })
 
       expect account(blocked, steps)?.entries == expected
@@ -219,7 +235,13 @@ test "a withheld marker does the same to the waits of its task, and the waits fo
       var jobs = run.jobs
       jobs[withheld].has_hidden_marker = true
       expect account(Run { ..run, jobs }, steps)?.entries == clear.entries.map(entry => {
-        in_doubt(entry, entry.job == withheld, sketch.waits_for[entry.job].has(withheld))
+        is_to_start = is_wait_to_start(run, steps, entry)
+        in_doubt(
+          entry,
+          is_to_start,
+          entry.job == withheld,
+          sketch.waits_for[entry.job].has(withheld),
+        )
       })
     }
   }

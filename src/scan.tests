@@ -4,11 +4,13 @@ import system { FakeDisk, FileTime }
 import ./attempts { Attempt, pair }
 import ./chain
 import ./fixtures { timed }
+import ./hidden { may_await_hidden }
 import ./labelled_sketches { Layout, make_labelled_run }
-import ./ledger { Reason }
+import ./ledger
 import ./plain_sketches { make_overlapping_run }
+import ./reasons { Reason }
 import ./report/report
-import ./sketches { SketchedJob, Try, plain_runs }
+import ./sketches { Sketch, SketchedJob, Try, plain_runs }
 import ./slow_chain { expected_steps }
 import ./timing { format_length, format_time }
 
@@ -209,6 +211,18 @@ fn obstruct(name: Str, obstacle: Obstacle) {
   }
 }
 
+// Leaves what can be seen of a run, with an obstacle at `path`, and checks what the survey finds.
+fn expect_seen(below: Str, seen: Sketch, path: Str, obstacle: Obstacle) {
+  write_jobs(below, seen.jobs.filter(job => job.path != path))
+  obstruct("{below}/{path}", obstacle)
+  run = scan("run/{below}", plan.parse(seen.plan_text)).run
+  expect run.jobs == seen.run().jobs
+  expect chain.trace_back(run) == expected_steps(run.jobs, seen.waits_for, seen.stranded)
+  for job in 0..run.jobs.size {
+    expect may_await_hidden(run, job) == seen.awaits_hidden.has(job)
+  }
+}
+
 // Each of these has a subfolder for every `in` that could match one, so what it could hide is just
 // what it does hide.
 const hiding_places: List<Text> = ["n1", "t1", "n1/p", "t1/p", "t1/q", "n1/p/x", "t1/p/y"]
@@ -219,12 +233,7 @@ test "under any plan, a wait is in doubt just if something that it awaited is ou
 ) {
   for index, whole in plain_runs(seed)[..hiding_places.size] {
     path = hiding_places[index]
-    seen = whole.seen(path)
-    write_jobs("{index}", seen.jobs.filter(job => job.path != path))
-    obstruct("{index}/{path}", obstacle)
-    run = scan("run/{index}", plan.parse(seen.plan_text)).run
-    expect chain.trace_back(run) == expected_steps(seen.run().jobs, seen.waits_for, seen.stranded)
-    expect run.jobs == seen.run().jobs
+    expect_seen("{index}", whole.seen(path), path, obstacle)
   }
 }
 
@@ -243,13 +252,13 @@ test "an obstacle inside a task puts a wait in doubt just if it could hide an aw
       start */*/*/started
       end */*/*/done
     """
-  (path, is_released) = each(
-    ("s1/try-2", false),
-    ("s1/try-2/out", false),
-    ("s1/try-2/logs", true),
-    ("s1/try-2/out/done", true),
-    ("s1/inputs", true),
-    ("s2/try-2", true),
+  (path, wait) = each(
+    ("s1/try-2", Reason.awaited_hidden),
+    ("s1/try-2/out", Reason.awaited_hidden),
+    ("s1/try-2/logs", Reason.queued),
+    ("s1/try-2/out/done", Reason.queued),
+    ("s1/inputs", Reason.queued),
+    ("s2/try-2", Reason.queued),
   )
   for at, name in ["try-1/started", "try-1/out/done", "plots/started", "plots/done"] {
     touch("s1/{name}", at)
@@ -259,7 +268,7 @@ test "an obstacle inside a task puts a wait in doubt just if it could hide an aw
   run = scan("run", plan.parse(stages)).run
   plot = chain.trace_back(run).last() else panic("the run has markers")
   expect run.obstacles.size == 1 and run.stage_name(run.jobs[plot.job]) == "plot"
-  expect plot.is_released == is_released
+  expect reasons_on_chain(run) == [:running, wait, :running]
 }
 
 const year = 365 * 86_400_000
@@ -505,12 +514,7 @@ test "in any layout, a wait is in doubt just if a marker that it awaited could b
   for index in 0..4 {
     whole = make_labelled_run(edit rng, Layout.all)
     path = rng.choice(whole.hiding_places()) else continue
-    seen = whole.seen(path)
-    write_jobs("{index}", seen.jobs.filter(job => job.path != path))
-    obstruct("{index}/{path}", obstacle)
-    run = scan("run/{index}", plan.parse(seen.plan_text)).run
-    expect run.jobs == seen.run().jobs
-    expect chain.trace_back(run) == expected_steps(run.jobs, seen.waits_for, seen.stranded)
+    expect_seen("{index}", whole.seen(path), path, obstacle)
   }
 }
 
@@ -594,7 +598,12 @@ test "a task's own wait is in doubt just if an obstacle is on the way to a marke
 
     obstruct("{index}/{path}", obstacle)
     run = scan("run/{index}", plan.parse(stages.replace("|", "\n"))).run
-    wait: Reason = if own.replace("#", "2").starts_with("{path}/") { :hidden } else { :retrying }
+    wait: Reason = if own.replace("#", "2").starts_with("{path}/") {
+      :own_hidden
+    } else {
+      :retrying
+    }
+
     expect run.obstacles.size == 1 and reasons_on_chain(run) == [:running, wait, :running]
   }
 }
@@ -616,7 +625,7 @@ test "a try that can be listed but not entered puts its own task's waits in doub
   file_details.chmod("run/s2/try-1", 0o400)
   expect reasons_in_tries() == [:running, :retrying, :running, :retrying, :running]
   file_details.chmod("run/s1/try-2", 0o400)
-  expect reasons_in_tries() == [:running, :hidden, :running]
+  expect reasons_in_tries() == [:running, :own_hidden, :running]
 }
 
 // A folder is the only entry whose kind the walk has to look up here. Some file systems make it

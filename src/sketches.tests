@@ -47,6 +47,7 @@ pub data Sketch {
   jobs: List<SketchedJob> = [],
   waits_for: List<List<Int>> = [],  // The positions of the jobs that each job waits for.
   stranded: List<Int> = [],         // The positions of those that wait for one that isn't there.
+  awaits_hidden: List<Int> = [],    // And of those that wait for one that's behind the obstacle.
 }
 
 pub fn Sketch.run(self) -> Run {
@@ -89,11 +90,14 @@ pub fn WholeRun.seen(self, obstacle: Str? = none) -> Sketch {
   var sketch = Sketch { plan_text: @plan_text }
   for index, each in @candidates {
     if not is_seen[index] { continue }
-    is_stranded = each.awaited.any(others => {
-      others.any(other => is_hidden[other]) or not others.any(other => is_seen[other])
-    })
+    if each.awaited.any(others => not others.any(other => is_seen[other])) {
+      sketch.stranded.push(sketch.jobs.size)
+    }
 
-    if is_stranded { sketch.stranded.push(sketch.jobs.size) }
+    if each.awaited.any(others => others.any(other => is_hidden[other])) {
+      sketch.awaits_hidden.push(sketch.jobs.size)
+    }
+
     awaited = each.awaited.flat_map(others => others.filter(other => is_seen[other]))
     sketch.waits_for.push(awaited.map(other => is_seen[..other].count(seen => seen)))
     sketch.jobs.push(

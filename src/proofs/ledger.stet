@@ -16,12 +16,6 @@ spec fn are_marks_of(marks: [Mark], legs: [Leg]) -> Bool {
   }
 }
 
-spec fn are_waiters_in_sight(run: Run, marks: [Mark]) -> Bool {
-  every mark in marks {
-    if mark.reason.kind is :waiting { is_in_sight(run, mark.job) }
-  }
-}
-
 spec fn is_range_of(marks: [Mark], span: Span) -> Bool {
   (every mark in marks { span.from <= mark.at <= span.to })
     and (any mark in marks { mark.at == span.from })
@@ -74,45 +68,34 @@ proof fn gap_between_marks(marks: [Mark], legs: [Leg], entry: Entry) {
   }
 }
 
-// The marks are the same, except that some waits have become unknown.
-spec fn are_doubted_from(doubted: [Mark], marks: [Mark]) -> Bool {
-  doubted.size == marks.size and every i, mark in marks {
-    doubted[i].at == mark.at
-      and doubted[i].job == mark.job
-      and (doubted[i].reason == mark.reason
-        or mark.reason.kind is :waiting and doubted[i].reason.kind is :unknown)
+spec fn is_time_of_mark(marks: [Mark], time: Time?) -> Bool {
+  if time is some(at) {
+    any mark in marks { mark.at == at }
+  } else {
+    marks.size == 0
   }
 }
 
-spec fn are_doubts_of(run: Run, job: Int, doubts: Doubts) -> Bool {
-  (doubts.may_be_hidden or awaits_nothing_hidden(run, job)) and every from: Time {
-    every to: Time {
-      doubts.reason(from, to) is not none or is_clear_of_reruns(run, job, from, to)
-    }
-  }
-}
-
-// Each wait is for nothing hidden, and is clear of reruns with no start since an earlier mark.
-spec fn are_waits_clear(run: Run, marks: [Mark]) -> Bool {
+// Each wait has been sure since an earlier mark.
+spec fn are_waits_sure(run: Run, marks: [Mark]) -> Bool {
   every i in 1..marks.size {
     if marks[i].reason.kind is :waiting {
-      awaits_nothing_hidden(run, marks[i].job) and any before in 0..i {
-        is_clear_of_reruns(run, marks[i].job, marks[before].at, marks[i].at)
+      any before in 0..i {
+        is_sure_wait(run, marks[i].job, marks[before].at, marks[i].at)
       }
     }
   }
 }
 
-proof fn waits_stay_clear(run: Run, marks: [Mark], ledger: Ledger) {
-  require are_waits_clear(run, marks)
+proof fn waits_stay_sure(run: Run, marks: [Mark], ledger: Ledger) {
+  require are_waits_sure(run, marks)
   require every entry in ledger.entries {
     entry.reason is :out_of_order or leads_to_mark(marks, entry)
   }
 
   claim every entry in ledger.entries {
     if entry.reason.kind is :waiting {
-      awaits_nothing_hidden(run, entry.job)
-        and is_clear_of_reruns(run, entry.job, entry.span.from, entry.span.to)
+      is_sure_wait(run, entry.job, entry.span.from, entry.span.to)
     }
   }
 }

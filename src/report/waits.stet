@@ -1,6 +1,7 @@
 // The sections on the chain of waits that determined the finish.
 import ../chain { Step }
-import ../ledger { Entry, Kind, Ledger }
+import ../ledger { Entry, Ledger }
+import ../reasons { Kind }
 import ../runs { Run }
 import ../timing { Unit, format_length, format_time }
 import ./layout { grid }
