@@ -1,6 +1,9 @@
 // Follows the run's last marker back through whatever each job waited for last.
 import ./attempts { Attempt }
-import ./runs { Hold, Job, Run, hold_on, is_declared, is_longest_hold }
+import ./holds {
+  Hold, has_ended, has_released, hold_on, holds_of, is_awaited, is_longest_hold, longest_hold,
+}
+import ./runs { Job, Run, is_declared }
 import ./timing { Time }
 
 // A job on the chain. Its attempts from `first` to `last` are the ones that delayed the finish.
@@ -23,11 +26,11 @@ spec fn waiter_of(run: Run, step: Step) -> Attempt? {
 spec fn is_blocker(run: Run, step: Step, job: Int, attempt: Int, until: Int) -> Bool {
   waiter = waiter_of(run, step) else return false
   blocker = run.jobs.get(job) else return false
-  blocker.is_awaited(attempt, waiter)
+  is_awaited(blocker, attempt, waiter)
     and blocker.attempts[attempt].closing() == until
     and every other, awaited in run.jobs {
       every index, each in awaited.attempts {
-        if is_declared(run, step.job, other) and awaited.is_awaited(index, waiter) {
+        if is_declared(run, step.job, other) and is_awaited(awaited, index, waiter) {
           each.closing() <= until
         }
       }
@@ -58,7 +61,7 @@ spec fn is_sound(run: Run, step: Step) -> Bool {
   step.first <= step.last < job.attempts.size
     and step.is_released
       == (has_awaited_folders(run, step.job) and every other, awaited in run.jobs {
-        if is_declared(run, step.job, other) { awaited.has_ended(job.attempts[step.first]) }
+        if is_declared(run, step.job, other) { has_ended(awaited, job.attempts[step.first]) }
       })
 }
 
@@ -152,7 +155,7 @@ fn step_back(run: Run, position: Position) -> (Step, Position?) {
       or others.any(other => run.jobs[other].stage == dependency.stage)
   })
 
-  is_released = has_folders and others.all(other => run.has_released(other, waiter))
+  is_released = has_folders and others.all(other => has_released(run, other, waiter))
 
   latest = latest_hold(run, others, waiter)
   (
@@ -170,11 +173,11 @@ fn latest_hold(run: Run, others: [Size], waiter: Attempt) -> Hold? {
   claim every other in others {
     every index, attempt in run.jobs[other].attempts {
       result is some(latest)
-        and if run.jobs[other].is_awaited(index, waiter) { attempt.closing() <= latest.until }
+        and if is_awaited(run.jobs[other], index, waiter) { attempt.closing() <= latest.until }
     }
   }
 
-  others.filter_map(other => run.longest_hold(other, waiter)).max_by(hold => rank(run, hold))
+  others.filter_map(other => longest_hold(run, other, waiter)).max_by(hold => rank(run, hold))
 }
 
 // The hold that lasted longest wins. A tie goes to the later stage, its first task and that task's
@@ -212,7 +215,7 @@ fn first_delaying_attempt(run: Run, job: Job, others: [Size], last: Size) -> Siz
 
 // In order of their thresholds, these jobs' holds that outrank all those before them.
 fn winning_holds(run: Run, others: [Size], has_start: Bool) -> List<Hold> {
-  var all = others.flat_map(other => run.holds(other)), winners = List<Hold>()
+  var all = others.flat_map(other => holds_of(run, other)), winners = List<Hold>()
   all.sort_by_int(hold => hold.threshold(has_start))
   for hold in all {
     if winners.last() is some(latest) and rank(run, latest) > rank(run, hold) { continue }

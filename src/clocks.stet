@@ -1,6 +1,7 @@
 // Finds the orderings that one true clock couldn't have produced.
+import ./holds { Hold, hold_on, holds_of, is_hold_of }
 import ./plan { Dependency }
-import ./runs { Hold, Run, Task, hold_on, is_declared, is_hold_of, same_part_is_declared }
+import ./runs { Run, Task, is_declared, same_part_is_declared }
 
 pub type FaultKind =
   | reversed                 // An attempt ends before it starts.
@@ -81,8 +82,8 @@ fn early_attempts(run: Run, stage: Size, dependency: Dependency) -> List<Fault> 
   found
 }
 
-// Each group is in order of `from`, and keeps only the holds that outlast all those before them.
-// So it's in order of `until` too.
+// Each group is in order of thresholds, and keeps only the holds that outlast all those before
+// them. So it's in order of `until` too.
 fn latest_holds(run: Run, stage: Size, dependency: Dependency) -> Map<Task, List<Hold>> {
   claim are_grouped(run, stage, dependency, result)
 
@@ -94,10 +95,10 @@ fn latest_holds(run: Run, stage: Size, dependency: Dependency) -> Map<Task, List
         and is_hold_of(own, hold)
     }
 
-    if job.stage == dependency.stage { holds.append(run.holds(index)) }
+    if job.stage == dependency.stage { holds.append(holds_of(run, index)) }
   }
 
-  holds.sort_by_int(hold => hold.from)
+  holds.sort_by_int(hold => hold.threshold(has_start: true))
   var groups = Map<Task, List<Hold>>()
   for hold in holds {
     invariant are_grouped(run, stage, dependency, groups)

@@ -1,5 +1,4 @@
-// A run's schedule, as rebuilt from its markers.
-import time
+// A run's schedule, as rebuilt from its markers: its jobs, and which of them wait for which.
 import ./attempts { Attempt, are_in_order }
 import ./labels { Label, agree, differ }
 import ./pattern { are_nested }
@@ -74,53 +73,6 @@ pub fn Job.unstarted_reruns(self) -> List<Span> {
   }
 
   spans
-}
-
-// This attempt has the job's first end. If the job has no end, its first attempt stands in.
-spec fn Job.ends_first(self, index: Int) -> Bool {
-  attempt = @attempts.get(index) else return false
-  end = attempt.end() else return index == 0 and every each in @attempts { each.end() is none }
-  every other, each in @attempts {
-    if each.end() is some(at) { end < at or end == at and index <= other }
-  }
-}
-
-// The waiter had to wait for this attempt. It's the first that ended, one that was over when the
-// waiter opened, or a rerun that was under way at its start. One that began before the first end is
-// no rerun.
-pub spec fn Job.is_awaited(self, index: Int, waiter: Attempt) -> Bool {
-  attempt = @attempts.get(index) else return false
-  is_rerun = any each in @attempts { each.end() is some(end) and end <= attempt.opening() }
-  @ends_first(index)
-    or attempt.closing() <= waiter.opening()
-    or is_rerun and waiter.start() is some(start) and attempt.opening() < start
-}
-
-// The last attempt that the waiter waited for left an end.
-pub spec fn Job.has_ended(self, waiter: Attempt) -> Bool {
-  any index, attempt in @attempts {
-    attempt.end() is not none
-      and @is_awaited(index, waiter)
-      and every later in index + 1..@attempts.size { not @is_awaited(later, waiter) }
-  }
-}
-
-// A dependent that starts at `from` or later had to wait for this attempt, which closed at `until`.
-pub data Hold { job: Size, attempt: Size, from: Time, until: Time }
-
-// The earliest opening that this holds. A dependent with no start may have begun before any rerun,
-// so it's only taken to have waited for one that was over by its own end.
-pub fn Hold.threshold(self, has_start: Bool) -> Time {
-  if has_start or @from == time.min_millis { @from } else { @until }
-}
-
-pub fn Hold.applies_to(self, waiter: Attempt) -> Bool {
-  @threshold(waiter.has_start()) <= waiter.opening()
-}
-
-// Of holds that are in order of their thresholds, the last that applies to the waiter.
-pub fn hold_on(holds: [Hold], waiter: Attempt) -> Hold? {
-  holds[..holds.partition_point(hold => hold.applies_to(waiter))].last()
 }
 
 // A job's folder is as deep as its stage's `in`, and it has one text for each of its stage's
@@ -242,63 +194,4 @@ pub fn Run.extent(self) -> Span? {
     from: try extents.map(span => span.from).min(),
     to: try extents.map(span => span.to).max(),
   }
-}
-
-// How each of a job's attempts held up its dependents. They all had to wait for its first end. A
-// rerun after that holds those that started once it was under way, and any other attempt those that
-// started once it was over.
-pub fn Run.holds(self, job: Size) -> List<Hold> {
-  claim result.size == @jobs[job].attempts.size
-  claim result.is_empty() or any hold in result { hold.from == time.min_millis }
-  claim every index, hold in result {
-    hold.job == job and hold.attempt == index and is_hold_of(@jobs[job], hold)
-  }
-
-  tried = @jobs[job].attempts
-  first = tried.find_min_by(attempt => (attempt.end() is none, attempt.closing())) else return []
-  List.filled_by(tried.size, attempt => {
-    (opening, until) = (tried[attempt].opening(), tried[attempt].closing())
-    from = if attempt == first {
-      time.min_millis
-    } else if tried[first].closing() <= opening < until {
-      opening + 1
-    } else {
-      until
-    }
-
-    Hold { job, attempt, from, until }
-  })
-}
-
-pub spec fn is_hold_of(job: Job, hold: Hold) -> Bool {
-  job.attempts.get(hold.attempt)?.closing() == hold.until and every waiter: Attempt {
-    hold.applies_to(waiter) == job.is_awaited(hold.attempt, waiter)
-  }
-}
-
-// Whether the job is known to have let the waiter go.
-pub fn Run.has_released(self, job: Size, waiter: Attempt) -> Bool {
-  claim result == @jobs[job].has_ended(waiter)
-
-  last = @holds(job).find_last_where(hold => hold.applies_to(waiter)) else return false
-  @jobs[job].attempts[last].end() is not none
-}
-
-// This is one of the job's awaited attempts, and none of them closed later. It's none if there's
-// none.
-pub spec fn is_longest_hold(run: Run, job: Int, found: Hold?, waiter: Attempt) -> Bool {
-  awaited = run.jobs.get(job) else return false
-  hold = found else return awaited.attempts.is_empty()
-  hold.job == job
-    and awaited.is_awaited(hold.attempt, waiter)
-    and awaited.attempts[hold.attempt].closing() == hold.until
-    and every index, attempt in awaited.attempts {
-      if awaited.is_awaited(index, waiter) { attempt.closing() <= hold.until }
-    }
-}
-
-pub fn Run.longest_hold(self, job: Size, waiter: Attempt) -> Hold? {
-  claim is_longest_hold(self, job, result, waiter)
-
-  @holds(job).max_by(hold => (hold.applies_to(waiter), hold.until, hold.attempt))
 }

@@ -1,5 +1,5 @@
 // A slow model of the chain, from the rules in README.md and NOTES.md. It goes back one attempt at
-// a time, and shares no code with chain.stet or with the holds in runs.stet.
+// a time, and shares no code with chain.stet or holds.stet.
 import ./attempts { Attempt }
 import ./chain { Step }
 import ./runs { Job }
