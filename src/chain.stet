@@ -1,7 +1,8 @@
 // Follows the run's last marker back through whatever each job waited for last.
 import ./attempts { Attempt }
 import ./holds {
-  Hold, has_ended, has_released, hold_on, holds_of, is_awaited, is_longest_hold, longest_hold,
+  Hold, has_ended, has_released, holds_of, is_awaited, is_longest_hold, leader_on, leaders,
+  longest_hold,
 }
 import ./runs { Job, Run, is_declared }
 import ./timing { Time }
@@ -157,7 +158,7 @@ fn step_back(run: Run, position: Position) -> (Step, Position?) {
 
   is_released = has_folders and others.all(other => has_released(run, other, waiter))
 
-  latest = latest_hold(run, others, waiter)
+  latest = blocker_among(run, others, waiter)
   (
     Step { job: position.job, first, last: position.attempt, until: position.until, is_released },
     latest.map(hold => Position { job: hold.job, attempt: hold.attempt, until: hold.until }),
@@ -165,7 +166,7 @@ fn step_back(run: Run, position: Position) -> (Step, Position?) {
 }
 
 // Of these jobs' holds on the waiter, the one that lasted longest.
-fn latest_hold(run: Run, others: [Size], waiter: Attempt) -> Hold? {
+fn blocker_among(run: Run, others: [Size], waiter: Attempt) -> Hold? {
   claim if result is some(latest) {
     others.has(latest.job) and is_longest_hold(run, latest.job, latest, waiter)
   }
@@ -192,35 +193,36 @@ fn first_delaying_attempt(run: Run, job: Job, others: [Size], last: Size) -> Siz
   claim result <= last
 
   if last == 0 { return 0 }
-  on_started = winning_holds(run, others, has_start: true)
+
+  // A rerun holds a retry that has a start once it's under way, but one with no start only once
+  // it's over. So the holds lead in a different order for each, and the second is seldom needed.
+  on_started = leaders_among(run, others, has_start: true)
   on_unstarted: List<Hold> = if job.attempts.all(attempt => attempt.has_start()) {
     []
   } else {
-    winning_holds(run, others, has_start: false)
+    leaders_among(run, others, has_start: false)
   }
 
-  var all_over = job.attempts.map(attempt => attempt.closing())
-  for index in 1..last { all_over[index] = max(all_over[index], all_over[index - 1]) }
+  all_over = latest_closings(job.attempts[..last])
   for first in reverse 1..=last {
     retry = job.attempts[first]
-    winners = if retry.has_start() { on_started[..] } else { on_unstarted[..] }
-    hold = hold_on(winners, retry) else return 0
-    if not hold.applies_to(job.attempts[first - 1]) and all_over[first - 1] <= hold.until {
-      return first
-    }
+    leading = if retry.has_start() { on_started[..] } else { on_unstarted[..] }
+    blocker = leader_on(leading, retry) else return 0
+    is_new = not blocker.applies_to(job.attempts[first - 1])
+    if is_new and all_over[first - 1] <= blocker.until { return first }
   }
 
   0
 }
 
-// In order of their thresholds, these jobs' holds that outrank all those before them.
-fn winning_holds(run: Run, others: [Size], has_start: Bool) -> List<Hold> {
-  var all = others.flat_map(other => holds_of(run, other)), winners = List<Hold>()
-  all.sort_by_int(hold => hold.threshold(has_start))
-  for hold in all {
-    if winners.last() is some(latest) and rank(run, latest) > rank(run, hold) { continue }
-    winners.push(hold)
-  }
+fn leaders_among(run: Run, others: [Size], has_start: Bool) -> List<Hold> {
+  leaders(others.flat_map(other => holds_of(run, other)), has_start, hold => rank(run, hold))
+}
 
-  winners
+// For each attempt, when it and all those before it were over. Tries may overlap, so that can be
+// later than its own closing.
+fn latest_closings(attempts: [Attempt]) -> List<Time> {
+  var times = attempts.map(attempt => attempt.closing())
+  for index in 1..times.size { times[index] = max(times[index], times[index - 1]) }
+  times
 }

@@ -1,5 +1,5 @@
 // Finds the orderings that one true clock couldn't have produced.
-import ./holds { Hold, hold_on, holds_of, is_hold_of }
+import ./holds { Hold, holds_of, is_hold_of, leader_on, leaders }
 import ./plan { Dependency }
 import ./runs { Run, Task, is_declared, same_part_is_declared }
 
@@ -64,14 +64,14 @@ fn early_attempts(run: Run, stage: Size, dependency: Dependency) -> List<Fault> 
       and is_ahead(run, fault.job, other, fault.amount)
   }
 
-  groups = latest_holds(run, stage, dependency)
+  groups = leaders_by_part(run, stage, dependency)
   var found = List<Fault>()
   for index, job in run.jobs {
     if job.stage != stage { continue }
-    holds = groups.get(run.shared_part(stage, dependency, job)) else continue
+    leading = groups.get(run.shared_part(stage, dependency, job)) else continue
     for attempt in job.attempts {
       opening = attempt.opening()
-      hold = hold_on(holds, attempt) else continue
+      hold = leader_on(leading, attempt) else continue
       if hold.until > opening {
         proof same_part_is_declared(run, dependency, index, hold.job)
         found.push(Fault { job: index, kind: :early(hold.job), amount: hold.until - opening })
@@ -82,30 +82,21 @@ fn early_attempts(run: Run, stage: Size, dependency: Dependency) -> List<Fault> 
   found
 }
 
-// Each group is in order of thresholds, and keeps only the holds that outlast all those before
-// them. So it's in order of `until` too.
-fn latest_holds(run: Run, stage: Size, dependency: Dependency) -> Map<Task, List<Hold>> {
+// The awaited stage's holds, ranked by how long they last. One order serves for all waiters. Those
+// with no start can only be ahead of a first end, and first ends lead in either order.
+fn leaders_by_part(run: Run, stage: Size, dependency: Dependency) -> Map<Task, List<Hold>> {
   claim are_grouped(run, stage, dependency, result)
 
-  var holds = List<Hold>()
-  for index, job in run.jobs {
-    invariant every hold in holds {
-      run.jobs.get(hold.job) is some(own)
-        and own.stage == dependency.stage
-        and is_hold_of(own, hold)
-    }
-
-    if job.stage == dependency.stage { holds.append(holds_of(run, index)) }
-  }
-
-  holds.sort_by_int(hold => hold.threshold(has_start: true))
   var groups = Map<Task, List<Hold>>()
-  for hold in holds {
+  for index, job in run.jobs {
     invariant are_grouped(run, stage, dependency, groups)
 
-    edit group = groups.get_or_insert(run.shared_part(stage, dependency, run.jobs[hold.job]), [])
-    if group.last() is some(latest) and latest.until >= hold.until { continue }
-    group.push(hold)
+    if job.stage != dependency.stage or job.attempts.is_empty() { continue }
+    groups.get_or_insert(run.shared_part(stage, dependency, job), []).append(holds_of(run, index))
+  }
+
+  for _, edit group in groups {
+    group = leaders(group, has_start: true, rank: hold => hold.until)
   }
 
   groups

@@ -111,7 +111,7 @@ pub fn longest_hold(run: Run, job: Size, waiter: Attempt) -> Hold? {
 }
 
 // The earliest opening that this applies to, among waiters that have a start or those that don't.
-pub fn Hold.threshold(self, has_start: Bool) -> Int {
+fn Hold.threshold(self, has_start: Bool) -> Int {
   claim every waiter: Attempt {
     if waiter.has_start() == has_start { @applies_to(waiter) == (result <= waiter.opening()) }
   }
@@ -123,7 +123,27 @@ pub fn Hold.threshold(self, has_start: Bool) -> Int {
   }
 }
 
-// Of holds that are in order of their thresholds, the last that applies to the waiter.
-pub fn hold_on(holds: [Hold], waiter: Attempt) -> Hold? {
-  holds[..holds.partition_point(hold => hold.applies_to(waiter))].last()
+// Thousands of waiters may each face thousands of holds, so this prepares them for `leader_on`. It
+// puts them in the order in which they begin to apply, to waiters that have a start or to those
+// that don't, and keeps the ones that outrank all before them.
+pub fn leaders<K: Ordered>(
+  take holds: List<Hold>,
+  has_start: Bool,
+  rank: fn(Hold) -> K,
+) -> List<Hold> {
+  claim every hold in result { (old holds).has(hold) }
+
+  holds.sort_by_int(hold => hold.threshold(has_start))
+  var kept = List<Hold>()
+  for hold in holds {
+    if kept.last() is some(leader) and rank(hold) <= rank(leader) { continue }
+    kept.push(hold)
+  }
+
+  kept
+}
+
+// Of the leaders that apply to the waiter, the one with the highest rank.
+pub fn leader_on(leading: [Hold], waiter: Attempt) -> Hold? {
+  leading[..leading.partition_point(hold => hold.applies_to(waiter))].last()
 }
