@@ -1,4 +1,4 @@
-// Pairs the start and end markers that one stage left in one folder.
+// Pairs the start and end markers of one try. src/tries.stet puts a job's tries together.
 part proofs/attempts
 
 import ./timing { Span, Time }

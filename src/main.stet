@@ -5,6 +5,7 @@ import system
 import ./plan
 import ./report/report
 import ./scan
+import ./search
 import ./timing { Unit }
 
 // The survey changes no file.
@@ -30,7 +31,8 @@ fn main() -> u8 {
     return refuse(match e {
       io.Error(failure) => "{failure}"
       plan.Mistake(mistake) => "line {mistake.line_number} of the plan: {mistake.message}"
-      scan.AmbiguousMarker(marker) => "'{marker.path}' both starts and ends stage '{marker.stage}'"
+      search.AmbiguousMarker(marker) =>
+        "'{marker.path}' both starts and ends stage '{marker.stage}'"
     })
   }
 

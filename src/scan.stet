@@ -3,11 +3,9 @@
 import file_trees { WalkAction, WalkEntry }
 import io
 import system
-import ./attempts { Marker, Side }
-import ./labels { Label, text_of }
-import ./pattern { Pattern }
-import ./plan { Plan, Stage }
+import ./plan { Plan }
 import ./runs { Job, Run }
+import ./search { Search, Unread }
 import ./timing { Time }
 import ./wild { WildMarker }
 
@@ -17,9 +15,6 @@ pub data Scan { run: Run, skipped: List<Skipped>, left_out: List<WildMarker> = [
 pub data Skipped { path: Text, reason: SkipReason }
 
 pub type SkipReason = link | unreadable(Text)
-
-// A file matches both the start and the end of one stage, so its start would pass for an end.
-pub data AmbiguousMarker { path: Text, stage: Text }
 
 pub fn scan(top: Path, take plan: Plan) -> Scan {
   var searches = plan.stages.map(stage => Search.new(stage)), skipped = List<Skipped>()
@@ -52,8 +47,8 @@ pub fn scan(top: Path, take plan: Plan) -> Scan {
       left_out.append(wild_markers)
 
       // Without its wild markers, such a task wouldn't have been seen.
-      if search.markers_name_tasks and paired.is_empty() and not task.has_unread_marker { continue }
-      jobs.push(Job { ..job, attempts: paired, has_hidden_marker: task.has_hidden_marker })
+      if search.markers_name_tasks and paired.is_empty() and task.unread is none { continue }
+      jobs.push(Job { ..job, attempts: paired, has_hidden_marker: task.unread is some(:withheld) })
     }
   }
 
@@ -69,12 +64,12 @@ fn visit(entry: WalkEntry, path: [Text], edit searches: List<Search>) -> WalkAct
     :found(kind) => {
       if searches.any(search => search.is_marker(path)) {
         time = modified_time(entry) catch e {
-          (reason, is_hidden) = match e {
-            io.Error(failure) => (SkipReason.unreadable("{failure.reason}"), true)
-            SkipReason(other) => (other, false)
+          (reason, why) = match e {
+            io.Error(failure) => (SkipReason.unreadable("{failure.reason}"), Unread.withheld)
+            SkipReason(other) => (other, Unread.unusable)
           }
 
-          for edit search in searches { search.note_unread_file(path, is_hidden) }
+          for edit search in searches { search.note_unread_file(path, why) }
           fail reason
         }
 
@@ -89,7 +84,7 @@ fn visit(entry: WalkEntry, path: [Text], edit searches: List<Search>) -> WalkAct
     :failed(reason) => {
       // Unless the walk could tell that it's a folder, it may be a marker.
       _ = file_trees.metadata_of(entry) catch _ {
-        for edit search in searches { search.note_unread_file(path, is_hidden: true) }
+        for edit search in searches { search.note_unread_file(path, :withheld) }
       }
 
       if searches.any(search => search.is_marker(path) or search.looks_inside(path)) {
@@ -107,113 +102,4 @@ fn modified_time(entry: WalkEntry) -> Time {
     file_trees.metadata_of(entry) else fail SkipReason.unreadable("it vanished during the survey")
   Time.of(metadata.modified.moment().ms())
     else fail SkipReason.unreadable("its time is outside the years 0 to 9999")
-}
-
-data FoundTask {
-  folder: List<Text>,
-  labels: List<Label>,
-  markers: List<Marker> = [],
-  has_unread_marker: Bool = false,
-  has_hidden_marker: Bool = false,
-}
-
-// The search for one stage's markers. Its patterns all begin at the top of the run.
-data Search {
-  stage: Text,
-  folders: Pattern,
-  starts: List<Pattern>,
-  ends: List<Pattern>,
-  try_depth: Size,
-  labels: List<Text>,
-  markers_name_tasks: Bool,
-  found: List<FoundTask> = [],
-  positions: Map<List<Label>, Size> = Map(),  // Where in `found` each task that a marker named is.
-}
-
-fn Search.new(stage: Stage) -> Search {
-  var search = Search {
-    stage: stage.name,
-    folders: stage.folders,
-    starts: stage.starts.map(marker => stage.folders.join(marker)),
-    ends: stage.ends.map(marker => stage.folders.join(marker)),
-    try_depth: stage.try_depth(),
-    labels: stage.labels,
-    markers_name_tasks: not stage.marker_labels().is_empty(),
-  }
-
-  search.note_folder([])  // The walk doesn't visit the top folder itself.
-  search
-}
-
-fn Search.is_start(self, path: [Text]) -> Bool { @starts.any(marker => marker.matches(path)) }
-
-fn Search.is_end(self, path: [Text]) -> Bool { @ends.any(marker => marker.matches(path)) }
-
-fn Search.is_marker(self, path: [Text]) -> Bool { @is_start(path) or @is_end(path) }
-
-fn Search.looks_inside(self, path: [Text]) -> Bool {
-  @starts.any(marker => marker.may_match_inside(path))
-    or @ends.any(marker => marker.may_match_inside(path))
-}
-
-fn Search.note_folder(edit self, path: [Text]) {
-  if @markers_name_tasks or @found.last() is some(latest) and latest.folder == path { return }
-  if @folders.matches(path) {
-    @found.push(FoundTask { folder: path, labels: @labels_of(@folders, path) })
-  }
-}
-
-fn Search.note_file(edit self, path: [Text], time: Time) {
-  side: Side = match (@is_start(path), @is_end(path)) {
-    (true, true) => fail AmbiguousMarker { path: path.join("/"), stage: @stage }
-    (true, false) => :start
-    (false, true) => :end
-    (false, false) => return
-  }
-
-  try_folder = copy path[@folders.names.size..][..@try_depth]
-  task = @task_of(path, side)
-  @found[task].markers.push(Marker { side, at: time, try_folder })
-}
-
-// A marker whose time can't be read still shows that its task is there.
-fn Search.note_unread_file(edit self, path: [Text], is_hidden: Bool) {
-  if not @is_marker(path) { return }
-  task = @task_of(path, if @is_start(path) { :start } else { :end })
-  @found[task].has_unread_marker = true
-  if is_hidden { @found[task].has_hidden_marker = true }
-}
-
-// Where in `found` a marker's task is. It's added if this is the first marker to name it.
-fn Search.task_of(edit self, path: [Text], side: Side) -> Size {
-  if not @markers_name_tasks {
-    return Size.of(@found.size - 1) else panic("the walk visits a folder just before its contents")
-  }
-
-  lines = if side is :start { @starts[..] } else { @ends[..] }
-  first = lines.first_where(marker => marker.matches(path)) else panic("the path is a marker")
-  labels = @labels_of(first, path)
-  position = copy @positions.get_or_insert(labels, @found.size)
-  if position == @found.size {
-    @found.push(FoundTask { folder: path[..@folders.names.size], labels })
-  }
-
-  position
-}
-
-// In the plan's order, which needn't be the pattern's.
-fn Search.labels_of(self, pattern: Pattern, path: [Text]) -> List<Label> {
-  if @labels.is_empty() { return [] }
-  given = pattern.read(path) else panic("the path matches")
-  @labels.map(name => Label {
-    name,
-    text: text_of(given, name) else panic("what names a task has each of its stage's labels"),
-  })
-}
-
-// Ties go to the first task, so their texts are put in the order that the walk gives folders'
-// names.
-fn Search.sort_tasks(edit self) {
-  if @labels.is_empty() { return }
-  @found.sort_by(task => task.labels.map(label => system.raw_name_bytes(label.text)))
 }

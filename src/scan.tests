@@ -10,6 +10,7 @@ import ./ledger
 import ./plain_sketches { make_overlapping_run }
 import ./reasons { Reason }
 import ./report/report
+import ./search { AmbiguousMarker }
 import ./sketches { Sketch, SketchedJob, Try, plain_runs }
 import ./slow_chain { expected_steps }
 import ./timing { format_length, format_time }
@@ -635,6 +636,13 @@ test "a marker is hidden if the walk can't even look at the entry that has its n
   file_details.chmod("run/tasks/a", 0o400)
   expect scanned().skipped.map(each => each.path) == ["tasks/a/done"]
   expect scanned().run.jobs[0].has_hidden_marker
+}
+
+test "a withheld marker stays hidden if another of its task's has an impossible date" {
+  write_tries()
+  stamp(each("s1/try-1/done", "s1/try-3/done"), FileTime.from_seconds(Int.max_value()))
+  file_details.chmod("run/s1/try-2", 0o400)
+  expect scan_with("stage fit|start try-*/started|end try-*/done").run.jobs[0].has_hidden_marker
 }
 
 test "a marker with a wild or impossible date isn't hidden" {
