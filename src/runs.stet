@@ -8,6 +8,10 @@ import ./timing { Span, Time }
 // A task is known by its labels, wherever its files are. Without any, it's known by its folder.
 pub type Task = folder(List<Text>) | labels(List<Label>)
 
+pub fn Task.new(folder: [Text], labels: [Label]) -> Task {
+  if labels.is_empty() { :folder(folder) } else { :labels(labels) }
+}
+
 pub fn Task.name(self) -> Text {
   match self {
     :folder(names) => if names.is_empty() { "." } else { names.join("/") }
@@ -24,9 +28,7 @@ pub data Job {
   has_hidden_marker: Bool = false,  // A folder listed one of its markers, but withheld the time.
 } where are_in_order(attempts)
 
-pub fn Job.task(self) -> Task {
-  if @labels.is_empty() { :folder(@folder) } else { :labels(@labels) }
-}
+pub fn Job.task(self) -> Task { Task.new(@folder, @labels) }
 
 pub fn Job.task_name(self) -> Text { @task().name() }
 

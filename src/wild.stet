@@ -1,6 +1,6 @@
 // Leaves out the markers that are dated too far from the rest of the run to be believed.
 import ./attempts { Attempt, Marker, Side, are_in_order, count_found, count_used }
-import ./runs { Job, Task }
+import ./runs { Task }
 import ./timing { Time }
 import ./tries
 
@@ -21,7 +21,12 @@ pub fn median(times: [Time]) -> Time? {
 }
 
 // Makes one job's attempts from its markers, and returns the wild ones beside them.
-pub fn sift(job: Job, markers: [Marker], middle: Time) -> (List<Attempt>, List<WildMarker>) {
+pub fn sift(
+  stage: Size,
+  task: Task,
+  markers: [Marker],
+  middle: Time,
+) -> (List<Attempt>, List<WildMarker>) {
   // Every marker is used once or left out.
   claim every side: Side {
     every at: Time {
@@ -38,8 +43,8 @@ pub fn sift(job: Job, markers: [Marker], middle: Time) -> (List<Attempt>, List<W
   }
 
   claim every wild in result.1 {
-    wild.stage == job.stage
-      and wild.task == job.task()
+    wild.stage == stage
+      and wild.task == task
       and wild.distance == (wild.at - middle).abs()
       and wild.distance > 365 * 86_400_000
   }
@@ -53,8 +58,8 @@ pub fn sift(job: Job, markers: [Marker], middle: Time) -> (List<Attempt>, List<W
   kept = markers.filter(marker => not is_wild(marker, middle))
   left_out = markers.filter(marker => is_wild(marker, middle)).map(marker => {
     WildMarker {
-      stage: job.stage,
-      task: job.task(),
+      stage,
+      task,
       side: marker.side,
       at: marker.at,
       distance: (marker.at - middle).abs(),

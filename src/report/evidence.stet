@@ -2,8 +2,8 @@
 import ../attempts { Attempt }
 import ../clocks { Fault }
 import ../runs { Job, Run }
-import ../scan { Skipped }
 import ../timing { Unit, format_length, format_time }
+import ../walk { Skipped }
 import ../wild { WildMarker }
 import ./layout { listing }
 
