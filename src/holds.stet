@@ -133,6 +133,7 @@ pub fn leaders<K: Ordered>(
 ) -> List<Hold> {
   claim every hold in result { (old holds).has(hold) }
 
+  if holds.size <= 1 { return holds }  // Most tasks have one attempt, and need no new list.
   holds.sort_by_int(hold => hold.threshold(has_start))
   var kept = List<Hold>()
   for hold in holds {
