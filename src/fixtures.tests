@@ -9,21 +9,15 @@ pub fn timed(from: Time, to: Time) -> Attempt { :timed(Span { from, to }) }
 
 pub fn reversed(start: Time, end: Time) -> Attempt { :reversed(Reversal { start, end }) }
 
+// Tests write a plan as a list of parts, usually one for each stage, with | between their lines.
+pub fn plan_text(parts: [Str]) -> Text { parts.join("|").replace("|", "\n") }
+
 // Each task does a and then b. At the top, merge waits for every b.
-const pipeline = """
-  stage a
-    start s
-    end e
-  stage b
-    start s
-    end e
-    after a
-  stage merge
-    in .
-    start s
-    end e
-    after b
-  """
+const pipeline = plan_text([
+  "stage a|start s|end e",
+  "stage b|start s|end e|after a",
+  "stage merge|in .|start s|end e|after b",
+])
 
 pub fn job_of(stage: Size, task: Str, attempts: [Attempt]) -> Job {
   Job { stage, folder: if task == "." { [] } else { [task] }, attempts }

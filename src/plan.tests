@@ -1,4 +1,4 @@
-import ./fixtures { spellings }
+import ./fixtures { plan_text, spellings }
 
 fn path_of(names: [Str]) -> Pattern {
   Pattern { names: names.map(name => NamePattern.parse(name)) }
@@ -60,20 +60,22 @@ test "a mistake is refused with its line" {
   expect refusal("{stage_a}stop e") == "5: expected 'stage', 'in', 'start', 'end' or 'after'"
 }
 
-// A plan with | for each line break.
-fn lines(text: Str) -> Text { text.replace("|", "\n") }
-
 test "a stage's labels are in the order that the plan first uses them" {
   first = `stage a|start {z}.{y}|in {x}/{y}|end {z}.e # {w}`
-  stages =
-    parse(lines(first + `|stage b|in {w}/{x}_{z}|start s|end e|stage c|start s|end e`)).stages
+  stages = parse(plan_text([
+    first,
+    `stage b|in {w}/{x}_{z}|start s|end e`,
+    "stage c|start s|end e",
+  ])).stages
   expect stages.map(stage => stage.labels.join(" ")) == ["z y x", "z x w", ""]
 }
 
 test "one name can't have a label twice" {
-  expect refusal(lines(`stage a|in p/{d}-{d}|start s|end e`)) == "2: one name has label 'd' twice"
-  expect refusal(lines(`stage a|in {d}|start s|end {d}{d}`)) == "4: one name has label 'd' twice"
-  expect refusal(lines(`stage a|in {d}/{d}-\{d}-{D}|start {d}|end e`)) == "accepted"
+  expect refusal(plan_text([`stage a|in p/{d}-{d}|start s|end e`]))
+    == "2: one name has label 'd' twice"
+  expect refusal(plan_text([`stage a|in {d}|start s|end {d}{d}`]))
+    == "4: one name has label 'd' twice"
+  expect refusal(plan_text([`stage a|in {d}/{d}-\{d}-{D}|start {d}|end e`])) == "accepted"
 }
 
 test "a label that's not in 'in' has to be in every start and end" {
@@ -82,9 +84,9 @@ test "a label that's not in 'in' has to be in every start and end" {
     (`start s|end {lane}.e`, 3),
     (`start {lane}/s|end {lane}.e|end failed`, 5),
   )
-  expect refusal(lines(`stage a|in logs/{s}|` + markers))
+  expect refusal(plan_text([`stage a|in logs/{s}`, markers]))
     == "{number}: label 'lane' isn't in 'in', so every 'start' and 'end' needs it"
-  expect refusal(lines(`stage a|start {s}.{lane}|end {lane}/e|in {s}`)) == "accepted"
+  expect refusal(plan_text([`stage a|start {s}.{lane}|end {lane}/e|in {s}`])) == "accepted"
 }
 
 test "a stage with labels can't have a wildcard in its 'in', even by default" {
@@ -93,9 +95,9 @@ test "a stage with labels can't have a wildcard in its 'in', even by default" {
     (`start {s}.s|end {s}.e|in log?`, 4),
     (`start {s}.s|end {s}.e`, 1),
   )
-  expect refusal(lines("stage a|{body}"))
+  expect refusal(plan_text(["stage a", body]))
     == "{number}: stage 'a' has labels, so it needs an 'in' with no '*' or '?'"
-  expect refusal(lines(`stage a|in \*\?/{s}|start s*|end e?`)) == "accepted"
+  expect refusal(plan_text([`stage a|in \*\?/{s}|start s*|end e?`])) == "accepted"
 }
 
 test "a dependency names an earlier stage that it can find" {
@@ -112,7 +114,8 @@ test "labels decide a wait if both stages have some, and else folders do" {
     (`a/{s}`, ".", Scope.nested),
     ("a/s?", `a/{s}/{c}`, Scope.nested),
   )
-  text = lines("stage a|in {awaited}|start s|end e|stage b|after a|in {waiter}|start s|end e")
+  text =
+    plan_text(["stage a|in {awaited}|start s|end e", "stage b|after a|in {waiter}|start s|end e"])
   expect parse(text).stages[1].after == [Dependency { stage: 0, scope }]
   expect parse("{text}\nafter all a").stages[1].after == [Dependency { stage: 0, scope: :all }]
 }

@@ -4,6 +4,7 @@ import system { FakeDisk, FileTime }
 import ./attempts { Attempt, pair }
 import ./chain
 import ./fixtures { timed }
+import ./disk { Obstacle, obstruct, scan_with, stamp, touch, work_and_merge, write_jobs }
 import ./hidden { may_await_hidden }
 import ./labelled_sketches { Layout, make_labelled_run }
 import ./ledger
@@ -17,27 +18,6 @@ import ./timing { format_length, format_time }
 
 with Fs, Disk, FileInfo, FileControl = FakeDisk.new()
 
-const plan_text = """
-  stage work
-    in tasks/*
-    start try-*/start
-    end done
-  stage merge
-    in .
-    start merge.start
-    end merge.done
-  """
-
-fn stamp(name: Str, time: FileTime) {
-  top: Path = "run"
-  Fs.write_file("run/{name}", [])
-  file_details.set_times(top.inside(name) else panic("the name is relative"), time, time)
-}
-
-fn touch(name: Str, ms: Int) { stamp(name, FileTime.of(Moment.from_ms(ms))) }
-
-fn scanned() -> Scan { scan("run", plan.parse(plan_text)) }
-
 test "each matching folder is a job, with its markers in order of time" {
   touch("tasks/a/try-9/start", 1)
   touch("tasks/a/try-10/start", 5)
@@ -47,8 +27,8 @@ test "each matching folder is a job, with its markers in order of time" {
   touch("tasks/.snapshot/done", 3)
   touch("tasks/readme", 4)
   touch("merge.done", 20)
-  expect scanned().skipped.is_empty()
-  expect scanned().run.jobs == [
+  expect scan_with(work_and_merge).skipped.is_empty()
+  expect scan_with(work_and_merge).run.jobs == [
     Job { stage: 0, folder: ["tasks", "a"], attempts: [:unended(1), timed(5, 9)] },
     Job { stage: 0, folder: ["tasks", "b"], attempts: [] },
     Job { stage: 1, folder: [], attempts: [:unstarted(20)] },
@@ -57,8 +37,8 @@ test "each matching folder is a job, with its markers in order of time" {
 
 test "every 'start' and 'end' line counts, and a file that matches two counts once" {
   for at, name in ["begun", "done", "second/begun", "failed/why"] { touch("t/{name}", at) }
-  lines = "start begun\nstart b*\nstart second/begun\nend done\nend failed/why"
-  expect scan("run", plan.parse("stage a\n{lines}")).run.jobs
+  stage = "stage a|start begun|start b*|start second/begun|end done|end failed/why"
+  expect scan_with([stage]).run.jobs
     == [Job { stage: 0, folder: ["t"], attempts: [timed(0, 1), timed(2, 3)] }]
 }
 
@@ -70,21 +50,20 @@ test "a backslash makes a leading dot, a slash or a space literal too" {
     (`begun\ `, "begun "),
   )
   touch("t/{name}", 1)
-  expect scan("run", plan.parse("stage a\nstart {written}\nend e")).run.jobs[0].attempts
-    == [:unended(1)]
+  expect scan_with(["stage a|start {written}|end e"]).run.jobs[0].attempts == [:unended(1)]
 }
 
 test "one file can end a stage and start the next" {
   touch("t/in", 1)
   touch("t/middle", 2)
   touch("t/out", 4)
-  two_stages = plan.parse("stage a\nstart in\nend middle\nstage b\nstart middle\nend out")
-  expect scan("run", two_stages).run.jobs.map(job => job.attempts[0]) == [timed(1, 2), timed(2, 4)]
+  found = scan_with(["stage a|start in|end middle", "stage b|start middle|end out"])
+  expect found.run.jobs.map(job => job.attempts[0]) == [timed(1, 2), timed(2, 4)]
 }
 
 test "one file can't start and end the same stage" {
   touch("t/job.start", 1)
-  expect scan("run", plan.parse("stage a\nstart job.start\nend job.*")) fails AmbiguousMarker {
+  expect scan_with(["stage a|start job.start|end job.*"]) fails AmbiguousMarker {
     path: "t/job.start",
     stage: "a",
   }
@@ -93,8 +72,8 @@ test "one file can't start and end the same stage" {
 test "a link to a task is reported, and is a task whose markers aren't counted twice" {
   touch("tasks/a/done", 9)
   file_details.make_symlink("a", "run/tasks/latest")
-  expect scanned().skipped == [Skipped { path: "tasks/latest", reason: :link }]
-  expect scanned().run.jobs.filter(job => job.stage == 0) == [
+  expect scan_with(work_and_merge).skipped == [Skipped { path: "tasks/latest", reason: :link }]
+  expect scan_with(work_and_merge).run.jobs.filter(job => job.stage == 0) == [
     Job { stage: 0, folder: ["tasks", "a"], attempts: [:unstarted(9)] },
     Job { stage: 0, folder: ["tasks", "latest"], attempts: [] },
   ]
@@ -103,7 +82,7 @@ test "a link to a task is reported, and is a task whose markers aren't counted t
 test "a link that's a marker is still reported if it stands for other tasks' folder" {
   touch("store/a/done", 9)
   file_details.make_symlink("store", "run/tasks")
-  found = scan("run", plan.parse("{plan_text}\nstage fetch\nin .\nstart fetch.start\nend tasks"))
+  found = scan_with(work_and_merge + ["stage fetch|in .|start fetch.start|end tasks"])
   expect found.skipped == [Skipped { path: "tasks", reason: :link }]
   expect found.run.jobs.last()?.attempts is some([:unstarted(_)])
   expect found.run.obstacles == [["tasks"]]
@@ -113,58 +92,46 @@ test "an unreadable folder is reported, unless the plan has no use for it" {
   for name in ["tasks/a/done", "tasks/b/done", "private/done"] { touch(name, 9) }
   file_details.chmod("run/tasks/a", 0)
   file_details.chmod("run/private", 0)
-  expect scanned().skipped == [Skipped { path: "tasks/a", reason: :unreadable("access is denied") }]
-  expect scanned().run.jobs[1].attempts == [:unstarted(9)]
+  expect scan_with(work_and_merge).skipped
+    == [Skipped { path: "tasks/a", reason: :unreadable("access is denied") }]
+  expect scan_with(work_and_merge).run.jobs[1].attempts == [:unstarted(9)]
 }
 
 test "an unreadable task counts once, and a folder with a marker's name isn't entered" {
   for name in ["tasks/a/done/inside", "tasks/b/done"] { touch(name, 9) }
   file_details.chmod("run/tasks/a/done", 0)
   file_details.chmod("run/tasks/b", 0)
-  expect scanned().skipped.map(each => each.path) == ["tasks/b"]
-  expect scanned().run.jobs.map(job => job.task_name()) == ["tasks/a", "tasks/b", "."]
+  expect scan_with(work_and_merge).skipped.map(each => each.path) == ["tasks/b"]
+  expect scan_with(work_and_merge).run.jobs.map(job => job.task_name())
+    == ["tasks/a", "tasks/b", "."]
 }
 
 test "a marker whose time can't be read is reported and not used" {
   touch("tasks/a/done", 9)
   file_details.chmod("run/tasks/a", 0o400)
-  expect scanned().run.jobs[0].attempts.is_empty()
-  expect scanned().skipped
+  expect scan_with(work_and_merge).run.jobs[0].attempts.is_empty()
+  expect scan_with(work_and_merge).skipped
     == [Skipped { path: "tasks/a/done", reason: :unreadable("access is denied") }]
-  expect scanned().run.obstacles.is_empty()
+  expect scan_with(work_and_merge).run.obstacles.is_empty()
 }
 
 test "a time before 1970 is rounded down like any other" {
   stamp("merge.done", FileTime.from_nanos(-1))
-  expect scanned().run.jobs[0].attempts == [:unstarted(-1)]
+  expect scan_with(work_and_merge).run.jobs[0].attempts == [:unstarted(-1)]
 }
 
 test "a time that no calendar has is reported and not used" {
   stamp("merge.done", FileTime.from_seconds(each(300_000_000_000, Int.max_value())))
-  expect scanned().run.jobs[0].attempts.is_empty()
-  expect scanned().skipped[0].reason == :unreadable("its time is outside the years 0 to 9999")
-}
-
-// Leaves the jobs' files in the folder `below` the top.
-fn write_jobs(below: Str, jobs: [SketchedJob]) {
-  for job in jobs {
-    folder = if job.path == "." { "{below}" } else { "{below}/{job.path}" }
-    touch("{folder}/input", 99)
-    for try_number, each in job.tries {
-      stem = "{folder}/{job.prefix.replace("*", "{try_number}")}s{job.stage}"
-
-      // The names run against the times, which alone decide the order.
-      for number, at in each.starts.reversed() { touch("{stem}.start.{number}", at) }
-      for number, at in each.ends.reversed() { touch("{stem}.end.{number}", at) }
-    }
-  }
+  expect scan_with(work_and_merge).run.jobs[0].attempts.is_empty()
+  expect scan_with(work_and_merge).skipped[0].reason
+    == :unreadable("its time is outside the years 0 to 9999")
 }
 
 test "under any plan, each marker is found once, in its own stage and task" (seed: u64) {
   for index, whole in plain_runs(seed)[..3] {
     sketch = whole.seen()
     write_jobs("{index}", sketch.jobs)
-    found = scan("run/{index}", plan.parse(sketch.plan_text))
+    found = scan_with([sketch.plan_text], "{index}")
     expect found.run == sketch.run() and found.skipped.is_empty()
   }
 }
@@ -173,7 +140,7 @@ test "under any plan, tries that overlap keep their own attempts" (seed: u64) {
   var rng = random.new(seed)
   sketch = make_overlapping_run(edit rng).seen()
   write_jobs("all", sketch.jobs)
-  found = scan("run/all", plan.parse(sketch.plan_text)).run.jobs
+  found = scan_with([sketch.plan_text], "all").run.jobs
   expect found.size == sketch.jobs.size
   for index, job in sketch.jobs { expect_paired_by_try(found[index].attempts, job.tries) }
 }
@@ -182,32 +149,15 @@ test "under any plan, a link on the way to a marker is reported, whatever else i
   seed: u64,
 ) {
   sketch = plain_runs(seed)[0].seen()
-  top: Path = "run"
   for index, job in sketch.jobs.filter(each => each.path != ".") {
     names = job.path.split('/').list()
     for depth in 1..=names.size {
       (run, link) = ("{index}-{depth}", names[..depth].join("/"))
-      touch("{run}/{names[..depth - 1].map(name => "{name}/").join("")}input", 0)
-      file_details.make_symlink("elsewhere", top.inside("{run}/{link}") else panic("it's relative"))
+      obstruct("{run}/{link}", :link)
       for marker in ["start other", "start {link}", "end {link}", "end *", "end */*"] {
-        stages = plan.parse("{sketch.plan_text}stage extra\nin .\nstart s\nend e\n{marker}")
-        expect scan("run/{run}", stages).skipped == [Skipped { path: link, reason: :link }]
+        found = scan_with([sketch.plan_text, "stage extra|in .|start s|end e|{marker}"], run)
+        expect found.skipped == [Skipped { path: link, reason: :link }]
       }
-    }
-  }
-}
-
-type Obstacle = link | unreadable_folder
-
-fn obstruct(name: Str, obstacle: Obstacle) {
-  top: Path = "run"
-  path = top.inside(name) else panic("the name is relative")
-  touch("{name.cut_last('/').0}/input", 0)
-  match obstacle {
-    :link => file_details.make_symlink("elsewhere", path)
-    :unreadable_folder => {
-      touch("{name}/input", 0)
-      file_details.chmod(path, 0)
     }
   }
 }
@@ -216,7 +166,7 @@ fn obstruct(name: Str, obstacle: Obstacle) {
 fn expect_seen(below: Str, seen: Sketch, path: Str, obstacle: Obstacle) {
   write_jobs(below, seen.jobs.filter(job => job.path != path))
   obstruct("{below}/{path}", obstacle)
-  run = scan("run/{below}", plan.parse(seen.plan_text)).run
+  run = scan_with([seen.plan_text], below).run
   expect run.jobs == seen.run().jobs
   expect chain.trace_back(run) == expected_steps(run.jobs, seen.waits_for, seen.stranded)
   for job in 0..run.jobs.size {
@@ -240,19 +190,11 @@ test "under any plan, a wait is in doubt just if something that it awaited is ou
 
 test "an obstacle inside a task puts a wait in doubt just if it could hide an awaited marker" {
   // The last stage has a use for each of these paths, so the walk notes them all.
-  stages = """
-    stage fit
-      start try-*/started
-      end try-*/out/done
-    stage plot
-      in */plots
-      start started
-      end done
-      after fit
-    stage other
-      start */*/*/started
-      end */*/*/done
-    """
+  stages: List<Str> = [
+    "stage fit|start try-*/started|end try-*/out/done",
+    "stage plot|in */plots|start started|end done|after fit",
+    "stage other|start */*/*/started|end */*/*/done",
+  ]
   (path, wait) = each(
     ("s1/try-2", Reason.awaited_hidden),
     ("s1/try-2/out", Reason.awaited_hidden),
@@ -266,7 +208,7 @@ test "an obstacle inside a task puts a wait in doubt just if it could hide an aw
   }
 
   obstruct(path, each(Obstacle.all))
-  run = scan("run", plan.parse(stages)).run
+  run = scan_with(stages).run
   plot = chain.trace_back(run).last() else panic("the run has markers")
   expect run.obstacles.size == 1 and run.stage_name(run.jobs[plot.job]) == "plot"
   expect reasons_on_chain(run) == [:running, wait, :running]
@@ -322,7 +264,7 @@ test "under any plan, each wild marker is listed, and the rest of the report is 
     }
 
     (rows, others) = split_report(Scan { run: sketch.run(), skipped: [] })
-    expect split_report(scan("run/{index}", plan.parse(sketch.plan_text)))
+    expect split_report(scan_with([sketch.plan_text], "{index}"))
       == ((rows + wild_rows).sorted(), others)
   }
 }
@@ -330,7 +272,7 @@ test "under any plan, each wild marker is listed, and the rest of the report is 
 // Stage a ends with the file that stage b starts with.
 fn scan_two_stages(first: Int, middle: Int, last: Int) -> Scan {
   for (name, ms) in [("t/in", first), ("t/middle", middle), ("t/out", last)] { touch(name, ms) }
-  scan("run", plan.parse("stage a\nstart in\nend middle\nstage b\nstart middle\nend out"))
+  scan_with(["stage a|start in|end middle", "stage b|start middle|end out"])
 }
 
 test "a marker is kept at exactly 365 days from the median, and no further" {
@@ -354,20 +296,20 @@ test "a file counts once for each stage that it marks, toward the median and in 
 test "a link that's left out as a marker still stands in a folder's place" {
   for name in ["merge.start", "merge.done"] { touch(name, 0) }
   file_details.make_symlink("store", "run/tasks")
-  found = scan("run", plan.parse("{plan_text}\nstage fetch\nin .\nstart fetch.start\nend tasks"))
+  found = scan_with(work_and_merge + ["stage fetch|in .|start fetch.start|end tasks"])
   expect found.left_out.size == 1 and found.run.obstacles == [["tasks"]]
 }
 
 // A stage's lines, and where its markers go. # stands for a try's number.
-table TryPaths | lines: Str                             | start: Str | end: Str    | has_tries: Bool {
-  plain        | "start t*/s*\nend t*/e*"               | "t#/s"     | "t#/e"      | true
-  outer        | "start */t/s*\nend ./*/t/e*"           | "#/t/s"    | "#/t/e"     | true
-  inner        | "start t/*/s*\nend t/*/out/e*"         | "t/#/s"    | "t/#/out/e" | true
-  forked       | "start t*/a/s*\nend t*/b/e*\nend t*/x" | "t#/a/s"   | "t#/b/e"    | true
-  unalike      | "start t*/s*\nend t?/e*"               | "t#/s"     | "t#/e"      | false
-  one_folder   | "start t/*/s*\nend t/?/e*"             | "t/#/s"    | "t/#/e"     | false
-  stray_line   | "start t*/s*\nend t*/e*\nend x"        | "t#/s"     | "t#/e"      | false
-  file_names   | "start s*\nend e*"                     | "s#-"      | "e#-"       | false
+table TryPaths | lines: Str                           | start: Str | end: Str    | has_tries: Bool {
+  plain        | "start t*/s*|end t*/e*"              | "t#/s"     | "t#/e"      | true
+  outer        | "start */t/s*|end ./*/t/e*"          | "#/t/s"    | "#/t/e"     | true
+  inner        | "start t/*/s*|end t/*/out/e*"        | "t/#/s"    | "t/#/out/e" | true
+  forked       | "start t*/a/s*|end t*/b/e*|end t*/x" | "t#/a/s"   | "t#/b/e"    | true
+  unalike      | "start t*/s*|end t?/e*"              | "t#/s"     | "t#/e"      | false
+  one_folder   | "start t/*/s*|end t/?/e*"            | "t/#/s"    | "t/#/e"     | false
+  stray_line   | "start t*/s*|end t*/e*|end x"        | "t#/s"     | "t#/e"      | false
+  file_names   | "start s*|end e*"                    | "s#-"      | "e#-"       | false
 }
 
 // Tries begin `gap` apart. Their markers are close together, and often missing or out of order.
@@ -404,7 +346,7 @@ test "markers are paired within each try if the patterns share folders, and else
       }
     }
 
-    jobs = scan("run/{layout.name}", plan.parse("stage a\n{layout.lines}")).run.jobs
+    jobs = scan_with(["stage a", layout.lines], layout.name).run.jobs
     for task, tries in tasks {
       found = jobs[task].attempts
       starts = tries.flat_map(each => each.starts).sorted()
@@ -420,16 +362,13 @@ test "markers are paired within each try if the patterns share folders, and else
   }
 }
 
-// Scans with a plan that has | for each line break.
-fn scan_with(lines: Str) -> Scan { scan("run", plan.parse(lines.replace("|", "\n"))) }
-
 fn tasks_in(found: Scan) -> List<(Text, List<Attempt>)> {
   found.run.jobs.map(job => (job.task_name(), job.attempts))
 }
 
 test "if all the labels are in 'in', each matching folder is a task" {
   for at, name in ["s1/s1.start", "s1/s2.done", "s2/input"] { touch("align/{name}", at) }
-  expect tasks_in(scan_with(`stage a|in align/{s}|start {s}.start|end {s}.done`))
+  expect tasks_in(scan_with([`stage a|in align/{s}|start {s}.start|end {s}.done`]))
     == [("s=s1", [:unended(0)]), ("s=s2", [])]
 }
 
@@ -438,7 +377,7 @@ test "otherwise the tasks are those that markers name, and each keeps its own" {
     touch(name, at)
   }
 
-  found = scan_with(`stage a|in {batch}|start start/{s}|end done/{s}`)
+  found = scan_with([`stage a|in {batch}|start start/{s}|end done/{s}`])
   expect tasks_in(found) == [
     ("batch=b1,s=x", [timed(0, 3)]),
     ("batch=b1,s=y", [:unended(1)]),
@@ -450,12 +389,12 @@ test "otherwise the tasks are those that markers name, and each keeps its own" {
 test "the first line that a file matches gives its labels" {
   touch("x.1.s", 0)
   (lines, task) = each((`start {a}.s|start {a}.*.s`, "a=x.1"), (`start {a}.*.s|start {a}.s`, "a=x"))
-  expect tasks_in(scan_with(`stage a|in .|end {a}.e|` + lines)) == [(task, [:unended(0)])]
+  expect tasks_in(scan_with([`stage a|in .|end {a}.e`, lines])) == [(task, [:unended(0)])]
 }
 
 test "a file can't start one task and end another" {
   touch("logs/s1.done.log", 0)
-  expect scan_with(`stage a|in logs|start {s}.log|end {s}.done.log`) fails AmbiguousMarker {
+  expect scan_with([`stage a|in logs|start {s}.log|end {s}.done.log`]) fails AmbiguousMarker {
     path: "logs/s1.done.log",
     stage: "a",
   }
@@ -464,7 +403,7 @@ test "a file can't start one task and end another" {
 test "tasks are in order of their texts, with the labels as the plan first uses them" {
   for name in ["1_s10_x", "1_s1_x", "2_s1_x", "10_s1_x"] { touch("{name}/input", 0) }
   first = `stage a|in none/{sample}|start s|end e`
-  expect tasks_in(scan_with(first + `|stage b|in {chr}_{sample}_x|start s|end e`))
+  expect tasks_in(scan_with([first, `stage b|in {chr}_{sample}_x|start s|end e`]))
       .map(task => task.0)
     == ["sample=s1,chr=1", "sample=s1,chr=10", "sample=s1,chr=2", "sample=s10,chr=1"]
 }
@@ -474,7 +413,7 @@ test "a task has its own tries, even in folders that it shares" {
     touch(name, at)
   }
 
-  expect tasks_in(scan_with(`stage a|in .|start try-*/{s}.s|end try-*/{s}.e`))
+  expect tasks_in(scan_with([`stage a|in .|start try-*/{s}.s|end try-*/{s}.e`]))
     == [("s=x", [timed(0, 4), :unended(2)]), ("s=y", [timed(1, 3)])]
 }
 
@@ -482,18 +421,18 @@ const flat_stage = `stage a|in logs|start {s}.s|end {s}.e`
 
 test "a task that only wild markers name is only in their listing" {
   for (name, ms) in [("x.s", 1), ("x.e", 2), ("z.s", 3), ("z.e", 4)] { touch("logs/{name}", ms) }
-  (_, without) = split_report(scan_with(flat_stage))
+  (_, without) = split_report(scan_with([flat_stage]))
   touch("logs/y.e", 2 * year + 3)
   row = "a s=y 730d 00:00:00.000 end dated 1972-01-01 00:00:00.003"
     + " is far from the median, and was left out"
-  expect split_report(scan_with(flat_stage)) == ([row], without)
+  expect split_report(scan_with([flat_stage])) == ([row], without)
 }
 
 test "a marker whose time can't be read still names its task" {
   touch("logs/x.e", 1)
   stamp(each("logs/y.s", "logs/y.e"), FileTime.from_seconds(Int.max_value()))
-  expect tasks_in(scan_with(flat_stage)) == [("s=x", [:unstarted(1)]), ("s=y", [])]
-  expect scan_with(flat_stage).skipped.size == 1
+  expect tasks_in(scan_with([flat_stage])) == [("s=x", [:unstarted(1)]), ("s=y", [])]
+  expect scan_with([flat_stage]).skipped.size == 1
 }
 
 test "in any layout, each marker is found once, in the task that its labels name" (seed: u64) {
@@ -502,7 +441,7 @@ test "in any layout, each marker is found once, in the task that its labels name
     sketch = make_labelled_run(edit rng, Layout.all).seen()
     write_jobs("{index}", sketch.jobs)
     touch("{index}/input", 0)
-    found = scan("run/{index}", plan.parse(sketch.plan_text))
+    found = scan_with([sketch.plan_text], "{index}")
     expect found.run == sketch.run() and found.skipped.is_empty()
   }
 }
@@ -522,7 +461,7 @@ test "in any layout, a wait is in doubt just if a marker that it awaited could b
 fn report_on(below: Str, plan_lines: Str, jobs: [SketchedJob]) -> (List<Text>, List<Text>) {
   write_jobs(below, jobs)
   touch("{below}/input", 0)
-  split_report(scan("run/{below}", plan.parse(plan_lines)))
+  split_report(scan_with([plan_lines], below))
 }
 
 test "the report is the same whether stages share the samples' folders or have their own" (
@@ -589,8 +528,8 @@ test "a task's own wait is in doubt just if an obstacle is on the way to a marke
   }
 
   // The other stage has a use for each of these paths, so the walk notes them all.
-  stages = "stage fit|in {folders}|start {pattern}started|end {pattern}done"
-    + "|stage other|in .|start */*/*/*/s|end */*/*/*/e"
+  fit = "stage fit|in {folders}|start {pattern}started|end {pattern}done"
+  other = "stage other|in .|start */*/*/*/s|end */*/*/*/e"
   obstacle = each(Obstacle.all)
   for index, path in places.keys().filter(place => not own.starts_with("{place}/")) {
     for at, (number, name) in [("1", "started"), ("1", "done"), ("3", "started"), ("3", "done")] {
@@ -598,7 +537,7 @@ test "a task's own wait is in doubt just if an obstacle is on the way to a marke
     }
 
     obstruct("{index}/{path}", obstacle)
-    run = scan("run/{index}", plan.parse(stages.replace("|", "\n"))).run
+    run = scan_with([fit, other], "{index}").run
     wait: Reason = if own.replace("#", "2").starts_with("{path}/") {
       :own_hidden
     } else {
@@ -618,7 +557,7 @@ fn write_tries() {
 }
 
 fn reasons_in_tries() -> List<Reason> {
-  reasons_on_chain(scan_with("stage fit|start try-*/started|end try-*/done").run)
+  reasons_on_chain(scan_with(["stage fit|start try-*/started|end try-*/done"]).run)
 }
 
 test "a try that can be listed but not entered puts its own task's waits in doubt" {
@@ -634,15 +573,15 @@ test "a try that can be listed but not entered puts its own task's waits in doub
 test "a marker is hidden if the walk can't even look at the entry that has its name" {
   touch("tasks/a/done/inside", 9)
   file_details.chmod("run/tasks/a", 0o400)
-  expect scanned().skipped.map(each => each.path) == ["tasks/a/done"]
-  expect scanned().run.jobs[0].has_hidden_marker
+  expect scan_with(work_and_merge).skipped.map(each => each.path) == ["tasks/a/done"]
+  expect scan_with(work_and_merge).run.jobs[0].has_hidden_marker
 }
 
 test "a withheld marker stays hidden if another of its task's has an impossible date" {
   write_tries()
   stamp(each("s1/try-1/done", "s1/try-3/done"), FileTime.from_seconds(Int.max_value()))
   file_details.chmod("run/s1/try-2", 0o400)
-  expect scan_with("stage fit|start try-*/started|end try-*/done").run.jobs[0].has_hidden_marker
+  expect scan_with(["stage fit|start try-*/started|end try-*/done"]).run.jobs[0].has_hidden_marker
 }
 
 test "a marker with a wild or impossible date isn't hidden" {
