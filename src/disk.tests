@@ -1,8 +1,10 @@
 // Helpers for the tests that scan a run on a fake disk. Their paths are relative to that run.
 import file_details
 import system { FakeDisk, FileTime }
+import ./attempts { Attempt }
 import ./fixtures { plan_text }
 import ./plan
+import ./report/report
 import ./scan { Scan }
 import ./sketches { SketchedJob }
 
@@ -57,4 +59,28 @@ pub fn obstruct(name: Str, obstacle: Obstacle) {
       file_details.chmod(path_of(name), 0)
     }
   }
+}
+
+// The rows under "Impossible orderings" in sorted order, and the report's other sections.
+pub fn split_report(found: Scan) -> (List<Text>, List<Text>) {
+  sections =
+    report.render(found, Moment.from_ms(1000), 1000, 5, :millisecond).split_text("\n\n").list()
+  lines = sections.first_where(part => part.starts_with("Impossible"))?.lines() else []
+  rows = lines[min(2, lines.size)..].map(line => line.words().list().join(" "))
+  (
+    rows.sorted(),
+    sections.filter(part => not part.starts_with("Impossible")).map(part => Text(part)),
+  )
+}
+
+// Leaves the jobs' files in the folder `below` the top, and reports on them.
+pub fn report_on(below: Str, plan_lines: Str, jobs: [SketchedJob]) -> (List<Text>, List<Text>) {
+  write_jobs(below, jobs)
+  touch("{below}/input", 0)
+  split_report(scan_with([plan_lines], below))
+}
+
+// Each job's task and its attempts.
+pub fn tasks_in(found: Scan) -> List<(Text, List<Attempt>)> {
+  found.run.jobs.map(job => (job.task_name(), job.attempts))
 }

@@ -1,20 +1,18 @@
 import file_details
 import random { Rng }
 import system { FakeDisk, FileTime }
-import ./attempts { Attempt, pair }
 import ./chain
 import ./fixtures { timed }
-import ./disk { Obstacle, obstruct, scan_with, stamp, touch, work_and_merge, write_jobs }
+import ./disk {
+  Obstacle, obstruct, report_on, scan_with, stamp, tasks_in, touch, work_and_merge, write_jobs,
+}
 import ./hidden { may_await_hidden }
 import ./labelled_sketches { Layout, make_labelled_run }
 import ./ledger
-import ./plain_sketches { make_overlapping_run }
 import ./reasons { Reason }
-import ./report/report
 import ./search { AmbiguousMarker }
 import ./sketches { Sketch, SketchedJob, Try, plain_runs }
 import ./slow_chain { expected_steps }
-import ./timing { format_length, format_time }
 
 with Fs, Disk, FileInfo, FileControl = FakeDisk.new()
 
@@ -136,15 +134,6 @@ test "under any plan, each marker is found once, in its own stage and task" (see
   }
 }
 
-test "under any plan, tries that overlap keep their own attempts" (seed: u64) {
-  var rng = random.new(seed)
-  sketch = make_overlapping_run(edit rng).seen()
-  write_jobs("all", sketch.jobs)
-  found = scan_with([sketch.plan_text], "all").run.jobs
-  expect found.size == sketch.jobs.size
-  for index, job in sketch.jobs { expect_paired_by_try(found[index].attempts, job.tries) }
-}
-
 test "under any plan, a link on the way to a marker is reported, whatever else it matches" (
   seed: u64,
 ) {
@@ -214,158 +203,6 @@ test "an obstacle inside a task puts a wait in doubt just if it could hide an aw
   expect reasons_on_chain(run) == [:running, wait, :running]
 }
 
-const year = 365 * 86_400_000
-
-// Sketches last a few milliseconds, so a move by one year lands just inside, on or past the limit.
-fn misdated(edit rng: Rng, times: [Time], chance: F64) -> List<Time> {
-  times.map(
-    at => Time(at + year * if rng.chance(chance) { [-54, -1, 1, 13][rng.below(4)] } else { 0 })
-  )
-}
-
-// The rows under "Impossible orderings" in sorted order, and the report's other sections.
-fn split_report(found: Scan) -> (List<Text>, List<Text>) {
-  sections =
-    report.render(found, Moment.from_ms(1000), 1000, 5, :millisecond).split_text("\n\n").list()
-  lines = sections.first_where(part => part.starts_with("Impossible"))?.lines() else []
-  rows = lines[min(2, lines.size)..].map(line => line.words().list().join(" "))
-  (
-    rows.sorted(),
-    sections.filter(part => not part.starts_with("Impossible")).map(part => Text(part)),
-  )
-}
-
-test "under any plan, each wild marker is listed, and the rest of the report is as without it" (
-  seed: u64,
-) {
-  var rng = random.new(seed)
-  for index, chance in [0.02, 0.2, 0.7] {
-    var sketch = plain_runs(seed)[index].seen()
-    for edit job in sketch.jobs {
-      job = job.redated((_, times) => misdated(edit rng, times, chance))
-    }
-
-    write_jobs("{index}", sketch.jobs)
-    all = sketch.jobs.flat_map(job => job.times())
-    median = all.filter(at => 2 * all.count(other => other <= at) >= all.size).min() else continue
-    var wild_rows = List<Text>()
-    for edit job in sketch.jobs {
-      job = job.redated((side, times) => {
-        for at in times.filter(each => (each - median).abs() > year) {
-          distance = format_length((at - median).abs(), :millisecond)
-          wild_rows.push(
-            "s{job.stage} {job.path} {distance} {side.name} dated"
-              + " {format_time(at, :millisecond)} is far from the median, and was left out"
-          )
-        }
-
-        times.filter(at => median - year <= at <= median + year)
-      })
-    }
-
-    (rows, others) = split_report(Scan { run: sketch.run(), skipped: [] })
-    expect split_report(scan_with([sketch.plan_text], "{index}"))
-      == ((rows + wild_rows).sorted(), others)
-  }
-}
-
-// Stage a ends with the file that stage b starts with.
-fn scan_two_stages(first: Int, middle: Int, last: Int) -> Scan {
-  for (name, ms) in [("t/in", first), ("t/middle", middle), ("t/out", last)] { touch(name, ms) }
-  scan_with(["stage a|start in|end middle", "stage b|start middle|end out"])
-}
-
-test "a marker is kept at exactly 365 days from the median, and no further" {
-  expect scan_two_stages(-year, 0, year).left_out.is_empty()
-  expect scan_two_stages(-year - 1, 0, year + 1).left_out == [
-    WildMarker { stage: 0, task: :folder(["t"]), side: :start, at: -year - 1, distance: year + 1 },
-    WildMarker { stage: 1, task: :folder(["t"]), side: :end, at: year + 1, distance: year + 1 },
-  ]
-}
-
-test "a file counts once for each stage that it marks, toward the median and in the listing" {
-  expect scan_two_stages(0, 2 * year, 1).left_out.map(marker => (Int(marker.stage), marker.side))
-    == [(0, :end), (1, :start)]
-
-  // Counted once, the middle file would be the wild one here too.
-  expect scan_two_stages(2 * year, 0, 2 * year + 1).left_out
-      .map(marker => (Int(marker.stage), marker.side))
-    == [(0, :start), (1, :end)]
-}
-
-test "a link that's left out as a marker still stands in a folder's place" {
-  for name in ["merge.start", "merge.done"] { touch(name, 0) }
-  file_details.make_symlink("store", "run/tasks")
-  found = scan_with(work_and_merge + ["stage fetch|in .|start fetch.start|end tasks"])
-  expect found.left_out.size == 1 and found.run.obstacles == [["tasks"]]
-}
-
-// A stage's lines, and where its markers go. # stands for a try's number.
-table TryPaths | lines: Str                           | start: Str | end: Str    | has_tries: Bool {
-  plain        | "start t*/s*|end t*/e*"              | "t#/s"     | "t#/e"      | true
-  outer        | "start */t/s*|end ./*/t/e*"          | "#/t/s"    | "#/t/e"     | true
-  inner        | "start t/*/s*|end t/*/out/e*"        | "t/#/s"    | "t/#/out/e" | true
-  forked       | "start t*/a/s*|end t*/b/e*|end t*/x" | "t#/a/s"   | "t#/b/e"    | true
-  unalike      | "start t*/s*|end t?/e*"              | "t#/s"     | "t#/e"      | false
-  one_folder   | "start t/*/s*|end t/?/e*"            | "t/#/s"    | "t/#/e"     | false
-  stray_line   | "start t*/s*|end t*/e*|end x"        | "t#/s"     | "t#/e"      | false
-  file_names   | "start s*|end e*"                    | "s#-"      | "e#-"       | false
-}
-
-// Tries begin `gap` apart. Their markers are close together, and often missing or out of order.
-fn make_tries(edit rng: Rng, gap: Int) -> List<Try> {
-  List.filled_by(rng.between(1, 4), _ => {
-    from = gap * rng.below(6)
-    starts = List.filled_by([0, 1, 1, 1, 2][rng.below(5)], _ => Time(from + rng.below(4)))
-    ends = List.filled_by([0, 1, 1, 1, 2][rng.below(5)], _ => Time(from + rng.below(5)))
-    Try { starts: starts.sorted(), ends: ends.sorted() }
-  })
-}
-
-fn copies(among: [Attempt], attempt: Attempt) -> Int { among.count(each => each == attempt) }
-
-// The attempts are those that each try would give if it were the only one.
-fn expect_paired_by_try(found: [Attempt], tries: [Try]) {
-  own = tries.flat_map(each => each.attempts())
-  for attempt in found + own { expect copies(found, attempt) == copies(own, attempt) }
-}
-
-test "markers are paired within each try if the patterns share folders, and else by time" (
-  seed: u64,
-) {
-  var rng = random.new(seed)
-  for layout in TryPaths.all {
-    tasks = [1, 4, 4, 9].map(gap => make_tries(edit rng, gap))
-    for task, tries in tasks {
-      folder = "{layout.name}/{task}"
-      touch("{folder}/input", 0)
-      for number, each in tries {
-        for (name, times) in [(layout.start, each.starts), (layout.end, each.ends)] {
-          for index, at in times { touch("{folder}/{name.replace("#", "{number}")}{index}", at) }
-        }
-      }
-    }
-
-    jobs = scan_with(["stage a", layout.lines], layout.name).run.jobs
-    for task, tries in tasks {
-      found = jobs[task].attempts
-      starts = tries.flat_map(each => each.starts).sorted()
-      ends = tries.flat_map(each => each.ends).sorted()
-      expect found.filter_map(attempt => attempt.start()) == starts
-      expect found.filter_map(attempt => attempt.end()).sorted() == ends
-      if layout.has_tries {
-        expect_paired_by_try(found, tries)
-      } else {
-        expect found == pair(starts, ends)
-      }
-    }
-  }
-}
-
-fn tasks_in(found: Scan) -> List<(Text, List<Attempt>)> {
-  found.run.jobs.map(job => (job.task_name(), job.attempts))
-}
-
 test "if all the labels are in 'in', each matching folder is a task" {
   for at, name in ["s1/s1.start", "s1/s2.done", "s2/input"] { touch("align/{name}", at) }
   expect tasks_in(scan_with([`stage a|in align/{s}|start {s}.start|end {s}.done`]))
@@ -408,25 +245,7 @@ test "tasks are in order of their texts, with the labels as the plan first uses 
     == ["sample=s1,chr=1", "sample=s1,chr=10", "sample=s1,chr=2", "sample=s10,chr=1"]
 }
 
-test "a task has its own tries, even in folders that it shares" {
-  for at, name in ["try-1/x.s", "try-1/y.s", "try-2/x.s", "try-1/y.e", "try-1/x.e"] {
-    touch(name, at)
-  }
-
-  expect tasks_in(scan_with([`stage a|in .|start try-*/{s}.s|end try-*/{s}.e`]))
-    == [("s=x", [timed(0, 4), :unended(2)]), ("s=y", [timed(1, 3)])]
-}
-
 const flat_stage = `stage a|in logs|start {s}.s|end {s}.e`
-
-test "a task that only wild markers name is only in their listing" {
-  for (name, ms) in [("x.s", 1), ("x.e", 2), ("z.s", 3), ("z.e", 4)] { touch("logs/{name}", ms) }
-  (_, without) = split_report(scan_with([flat_stage]))
-  touch("logs/y.e", 2 * year + 3)
-  row = "a s=y 730d 00:00:00.000 end dated 1972-01-01 00:00:00.003"
-    + " is far from the median, and was left out"
-  expect split_report(scan_with([flat_stage])) == ([row], without)
-}
 
 test "a marker whose time can't be read still names its task" {
   touch("logs/x.e", 1)
@@ -458,12 +277,6 @@ test "in any layout, a wait is in doubt just if a marker that it awaited could b
   }
 }
 
-fn report_on(below: Str, plan_lines: Str, jobs: [SketchedJob]) -> (List<Text>, List<Text>) {
-  write_jobs(below, jobs)
-  touch("{below}/input", 0)
-  split_report(scan_with([plan_lines], below))
-}
-
 test "the report is the same whether stages share the samples' folders or have their own" (
   seed: u64,
 ) {
@@ -479,30 +292,6 @@ test "the report is the same whether stages share the samples' folders or have t
   }
 
   expect report_on("together", sketch.plan_text, sketch.jobs) == report_on("apart", lines, moved)
-}
-
-test "in any layout, the rest of the report is as it would be without the wild markers" (
-  seed: u64,
-) {
-  var rng = random.new(seed)
-  sketch = make_labelled_run(edit rng, Layout.all).seen()
-  var wild = copy sketch.jobs, tame = copy sketch.jobs, moved = 0
-  most = sketch.jobs.sum(job => job.times().size) / 3
-  for index, job in sketch.jobs {
-    count = job.times().size
-    if moved + count > most or not rng.chance(0.3) { continue }
-    moved += count
-    wild[index] = job.redated((side, times) => {
-      times.map(at => Time(if side is :start { at - 2 * year } else { at + 2 * year }))
-    })
-
-    tame[index].tries = []
-  }
-
-  (rows, others) = report_on("wild", sketch.plan_text, wild)
-  expect rows.count(row => row.ends_with("left out")) == moved
-  expect (rows.filter(row => not row.ends_with("left out")), others)
-    == report_on("tame", sketch.plan_text, tame)
 }
 
 fn reasons_on_chain(run: Run) -> List<Reason> {
