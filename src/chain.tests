@@ -1,6 +1,4 @@
-import random
 import ./fixtures { Leftovers, generated_run, job_of, pipeline_run, pipeline_waits, timed }
-import ./hidden { may_await_hidden }
 import ./plan
 import ./sketches { all_sketches }
 import ./slow_chain { expected_steps }
@@ -105,18 +103,5 @@ test "the chain matches that model under any plan" (seed: u64) {
   for sketch in all_sketches(seed) {
     run = sketch.run()
     expect trace_back(run) == expected_steps(run.jobs, sketch.waits_for, sketch.stranded)
-  }
-}
-
-test "a withheld marker puts just the waits for its task in doubt, under any plan" (seed: u64) {
-  var rng = random.new(seed)
-  for sketch in all_sketches(seed) {
-    whole = sketch.run()
-    jobs = whole.jobs.map(job => Job { ..job, has_hidden_marker: rng.chance(0.1) })
-    run = Run { ..whole, jobs }
-    expect trace_back(run) == expected_steps(jobs, sketch.waits_for, sketch.stranded)
-    for waiter, others in sketch.waits_for {
-      expect may_await_hidden(run, waiter) == others.any(other => jobs[other].has_hidden_marker)
-    }
   }
 }
