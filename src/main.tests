@@ -1,8 +1,20 @@
 // These tests run the real main on a simulated machine.
 import file_details
 import server/scenarios { CommandResult, main_host, run_command, write_file }
+import ./fixtures { plan_text }
 
-const plan_text = """
+// Runs the scene on a machine that has this plan, as `plan_text` takes it, and a run with no
+// markers.
+pub fn with_plan(plan: [Str], scene: fn()) {
+  scenarios.run(
+    main,
+    autostart: false,
+    files: [("plan", plan_text(plan)), ("run/notes", "")],
+    scene,
+  )
+}
+
+const first_plan = """
   stage work
     start start*
     end done*
@@ -22,7 +34,7 @@ fn touch(name: Str, minutes: Int, past: Duration = 0s) {
 }
 
 fn with_run(markers: [(Str, Int)], scene: fn()) {
-  scenarios.run(main, autostart: false, files: [("plan", plan_text), ("run/notes", "")], () => {
+  scenarios.run(main, autostart: false, files: [("plan", first_plan), ("run/notes", "")], () => {
     for (name, minutes) in markers { touch(name, minutes) }
     scene()
   })
@@ -48,161 +60,10 @@ const busy_run: [(Str, Int); 9] = [
   ("merge.done", 120),
 ]
 
-test "the overview gives the run's extent" with scenarios {
-  with_run(busy_run, () => {
-    expect section("Run") == """
-      Run of 4 tasks over 02:00:00.000
-        from 2020-01-01 00:00:00.000 to 2020-01-01 02:00:00.000. All times are UTC.
-      """
-  })
-}
-
-test "the chart shows the active tasks, and idle stretches are listed" with scenarios {
-  with_run(busy_run, () => {
-    expect section("Tasks active", "--rows 4") == """
-      Tasks active, in rows of 00:30:00.000
-        from                     mean  peak  unsure  # mean, - peak
-        2020-01-01 00:00:00.000   1.5     2       1  ##############################----------
-        2020-01-01 00:30:00.000   1.0     1       0  ####################
-        2020-01-01 01:00:00.000   0.0     0       0
-        2020-01-01 01:30:00.000   1.0     1       0  ####################
-      """
-    expect section("Idle") == """
-      Idle stretches: 1
-        from                           length  unsure tasks
-        2020-01-01 01:00:00.000  00:30:00.000             0
-      """
-  })
-}
-
 test "--top and --rows have no upper limit" with scenarios {
   with_run([("a/start", 1)], () => {
     most = Int.max_value()
     expect section("Missing", "--top {most} --rows {most}").lines().size == 4
-  })
-}
-
-test "a run with one marker has no chart" with scenarios {
-  with_run([("a/start", 1)], () => { expect section("Tasks") == "Tasks active: no time passed" })
-}
-
-test "stages are summarized, and stragglers named" with scenarios {
-  with_run(busy_run, () => {
-    expect section("Stages\n") == """
-      Stages
-        stage  tasks  timed        median       longest
-        work       3      3  00:10:00.000  00:55:00.000
-        merge      1      1  00:30:00.000  00:30:00.000
-      """
-    expect section("Stragglers") == """
-      Stragglers: 1
-        stage  task        worked   over median
-        work   c     00:55:00.000  00:45:00.000
-      """
-  })
-}
-
-test "the chain is printed with its totals" with scenarios {
-  with_run(busy_run, () => {
-    expect section("Chain") == """
-      Chain of waits that determined the finish
-        stage  task  from                           length  spent
-        work   c     2020-01-01 00:05:00.000  00:55:00.000  working
-        merge  .     2020-01-01 01:00:00.000  00:30:00.000  waiting (to start)
-        merge  .     2020-01-01 01:30:00.000  00:30:00.000  working
-      """
-    expect section("Time along") == """
-      Time along the chain
-        spent          length   share
-        working  01:25:00.000   73.9%
-        waiting  00:30:00.000   26.1%
-        unknown  00:00:00.000    0.0%
-        span     01:55:00.000  100.0%
-      """
-    expect section("Stages that held") == """
-      Stages that held up the finish
-        stage  on the chain  share
-        merge  01:00:00.000  52.2%
-        work   00:55:00.000  47.8%
-      """
-  })
-}
-
-test "a chain with loose ends says so" with scenarios {
-  with_run([("a/input", 0), ("merge.start", 5)], () => {
-    expect section("Chain") == """
-      Chain of waits that determined the finish
-        stage  task  from        length  spent
-        merge  .     -     00:00:00.000
-        The chain is cut short: what its first stage waits for left no markers.
-        The last stage left no end, so the true finish is unknown.
-      """
-  })
-}
-
-test "retries are listed" with scenarios {
-  with_run(busy_run, () => {
-    expect section("Retries") == """
-      Retries: 1
-        stage  task  attempts  first to last
-        work   b            2   00:20:00.000
-      """
-  })
-}
-
-test "the longest retries come first, and only a last attempt can be missing a marker"
-    with scenarios {
-  markers: [(Str, Int); 9] = [
-    ("a/start.1", 0),
-    ("a/start.2", 5),
-    ("a/done", 6),
-    ("b/start.1", 8),
-    ("b/done.1", 10),
-    ("b/start.2", 15),
-    ("b/done.2", 15),
-    ("merge.start", 15),
-    ("merge.done", 20),
-  ]
-  with_run(markers, () => {
-    expect section("Retries") == """
-      Retries: 2
-        stage  task  attempts  first to last
-        work   b            2   00:07:00.000
-        work   a            2   00:05:00.000
-      """
-    expect section("Missing") == "Missing markers: none"
-  })
-}
-
-test "several idle stretches are added up" with scenarios {
-  with_run([("a/done", 0), ("b/start", 2), ("b/done", 3), ("merge.start", 8)], () => {
-    expect section("Idle") == """
-      Idle stretches: 2
-        from                           length  unsure tasks
-        2020-01-01 00:03:00.000  00:05:00.000             0
-        2020-01-01 00:00:00.000  00:02:00.000             0
-        00:07:00.000 in all
-      """
-  })
-}
-
-const skewed_run: [(Str, Int); 6] = [
-  ("a/start", 0),
-  ("a/done", 60),
-  ("b/start", 9),
-  ("b/done", 8),
-  ("merge.start", 57),
-  ("merge.done", 70),
-]
-
-test "impossible orderings are listed" with scenarios {
-  with_run(skewed_run, () => {
-    expect section("Impossible") == """
-      Impossible orderings: 2
-        stage  task            by  what
-        merge  .     00:03:00.000  is ahead of work (a), which it waits for
-        work   b     00:01:00.000  ends before it starts
-      """
   })
 }
 
@@ -244,19 +105,6 @@ test "stages fan out to subfolders and back, each within its own task" with scen
         stage  task            by  what
         part   a/2   00:01:00.000  is ahead of split (a), which it waits for
       """
-  })
-}
-
-test "missing markers are listed" with scenarios {
-  with_run([("a/start", 1), ("b/done", 2)], () => {
-    expect section("Missing") == """
-      Missing markers: 3
-        stage  task  last attempt
-        work   a     no end, started 2020-01-01 00:01:00.000
-        work   b     no start, ended 2020-01-01 00:02:00.000
-        merge  .     no start and no end
-      """
-    expect section("Missing", "--top 1").ends_with("00:01:00.000\n  and 2 more")
   })
 }
 
@@ -443,24 +291,6 @@ test "a wait is unknown if the folders of something it waited for are gone" with
         split  samples/s1  2020-01-01 00:00:00.000  00:05:00.000  working
         join   samples/s1  2020-01-01 00:05:00.000  01:35:00.000  unknown (a dependency has no end)
         join   samples/s1  2020-01-01 01:40:00.000  00:10:00.000  working
-      """
-  })
-}
-
-test "time isn't surely idle while an awaited stage with no markers may have run" with scenarios {
-  markers: [(Str, Int); 5] = [
-    ("a/start", 0),
-    ("a/done", 5),
-    ("b/input", 0),
-    ("merge.start", 100),
-    ("merge.done", 110),
-  ]
-  with_run(markers, () => {
-    expect section("Chain").contains("01:35:00.000  unknown (a dependency has no end)")
-    expect section("Idle") == """
-      Idle stretches: 1
-        from                           length  unsure tasks
-        2020-01-01 00:05:00.000  01:35:00.000             1
       """
   })
 }
