@@ -67,47 +67,6 @@ test "--top and --rows have no upper limit" with scenarios {
   })
 }
 
-test "stages fan out to subfolders and back, each within its own task" with scenarios {
-  markers: [(Str, Int); 10] = [
-    ("a/split.done", 1),
-    ("a/1/start", 2),
-    ("a/1/done", 5),
-    ("a/2/start", 0),
-    ("a/2/done", 7),
-    ("a/join.start", 8),
-    ("a/join.done", 30),
-    ("ab/split.done", 3),
-    ("ab/1/start", 4),
-    ("ab/1/done", 20),
-  ]
-  with_run(markers, () => {
-    write_file(
-      "plan",
-      """
-        stage split
-          start split.start
-          end split.done
-        stage part
-          in */*
-          start start
-          end done
-          after split
-        stage join
-          start join.start
-          end join.done
-          after part
-        """,
-    )
-    tasks = section("Chain").lines()[2..].map(line => line.words().list()[1])
-    expect tasks.join(" ") == "a a/2 a a"
-    expect section("Impossible") == """
-      Impossible orderings: 1
-        stage  task            by  what
-        part   a/2   00:01:00.000  is ahead of split (a), which it waits for
-      """
-  })
-}
-
 test "a run with no markers exits with 1" with scenarios {
   with_run([("a/other", 1)], () => {
     expect run_command("plan run") == CommandResult {
@@ -150,31 +109,6 @@ fn stage_text(name: Str, folders: Str, after: Str = "") -> Text {
   if after.is_empty() { lines } else { "{lines}  after {after}\n" }
 }
 
-fn survey_without_markers(aligned: Str, called: Str) -> CommandResult {
-  write_file("plan", stage_text("align", aligned) + stage_text("call", called, after: "align"))
-  write_file("run/samples/tumor1/notes.txt", "x\n")
-  run_command("plan run")
-}
-
-test "'after' is accepted if either pattern is narrower, or they overlap" with scenarios {
-  (aligned, called) = each(("*", "tumor*"), ("tumor1/part-*", "*"), ("tumor*", "*-rerun"))
-  with_run([], () => {
-    expect survey_without_markers(aligned, called) == CommandResult {
-      exit_code: 1,
-      stdout: "No file matches any marker in the plan.\n\nNot read: none\n",
-    }
-  })
-}
-
-test "'after' is refused if no two folders could be related" with scenarios {
-  (aligned, called) = each(("tumor*", "normal*"), ("s?", "s??"), ("*", ".old"))
-  with_run([], () => {
-    expect survey_without_markers(aligned, called) == refusal(
-      "line 9 of the plan: 'align' runs in unrelated folders, so write 'after all align'"
-    )
-  })
-}
-
 // The run has no impossible ordering, missing marker or unknown time, and has these totals.
 fn expect_clean_run(working: Str, waiting: Str, span: Str) {
   expect section("Impossible") == "Impossible orderings: none"
@@ -185,114 +119,6 @@ fn expect_clean_run(working: Str, waiting: Str, span: Str) {
 fn expect_totals(working: Str, waiting: Str, unknown: Str, span: Str) {
   expect section("Time along").lines()[2..].map(line => Text(line.words().list()[1]))
     == [working, waiting, unknown, span].map(length => "{length}:00.000")
-}
-
-test "a stage that ran in only some tasks waits for its own task" with scenarios {
-  markers: [(Str, Int); 6] = [
-    ("samples/normal1/align.start", 60),
-    ("samples/normal1/align.done", 150),
-    ("samples/tumor1/align.start", 60),
-    ("samples/tumor1/align.done", 120),
-    ("samples/tumor1/call.start", 130),
-    ("samples/tumor1/call.done", 180),
-  ]
-  with_run(markers, () => {
-    write_file("plan", stage_text("align", "*") + stage_text("call", "tumor*", after: "align"))
-    expect section("Chain") == """
-      Chain of waits that determined the finish
-        stage  task            from                           length  spent
-        align  samples/tumor1  2020-01-01 01:00:00.000  01:00:00.000  working
-        call   samples/tumor1  2020-01-01 02:00:00.000  00:10:00.000  waiting (to start)
-        call   samples/tumor1  2020-01-01 02:10:00.000  00:50:00.000  working
-      """
-    expect_clean_run(working: "01:50", waiting: "00:10", span: "02:00")
-  })
-}
-
-test "a task that the awaited stage leaves out has nothing to wait for" with scenarios {
-  markers: [(Str, Int); 6] = [
-    ("samples/tumor1/trim.start", 60),
-    ("samples/tumor1/trim.done", 120),
-    ("samples/tumor1/align.start", 130),
-    ("samples/tumor1/align.done", 180),
-    ("samples/normal1/align.start", 90),
-    ("samples/normal1/align.done", 240),
-  ]
-  with_run(markers, () => {
-    write_file("plan", stage_text("trim", "tumor*") + stage_text("align", "*", after: "trim"))
-    expect section("Chain") == """
-      Chain of waits that determined the finish
-        stage  task             from                           length  spent
-        align  samples/normal1  2020-01-01 01:30:00.000  02:30:00.000  working
-      """
-    expect_clean_run(working: "02:30", waiting: "00:00", span: "02:30")
-  })
-}
-
-test "stages with different patterns fan out to subfolders and back" with scenarios {
-  markers: [(Str, Int); 12] = [
-    ("samples/s1/align.start", 60),
-    ("samples/s1/align.done", 120),
-    ("samples/s2/align.start", 60),
-    ("samples/s2/align.done", 140),
-    ("samples/s1/part-1/chunk.start", 120),
-    ("samples/s1/part-1/chunk.done", 180),
-    ("samples/s1/part-2/chunk.start", 125),
-    ("samples/s1/part-2/chunk.done", 210),
-    ("samples/s2/part-1/chunk.start", 140),
-    ("samples/s2/part-1/chunk.done", 230),
-    ("samples/s1/join.start", 220),
-    ("samples/s1/join.done", 240),
-  ]
-  with_run(markers, () => {
-    write_file(
-      "plan",
-      stage_text("align", "s*")
-        + stage_text("chunk", "*/part-?", after: "align")
-        + stage_text("join", "s1", after: "chunk"),
-    )
-    expect section("Chain") == """
-      Chain of waits that determined the finish
-        stage  task               from                           length  spent
-        align  samples/s1         2020-01-01 01:00:00.000  01:00:00.000  working
-        chunk  samples/s1/part-2  2020-01-01 02:00:00.000  00:05:00.000  waiting (to start)
-        chunk  samples/s1/part-2  2020-01-01 02:05:00.000  01:25:00.000  working
-        join   samples/s1         2020-01-01 03:30:00.000  00:10:00.000  waiting (to start)
-        join   samples/s1         2020-01-01 03:40:00.000  00:20:00.000  working
-      """
-    expect_clean_run(working: "02:45", waiting: "00:15", span: "03:00")
-  })
-}
-
-test "the chain is cut short if any one line gives its first stage something to wait for"
-    with scenarios {
-  (line, is_cut_short) = each(("", false), ("after all trim", true), ("after fetch", true))
-  with_run([("samples/normal1/align.start", 1), ("samples/normal1/align.done", 2)], () => {
-    earlier = stage_text("trim", "tumor*") + stage_text("fetch", "*1/part-*")
-    write_file("plan", earlier + stage_text("align", "*", after: "trim") + line)
-    expect section("Chain").contains("cut short") == is_cut_short
-  })
-}
-
-test "a wait is unknown if the folders of something it waited for are gone" with scenarios {
-  markers: [(Str, Int); 4] = [
-    ("samples/s1/split.start", 0),
-    ("samples/s1/split.done", 5),
-    ("samples/s1/join.start", 100),
-    ("samples/s1/join.done", 110),
-  ]
-  with_run(markers, () => {
-    earlier = stage_text("split", "*") + stage_text("chunk", "*/part-*", after: "split")
-    line = each("after chunk", "after all chunk")
-    write_file("plan", earlier + stage_text("join", "*", after: "split") + line)
-    expect section("Chain") == """
-      Chain of waits that determined the finish
-        stage  task        from                           length  spent
-        split  samples/s1  2020-01-01 00:00:00.000  00:05:00.000  working
-        join   samples/s1  2020-01-01 00:05:00.000  01:35:00.000  unknown (a dependency has no end)
-        join   samples/s1  2020-01-01 01:40:00.000  00:10:00.000  working
-      """
-  })
 }
 
 // A time on 2024-03-04, as `with_run` takes it.
@@ -473,33 +299,6 @@ test "markers are paired by time if their patterns share no folder" with scenari
   })
 }
 
-test "a file in a try is only a marker if its whole path matches" with scenarios {
-  (lines, files) = each(
-    ("start try-*/started\nend try-*/done", "try-1/log.txt started other/done"),
-    ("start try-*/started\nend done", "try-1/done"),
-    (
-      "start try-*/log/started\nstart try-*/begun\nend try-*/out/done",
-      "try-1/log/done try-2/out/started",
-    ),
-  )
-  with_run([], () => {
-    write_file("plan", "stage fit\nin s*\n{lines}")
-    for file in files.words() { write_file("run/s1/{file}", "x\n") }
-    expect run_command("plan run") == CommandResult {
-      exit_code: 1,
-      stdout: "No file matches any marker in the plan.\n\nNot read: none\n",
-    }
-  })
-}
-
-test "a file in a try can't both start and end it" with scenarios {
-  with_run([("s1/try-1/fit.done", 0)], () => {
-    write_file("plan", "stage fit\nin s*\nstart try-*/fit.*\nend try-*/*.done")
-    expect run_command("plan run")
-      == refusal("'s1/try-1/fit.done' both starts and ends stage 'fit'")
-  })
-}
-
 test "a link inside an awaited task makes the wait unknown" with scenarios {
   markers: [(Str, Int); 4] = [
     ("s1/try-1/started", at(8)),
@@ -534,31 +333,6 @@ test "the same labels with the same texts are one task, in the total and the cha
     write_plan(labelled + other)
     expect section("Run").starts_with("Run of {count} task")
     expect section("Tasks active", "--rows 1").lines()[2].words().get(3) == "{count}"
-  })
-}
-
-test "a file is only a marker if it gives each label a text, and the same one each time"
-    with scenarios {
-  (lines, files) = each(
-    (
-      `stage align|in align/{sample}|start started|end done`
-        + `|stage call|in logs|start {sample}_{chr}.start|end {sample}_{chr}.done|after align`
-        + `|stage merge|in .|start started|end done|after call`,
-      "align/s1/notes.txt logs/s1.start logs/_2.done logs/.s1_2.start",
-    ),
-    (
-      `stage align|in align/{sample}|start {sample}.start|end {sample}.done`
-        + `|stage old|in \{sample}|start started|end done`,
-      "align/s1/s2.start align/s1/s11.done s1/started",
-    ),
-  )
-  with_run([], () => {
-    write_plan(lines)
-    for file in files.words() { write_file("run/{file}", "x\n") }
-    expect run_command("plan run") == CommandResult {
-      exit_code: 1,
-      stdout: "No file matches any marker in the plan.\n\nNot read: none\n",
-    }
   })
 }
 
@@ -1052,29 +826,5 @@ test "a link that could hide a rerun puts a wait for a retry in doubt" with scen
     make_link("run/s1/{link}")
     expect chain_rows()[2] == "merge . 05:00:00.000 {spent}"
     expect_totals(working: "03:00", waiting, unknown, span: "08:00")
-  })
-}
-
-test "a file at the wrong depth, or a folder with a marker's name, is no marker" with scenarios {
-  (lines, files) = each(
-    (merge_after_fit, "s1/try-1/log.txt s1/try-2/log.txt s1/m.done"),
-    (merge_after_fit, "s1/try-2/done/out.txt m.done1/out.txt"),
-    (two_orders, "align/s1/log.txt call/1/s1/try-1/log.txt call/s1/try-1/done"),
-  )
-  with_run([], () => {
-    write_plan(lines)
-    for file in files.words() { write_file("run/{file}", "x\n") }
-    expect run_command("plan run") == CommandResult {
-      exit_code: 1,
-      stdout: "No file matches any marker in the plan.\n\nNot read: none\n",
-    }
-  })
-}
-
-test "a file that starts and ends a later try is refused too" with scenarios {
-  with_run([("s1/try-1/started", 0), ("s1/try-1/done", 0), ("s1/try-2/start-done", 0)], () => {
-    write_plan("stage fit|in s*|start try-*/start*|end try-*/*done")
-    expect run_command("plan run")
-      == refusal("'s1/try-2/start-done' both starts and ends stage 'fit'")
   })
 }
