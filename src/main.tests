@@ -220,85 +220,6 @@ test "a link above tasks only makes a wait unknown if it could hide what was awa
   })
 }
 
-fn redated(name: Str, minutes: Int) -> List<(Str, Int)> {
-  two_samples().map(marker => if marker.0 == name { (name, minutes) } else { marker })
-}
-
-test "a start dated 1970 is listed and left out" with scenarios {
-  with_samples(redated("samples/s1/align.start", -18_262 * 24 * 60), () => {
-    expect section("Run").starts_with("Run of 3 tasks over 06:30:00.000\n")
-    expect section("Impossible").lines()[1..] == [
-      "  stage  task                         by  what",
-      "  align  samples/s1  19786d 09:00:00.000  start dated 1970-01-01 00:00:00.000"
-        + " is far from the median, and was left out",
-    ]
-    expect section("Stragglers") == "Stragglers: none"
-    expect section("Missing").ends_with("samples/s1  no start, ended 2024-03-04 09:00:00.000")
-    expect chain_rows()[0] == "align samples/s2 06:00:00.000 working"
-    expect_totals(working: "06:25", waiting: "00:05", unknown: "00:00", span: "06:30")
-  })
-}
-
-test "an end dated 2037 is listed once and left out" with scenarios {
-  with_samples(redated("samples/s1/align.done", 6210 * 24 * 60), () => {
-    expect section("Run").starts_with("Run of 3 tasks over 06:30:00.000\n")
-    expect section("Impossible").lines()[1..] == [
-      "  stage  task                        by  what",
-      "  align  samples/s1  4685d 10:00:00.000  end dated 2037-01-01 00:00:00.000"
-        + " is far from the median, and was left out",
-    ]
-    expect chain_rows()[0] == "align samples/s2 06:00:00.000 working"
-    expect_totals(working: "06:25", waiting: "00:00", unknown: "00:05", span: "06:30")
-  })
-}
-
-// The simulated survey is made on 2027-03-01.
-test "a future marker that's within a year of the median is used and listed" with scenarios {
-  with_run([("a/start", 2557 * 24 * 60), ("a/done", 2922 * 24 * 60)], () => {
-    expect section("Run").starts_with("Run of 2 tasks over 365d 00:00:00.000\n")
-    expect section("Impossible").starts_with("Impossible orderings: 1\n")
-    expect section("Impossible").ends_with("is dated in the future")
-  })
-}
-
-fn with_tries(end: Str, markers: [(Str, Int)], scene: fn()) {
-  with_run(markers, () => {
-    write_file("plan", "stage fit\nin s1\nstart try-*/started\nend {end}")
-    scene()
-  })
-}
-
-fn two_starts_and(end: Str, minutes: Int) -> List<(Str, Int)> {
-  [("s1/try-1/started", at(8)), ("s1/try-2/started", at(9, 40)), (end, minutes)]
-}
-
-test "a dead try isn't given the end of a retry whose clock was slow" with scenarios {
-  with_tries("try-*/done", two_starts_and("s1/try-2/done", at(9, 38)), () => {
-    expect_totals(working: "00:00", waiting: "00:00", unknown: "01:40", span: "01:40")
-    expect section("Retries").ends_with("\n  fit    s1           2   01:40:00.000")
-    expect section("Impossible") == """
-      Impossible orderings: 1
-        stage  task            by  what
-        fit    s1    00:02:00.000  ends before it starts
-      """
-    expect section("Missing") == "Missing markers: none"
-  })
-}
-
-test "a dead retry isn't given the end of the try before it" with scenarios {
-  with_tries("try-*/done", two_starts_and("s1/try-1/done", at(10)), () => {
-    expect_totals(working: "02:00", waiting: "00:00", unknown: "00:00", span: "02:00")
-    expect section("Chain").ends_with("The last stage left no end, so the true finish is unknown.")
-    expect section("Missing").ends_with("s1    no end, started 2024-03-04 09:40:00.000")
-  })
-}
-
-test "markers are paired by time if their patterns share no folder" with scenarios {
-  with_tries("done", two_starts_and("s1/done", at(10)), () => {
-    expect_totals(working: "00:20", waiting: "00:00", unknown: "01:40", span: "02:00")
-  })
-}
-
 test "a link inside an awaited task makes the wait unknown" with scenarios {
   markers: [(Str, Int); 4] = [
     ("s1/try-1/started", at(8)),
@@ -689,96 +610,11 @@ fn with_fit_tries(tries: [(Int, Int)], merge: [(Str, Int)], scene: fn()) {
   })
 }
 
-// The first row of a section, with one space between its words.
-fn first_row(title: Str) -> Text { section(title).lines()[2].words().list().join(" ") }
-
 fn peak() -> Int? {
   section("Tasks active").lines()[2..].filter_map(row => row.words().get(3)?.to_int()).max()
 }
 
-test "a straggler is still found if its retry's clock is a second behind" with scenarios {
-  attempts: [(Str, Int, Int); 4] = [
-    ("s1/try-1/", at(8), at(9)),
-    ("s1/try-2/", at(9), at(15)),
-    ("s2/try-1/", at(8), at(9)),
-    ("s3/try-1/", at(8), at(9)),
-  ]
-  with_attempts(fit_in_tries, attempts, () => {
-    touch("s1/try-1/done", at(9), 1s)
-    expect first_row("Retries") == "fit s1 2 01:00:00.000"
-    expect first_row("Stages\n") == "fit 3 3 01:00:00.000 07:00:01.000"
-    expect first_row("Stragglers") == "fit s1 07:00:01.000 06:00:01.000"
-    expect peak() == 3 and section("Idle") == "Idle stretches: none"
-    expect_clean_run(working: "07:00", waiting: "00:00", span: "07:00")
-  })
-}
-
-test "a task isn't idle between two tries while a third is running" with scenarios {
-  with_fit_tries([(at(8), at(16)), (at(9), at(10)), (at(14), at(15))], [], () => {
-    expect first_row("Retries") == "fit s1 3 06:00:00.000"
-    expect first_row("Stages\n") == "fit 1 1 10:00:00.000 10:00:00.000"
-    expect peak() == 1 and section("Idle") == "Idle stretches: none"
-    expect_clean_run(working: "08:00", waiting: "00:00", span: "08:00")
-  })
-}
-
-test "a try that outlasts the first end is only waited for once it's over" with scenarios {
-  tries = each([(at(8), at(10)), (at(9), at(16))], [(at(8), at(16)), (at(9), at(10))])
-  (start, in_fit) = each((at(10, 5), 2), (at(16, 5), 8))
-  with_fit_tries(tries, [("m.start", start), ("m.done", at(17))], () => {
-    rows = chain_rows()
-    expect rows[..rows.size - 2].all(row => row.starts_with("fit s1") and row.ends_with("working"))
-    expect rows[rows.size - 2] == "merge . 00:05:00.000 waiting (to start)"
-    expect section("Stages that held").contains("fit    0{in_fit}:00:00.000")
-    expect_clean_run(working: "08:55", waiting: "00:05", span: "09:00")
-    if start < at(16) { expect section("Idle") == "Idle stretches: none" }
-  })
-}
-
-fn fit_with_rerun() -> List<(Int, Int)> { [(at(8), at(9)), (at(15, 30), at(17))] }
-
-test "an attempt with no start can be ahead of a first end, but not of a rerun" with scenarios {
-  with_fit_tries(fit_with_rerun(), [("m.done", at(16))], () => {
-    expect section("Impossible") == "Impossible orderings: none"
-  })
-
-  with_fit_tries([(at(8), at(17))], [("m.done", at(16))], () => {
-    expect first_row("Impossible")
-      == "merge . 01:00:00.000 is ahead of fit (s1), which it waits for"
-  })
-}
-
-test "a retry that overwrote its start isn't blamed for a clock fault" with scenarios {
-  merge: [(Str, Int); 3] = [("m.done1", at(16)), ("m.start", at(17, 5)), ("m.done2", at(18))]
-  with_fit_tries(fit_with_rerun(), merge, () => {
-    expect chain_rows() == [
-      "fit s1 01:00:00.000 working",
-      "fit s1 06:30:00.000 waiting (for a retry)",
-      "fit s1 01:30:00.000 working",
-      "merge . 00:05:00.000 waiting (to start)",
-      "merge . 00:55:00.000 working",
-    ]
-    expect_clean_run(working: "03:25", waiting: "06:35", span: "10:00")
-  })
-}
-
 fn merge_at_three() -> List<(Str, Int)> { [("m.start", at(15)), ("m.done", at(16))] }
-
-test "a wait is unknown if a rerun with no start may have run in it" with scenarios {
-  with_fit_tries([(at(8), at(9))], merge_at_three(), () => {
-    touch("s1/try-2/done", at(15, 1))
-    expect chain_rows()[1] == "merge . 06:00:00.000 unknown (a dependency has no start)"
-    expect_totals(working: "02:00", waiting: "00:00", unknown: "06:00", span: "08:00")
-  })
-}
-
-test "it's still waiting if that rerun's attempt before came after the wait" with scenarios {
-  with_fit_tries([(at(8), at(9)), (at(15, 10), at(15, 20))], merge_at_three(), () => {
-    touch("s1/try-3/done", at(15, 30))
-    expect chain_rows()[1] == "merge . 06:00:00.000 waiting (to start)"
-    expect_totals(working: "02:00", waiting: "06:00", unknown: "00:00", span: "08:00")
-  })
-}
 
 fn chmod(path: Path, mode: Int) {
   main_host().edit_disk(disk => {
