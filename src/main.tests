@@ -14,6 +14,8 @@ pub fn with_plan(plan: [Str], scene: fn()) {
   )
 }
 
+pub fn write_plan(plan: [Str]) { write_file("plan", plan_text(plan)) }
+
 const first_plan = """
   stage work
     start start*
@@ -161,82 +163,8 @@ fn with_samples(markers: [(Str, Int)], scene: fn()) {
   })
 }
 
-test "a link that no pattern matches changes nothing" with scenarios {
-  with_samples(two_samples(), () => {
-    make_link("run/latest")
-    expect chain_rows() == [
-      "align samples/s2 06:00:00.000 working",
-      "merge . 00:05:00.000 waiting (to start)",
-      "merge . 00:25:00.000 working",
-    ]
-    expect_clean_run(working: "06:25", waiting: "00:05", span: "06:30")
-    expect section("Not read") == "Not read: none"
-  })
-}
-
-test "a link in a task's place is a task with no markers" with scenarios {
-  with_samples(two_samples().filter(((name, _)) => not name.contains("s2")), () => {
-    make_link("run/samples/s2")
-    expect chain_rows() == [
-      "align samples/s1 01:00:00.000 working",
-      "merge . 05:05:00.000 unknown (a dependency has no end)",
-      "merge . 00:25:00.000 working",
-    ]
-    expect_totals(working: "01:25", waiting: "00:00", unknown: "05:05", span: "06:30")
-    expect section("Run").starts_with("Run of 3 tasks")
-    expect section("Idle").ends_with("\n  2024-03-04 09:00:00.000  05:05:00.000             1")
-    expect section("Missing").ends_with("\n  align  samples/s2  no start and no end")
-    expect section("Not read").ends_with("\n  samples/s2  a link, which isn't followed")
-  })
-}
-
-test "a link above tasks only makes a wait unknown if it could hide what was awaited"
-    with scenarios {
-  markers: [(Str, Int); 6] = [
-    ("batches/b1/s1/align.start", at(8)),
-    ("batches/b1/s1/align.done", at(9)),
-    ("batches/b1/pack.start", at(9, 10)),
-    ("batches/b1/pack.done", at(9, 30)),
-    ("merge.start", at(14, 5)),
-    ("merge.done", at(14, 30)),
-  ]
-  align = "stage align\nin batches/*/s*\nstart align.start\nend align.done\n"
-  pack = "stage pack\nin batches/*\nstart pack.start\nend pack.done\nafter align\n"
-  with_run(markers, () => {
-    make_link("run/batches/b2")
-    write_file("plan", align + pack + merge_stage + "after pack")
-    expect chain_rows() == [
-      "align batches/b1/s1 01:00:00.000 working",
-      "pack batches/b1 00:10:00.000 waiting (to start)",
-      "pack batches/b1 00:20:00.000 working",
-      "merge . 04:35:00.000 unknown (a dependency has no end)",
-      "merge . 00:25:00.000 working",
-    ]
-    expect_totals(working: "01:45", waiting: "00:10", unknown: "04:35", span: "06:30")
-
-    write_file("plan", align + merge_stage)
-    expect_totals(working: "01:25", waiting: "00:00", unknown: "05:05", span: "06:30")
-    expect section("Run").starts_with("Run of 2 tasks")
-  })
-}
-
-test "a link inside an awaited task makes the wait unknown" with scenarios {
-  markers: [(Str, Int); 4] = [
-    ("s1/try-1/started", at(8)),
-    ("s1/try-1/done", at(9)),
-    ("started", at(14, 5)),
-    ("done", at(14, 30)),
-  ]
-  fit = "stage fit\nin s*\nstart try-*/started\nend try-*/done\n"
-  with_run(markers, () => {
-    write_file("plan", fit + "stage merge\nin .\nstart started\nend done\nafter fit")
-    make_link("run/s1/try-2")
-    expect_totals(working: "01:25", waiting: "00:00", unknown: "05:05", span: "06:30")
-  })
-}
-
 // Writes a plan that has | for each line break.
-fn write_plan(lines: Str) { write_file("plan", lines.replace("|", "\n")) }
+fn write_lines(lines: Str) { write_file("plan", lines.replace("|", "\n")) }
 
 test "the same labels with the same texts are one task, in the total and the chart" with scenarios {
   markers: [(Str, Int); 6] = [
@@ -251,7 +179,7 @@ test "the same labels with the same texts are one task, in the total and the cha
   with_run(markers, () => {
     // A folder that's named like that task is still another.
     (other, count) = each(("", 1), ("|stage c|in p*|start s|end e", 2))
-    write_plan(labelled + other)
+    write_lines(labelled + other)
     expect section("Run").starts_with("Run of {count} task")
     expect section("Tasks active", "--rows 1").lines()[2].words().get(3) == "{count}"
   })
@@ -287,7 +215,7 @@ test "a plan that misuses labels exits with 2" with scenarios {
     ),
   )
   with_run([("logs/s1.done.log", 0)], () => {
-    write_plan(lines)
+    write_lines(lines)
     expect run_command("plan run") == refusal(message)
   })
 }
@@ -300,7 +228,7 @@ const merge_at_top = "|stage merge|in .|after call" + started_done
 // Each attempt is a prefix for its markers' names, its start and its end.
 fn with_attempts(lines: Str, attempts: [(Str, Int, Int)], scene: fn()) {
   with_run([], () => {
-    write_plan(lines)
+    write_lines(lines)
     for (prefix, start, end) in attempts {
       touch("{prefix}started", start)
       touch("{prefix}done", end)
@@ -354,7 +282,7 @@ test "with all the markers in one folder, it does too" with scenarios {
     ("done", at(14, 30)),
   ]
   with_run(markers, () => {
-    write_plan(
+    write_lines(
       `stage align|in logs|start {sample}.align.start.*|end {sample}.align.done`
         + `|stage call|in logs|start {sample}.call.start.*|end {sample}.call.done|after align`
         + merge_at_top
@@ -411,7 +339,7 @@ test "a link in a stage's place cuts the chain short" with scenarios {
 test "a wait is unknown if no task has the awaited labels" with scenarios {
   with_stage_folders(["align/s1"], () => {
     index = "stage index|in .|start index.start|end index.done|"
-    write_plan(index + align_by_stage + call_by_stage + "|after index" + merge_at_top)
+    write_lines(index + align_by_stage + call_by_stage + "|after index" + merge_at_top)
     touch("index.start", at(7))
     touch("index.done", at(8))
     expect chain_rows()[..2] == [
@@ -434,38 +362,6 @@ test "a start is only early for its own sample, which counts once" with scenario
 
 const fit_in_tries = "stage fit|in s*|start try-*/started|end try-*/done"
 
-test "a link among a task's tries makes its wait for a retry unknown" with scenarios {
-  with_attempts(fit_in_tries, [("s1/try-1/", at(8), at(9)), ("s1/try-3/", at(15), at(16))], () => {
-    expect chain_rows()[1] == "fit s1 06:00:00.000 waiting (for a retry)"
-    make_link("run/s1/try-2")
-    expect chain_rows()[1] == "fit s1 06:00:00.000 unknown (a marker may be hidden)"
-    expect_totals(working: "02:00", waiting: "00:00", unknown: "06:00", span: "08:00")
-  })
-}
-
-test "it makes its wait to start unknown too, but not another task's" with scenarios {
-  (task, spent, waiting, unknown) = each(
-    ("s1", "unknown (a marker may be hidden)", "00:00", "07:00"),
-    ("s2", "waiting (to start)", "07:00", "00:00"),
-  )
-  lines = "stage index|in .{started_done}|{fit_in_tries}|after index"
-  with_attempts(lines, [("", at(7), at(8)), ("s1/try-2/", at(15), at(16))], () => {
-    write_file("run/{task}/input", "")
-    make_link("run/{task}/try-1")
-    expect chain_rows()[1] == "fit s1 07:00:00.000 {spent}"
-    expect_totals(working: "02:00", waiting, unknown, span: "09:00")
-  })
-}
-
-test "a link among one stage's tries leaves another stage's waits as they are" with scenarios {
-  attempts: [(Str, Int, Int); 2] = [("s1/", at(7), at(8)), ("s1/plot.", at(9), at(10))]
-  plot = "stage plot|in s*|start plot.started|end plot.done|after fetch"
-  with_attempts("stage fetch|in s*{started_done}|{fit_in_tries}|{plot}", attempts, () => {
-    make_link("run/s1/try-1")
-    expect chain_rows()[1] == "plot s1 01:00:00.000 waiting (to start)"
-  })
-}
-
 const fit_alone = "stage fit|in s*" + started_done
 const fit_then_merge = fit_alone + "|stage merge|in .|start merge.start|end merge.done|after fit"
 const by_minute = "--round minute"
@@ -473,7 +369,7 @@ const by_second = "--round second"
 
 test "--round takes minute or second, and nothing else" with scenarios {
   with_run([("s1/notes.txt", 0)], () => {
-    write_plan(fit_then_merge)
+    write_lines(fit_then_merge)
     for line in ["plan run --round minute", "--round second --top 3 --rows 5 plan run"] {
       expect run_command(line) == CommandResult {
         exit_code: 1,
@@ -486,7 +382,7 @@ test "--round takes minute or second, and nothing else" with scenarios {
       expect ran.exit_code == 2 and ran.stdout == "" and ran.stderr.contains("--round")
     }
 
-    write_plan(fit_then_merge.replace("after fit", "after fat"))
+    write_lines(fit_then_merge.replace("after fit", "after fat"))
     expect run_command("plan run --round minute")
       == refusal("line 9 of the plan: no stage 'fat' is declared above this one")
   })
@@ -496,7 +392,7 @@ test "--round takes minute or second, and nothing else" with scenarios {
 // 09:30:35.
 fn with_merge_from(past_nine: Duration, scene: fn()) {
   with_run([], () => {
-    write_plan(fit_then_merge)
+    write_lines(fit_then_merge)
     touch("s1/started", at(8), 10s)
     touch("s1/done", at(9), 20s)
     touch("merge.start", at(9), past_nine)
@@ -595,72 +491,12 @@ test "a hidden marker makes a wait unknown in a rounded report too" with scenari
   })
 }
 
-const merge_after_fit = fit_in_tries + "|stage merge|in .|start m.start*|end m.done*|after fit"
-
-// Fit makes these tries in s1, each from its start to its end, and merge leaves these markers.
-fn with_fit_tries(tries: [(Int, Int)], merge: [(Str, Int)], scene: fn()) {
-  with_run(merge, () => {
-    write_plan(if merge.is_empty() { fit_in_tries } else { merge_after_fit })
-    for index, (start, end) in tries {
-      touch("s1/try-{index + 1}/started", start)
-      touch("s1/try-{index + 1}/done", end)
-    }
-
-    scene()
-  })
-}
-
 fn peak() -> Int? {
   section("Tasks active").lines()[2..].filter_map(row => row.words().get(3)?.to_int()).max()
 }
 
-fn merge_at_three() -> List<(Str, Int)> { [("m.start", at(15)), ("m.done", at(16))] }
-
 fn chmod(path: Path, mode: Int) {
   main_host().edit_disk(disk => {
     with Fs, Disk, FileInfo, FileControl = edit disk { file_details.chmod(path, mode) }
-  })
-}
-
-test "a try that can be listed but not entered puts the wait for it in doubt" with scenarios {
-  (mode, not_read) = each((0, "s1/try-2"), (0o444, "s1/try-2/done s1/try-2/started"))
-  with_fit_tries([(at(8), at(9)), (at(9, 10), at(14, 50))], merge_at_three(), () => {
-    chmod("run/s1/try-2", mode)
-    ran = run_command("plan run --round minute")
-    expect ran.exit_code == 1
-    expect ran.stdout.contains("""
-        fit    s1    2024-03-04 08:00   01:00  working
-        merge  .     2024-03-04 09:00   06:00  unknown (a dependency has no end)
-        merge  .     2024-03-04 15:00   01:00  working
-      """)
-    rows = ran.stdout.cut_text("Not read").1?.lines() else []
-    expect rows[2..].filter_map(row => row.words().first()).join(" ") == not_read
-  })
-}
-
-const two_orders = align_by_stage
-  + `|stage call|in call/{chr}/{sample}|start try-*/started|end try-*/done|after align`
-
-test "a task's own marker may be hidden whichever order its path has the labels in" with scenarios {
-  attempts: [(Str, Int, Int); 2] = [
-    ("align/s1/", at(8), at(9)),
-    ("call/1/s1/try-2/", at(15), at(16)),
-  ]
-  with_attempts(two_orders, attempts, () => {
-    make_link("run/call/1/s1/try-1")
-    expect chain_rows()[1] == "call sample=s1,chr=1 06:00:00.000 unknown (a marker may be hidden)"
-  })
-}
-
-test "a link that could hide a rerun puts a wait for a retry in doubt" with scenarios {
-  (link, spent, waiting, unknown) = each(
-    ("try-2", "unknown (a dependency has no end)", "00:00", "05:00"),
-    ("other", "waiting (for a retry)", "05:00", "00:00"),
-  )
-  merge = merge_at_three() + [("m.start1", at(9)), ("m.done1", at(10))]
-  with_fit_tries([(at(8), at(9))], merge, () => {
-    make_link("run/s1/{link}")
-    expect chain_rows()[2] == "merge . 05:00:00.000 {spent}"
-    expect_totals(working: "03:00", waiting, unknown, span: "08:00")
   })
 }
