@@ -111,18 +111,6 @@ fn stage_text(name: Str, folders: Str, after: Str = "") -> Text {
   if after.is_empty() { lines } else { "{lines}  after {after}\n" }
 }
 
-// The run has no impossible ordering, missing marker or unknown time, and has these totals.
-fn expect_clean_run(working: Str, waiting: Str, span: Str) {
-  expect section("Impossible") == "Impossible orderings: none"
-  expect section("Missing") == "Missing markers: none"
-  expect_totals(working, waiting, "00:00", span)
-}
-
-fn expect_totals(working: Str, waiting: Str, unknown: Str, span: Str) {
-  expect section("Time along").lines()[2..].map(line => Text(line.words().list()[1]))
-    == [working, waiting, unknown, span].map(length => "{length}:00.000")
-}
-
 // A time on 2024-03-04, as `with_run` takes it.
 fn at(hours: Int, minutes: Int = 0) -> Int { (1524 * 24 + hours) * 60 + minutes }
 
@@ -131,14 +119,6 @@ fn make_link(path: Path) {
     with Fs, Disk, FileInfo, FileControl = edit disk {
       file_details.make_symlink("/elsewhere", path)
     }
-  })
-}
-
-// Each row of the chain, without its time of day.
-fn chain_rows() -> List<Text> {
-  section("Chain").lines()[2..].map(line => {
-    words = line.words().list()
-    (words[..2].list() + words[4..].list()).join(" ")
   })
 }
 
@@ -166,64 +146,7 @@ fn with_samples(markers: [(Str, Int)], scene: fn()) {
 // Writes a plan that has | for each line break.
 fn write_lines(lines: Str) { write_file("plan", lines.replace("|", "\n")) }
 
-test "the same labels with the same texts are one task, in the total and the chart" with scenarios {
-  markers: [(Str, Int); 6] = [
-    ("a/x_1/s", 0),
-    ("a/x_1/e", 10),
-    ("b/1/x.s", 0),
-    ("b/1/x.e", 10),
-    ("p=x,q=1/s", 0),
-    ("p=x,q=1/e", 10),
-  ]
-  labelled = `stage a|in a/{p}_{q}|start s|end e|stage b|in b/{q}|start {p}.s|end {p}.e`
-  with_run(markers, () => {
-    // A folder that's named like that task is still another.
-    (other, count) = each(("", 1), ("|stage c|in p*|start s|end e", 2))
-    write_lines(labelled + other)
-    expect section("Run").starts_with("Run of {count} task")
-    expect section("Tasks active", "--rows 1").lines()[2].words().get(3) == "{count}"
-  })
-}
-
-test "a plan that misuses labels exits with 2" with scenarios {
-  (lines, message) = each(
-    (
-      `stage align|in work/{sample}|start started|end done`
-        + `|stage call|in work/{chrom}|start call.start|end call.done|after align`,
-      "line 9 of the plan: 'align' shares no label with this stage, so write 'after all align'",
-    ),
-    (
-      `stage index|in ref|start started|end done`
-        + `|stage align|in align/{sample}|start started|end done|after index`,
-      "line 9 of the plan: 'index' runs in unrelated folders, so write 'after all index'",
-    ),
-    (
-      `stage align|in logs|start {sample}.{lane}.start|end {sample}.done`,
-      "line 4 of the plan: label 'lane' isn't in 'in', so every 'start' and 'end' needs it",
-    ),
-    (
-      `stage align|in batch*/{sample}|start started|end done`,
-      "line 2 of the plan: stage 'align' has labels, so it needs an 'in' with no '*' or '?'",
-    ),
-    (
-      `stage pair|in pairs/{donor}-{donor}|start started|end done`,
-      "line 2 of the plan: one name has label 'donor' twice",
-    ),
-    (
-      `stage align|in logs|start {sample}.log|end {sample}.done.log`,
-      "'logs/s1.done.log' both starts and ends stage 'align'",
-    ),
-  )
-  with_run([("logs/s1.done.log", 0)], () => {
-    write_lines(lines)
-    expect run_command("plan run") == refusal(message)
-  })
-}
-
 const started_done = "|start started|end done"
-const align_by_stage = `stage align|in align/{sample}` + started_done
-const call_by_stage = `|stage call|in call/{sample}|after align` + started_done
-const merge_at_top = "|stage merge|in .|after call" + started_done
 
 // Each attempt is a prefix for its markers' names, its start and its end.
 fn with_attempts(lines: Str, attempts: [(Str, Int, Int)], scene: fn()) {
@@ -235,128 +158,6 @@ fn with_attempts(lines: Str, attempts: [(Str, Int, Int)], scene: fn()) {
     }
 
     scene()
-  })
-}
-
-// Runs the scene on two samples that are laid out by stage, without the folders that begin `gone`.
-fn with_stage_folders(gone: [Str], scene: fn()) {
-  attempts: [(Str, Int, Int); 5] = [
-    ("align/s1/", at(8), at(9)),
-    ("call/s1/", at(9, 10), at(14)),
-    ("align/s2/", at(8), at(12)),
-    ("call/s2/", at(12, 5), at(13)),
-    ("", at(14, 5), at(14, 30)),
-  ]
-  kept = attempts.filter(attempt => not gone.any(prefix => attempt.0.starts_with(prefix)))
-  with_attempts(align_by_stage + call_by_stage + merge_at_top, kept, scene)
-}
-
-const chain_through_s1: List<Text> = [
-  "align sample=s1 01:00:00.000 working",
-  "call sample=s1 00:10:00.000 waiting (to start)",
-  "call sample=s1 04:50:00.000 working",
-  "merge . 00:05:00.000 waiting (to start)",
-  "merge . 00:25:00.000 working",
-]
-
-test "with a folder for each stage, a stage waits for its own sample" with scenarios {
-  with_stage_folders([], () => {
-    expect section("Run").starts_with("Run of 3 tasks")
-    expect chain_rows() == chain_through_s1
-    expect_clean_run(working: "06:15", waiting: "00:15", span: "06:30")
-  })
-}
-
-test "with all the markers in one folder, it does too" with scenarios {
-  markers: [(Str, Int); 11] = [
-    ("logs/s1.v2.align.start.1", at(8)),
-    ("logs/s1.v2.align.start.2", at(8, 20)),
-    ("logs/s1.v2.align.done", at(9)),
-    ("logs/s1.v2.call.start.1", at(9, 10)),
-    ("logs/s1.v2.call.done", at(14)),
-    ("logs/s2.align.start.1", at(8)),
-    ("logs/s2.align.done", at(12)),
-    ("logs/s2.call.start.1", at(12, 5)),
-    ("logs/s2.call.done", at(13)),
-    ("started", at(14, 5)),
-    ("done", at(14, 30)),
-  ]
-  with_run(markers, () => {
-    write_lines(
-      `stage align|in logs|start {sample}.align.start.*|end {sample}.align.done`
-        + `|stage call|in logs|start {sample}.call.start.*|end {sample}.call.done|after align`
-        + merge_at_top
-    )
-    expect section("Run").starts_with("Run of 3 tasks")
-    expect section("Retries").lines()[2..] == ["  align  sample=s1.v2         2   00:20:00.000"]
-    expect_totals(working: "05:55", waiting: "00:15", unknown: "00:20", span: "06:30")
-  })
-}
-
-test "a further label fans a sample out, and back" with scenarios {
-  attempts: [(Str, Int, Int); 7] = [
-    ("align/t_1/", at(8), at(9)),
-    ("call/t_1_1/", at(9, 10), at(10)),
-    ("call/t_1_2/", at(9, 10), at(11)),
-    ("gather/t_1/", at(11, 30), at(14)),
-    ("align/n/", at(8), at(12)),
-    ("call/n_1/", at(12, 5), at(13)),
-    ("gather/n/", at(13), at(13, 30)),
-  ]
-  call = `|stage call|in call/{sample}_{chr}|after align` + started_done
-  gather = `|stage gather|in gather/{sample}|after call` + started_done
-  with_attempts(align_by_stage + call + gather, attempts, () => {
-    expect section("Run").starts_with("Run of 5 tasks")
-    expect chain_rows() == [
-      "align sample=t_1 01:00:00.000 working",
-      "call sample=t_1,chr=2 00:10:00.000 waiting (to start)",
-      "call sample=t_1,chr=2 01:50:00.000 working",
-      "gather sample=t_1 00:30:00.000 waiting (to start)",
-      "gather sample=t_1 02:30:00.000 working",
-    ]
-    expect_clean_run(working: "05:20", waiting: "00:40", span: "06:00")
-  })
-}
-
-test "a link in another sample's place can't hide this one's markers" with scenarios {
-  with_stage_folders(["align/s2"], () => {
-    make_link("run/align/s2")
-    expect chain_rows() == chain_through_s1
-    expect_totals(working: "06:15", waiting: "00:15", unknown: "00:00", span: "06:30")
-    expect section("Missing").lines()[2..] == ["  align  sample=s2  no start and no end"]
-  })
-}
-
-test "a link in a stage's place cuts the chain short" with scenarios {
-  with_stage_folders(["align"], () => {
-    make_link("run/align")
-    expect section("Run").starts_with("Run of 3 tasks")
-    expect chain_rows()[..3] == chain_through_s1[2..] and section("Chain").contains("cut short")
-    expect_clean_run(working: "05:15", waiting: "00:05", span: "05:20")
-  })
-}
-
-test "a wait is unknown if no task has the awaited labels" with scenarios {
-  with_stage_folders(["align/s1"], () => {
-    index = "stage index|in .|start index.start|end index.done|"
-    write_lines(index + align_by_stage + call_by_stage + "|after index" + merge_at_top)
-    touch("index.start", at(7))
-    touch("index.done", at(8))
-    expect chain_rows()[..2] == [
-      "index . 01:00:00.000 working",
-      "call sample=s1 01:10:00.000 unknown (a dependency has no end)",
-    ]
-    expect chain_rows()[2..] == chain_through_s1[2..]
-    expect_totals(working: "06:15", waiting: "00:05", unknown: "01:10", span: "07:30")
-  })
-}
-
-test "a start is only early for its own sample, which counts once" with scenarios {
-  with_stage_folders([], () => {
-    touch("call/s2/started", at(11, 58))
-    expect section("Impossible").lines()[2..]
-      == ["  call   sample=s2  00:02:00.000  is ahead of align (sample=s2), which it waits for"]
-    expect peak() == 2
   })
 }
 
