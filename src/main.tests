@@ -54,3 +54,19 @@ test "a bad plan or argument exits with 2" {
     expect run_command("plan run") == refusal("'a/started' both starts and ends stage 'x'")
   })
 }
+
+test "a refusal says what's wrong, and prints no report" {
+  fit = "stage fit|in s*|start started|end done"
+  (first, second, arguments, hint) = each(
+    ("stage fit|in s*|start started|end ../done", "", "plan run", "relative"),
+    (fit, fit, "plan run", "already"),
+    ("stage merge|in .|start m.start|end m.done|after fit", fit, "plan run", "above"),
+    (fit, "", "plan run --top 0", "--top"),
+    (fit, "", "plan gone", "gone"),
+  )
+  with_plan([first, second], () => {
+    leave_files("s1/started done")
+    ran = run_command(arguments)
+    expect ran.exit_code == 2 and ran.stdout == "" and ran.stderr.contains(hint)
+  })
+}

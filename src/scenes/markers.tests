@@ -2,7 +2,7 @@
 import server/scenarios { run_command }
 import ../main { with_plan }
 import ./samples { fit_in_tries, merge_after_fit, two_orders }
-import ./survey { leave_files, nothing_found, refusal }
+import ./survey { leave_files, nothing_found, refusal, touch }
 
 with scenarios
 
@@ -11,6 +11,20 @@ fn expect_no_marker(plan: [Str], files: Str) {
     leave_files(files)
     expect run_command("plan run") == nothing_found()
   })
+}
+
+test "a wildcard doesn't match a leading dot" {
+  expect_no_marker(
+    ["stage fit|start *.begin|end *.done"],
+    "s1/.command.begin s1/.command.done .snapshot/fit.begin fit.done",
+  )
+}
+
+test "brackets are ordinary characters, and ** is one name" {
+  expect_no_marker(
+    ["stage fit|in s*|start [ab].start|end **/done"],
+    "s1/a.start s1/done s1/x/y/done",
+  )
 }
 
 test "a file in a try is only a marker if its whole path matches" {
@@ -62,5 +76,14 @@ test "a file that starts and ends a later try is refused too" {
     leave_files("s1/try-1/started s1/try-1/done s1/try-2/start-done")
     expect run_command("plan run")
       == refusal("'s1/try-2/start-done' both starts and ends stage 'fit'")
+  })
+}
+
+test "a name keeps its escaped space and its hash, among comments and CR LF" {
+  lines = "# Made on another system|stage fit # the only one"
+    + `|  start try\ #1  # a space and a hash|  end try*|`
+  with_plan([lines.replace("|", "\r|")], () => {
+    touch("s1/try #1", "08:00")
+    expect run_command("plan run") == refusal("'s1/try #1' both starts and ends stage 'fit'")
   })
 }
