@@ -1,4 +1,6 @@
-import ./fixtures { Leftovers, generated_run, job_of, pipeline_run, pipeline_waits, timed }
+import ./fixtures {
+  Leftovers, generated_run, job_of, pipeline_run, pipeline_waits, plan_text, timed,
+}
 import ./plan
 import ./sketches { all_sketches }
 import ./slow_chain { expected_steps }
@@ -65,7 +67,7 @@ test "'after all' lets the chain cross to another task" {
     job_of(0, "y", [timed(0, 4)]),
     job_of(1, "x", [timed(5, 6)]),
   ])
-  run.plan = plan.parse("stage a\nstart s\nend e\nstage b\nstart s\nend e\nafter all a")
+  run.plan = plan.parse(plan_text(["stage a|start s|end e", "stage b|start s|end e|after all a"]))
   expect trace_back(run).map(step => Int(step.job)) == [1, 2]
 }
 

@@ -1,6 +1,6 @@
 import ./attempts { Attempt }
 import ./fixtures {
-  Leftovers, generated_run, job_of, pipeline_run, pipeline_waits, reversed, timed,
+  Leftovers, generated_run, job_of, pipeline_run, pipeline_waits, plan_text, reversed, timed,
 }
 import ./runs { Job }
 import ./sketches { all_sketches }
@@ -29,7 +29,7 @@ test "a rerun of a dependency is only a fault if the dependent starts during it"
 test "another task's stage only matters with 'after all'" {
   var run = pipeline_run([job_of(0, "y", [timed(0, 9)]), job_of(1, "x", [timed(5, 6)])])
   expect faults(run, now).is_empty()
-  run.plan = plan.parse("stage a\nstart s\nend e\nstage b\nstart s\nend e\nafter all a")
+  run.plan = plan.parse(plan_text(["stage a|start s|end e", "stage b|start s|end e|after all a"]))
   expect faults(run, now) == [Fault { job: 1, kind: :early(0), amount: 4 }]
 }
 

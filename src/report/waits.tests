@@ -1,6 +1,6 @@
 import ../chain
 import ../clocks { Fault }
-import ../fixtures { Instant, timed }
+import ../fixtures { Instant, plan_text, timed }
 import ../plan
 import ../runs { Job }
 
@@ -53,7 +53,7 @@ test "whatever the patterns, a task waits in just the folders related to its own
 ) {
   for awaited in patterns {
     for waiter in patterns {
-      text = "stage a\nin {awaited}\nstart s\nend e\nstage b\nin {waiter}\nstart s\nend e"
+      text = plan_text(["stage a|in {awaited}|start s|end e", "stage b|in {waiter}|start s|end e"])
       unlinked = plan.parse(text).stages
       folders = unlinked.map(stage => tree.filter(each => stage.folders.matches(names_in(each))))
       if folders[1].any(task => folders[0].any(other => are_related(task, other))) {
