@@ -1,85 +1,138 @@
 # timeline
 
-Rebuilds how a batch run spent its time, from the modification times of the files that it left. It
-prints the tasks active over time, the idle stretches, the stragglers, and the chain of waits that
-determined the finish. It also lists retries, impossible orderings and missing markers.
+A long batch run has finished without a timing log, and all that it left is folders of files. This
+program works out where the time went from those files' modification times. It shows when the run was
+idle, which tasks straggled, and the chain of waits that determined the finish. It only reads.
 
-    stet build                                # writes tmp/main
-    python3 demo/make_run.py tmp/demo-run     # makes up a six-day run of 3,000 tasks
-    tmp/main demo/plan.txt tmp/demo-run
+## Surveying a run
 
-Part of that report:
+You write a **plan** that lists the run's **stages**. For each stage, it names the files that mark its
+start and its end, which are its **markers**, and the stages that it waits for. Then you give the
+program that plan and the run's folder.
 
-    Chain of waits that determined the finish
-      stage  task           from                              length  spent
-      index  .              2024-03-04 08:00:00.000     03:00:00.000  working
-      align  samples/s2850  2024-03-04 11:00:00.000  4d 00:37:05.323  waiting (to start)
-      align  samples/s2850  2024-03-08 11:37:05.323     08:25:00.491  unknown (no end marker)
-      align  samples/s2850  2024-03-08 20:02:05.814  1d 03:04:46.551  working
-      call   samples/s2850  2024-03-09 23:06:52.365     00:01:00.377  waiting (to start)
-      call   samples/s2850  2024-03-09 23:07:52.742     00:48:57.194  working
-      merge  .              2024-03-09 23:56:49.936     02:00:00.000  waiting (to start)
-      merge  .              2024-03-10 01:56:49.936     07:00:00.000  working
+These commands, run from the top of this project, build the program, make up a small run and survey
+it. Three tasks each run the stage `fit`, and `merge` waits for them all.
 
-`--top N` sets the length of each list (10), and `--rows N` the most rows in the chart (30). The exit
-code is 1 if no marker was found or part of the run couldn't be read, and 2 for a bad plan or
-argument. If you copy a run first, keep its times, as `cp -a` does.
+```sh
+stet build
+mkdir -p tmp/run/s1 tmp/run/s2 tmp/run/s3
+touch -d '2024-03-04 08:00 UTC' tmp/run/s1/started tmp/run/s2/started tmp/run/s3/started
+touch -d '2024-03-04 09:00 UTC' tmp/run/s1/done tmp/run/s2/done
+touch -d '2024-03-04 12:00 UTC' tmp/run/s3/done
+touch -d '2024-03-04 14:00 UTC' tmp/run/merge.started
+touch -d '2024-03-04 16:00 UTC' tmp/run/merge.done
 
-`--round minute` or `--round second` shortens the figures, which are otherwise to the millisecond:
+cat > tmp/plan.txt <<END
+stage fit
+  in s*                # each of these folders is a task
+  start started
+  end done
 
-    tmp/main demo/plan.txt tmp/demo-run --round minute
+stage merge
+  in .                 # once, at the top of the run
+  start merge.started
+  end merge.done
+  after fit
+END
 
-    Chain of waits that determined the finish
-      stage  task           from                length  spent
-      index  .              2024-03-04 08:00     03:00  working
-      align  samples/s2850  2024-03-04 11:00  4d 00:37  waiting (to start)
-      align  samples/s2850  2024-03-08 11:37     08:25  unknown (no end marker)
+tmp/main tmp/plan.txt tmp/run --round minute --rows 4
+```
 
-A length goes to the nearest unit, with halves going up, and a time drops its smaller parts. The
-chart's rows are at least one unit long. The exact times still decide everything else, so a row of
-`00:00` stays, and rounded rows needn't add up to their total. But working, waiting and unknown always
-add up to the span. Where the nearest units wouldn't, one of the three is rounded the other way.
+The report shows that s3 held the run up, and that merge then waited two hours to start:
 
-## The plan
+```text
+Run of 4 tasks over 08:00
+  from 2024-03-04 08:00 to 2024-03-04 16:00. All times are UTC, to the minute.
 
-    stage align
-      in samples/*           # each of these folders is a task
-      start align.start.*    # each further file that matches is a retry
-      end align.done
+Tasks active, in rows of 02:00
+  from              mean  peak  unsure  # mean, - peak
+  2024-03-04 08:00   2.0     3       0  ###########################-------------
+  2024-03-04 10:00   1.0     1       0  ##############
+  2024-03-04 12:00   0.0     0       0
+  2024-03-04 14:00   1.0     1       0  ##############
 
-    stage merge
-      in .                   # once, at the top of the run
-      start merge.start
-      end merge.done
-      after align
+Idle stretches: 1
+  from              length  unsure tasks
+  2024-03-04 12:00   02:00             0
+
+Stages
+  stage  tasks  timed  median  longest
+  fit        3      3   01:00    04:00
+  merge      1      1   02:00    02:00
+
+Stragglers: 1
+  stage  task  worked  over median
+  fit    s3     04:00        03:00
+
+Chain of waits that determined the finish
+  stage  task  from              length  spent
+  fit    s3    2024-03-04 08:00   04:00  working
+  merge  .     2024-03-04 12:00   02:00  waiting (to start)
+  merge  .     2024-03-04 14:00   02:00  working
+
+Time along the chain
+  spent    length   share
+  working   06:00   75.0%
+  waiting   02:00   25.0%
+  unknown   00:00    0.0%
+  span      08:00  100.0%
+
+Stages that held up the finish
+  stage  on the chain  share
+  fit           04:00  50.0%
+  merge         04:00  50.0%
+
+Retries: none
+
+Impossible orderings: none
+
+Missing markers: none
+
+Not read: none
+```
+
+| Option | What it does |
+|-|-|
+| `--top N` | It shows the first N lines of each list. The default is 10. |
+| `--rows N` | It draws the chart in at most N rows. The default is 30. |
+| `--round minute`, `--round second` | It shortens the figures, which are otherwise to the millisecond. |
+
+The exit code is 1 if no marker was found or part of the run couldn't be read, and 2 for a bad plan or
+argument. If you copy a run before you survey it, keep its times, as `cp -a` does.
+
+For something larger, this makes up a six-day run of 3,000 tasks and surveys it:
+
+```sh
+python3 demo/make_run.py tmp/demo-run
+tmp/main demo/plan.txt tmp/demo-run
+```
+
+## Writing a plan
 
 | Line | Meaning |
 |-|-|
-| `stage NAME` | Begins a stage. |
-| `in PATTERN` | The folders that it ran in. The default is `*`, each folder at the top of the run. |
-| `start PATTERN`, `end PATTERN` | Its markers, relative to each folder, as in `try-*/started`. Both are required, and can be repeated. Match just one start and one end for each attempt. |
+| `stage NAME` | This begins a stage. |
+| `in PATTERN` | The stage ran in these folders, and each is a **task**. The default is `*`, which is each folder at the top of the run. |
+| `start PATTERN`, `end PATTERN` | These are its markers, relative to each folder. Both are required, and can be repeated. |
 | `after STAGE` | It waits for that stage in its own folder, and in those above and below it. If both stages have [labels](#labels), those decide instead. |
 | `after all STAGE` | It waits for that stage in every folder. |
 
 A stage can have several `after` lines, which name stages above it in the plan. In a pattern, `*` and
 `?` match within one name but not its leading dot, and `\` makes the next character literal.
 
-Two stages needn't run in the same tasks. `after STAGE` is accepted if a folder that matches one `in`
-could be the same as, above or below one that matches the other, as with `samples/*` and
-`samples/tumor*`. The patterns alone decide this, whatever the run holds. Where the awaited stage's
-`in` can't match a task's folder, or any above or below it, the line gives that task nothing to wait
-for.
+### Retries
+
+A start and its end make one **attempt**, so your patterns should match just one of each for every
+attempt. Each further file that matches is a retry, as with `start align.start.*`.
 
 If all of a stage's `start` and `end` patterns begin with the same folders, written alike, as
-`try-*/started` and `try-*/done` do, each folder that matches that part is a **try**. Markers are
-paired by time within each try, whatever other tries hold. Any other stage is paired by time alone.
-Tries may overlap, which isn't an impossible ordering. The last attempt is then the last to begin, or
-of those the last to end, and one with no start begins at its end.
+`try-*/started` and `try-*/done` do, then each folder that matches that part is a **try**. Markers are
+paired by time within each try, and tries may overlap. Any other stage is paired by time alone.
 
-## Labels
+### Labels
 
-A label such as `{sample}` lets a stage wait for its own sample, wherever the files are. Here each
-stage has a folder of its own, and then all the markers are in one:
+A label such as `{sample}` lets a stage wait for its own sample, wherever the files are. On the left
+each stage has a folder of its own, and on the right all the markers are in one folder.
 
     stage align                        stage align
       in align/{sample}                  in logs
@@ -92,73 +145,79 @@ stage has a folder of its own, and then all the markers are in one:
       end done                           end {sample}_{chr}.call.done
       after align                        after align
 
-demo/by_stage.txt and demo/flat.txt are the demo in those layouts. Make their runs with
-`python3 demo/make_run.py FOLDER 3000 by_stage`, or `flat`.
+A label can be in `in`, `start` and `end`. It matches as `*` does, but takes at least one character,
+and later in the same path it matches only the same text.
 
-**Matching.** A label can be in `in`, `start` and `end`. Its name is ASCII letters, digits or
-underscores, and begins with a letter. Other braces are ordinary, and so is `\{`.
-- It matches as `*` does, but at least one character. Later in the path, it matches only the same
-  text.
-- Where a name can be split several ways, each label or `*`, from the left, takes as much as it can.
-  So `{sample}_{chr}` reads `t_1_2` as sample `t_1` and chr `2`. It misreads a chr with an
-  underscore, such as `Un_1`, and no other split is tried to suit the rest of the path or another
-  stage.
-- If a file matches two starts or two ends, the first line decides.
-- The plan is refused if one name has a label twice, if a label that's not in `in` is in only some of
-  a stage's starts and ends, or if a stage with labels has a `*` or `?` in its `in`.
+A task is then a text for each of its stage's labels, and is printed as `sample=s1,chr=2`. If all of
+the labels are in `in`, each matching folder is a task. Otherwise the tasks are those that the markers
+name. If two stages both have labels, `after STAGE` waits for the tasks that agree on every label
+that the two share, whatever their folders.
 
-**Tasks.** A task is a text for each of its stage's labels. The same labels with the same texts are
-one task across stages. It's printed as `sample=s1,chr=2`, in the order that the plan first uses the
-labels. If all of them are in `in`, each matching folder is a task. Otherwise the tasks are those
-that the markers name, so **one with no marker can't be seen**: it isn't counted or listed as
-missing, and a stage that waits for many tasks may call the time that it ran waiting.
-
-**Waits.** If both stages have labels, `after STAGE` waits for the tasks that agree on every label
-that the two share, whatever their folders. If there's no such task, the wait is unknown or the chain
-is cut short. The line is refused if they share no label. If either stage has none, the folders that
-match `in` decide, as above.
+demo/by_stage.txt and demo/flat.txt are the demo's plan in those two layouts. To make their runs, add
+`3000 by_stage` or `3000 flat` after the folder that you give demo/make_run.py.
 
 ## Reading the report
 
 - A task is **active** between a start and its end. It's **unsure** where a missing or reversed
-  marker leaves open whether it was running. A stage that left no marker at all is unsure until one
-  that waits for it begins, and is taken not to have run if none did. The run is **idle** when no
-  task is active.
+  marker leaves open whether it was running. The run is **idle** when no task is active.
 - A stage is **timed** in a task if its last attempt has a start and an end, in order. It's a
-  **straggler** if its timed attempts add up to over 1.5 times the stage's median, even where
-  they overlap.
-- The **chain** goes back from the run's last marker, each time to the dependency that ended last.
-  Its time is **working** from a start to its end, **waiting** from an end to the next start, and
-  **unknown** where a marker is missing or may be hidden, or the markers are out of order.
-  Overlapping work counts once.
-- A stage waits for a dependency's first end, and for any **rerun** that's over or under way when it
-  starts. A timed attempt that began before the first end, and ended after it, is no rerun. A stage
-  that starts while it's running neither waits for it nor is ahead of it. Its work then counts up to
-  the end that the stage did wait for, and it's off the chain after that.
-- An attempt with **no start** never waits for a rerun whose end is later than its own, though it's
-  ahead of a dependency if it ends before that one's first end. It's taken to have waited for a rerun
-  that was over by its own end. This is a guess, since it may have begun before that rerun.
-- A dependency's rerun with no start may have run at any time since its attempt before. If that
-  covers any of a wait, to start or for a retry, the whole wait is unknown, as **a dependency has no
-  start**. Other reasons for unknown time come first.
-- An **early start** is checked only against a stage's own `after` lines. If `c` waits for `b`, and
-  `b` for `a`, then `c` isn't listed for starting before `a` ends, even if `b` left no markers.
-- **Links** aren't followed, and are listed under "Not read". A link or an unreadable folder that
-  matches a stage's `in` is a task with no markers, unless that stage's markers name its tasks. One
-  that's elsewhere adds no task, not even an unsure one. Wherever it is, a wait to start or for a
-  retry is unknown if it could hide a marker of a task that's waited for. Under `in align/{sample}`,
-  one at `align/s2` can't hide s1's markers, and one at `align` can. So a harmless link such as
-  `samples/latest` can make waits unknown too. A narrower `in`, such as `samples/s*`, avoids that.
-  A folder that lists a marker but won't give its time also makes the waits for that task unknown.
-- A task's own waits in a stage, to start or for a retry, are unknown if one of its markers for that
-  stage **may be hidden**. A link or an unreadable folder at `s1/try-2` does that to s1 under
-  `start try-*/started`, and so does a folder that lists a marker but won't give its time.
-- A marker is **left out** if it's more than 365 days before or after the median time of all markers.
-  It's listed under "Impossible orderings" with that distance, and the rest of the report treats it
-  as missing. This is a guess, which fails if half of the markers or more are wild. The median is
-  taken once, so a survey after you delete those markers may leave out more. Where markers
-  name the tasks, one that only wild markers name is in that list and nowhere else. So a stage that
-  waits for many tasks doesn't wait for it, and may call the time that it ran waiting.
+  **straggler** if its timed attempts add up to over 1.5 times the stage's median, even where they
+  overlap.
+- The **chain** goes back from the run's last marker, each time to the dependency that ended last. A
+  stage waits for a dependency's first end, and for any **rerun** of it that's over or under way when
+  the stage starts.
+- Time on the chain is **working** from a start to its end, and **waiting** from an end to the next
+  start. It's **unknown** where a marker is missing or may be hidden, or the markers are out of order.
+  The three always add up to the chain's span, and overlapping work counts once.
+- **Impossible orderings** are those that one true clock couldn't have produced, such as an end before
+  its start, or a stage that starts ahead of one that it waits for.
+- A marker is **wild** if it's more than 365 days before or after the median time of all markers. It's
+  listed as impossible with that distance, and is **left out** of the rest of the report.
+- Links aren't followed. They're listed under **Not read** with the folders that couldn't be read,
+  and a wait is unknown if one of those could **hide** a marker that it depends on.
+
+[NOTES.md](NOTES.md) has the finer rules, such as how ties are broken and which reason is given for
+unknown time.
+
+## Limits
+
+File times are all that the survey has to go on, so it can be misled in these ways.
+
+**Work can be called waiting.**
+- A task that left no trace can't be seen. That's one whose folder is gone, or one with no marker
+  where markers name the tasks. It isn't counted or listed as missing, and a stage that waits for
+  many tasks may call the time that it ran waiting.
+- Work whose markers are all wild can be called waiting. If only wild markers name a task, it's in
+  their listing and nowhere else, so a stage that waits for many tasks doesn't wait for it.
+- A label that's split wrongly drops a dependency, whose time is then called waiting. For example,
+  `{sample}_{chr}` reads `s1_Un_1` as sample `s1_Un`, so a stage for sample `s1` doesn't wait for it.
+- A link that's a marker counts by its own time and not by its target's, so work can be called
+  waiting.
+- A wait for a retry can stay waiting though a dependency's rerun has no end, if that rerun began
+  before the waiter's earlier attempt ended.
+
+**Attempts can be misread.**
+- A rerun that overwrote both markers leaves no trace of the earlier attempts. They look like
+  waiting, and the rerun can look like a clock fault. One that overwrote only its start can leave the
+  wait for it as waiting.
+- Pairing by time can turn instant attempts into hours of work. With starts at 08:00 and 14:00 and one
+  end at 14:00, the first attempt is taken to have worked for six hours.
+- Two attempts that ran at once, and aren't in separate tries, show as attempts with missing markers.
+- An attempt with no start is taken to have waited for any rerun that was over by its own end. This is
+  a guess, since it may have begun before that rerun.
+- One stage's patterns can match another's markers, and so add tasks. For example, `{s}.start` reads
+  `s1.call.start` as the start of a task `s1.call`.
+
+**Clocks aren't corrected.**
+- An early start is checked only against a stage's own `after` lines. If `c` waits for `b`, and `b`
+  for `a`, then `c` isn't listed for starting before `a` ends, even if `b` left no markers.
+- Which markers are wild is a guess, which fails if half of them or more are. The median is taken
+  once, so a survey after you delete those markers may leave out more.
+
+**Links and unreadable folders leave gaps.**
+- "Idle stretches" doesn't count a linked or unreadable try as unsure.
+- A harmless link such as `samples/latest` can make waits unknown. A narrower `in`, such as
+  `samples/s*`, avoids that.
 
 ## What's proved
 
