@@ -221,7 +221,11 @@ File times are all that the survey has to go on, so it can be misled in these wa
 
 ## What's proved
 
-For every input, where the code returns and doesn't panic:
+These hold for every input, where the code returns and doesn't panic. The proofs begin with the parsed
+plan and the tasks that the walk of the run's folder found, and end before anything is printed. So they
+say nothing of a task that left no trace.
+
+**Attempts**
 - No attempt has a negative duration.
 - Each of a task's markers is used in just one attempt, or else left out. No start or end is
   invented. Finding the markers, and which task each is for, is only tested.
@@ -230,6 +234,8 @@ For every input, where the code returns and doesn't panic:
   a file is in, and that the walk finds each try's markers together, are only tested.
 - Just the markers that are over 365 days from the median are left out. Gathering the times for that
   median, and printing the list, are only tested.
+
+**The chain**
 - Every link in the chain is a dependency in the parsed plan, and a task is only said to be ahead of
   such a dependency. Without `after all`, that task never has a different text for a label that the
   two share. If either stage has no labels, it's in the same folder, or in one above or below.
@@ -240,6 +246,8 @@ For every input, where the code returns and doesn't panic:
   end counts by its start. One with no start counts by its end, and awaits no rerun that was under way.
 - The chain's span goes from the earliest marker of the attempts on it to the latest. Its entries
   cover that span with no gap or overlap, and its working, waiting and unknown totals add up to it.
+
+**Working and waiting**
 - Time on the chain is only called working if that stage's own start and end enclose it.
 - It's only called waiting between one attempt's end and the next one's start, when all of the chain's
   earlier attempts were over and none of its later ones had begun. An attempt that's off the chain may
@@ -247,29 +255,22 @@ For every input, where the code returns and doesn't panic:
   are on the chain is only tested.
 - A wait to start is only called waiting if each stage that it waits for has a task to wait for, and
   all of those tasks left an end. An end counts even if it's older than its start.
-- No wait, to start or for a retry, is called waiting if a link or an unreadable folder could hide a
-  task that it waits for, or a marker of one. Nor is it if a folder withheld such a marker's time.
-- A task's time in a stage is never called waiting if one of its own markers for that stage could be
-  hidden, in any of those ways.
+- No wait, to start or for a retry, is called waiting if a link or an unreadable folder could hide one
+  of the task's own markers for that stage, a task that it waits for, or a marker of one. Nor is it if
+  a folder withheld such a marker's time. That the walk notes each of those is only tested.
 - No time is called waiting if a dependency has a rerun with no start, and that time is between the
   last marker of the attempt before and the rerun's end. That the rest of the wait is unknown too, and
   what happens if those two attempts overlap, are only tested.
-- Rounding a length gives the nearest unit, with halves going up. The chain's rounded totals add up
-  to its rounded span. Each is off by less than a unit, and is the nearest unless those wouldn't add
-  up. Writing out the figures, and that each section rounds its own, are only tested.
+
+**Plans and figures**
 - `after STAGE` is read as a dependency on the very stage that it names. If both stages have labels,
   it's refused just if they share none. If either has none, it's accepted whenever a folder of one
   could be the same as, above or below a folder of the other. Finding a stage's labels is only tested.
 - An ASCII name matches an ASCII pattern with no labels just as this page says, once the pattern has
   been read.
-
-The proofs begin with the parsed plan and the tasks that the walk found, and end before anything is
-printed. So they say nothing of a task whose folder is gone or that no marker names, and the chain
-can call the time that such work took waiting.
-
-These are only tested, for all the rules on the chain: that known time isn't called unknown, which
-task a wait is listed under, which texts a path gives its labels, and that the walk notes each link,
-unreadable folder and marker whose time it couldn't get.
+- Rounding a length gives the nearest unit, with halves going up. The chain's rounded totals add up
+  to its rounded span. Each is off by less than a unit, and is the nearest unless those wouldn't add
+  up. Writing out the figures, and that each section rounds its own, are only tested.
 
 The compiler also checks that the program can only read files, and the runtime keeps it to the two
 paths that you name.
@@ -280,34 +281,43 @@ between two stages with labels goes by their folders.
 
 ## What's only tested
 
-Generated runs have up to five stages, with `after all`, several dependencies, deeper folders,
-narrower patterns, retries, and missing or misdated markers. Some have tries that overlap, and others
-mix stages with and without labels, in twelve layouts.
+Everything else is only tested. In particular, no proof says that known time isn't called unknown,
+which reason is given for unknown time, which task a wait is listed under, or which texts a path gives
+its labels.
 
-- Against slow models, on those runs: the whole chain with its ties and retries, the kind of each
-  millisecond on it (so that known time isn't called unknown), the counts of active and unsure tasks,
-  idle time, and which starts are ahead of a dependency and by how much.
-- On those runs too: that the walk finds each marker once and lists each link that's in its way, that
-  awaited work isn't shown as surely idle if its markers are lost, and that the printed chain agrees
-  with the markers, the printed totals and the stages' shares.
-- On those runs with a link or an unreadable folder at any depth: which tasks are left, and that
-  just the waits for something behind it, or of a task behind it, become unknown. The same for a
-  marker whose time is withheld.
-- On those runs at several paces: that `--round` changes only the figures and the chart, and how it
-  changes each figure.
-- On those runs with wild dates: that each is listed, and that the rest of the report is the same as
-  without it.
-- On the runs with labels: that each marker goes to its own task, so that no attempt spans two, and
-  that the report is the same whether stages share the samples' folders or each has its own.
-- Against a model that tries every split, for all short patterns and names: the texts that labels
-  get.
-- Against the folders that the patterns match: that `after` is refused if no folders could be related
-  (for every pair of short wildcards), which tasks it gives something to wait for, and when the chain
-  is called cut short.
-- On generated tries, in several layouts: which stages have tries, and how their markers are paired.
-- On generated names: that any path can be written with backslashes, and matching beyond ASCII.
-- By examples and simpler properties: the rest of reading the plan, markers' times, which of several
+Many tests use generated runs. These have up to five stages, with `after all`, several dependencies,
+deeper folders, narrower patterns, retries, and missing or misdated markers. Some have tries that
+overlap, and others mix stages with and without labels, in twelve layouts.
+- Slow models check the whole chain with its ties and retries, and the kind of each millisecond on it.
+  They also check the counts of active and unsure tasks, the idle time, and which starts are ahead of
+  a dependency and by how much.
+- The walk has to find each marker once, in its own task, and list each link that's in its way.
+- The printed chain has to agree with the markers, the printed totals and the stages' shares.
+- Awaited work mustn't be shown as surely idle once its markers are lost.
+- With a link or an unreadable folder at any depth, the right tasks have to be left. Just the waits
+  for something behind it, or of a task behind it, may become unknown. The same goes for a marker
+  whose time is withheld.
+- Each wild date has to be listed, and the rest of the report has to be the same as without it.
+- The report has to be the same whether stages share the samples' folders or each has its own.
+- At several paces, `--round` may change only the figures and the chart, and has to round each figure
+  rightly.
+
+Other tests cover these:
+- A model that tries every split checks the texts that labels get, for all short patterns and names.
+- The folders that patterns match are compared with when `after` is refused (for every pair of short
+  wildcards), which tasks it gives something to wait for, and when the chain is called cut short.
+- Generated tries, in several layouts, show which stages have tries and how their markers are paired.
+- Generated names show that any path can be written with backslashes, and check matching beyond ASCII.
+- Examples and simpler properties cover the rest of reading the plan, markers' times, which of several
   possible pairings is chosen, reversed and future markers, stragglers and the rest of the printing.
-- On real files: a run of 20,000 tasks, the demo in all three layouts, 100,000 samples in one folder,
-  20,000 overlapping tries, links, pipes and hostile names. By hand, with the folders in the cache,
-  200,000 tasks took about 4 s and 290 MB, and 100,000 samples in one folder 2 s and 170 MB.
+- Scripts survey real files: the first example above, a run of 20,000 tasks, the demo in all three
+  layouts, 100,000 samples in one folder, 20,000 overlapping tries, links, pipes and hostile names.
+
+Measured by hand, with the folders in the cache, 200,000 tasks took about 4 s and 290 MB, and 100,000
+samples in one folder took 2 s and 170 MB.
+
+## Finding your way in the code
+
+Each file in src/ begins by saying what it's for, and its tests are in the .tests file of the same
+name. Tests of the whole program are in src/scenes/, with a file for each subject, and the scripts are
+in test/. To check everything, run `stet prove --thorough` and then `stet test --thorough --scripts`.
