@@ -117,8 +117,8 @@ tmp/main demo/plan.txt tmp/demo-run
 | `after STAGE` | It waits for that stage in its own folder, and in those above and below it. If both stages have [labels](#labels), those decide instead. |
 | `after all STAGE` | It waits for that stage in every folder. |
 
-A stage can have several `after` lines, which name stages above it in the plan. In a pattern, `*` and
-`?` match within one name but not its leading dot, and `\` makes the next character literal.
+A stage can have several `after` lines, which name stages above it in the plan. In a pattern, `*`
+and `?` match within one name but not its leading dot, and `\` makes the next character literal.
 
 ### Retries
 
@@ -126,8 +126,8 @@ A start and its end make one **attempt**, so your patterns should match just one
 attempt. Each further file that matches is a retry, as with `start align.start.*`.
 
 If all of a stage's `start` and `end` patterns begin with the same folders, written alike, as
-`try-*/started` and `try-*/done` do, then each folder that matches that part is a **try**. Markers are
-paired by time within each try, and tries may overlap. Any other stage is paired by time alone.
+`try-*/started` and `try-*/done` do, then each folder that matches that part is a **try**. Markers
+are paired by time within each try, and tries may overlap. Any other stage is paired by time alone.
 
 ### Labels
 
@@ -149,12 +149,12 @@ A label can be in `in`, `start` and `end`. It matches as `*` does, but takes at 
 and later in the same path it matches only the same text.
 
 A task is then a text for each of its stage's labels, and is printed as `sample=s1,chr=2`. If all of
-the labels are in `in`, each matching folder is a task. Otherwise the tasks are those that the markers
-name. If two stages both have labels, `after STAGE` waits for the tasks that agree on every label
-that the two share, whatever their folders.
+the labels are in `in`, each matching folder is a task. Otherwise the tasks are those that the
+markers name. If two stages both have labels, `after STAGE` waits for the tasks that agree on every
+label that the two share, whatever their folders.
 
-demo/by_stage.txt and demo/flat.txt are the demo's plan in those two layouts. To make their runs, add
-`3000 by_stage` or `3000 flat` after the folder that you give demo/make_run.py.
+demo/by_stage.txt and demo/flat.txt are the demo's plan in those two layouts. To make their runs,
+add `3000 by_stage` or `3000 flat` after the folder that you give demo/make_run.py.
 
 ## Reading the report
 
@@ -164,15 +164,15 @@ demo/by_stage.txt and demo/flat.txt are the demo's plan in those two layouts. To
   **straggler** if its timed attempts add up to over 1.5 times the stage's median, even where they
   overlap.
 - The **chain** goes back from the run's last marker, each time to the dependency that ended last. A
-  stage waits for a dependency's first end, and for any **rerun** of it that's over or under way when
-  the stage starts.
+  stage waits for a dependency's first end, and for any **rerun** of it that's over or under way
+  when the stage starts.
 - Time on the chain is **working** from a start to its end, and **waiting** from an end to the next
-  start. It's **unknown** where a marker is missing or may be hidden, or the markers are out of order.
-  The three always add up to the chain's span, and overlapping work counts once.
-- **Impossible orderings** are those that one true clock couldn't have produced, such as an end before
-  its start, or a stage that starts ahead of one that it waits for.
-- A marker is **wild** if it's more than 365 days before or after the median time of all markers. It's
-  listed as impossible with that distance, and is **left out** of the rest of the report.
+  start. It's **unknown** where a marker is missing or may be hidden, or the markers are out of
+  order. The three always add up to the chain's span, and overlapping work counts once.
+- **Impossible orderings** are those that one true clock couldn't have produced, such as an end
+  before its start, or a stage that starts ahead of one that it waits for.
+- A marker is **wild** if it's more than 365 days before or after the median time of all markers.
+  It's listed as impossible with that distance, and is **left out** of the rest of the report.
 - Links aren't followed. They're listed under **Not read** with the folders that couldn't be read,
   and a wait is unknown if one of those could **hide** a marker that it depends on.
 
@@ -190,7 +190,8 @@ File times are all that the survey has to go on, so it can be misled in these wa
 - Work whose markers are all wild can be called waiting. If only wild markers name a task, it's in
   their listing and nowhere else, so a stage that waits for many tasks doesn't wait for it.
 - A label that's split wrongly drops a dependency, whose time is then called waiting. For example,
-  `{sample}_{chr}` reads `s1_Un_1` as sample `s1_Un`, so a stage for sample `s1` doesn't wait for it.
+  `{sample}_{chr}` reads `s1_Un_1` as sample `s1_Un`, so a stage for sample `s1` doesn't wait for
+  it.
 - A link that's a marker counts by its own time and not by its target's, so work can be called
   waiting.
 - A wait for a retry can stay waiting though a dependency's rerun has no end, if that rerun began
@@ -198,13 +199,14 @@ File times are all that the survey has to go on, so it can be misled in these wa
 
 **Attempts can be misread.**
 - A rerun that overwrote both markers leaves no trace of the earlier attempts. They look like
-  waiting, and the rerun can look like a clock fault. One that overwrote only its start can leave the
-  wait for it as waiting.
-- Pairing by time can turn instant attempts into hours of work. With starts at 08:00 and 14:00 and one
-  end at 14:00, the first attempt is taken to have worked for six hours.
-- Two attempts that ran at once, and aren't in separate tries, show as attempts with missing markers.
-- An attempt with no start is taken to have waited for any rerun that was over by its own end. This is
-  a guess, since it may have begun before that rerun.
+  waiting, and the rerun can look like a clock fault. One that overwrote only its start can leave
+  the wait for it as waiting.
+- Pairing by time can turn instant attempts into hours of work. With starts at 08:00 and 14:00 and
+  one end at 14:00, the first attempt is taken to have worked for six hours.
+- Two attempts that ran at once, and aren't in separate tries, show as attempts with missing
+  markers.
+- An attempt with no start is taken to have waited for any rerun that was over by its own end. This
+  is a guess, since it may have begun before that rerun.
 - One stage's patterns can match another's markers, and so add tasks. For example, `{s}.start` reads
   `s1.call.start` as the start of a task `s1.call`.
 
@@ -221,17 +223,17 @@ File times are all that the survey has to go on, so it can be misled in these wa
 
 ## What's proved
 
-These hold for every input, where the code returns and doesn't panic. The proofs begin with the parsed
-plan and the tasks that the walk of the run's folder found, and end before anything is printed. So they
-say nothing of a task that left no trace.
+These hold for every input, where the code returns and doesn't panic. The proofs begin with the
+parsed plan and the tasks that the walk of the run's folder found, and end before anything is
+printed. So they say nothing of a task that left no trace.
 
 **Attempts**
 - No attempt has a negative duration.
 - Each of a task's markers is used in just one attempt, or else left out. No start or end is
   invented. Finding the markers, and which task each is for, is only tested.
-- Each try has just the attempts that its own markers give, once wild ones are left out, and no two of
-  those overlap. So no attempt has its start from one try and its end from another. Telling which try
-  a file is in, and that the walk finds each try's markers together, are only tested.
+- Each try has just the attempts that its own markers give, once wild ones are left out, and no two
+  of those overlap. So no attempt has its start from one try and its end from another. Telling which
+  try a file is in, and that the walk finds each try's markers together, are only tested.
 - Just the markers that are over 365 days from the median are left out. Gathering the times for that
   median, and printing the list, are only tested.
 
@@ -243,29 +245,31 @@ say nothing of a task that left no trace.
 - The chain ends at the run's last marker. It goes back each time to the awaited attempt that ended
   last, and stops only where no dependency left a marker. A stage awaits its dependency's first end,
   any attempt that was over when it began, and any rerun that was under way then. An attempt with no
-  end counts by its start. One with no start counts by its end, and awaits no rerun that was under way.
+  end counts by its start. One with no start counts by its end, and awaits no rerun that was under
+  way.
 - The chain's span goes from the earliest marker of the attempts on it to the latest. Its entries
   cover that span with no gap or overlap, and its working, waiting and unknown totals add up to it.
 
 **Working and waiting**
 - Time on the chain is only called working if that stage's own start and end enclose it.
-- It's only called waiting between one attempt's end and the next one's start, when all of the chain's
-  earlier attempts were over and none of its later ones had begun. An attempt that's off the chain may
-  have been running, as may one that outlasted the end that was waited for. Which of a stage's retries
-  are on the chain is only tested.
+- It's only called waiting between one attempt's end and the next one's start, when all of the
+  chain's earlier attempts were over and none of its later ones had begun. An attempt that's off the
+  chain may have been running, as may one that outlasted the end that was waited for. Which of a
+  stage's retries are on the chain is only tested.
 - A wait to start is only called waiting if each stage that it waits for has a task to wait for, and
   all of those tasks left an end. An end counts even if it's older than its start.
-- No wait, to start or for a retry, is called waiting if a link or an unreadable folder could hide one
-  of the task's own markers for that stage, a task that it waits for, or a marker of one. Nor is it if
-  a folder withheld such a marker's time. That the walk notes each of those is only tested.
+- No wait, to start or for a retry, is called waiting if a link or an unreadable folder could hide
+  one of the task's own markers for that stage, a task that it waits for, or a marker of one. Nor is
+  it if a folder withheld such a marker's time. That the walk notes each of those is only tested.
 - No time is called waiting if a dependency has a rerun with no start, and that time is between the
-  last marker of the attempt before and the rerun's end. That the rest of the wait is unknown too, and
-  what happens if those two attempts overlap, are only tested.
+  last marker of the attempt before and the rerun's end. That the rest of the wait is unknown too,
+  and what happens if those two attempts overlap, are only tested.
 
 **Plans and figures**
 - `after STAGE` is read as a dependency on the very stage that it names. If both stages have labels,
   it's refused just if they share none. If either has none, it's accepted whenever a folder of one
-  could be the same as, above or below a folder of the other. Finding a stage's labels is only tested.
+  could be the same as, above or below a folder of the other. Finding a stage's labels is only
+  tested.
 - An ASCII name matches an ASCII pattern with no labels just as this page says, once the pattern has
   been read.
 - Rounding a length gives the nearest unit, with halves going up. The chain's rounded totals add up
@@ -282,15 +286,15 @@ between two stages with labels goes by their folders.
 ## What's only tested
 
 Everything else is only tested. In particular, no proof says that known time isn't called unknown,
-which reason is given for unknown time, which task a wait is listed under, or which texts a path gives
-its labels.
+which reason is given for unknown time, which task a wait is listed under, or which texts a path
+gives its labels.
 
 Many tests use generated runs. These have up to five stages, with `after all`, several dependencies,
 deeper folders, narrower patterns, retries, and missing or misdated markers. Some have tries that
 overlap, and others mix stages with and without labels, in twelve layouts.
-- Slow models check the whole chain with its ties and retries, and the kind of each millisecond on it.
-  They also check the counts of active and unsure tasks, the idle time, and which starts are ahead of
-  a dependency and by how much.
+- Slow models check the whole chain with its ties and retries, and the kind of each millisecond on
+  it. They also check the counts of active and unsure tasks, the idle time, and which starts are
+  ahead of a dependency and by how much.
 - The walk has to find each marker once, in its own task, and list each link that's in its way.
 - The printed chain has to agree with the markers, the printed totals and the stages' shares.
 - Awaited work mustn't be shown as surely idle once its markers are lost.
@@ -299,25 +303,29 @@ overlap, and others mix stages with and without labels, in twelve layouts.
   whose time is withheld.
 - Each wild date has to be listed, and the rest of the report has to be the same as without it.
 - The report has to be the same whether stages share the samples' folders or each has its own.
-- At several paces, `--round` may change only the figures and the chart, and has to round each figure
-  rightly.
+- At several paces, `--round` may change only the figures and the chart, and has to round each
+  figure rightly.
 
 Other tests cover these:
 - A model that tries every split checks the texts that labels get, for all short patterns and names.
 - The folders that patterns match are compared with when `after` is refused (for every pair of short
   wildcards), which tasks it gives something to wait for, and when the chain is called cut short.
-- Generated tries, in several layouts, show which stages have tries and how their markers are paired.
-- Generated names show that any path can be written with backslashes, and check matching beyond ASCII.
-- Examples and simpler properties cover the rest of reading the plan, markers' times, which of several
-  possible pairings is chosen, reversed and future markers, stragglers and the rest of the printing.
+- Generated tries, in several layouts, show which stages have tries and how their markers are
+  paired.
+- Generated names show that any path can be written with backslashes, and check matching beyond
+  ASCII.
+- Examples and simpler properties cover the rest of reading the plan, markers' times, which of
+  several possible pairings is chosen, reversed and future markers, stragglers and the rest of the
+  printing.
 - Scripts survey real files: the first example above, a run of 20,000 tasks, the demo in all three
   layouts, 100,000 samples in one folder, 20,000 overlapping tries, links, pipes and hostile names.
 
-Measured by hand, with the folders in the cache, 200,000 tasks took about 4 s and 290 MB, and 100,000
-samples in one folder took 2 s and 170 MB.
+Measured by hand, with the folders in the cache, 200,000 tasks took about 4 s and 290 MB, and
+100,000 samples in one folder took 2 s and 170 MB.
 
 ## Finding your way in the code
 
-Each file in src/ begins by saying what it's for, and its tests are in the .tests file of the same
-name. Tests of the whole program are in src/scenes/, with a file for each subject, and the scripts are
-in test/. To check everything, run `stet prove --thorough` and then `stet test --thorough --scripts`.
+Each file in src/ begins by saying what it's for, and any tests of its own are in the .tests file of
+the same name. Tests of the whole program are in src/scenes/, with a file for each subject, and the
+scripts are in test/. To check everything, run `stet prove --thorough` and then
+`stet test --thorough --scripts`.
