@@ -1,6 +1,6 @@
 // Makes a run's schedule from what a walk of its folder finds.
 import ./plan { Plan }
-import ./runs { Job, Run, Task }
+import ./runs { Job, Run }
 import ./search { Search }
 import ./timing { Time }
 import ./walk { Findings, Skipped }
@@ -25,8 +25,7 @@ fn make_jobs(searches: [Search], median: Time) -> (List<Job>, List<WildMarker>) 
   var jobs = List<Job>(), left_out = List<WildMarker>()
   for stage, search in searches {
     for found in search.found {
-      task = Task.new(found.folder, found.labels)
-      (attempts, wild_markers) = wild.sift(stage, task, found.markers, median)
+      (attempts, wild_markers) = wild.sift(stage, found, median)
       left_out.append(wild_markers)
 
       // Without its wild markers, such a task wouldn't have been seen.

@@ -4,6 +4,7 @@ import ./attempts { Marker, Side }
 import ./labels { Label, text_of }
 import ./pattern { Pattern }
 import ./plan { Stage }
+import ./runs { Task }
 import ./timing { Time }
 
 // A file matches both the start and the end of one stage, so its start would pass for an end.
@@ -19,6 +20,8 @@ pub data FoundTask {
   markers: List<Marker> = [],
   unread: Unread? = none,  // The worst case among its markers that have no time.
 }
+
+pub fn FoundTask.task(self) -> Task { Task.new(@folder, @labels) }
 
 // Its patterns all begin at the top of the run.
 pub type Search {

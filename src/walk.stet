@@ -35,7 +35,7 @@ fn Findings.visit(edit self, entry: WalkEntry) -> WalkAction {
       if @looks_inside(path) { return :enter }
     }
     :found(:link) => @visit_link(entry, path)
-    :found(_) => if @read_marker(entry, path) is some(reason) { @skip(path, reason) }
+    :found(_) => if @read_marker(entry, path) is some(reason) { @skip(entry, reason) }
     :failed(reason) => @visit_failure(entry, path, "{reason}")
     :leaving(..) => {}
   }
@@ -47,9 +47,9 @@ fn Findings.visit(edit self, entry: WalkEntry) -> WalkAction {
 fn Findings.visit_link(edit self, entry: WalkEntry, path: [Text]) {
   is_obstacle = @note_dead_end(path)
   if @read_marker(entry, path) is some(reason) {
-    @skip(path, reason)
+    @skip(entry, reason)
   } else if is_obstacle {
-    @skip(path, :link)
+    @skip(entry, :link)
   }
 }
 
@@ -58,7 +58,7 @@ fn Findings.visit_failure(edit self, entry: WalkEntry, path: [Text], words: Str)
 
   // Unless the walk could tell that it's a folder, it may be a marker.
   _ = file_trees.metadata_of(entry) catch _ { @note_unread_file(path, :withheld) }
-  if is_obstacle or @is_marker(path) { @skip(path, :unreadable(words)) }
+  if is_obstacle or @is_marker(path) { @skip(entry, :unreadable(words)) }
 }
 
 // What the walk can't enter may stand for a task's folder, or for one on the way to a marker.
@@ -92,8 +92,8 @@ fn modified_time(entry: WalkEntry) -> Time {
     else fail NoTime { why: :unusable, words: "its time is outside the years 0 to 9999" }
 }
 
-fn Findings.skip(edit self, path: [Text], take reason: SkipReason) {
-  @skipped.push(Skipped { path: path.join("/"), reason })
+fn Findings.skip(edit self, entry: WalkEntry, take reason: SkipReason) {
+  @skipped.push(Skipped { path: system.decode_file_name(entry.relative_path), reason })
 }
 
 fn Findings.is_marker(self, path: [Text]) -> Bool {

@@ -1,6 +1,7 @@
 // Leaves out the markers that are dated too far from the rest of the run to be believed.
 import ./attempts { Attempt, Marker, Side, are_in_order, count_found, count_used }
 import ./runs { Task }
+import ./search { FoundTask }
 import ./timing { Time }
 import ./tries
 
@@ -21,17 +22,12 @@ pub fn median(times: [Time]) -> Time? {
 }
 
 // Makes one job's attempts from its markers, and returns the wild ones beside them.
-pub fn sift(
-  stage: Size,
-  task: Task,
-  markers: [Marker],
-  middle: Time,
-) -> (List<Attempt>, List<WildMarker>) {
+pub fn sift(stage: Size, found: FoundTask, middle: Time) -> (List<Attempt>, List<WildMarker>) {
   // Every marker is used once or left out.
   claim every side: Side {
     every at: Time {
       count_used(result.0, side, at) + result.1.count(wild => wild.side == side and wild.at == at)
-        == count_found(markers, side, at)
+        == count_found(found.markers, side, at)
     }
   }
 
@@ -44,22 +40,25 @@ pub fn sift(
 
   claim every wild in result.1 {
     wild.stage == stage
-      and wild.task == task
+      and wild.task == found.task()
       and wild.distance == (wild.at - middle).abs()
       and wild.distance > 365 * 86_400_000
   }
 
   claim are_in_order(result.0)
-    and every attempt in result.0 { tries.is_from_one_try(markers, attempt) }
+    and every attempt in result.0 { tries.is_from_one_try(found.markers, attempt) }
 
   // Wild dates aside, a try's attempts don't depend on other tries.
-  claim tries.are_own_attempts(markers.filter(marker => not is_wild(marker, middle)), result.0)
+  claim tries.are_own_attempts(
+    found.markers.filter(marker => not is_wild(marker, middle)),
+    result.0,
+  )
 
-  kept = markers.filter(marker => not is_wild(marker, middle))
-  left_out = markers.filter(marker => is_wild(marker, middle)).map(marker => {
+  kept = found.markers.filter(marker => not is_wild(marker, middle))
+  left_out = found.markers.filter(marker => is_wild(marker, middle)).map(marker => {
     WildMarker {
       stage,
-      task,
+      task: found.task(),
       side: marker.side,
       at: marker.at,
       distance: (marker.at - middle).abs(),
